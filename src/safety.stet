@@ -4,6 +4,10 @@
 pub data Rule { drives: Int, keepers: Int }
   where 1 <= keepers <= drives, "a rule needs at least one keeper, and a drive for each keeper"
 
+pub fn Rule.describe(self) -> Text {
+  "{@drives.with_noun("drive", "drives")} and {@keepers.with_noun("keeper", "keepers")}"
+}
+
 // Where one file is, according to its folder's label and to Linux. Names are `unicode.name_key`s.
 pub data Location {
   drive: Text,
