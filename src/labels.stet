@@ -31,3 +31,24 @@ pub fn Label.locate(self, device: Int, inode: Int) -> Location {
 pub fn Label.describe(self) -> Text {
   "{if @is_card { "card" } else { "drive" }} {@drive}, kept by {@keeper}"
 }
+
+pub table Conflict | explanation: Str {
+  rules            | "have different rules"
+  keepers          | "are on one drive, but have different keepers"
+  kinds            | "are on one drive, but only one of them is a card"
+  devices          | "are labeled as separate drives, but Linux has them on one device (see --pooled)"
+}
+
+// Returns why two folders' labels can't both be true, if they can't.
+pub fn conflict(a: Label, a_device: Int, b: Label, b_device: Int) -> Conflict? {
+  // A cleaner with a weaker rule could otherwise remove a copy that another's rule relies on.
+  claim if a.rule != b.rule { result is not none }
+
+  if a.rule != b.rule { return :rules }
+  if unicode.name_key(a.drive) != unicode.name_key(b.drive) {
+    return if a_device == b_device and not (a.is_pooled and b.is_pooled) { :devices } else { none }
+  }
+
+  if unicode.name_key(a.keeper) != unicode.name_key(b.keeper) { return :keepers }
+  if a.is_card != b.is_card { :kinds } else { none }
+}

@@ -1,9 +1,53 @@
 // Labeled folders.
+import file_details
 import io
 import json
 import ./labels { Label }
+import ./safety { Location }
 
-// A command holds a shared lock on each folder that it uses, so this waits for those to end.
+// An open folder. Its label can't be changed until this is dropped.
+pub type Place {
+  pub readonly folder: io.Folder,
+  pub readonly label: Label,
+  pub readonly location: Location,  // of the folder itself
+  lock: io.Lock,
+}
+
+// A reason not to start a command.
+pub data Refusal { message: Text }
+
+pub fn Place.open(take folder: io.Folder, wait: Duration) -> Place {
+  lock = folder.lock(wait, shared: true)
+  saved = folder.read(labels.file_name) catch io.Error { reason: :missing, .. } {
+    fail Refusal { message: "{folder.name} has no label. Is it plugged in?" }
+  }
+
+  label = json.decode_saved<Label>(saved) catch e {
+    fail Refusal { message: "{folder.name} has a damaged label: {e}" }
+  }
+
+  metadata = file_details.metadata_of(folder)
+  location = label.locate(metadata.device, metadata.inode)
+  Place { folder, label, location, lock }
+}
+
+pub fn Place.describe(self) -> Text { "{@folder.name} ({@label.describe()})" }
+
+// Adds a place to a command's list, unless it's there already under any name.
+pub fn include(edit places: List<Place>, take place: Place) {
+  here = place.location
+  for other in places {
+    there = other.location
+    if here.device == there.device and here.inode == there.inode { return }
+    if labels.conflict(other.label, there.device, place.label, here.device) is some(conflict) {
+      fail Refusal { message: "{other.folder.name} and {place.folder.name} {conflict.explanation}" }
+    }
+  }
+
+  places.push(place)
+}
+
+// Waits for the commands that are using the folder to end.
 pub fn save_label(path: Path, label: Label, wait: Duration) {
   folder = io.Folder.open_to_edit(path)
   _lock = folder.lock(wait)
