@@ -1,0 +1,96 @@
+// Lists the clips in a labeled folder, and whatever else is there.
+import file_details
+import file_trees
+import io
+import json
+import system { FsError }
+import unix { Metadata }
+import ./labels { Label }
+import ./places { Place }
+
+// Tells whether a file has changed. It leaves out the inode, which a FAT card doesn't keep.
+pub data Stamp { size: Int, modified: system.FileTime, changed: system.FileTime }
+
+pub fn Stamp.of(metadata: Metadata) -> Stamp {
+  Stamp { size: metadata.size, modified: metadata.modified, changed: metadata.changed }
+}
+
+// `path` is below the labeled folder.
+pub data Clip { path: Text, stamp: Stamp, device: Int, inode: Int }
+
+// Something that isn't a clip, but may be or hide footage.
+pub data Obstacle { path: Text, kind: ObstacleKind }
+
+pub type ObstacleKind = unfinished | not_a_file | mounted | labeled | unreadable(FsError)
+
+pub fn ObstacleKind.describe(self) -> Text {
+  match self {
+    :unfinished => "is an unfinished copy"
+    :not_a_file => "isn't a regular file"
+    :mounted => "is on another device"
+    :labeled => "has a label of its own"
+    :unreadable(reason) => "can't be read: {reason}"
+  }
+}
+
+pub data Inventory { clips: List<Clip> = [], obstacles: List<Obstacle> = [] }
+
+// Returns what's in a place, in order of path. It stays out of any of `all` that are inside it.
+pub fn scan(place: Place, all: [Place]) -> Inventory {
+  var found = Inventory {}, folders: List<Text> = [""]
+  while folders.pop() is some(parent) {
+    names = place.folder.list_names(parent) catch e {
+      found.obstacles.push(Obstacle { path: parent, kind: :unreadable(e.reason) })
+      continue
+    }
+
+    for name in names {
+      if name == labels.file_name { continue }
+      path = if parent.is_empty() { copy name } else { "{parent}/{name}" }
+      entry = examine(place, path, all) catch e { Entry.obstacle(:unreadable(e.reason)) }
+      match take entry {
+        :clip(clip) => found.clips.push(clip)
+        :folder => folders.push(path)
+        :obstacle(kind) => found.obstacles.push(Obstacle { path, kind })
+      }
+    }
+  }
+
+  found.clips.sort_by(clip => clip.path[..])
+  found.obstacles.sort_by(obstacle => obstacle.path[..])
+  found
+}
+
+type Entry = clip(Clip) | folder | obstacle(ObstacleKind)
+
+fn examine(place: Place, path: Str, all: [Place]) -> Entry {
+  // A damaged card can list a name that it then can't find, so that isn't passed over.
+  metadata =
+    file_details.metadata_in(place.folder, path) else fail place.folder.error(path, :missing)
+  (device, inode) = (metadata.device, metadata.inode)
+
+  if metadata.kind is :folder {
+    if device != place.location.device { return :obstacle(:mounted) }
+    is_named = all.any(other => other.location.device == device and other.location.inode == inode)
+    return if is_named or has_other_rule(place, path) { :obstacle(:labeled) } else { :folder }
+  }
+
+  if metadata.kind is not :file { return :obstacle(:not_a_file) }
+  if file_trees.is_unfinished(file_name(path)) { return :obstacle(:unfinished) }
+  :clip(Clip { path, stamp: Stamp.of(metadata), device, inode })
+}
+
+// `cp -r` takes a card's label along with its clips, so a label with the same rule is ignored.
+fn has_other_rule(place: Place, path: Str) -> Bool {
+  saved = place.folder.read("{path}/{labels.file_name}") catch io.Error { reason: :missing, .. } {
+    return false
+  }
+
+  label = json.decode_saved<Label>(saved) catch _ { return true }
+  label.rule != place.label.rule
+}
+
+pub fn file_name(path: Str) -> Str {
+  (before, after) = path.cut_last('/')
+  after else before
+}

@@ -1,0 +1,48 @@
+import ./fixtures { disk_with_drives, label_for, labeled }
+import ./safety { Rule }
+
+with Fs, Disk, FileInfo, FileControl = disk_with_drives()
+
+fn clips_in(place: Place) -> List<Text> { scan(place, []).clips.map(clip => clip.path) }
+
+test "every regular file but the label is a clip" {
+  red = labeled("red", label_for("Red", "Ann"))
+  io.make_folders("red/DCIM/100")
+  for path in ["z.mov", "DCIM/100/a.mov", ".hidden"] { red.folder.save(path, "x") }
+  expect clips_in(red) == [".hidden", "DCIM/100/a.mov", "z.mov"]
+  expect scan(red, []).obstacles.is_empty()
+}
+
+test "whatever can't be accounted for is an obstacle" {
+  red = labeled("red", label_for("Red", "Ann"))
+  Fs.files["red/.a.mov.af63da4c8601e926.saving~"] = []
+  Fs.files["red/mount/a.mov"] = []
+  Fs.files["red/secret/a.mov"] = []
+  file_details.make_symlink("../blue", "red/link")
+  Fs.mount("red/mount")
+  file_details.chmod("red/secret", 0)
+
+  expect scan(red, []) == Inventory {
+    obstacles: [
+      Obstacle { path: ".a.mov.af63da4c8601e926.saving~", kind: :unfinished },
+      Obstacle { path: "link", kind: :not_a_file },
+      Obstacle { path: "mount", kind: :mounted },
+      Obstacle { path: "secret", kind: :unreadable(:denied) },
+    ],
+  }
+}
+
+test "a label that came with a copied card is ignored, but one that's in use isn't" {
+  red = labeled("red", label_for("Red", "Ann"))
+  inner = labeled("red/A", label_for("A", "Cam"))
+  io.save("red/A/a.mov", "x")
+  expect clips_in(red) == ["A/a.mov"]
+  expect scan(red, [inner]) == Inventory { obstacles: [Obstacle { path: "A", kind: :labeled }] }
+}
+
+test "a folder with another rule is left alone" {
+  red = labeled("red", label_for("Red", "Ann"))
+  _ = labeled("red/A", Label { ..label_for("Red", "Ann"), rule: Rule { drives: 3, keepers: 2 } })
+  io.save("red/A/a.mov", "x")
+  expect scan(red, []) == Inventory { obstacles: [Obstacle { path: "A", kind: :labeled }] }
+}
