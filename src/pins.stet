@@ -1,0 +1,168 @@
+// Locks a clip together with its copies, and compares their bytes.
+//
+// Whoever relies on a file holds a shared flock on it, and whoever removes one holds an exclusive
+// flock. So a copy that has been verified stays until its `Verified` is dropped.
+import file_details
+import io
+import system { FsError }
+import unix { Metadata }
+import ./places { Place }
+import ./safety { Location, Tally }
+import ./scans { Stamp }
+
+// A name below a labeled folder.
+pub data Spot { place: read Place, path: Str }
+
+pub fn Spot.name(self) -> Text { @place.folder.name_of(@path) }
+
+// Why a file can't be relied on.
+pub type Flaw = gone | busy | unfinished | changed | different | dependent | failed(FsError)
+
+pub fn Flaw.of(error: io.Error) -> Flaw {
+  match error.reason {
+    :missing => :gone
+    :busy => :busy
+    else => :failed(error.reason)
+  }
+}
+
+pub fn Flaw.describe(self) -> Text {
+  match self {
+    :gone => "has gone"
+    :busy => "is in use by someone else"
+    :unfinished => "is still being written"
+    :changed => "changed while it was being read"
+    :different => "has different bytes"
+    :dependent => "isn't an independent copy"
+    :failed(reason) => "can't be used: {reason}"
+  }
+}
+
+// The flaw of one of the spots that were to be verified. The clip is at 0.
+pub data Setback { at: Size, flaw: Flaw }
+
+pub type Pin {
+  pub readonly spot: Spot,
+  pub readonly file: io.File,
+  pub readonly metadata: Metadata,  // as it was when the file was opened
+  pub readonly location: Location,
+}
+
+fn Pin.open(spot: Spot) -> Pin {
+  file = spot.place.folder.open(spot.path)
+  metadata = file_details.metadata_of(file)
+  Pin { spot, file, metadata, location: spot.place.label.locate(metadata.device, metadata.inode) }
+}
+
+// Fails unless the name still leads to this very file, unchanged and finished. A lock doesn't show
+// that, since it may be granted on a file that another cleaner has just removed.
+pub fn Pin.confirm(self) {
+  folder = @spot.place.folder
+  if folder.is_open_for_writing(@spot.path) == true { fail Flaw.unfinished }
+  now = file_details.metadata_in(folder, @spot.path) else fail Flaw.gone
+  if not now.is_same_file(@metadata) or Stamp.of(now) != Stamp.of(@metadata) { fail Flaw.changed }
+}
+
+// A copy that another program made may be only in memory, so sync it and each name that leads to
+// it.
+fn Pin.make_durable(self) {
+  @file.sync()
+  folder = @spot.place.folder
+  var below = @spot.path
+  while below.cut_last('/') is (parent, some(_)) {
+    folder.sync(parent)
+    below = parent
+  }
+
+  folder.sync()
+}
+
+// Runs a step on the spot at this position, which gets the blame if it fails.
+fn blaming<T: Owned>(at: Size, step: fn() -> T fails io.Error | Flaw) -> T {
+  step() catch e {
+    match e {
+      io.Error(error) => fail Setback { at, flaw: Flaw.of(error) }
+      Flaw(flaw) => fail Setback { at, flaw }
+    }
+  }
+}
+
+pub type Purpose = checking | removing
+
+// A clip and independent copies of it, which are all locked, finished and on their disks.
+pub type Verified {
+  pub readonly pins: List<Pin>,  // the clip, and then its copies
+  pub readonly tally: Tally,
+  purpose: Purpose,
+}
+  // The files that count toward the rule are the very ones that are pinned.
+  claim @pins.size == @tally.copies.size + 1 and @pins[0].location == @tally.clip
+  claim every at in 1..@pins.size { @pins[at].location == @tally.copies[at - 1] }
+
+pub fn Verified.clip(self) -> read Pin { @pins[0] }
+
+// Verifies that the spots after the first are copies of it. It waits up to `wait` for each lock.
+pub fn verify(spots: [Spot], purpose: Purpose, wait: Duration) -> Verified {
+  require not spots.is_empty()
+
+  var pins = List<Pin>()
+  for at, spot in spots {
+    pins.push(Pin.open(spot) catch e { fail Setback { at, flaw: Flaw.of(e) } })
+  }
+
+  // This comes before the locks, so that a hard link doesn't have us wait for ourselves.
+  var tally = Tally(pins[0].location)
+  for at in 1..pins.size {
+    if not tally.add(pins[at].location) { fail Setback { at, flaw: :dependent } }
+  }
+
+  lock_all(pins, purpose, wait)
+  confirm_all(pins)
+  compare_all(pins)
+  for at in 1..pins.size { blaming(at, () => pins[at].make_durable()) }
+  confirm_all(pins)
+  Verified { pins, tally, purpose }
+}
+
+// Everyone takes their locks in the same order, so two cleaners can't each wait for the other.
+fn lock_all(pins: [Pin], purpose: Purpose, wait: Duration) {
+  var order = List.filled_by(pins.size, at => at)
+  order.sort_by(at => (pins[at].location.device, pins[at].location.inode))
+  for at in order {
+    blaming(at, () => pins[at].file.lock(wait, shared: at > 0 or purpose is :checking))
+  }
+}
+
+// The clip comes last, so that the least time passes between its check and its removal.
+fn confirm_all(pins: [Pin]) {
+  for at, pin in reverse pins { blaming(at, () => pin.confirm()) }
+}
+
+// The first piece is small, because another take with the same name and size differs at once.
+const first_piece_size = 4096
+const piece_size = 256 * 1024
+
+// Reads the clip just once, however many copies there are, since cards are slow.
+fn compare_all(pins: [Pin]) {
+  size = pins[0].metadata.size
+  for at, pin in pins {
+    if pin.metadata.size != size { fail Setback { at, flaw: :different } }
+  }
+
+  if pins.size == 1 { return }
+
+  var offset = 0
+  while offset < size {
+    count = min(size - offset, if offset == 0 { first_piece_size } else { piece_size })
+    expected = read_piece(pins, 0, offset, count)
+    for at in 1..pins.size {
+      if read_piece(pins, at, offset, count) != expected { fail Setback { at, flaw: :different } }
+    }
+
+    offset += count
+  }
+}
+
+fn read_piece(pins: [Pin], at: Size, offset: Int, count: Int) -> List<u8> {
+  blaming(at, () => pins[at].file.read_exact(offset, count) else fail Flaw.changed)
+}

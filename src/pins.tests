@@ -1,0 +1,76 @@
+import ./fixtures { disk_with_drives, label_for, labeled }
+import ./labels { Label }
+
+with Fs, Disk, FileInfo, FileControl = disk_with_drives()
+
+type Crew { card: Place, red: Place, blue: Place }
+
+// Each of the three holds these bytes as a.mov.
+fn crew_with(contents: [u8]) -> Crew {
+  for folder in ["card", "red", "blue"] { io.save("./{folder}/a.mov", contents) }
+  Crew {
+    card: labeled("card", Label { ..label_for("A", "Cam"), is_card: true }),
+    red: labeled("red", label_for("Red", "Ann")),
+    blue: labeled("blue", label_for("Blue", "Bo")),
+  }
+}
+
+fn clip_in(place: Place) -> Spot { Spot { place, path: "a.mov" } }
+
+fn Crew.check(self) -> Tally {
+  verify([clip_in(@card), clip_in(@red), clip_in(@blue)], :checking, 1s).tally
+}
+
+test "equal copies are verified, even of an empty clip" {
+  crew = crew_with(List.filled(each(0, 1, 4096, 4097), u8(7)))
+  expect crew.check().keepers == ["ann", "bo"]
+}
+
+test "one wrong byte is found, in any piece" {
+  second_end = first_piece_size + piece_size
+  var contents = List.filled(second_end + 10, u8(7))
+  crew = crew_with(contents)
+  contents[each(0, 4095, 4096, second_end - 1, second_end, second_end + 9)] = 8
+  io.save("blue/a.mov", contents)
+  expect crew.check() fails Setback { at: 2, flaw: :different }
+}
+
+test "a copy that's shorter or longer is different" {
+  crew = crew_with("take")
+  io.save("red/a.mov", each("", "tak", "take 2"))
+  expect crew.check() fails Setback { at: 1, flaw: :different }
+}
+
+test "a file that's open for writing is unfinished, though its bytes match" {
+  crew = crew_with("take")
+  _writer = io.open_to_write("red/a.mov")
+  expect crew.check() fails Setback { at: 1, flaw: :unfinished }
+}
+
+test "a copy that can't be synced doesn't count" {
+  crew = crew_with("take")
+  Fs.failing_syncs = 1
+  expect crew.check() fails Setback { at: 1, flaw: :failed(:other) }
+}
+
+test "a second name for a file isn't a copy of it" {
+  crew = crew_with("take")
+  file_details.make_hard_link("red/a.mov", "red/b.mov")
+  expect verify(
+    [clip_in(crew.red), Spot { place: crew.red, path: "b.mov" }],
+    :removing,
+    1s,
+  ) fails Setback { at: 1, flaw: :dependent }
+}
+
+test "a pinned copy can be checked by others, but not taken for removal" {
+  crew = crew_with("take")
+  spots = [clip_in(crew.card), clip_in(crew.red), clip_in(crew.blue)]
+  held = verify(spots, :removing, 1s)
+  _ = verify([clip_in(crew.red), clip_in(crew.blue)], :checking, 1s)
+  expect verify([clip_in(crew.red)], :removing, 1s) fails Setback { at: 0, flaw: :busy }
+  expect crew.check() fails Setback { at: 0, flaw: :busy }
+
+  _ = take held
+  _ = verify([clip_in(crew.red)], :removing, 1s)
+}
