@@ -1,10 +1,10 @@
 // The command line of lastcopy.
 import cli
 import io
-import printf
 import system
+import ./commands
 import ./labels { Label, Name }
-import ./places
+import ./places { Refusal }
 import ./safety { Rule }
 
 // Copies and clears film footage, and never removes the last good copy.
@@ -15,6 +15,8 @@ data Options {
 
 type Command =
   | label(folder: cli.File, Labeling)  // say which drive a folder is on, and who takes it home
+  // copy these clips, or all, to a drive
+  | copy_clips(from: cli.File, to: cli.File, clips: List<Text>)
 
 type Count = Int where 1 <= it
 
@@ -28,38 +30,32 @@ data Labeling {
 } where (keepers else 1) <= copies, "--keepers is more than --copies"
 
 Options is cli.Cli { command as "COMMAND" }
+Command is cli.Cli { copy_clips as "copy" }
 Labeling is cli.Cli { drive as "--drive NAME", keeper as "--keeper NAME" }
 
-const all_done: u8 = 0
-const could_not_start: u8 = 2
-
-// File names may hold anything, so no line reaches the terminal as it is.
-fn say(line: Str) { Console.print(printf.replace_control_chars(line)) }
-
-fn label_folder(path: Path, labeling: Labeling, wait: Duration) -> u8 {
-  rule = Rule { drives: labeling.copies, keepers: labeling.keepers else min(2, labeling.copies) }
-  label = Label {
-    drive: labeling.drive,
-    keeper: labeling.keeper,
-    is_card: labeling.card,
-    is_pooled: labeling.pooled,
-    rule,
-  }
-
-  places.save_label(path, label, wait)
-  say("{path.display()} is {label.describe()}. A clip needs {rule.describe()}.")
-  all_done
+fn Labeling.label(self) -> Label {
+  rule = Rule { drives: @copies, keepers: @keepers else min(2, @copies) }
+  Label { drive: @drive, keeper: @keeper, is_card: @card, is_pooled: @pooled, rule }
 }
 
-fn run(options: Options) -> u8 {
+fn run(options: Options) -> Bool {
+  wait = options.wait
   match options.command {
-    :label(folder, labeling) => label_folder(folder.path(), labeling, options.wait)
+    :label(folder, labeling) => commands.label_folder(folder.path(), labeling.label(), wait)
+    :copy_clips(from, to, clips) => commands.copy_clips(from.path(), to.path(), clips, wait)
   }
 }
 
 fn main() -> u8 {
   options = cli.read<Options>("lastcopy") catch e { return cli.report(e) }
-  run(options) catch e {
-    io.report(could_not_start, "lastcopy: {system.unquoted_line("{e}")}")
+  went_well = run(options) catch e {
+    message = match e {
+      Refusal(refusal) => refusal.message
+      io.Error(error) => error.unquoted()
+    }
+
+    return io.report(2, "lastcopy: {system.unquoted_line(message)}")
   }
+
+  if went_well { 0 } else { 1 }
 }

@@ -43,7 +43,7 @@ pub data Setback { at: Size, flaw: Flaw }
 
 pub type Pin {
   pub readonly spot: Spot,
-  pub readonly file: io.File,
+  file: io.File,
   pub readonly metadata: Metadata,  // as it was when the file was opened
   pub readonly location: Location,
 }
@@ -52,6 +52,10 @@ fn Pin.open(spot: Spot) -> Pin {
   file = spot.place.folder.open(spot.path)
   metadata = file_details.metadata_of(file)
   Pin { spot, file, metadata, location: spot.place.label.locate(metadata.device, metadata.inode) }
+}
+
+pub fn Pin.read(self, offset: Int, count: Int) -> List<u8> {
+  @file.read_exact(offset, count) else fail Flaw.changed
 }
 
 // Fails unless the name still leads to this very file, unchanged and finished. A lock doesn't show
@@ -78,7 +82,7 @@ fn Pin.make_durable(self) {
 }
 
 // Runs a step on the spot at this position, which gets the blame if it fails.
-fn blaming<T: Owned>(at: Size, step: fn() -> T fails io.Error | Flaw) -> T {
+pub fn blaming<T: Owned>(at: Size, step: fn() -> T fails io.Error | Flaw) -> T {
   step() catch e {
     match e {
       io.Error(error) => fail Setback { at, flaw: Flaw.of(error) }
@@ -140,7 +144,7 @@ fn confirm_all(pins: [Pin]) {
 
 // The first piece is small, because another take with the same name and size differs at once.
 const first_piece_size = 4096
-const piece_size = 256 * 1024
+pub const piece_size = 256 * 1024
 
 // Reads the clip just once, however many copies there are, since cards are slow.
 fn compare_all(pins: [Pin]) {
@@ -154,15 +158,12 @@ fn compare_all(pins: [Pin]) {
   var offset = 0
   while offset < size {
     count = min(size - offset, if offset == 0 { first_piece_size } else { piece_size })
-    expected = read_piece(pins, 0, offset, count)
+    expected = blaming(0, () => pins[0].read(offset, count))
     for at in 1..pins.size {
-      if read_piece(pins, at, offset, count) != expected { fail Setback { at, flaw: :different } }
+      found = blaming(at, () => pins[at].read(offset, count))
+      if found != expected { fail Setback { at, flaw: :different } }
     }
 
     offset += count
   }
-}
-
-fn read_piece(pins: [Pin], at: Size, offset: Int, count: Int) -> List<u8> {
-  blaming(at, () => pins[at].file.read_exact(offset, count) else fail Flaw.changed)
 }

@@ -1,0 +1,106 @@
+// Copies a clip to a drive. It never replaces a file, and the copy only gets its name once it's
+// whole and on the disk.
+import file_changes { PendingFile, SaveOptions }
+import file_details
+import io
+import system
+import tasks
+import ./pins { Flaw, Pin, Setback, Spot }
+import ./places { Place }
+
+pub data Delivery { path: Text, is_new: Bool }
+
+// Cameras use the same names again after a format, so a clip has a series of names to try.
+fn destination(source: Spot, attempt: Int) -> Text {
+  label = source.place.label
+  if attempt > 1 { return "{label.drive}.{attempt}/{source.path}" }
+  if label.is_card { "{label.drive}/{source.path}" } else { copy source.path }
+}
+
+// In a failure, the source is at 0 and the target at 1.
+pub fn deliver(source: Spot, target: Place, wait: Duration) -> Delivery {
+  var attempt = 1
+  loop {
+    path = destination(source, attempt)
+    match fill_patiently(source, Spot { place: target, path }, wait) {
+      :copied => return Delivery { path, is_new: true }
+      :already_there => return Delivery { path, is_new: false }
+      :taken => attempt += 1
+    }
+  }
+}
+
+type Filling = copied | already_there | taken
+
+// Another copier may be writing this very clip, so wait to see what it leaves.
+fn fill_patiently(source: Spot, target: Spot, wait: Duration) -> Filling {
+  started = Clock.monotonic()
+  loop {
+    return fill(source, target, wait) catch Setback(setback) {
+      is_occupied = setback.at == 1 and setback.flaw is :busy | :unfinished | :failed(:exists)
+      if not is_occupied or Clock.monotonic() - started >= wait { fail setback }
+      if tasks.sleep(50ms) is not :woke { fail setback }
+      continue
+    }
+  }
+}
+
+fn fill(source: Spot, target: Spot, wait: Duration) -> Filling {
+  found = file_details.metadata_in(target.place.folder, target.path) catch e { return blocked(e) }
+  existing = found else {
+    write(source, target, wait) catch io.Error(e) { return blocked(e) }
+    return :copied
+  }
+
+  // In a pool, a hard link may lead to a file that already counts for another drive.
+  may_be_shared = target.place.label.is_pooled and existing.links > 1
+  if existing.kind is not :file or may_be_shared { return :taken }
+
+  _ = pins.verify([source, target], :checking, wait) catch Setback {
+    at: 1,
+    flaw: :different | :dependent,
+  } {
+    return :taken
+  }
+
+  :already_there
+}
+
+// A name is taken if a file or a link stands where one of its folders would go.
+fn blocked(error: io.Error) -> Filling {
+  if error.reason is not :not_folder | :link { fail Setback { at: 1, flaw: Flaw.of(error) } }
+  :taken
+}
+
+// A failure of the source is a Setback, and one of the target is an io.Error.
+fn write(source: Spot, target: Spot, wait: Duration) {
+  spots = [source]
+  pinned = pins.verify(spots, :checking, wait)
+  folder = target.place.folder
+  if target.path.cut_last('/') is (parent, some(_)) { folder.make_folders(parent) }
+
+  options = SaveOptions { mode: 0o666, overwrite: :nothing }
+  file_changes.with_uncommitted_file_in(folder, target.path, options, draft => {
+    fill_draft(draft, pinned.clip()) catch system.FsError(reason) {
+      fail folder.error(target.path, reason)
+    }
+
+    draft.commit()
+  })
+}
+
+fn fill_draft(draft: PendingFile, source: Pin) {
+  size = source.metadata.size
+  for offset in 0..size by pins.piece_size {
+    piece = pins.blaming(0, () => source.read(offset, min(size - offset, pins.piece_size)))
+    draft.file.write_at(offset, piece)
+  }
+
+  pins.blaming(0, () => source.confirm())
+
+  // Editors sort by the time of recording, but a disk that won't take it still holds a good copy.
+  times = source.metadata
+  if FileControl.set_times_in(draft.file, [], times.modified, times.accessed) is :failed(reason) {
+    if reason is not :denied | :unsupported { fail reason }
+  }
+}
