@@ -1,10 +1,12 @@
 // What each command does and prints. Each returns whether all went as the user hoped.
 import io
 import printf
+import ./audits { Audit, Catalog, Finding }
 import ./copier
 import ./labels { Label }
-import ./pins { Spot }
+import ./pins { Purpose, Spot }
 import ./places { Place, Refusal }
+import ./safety { Tally }
 import ./scans
 
 // File names may hold anything, so no line reaches the terminal as it is.
@@ -69,4 +71,97 @@ fn select(inventory: scans.Inventory, paths: [Text], source: Place) -> scans.Inv
 
   wanted = Set.of(paths)
   scans.Inventory { clips: inventory.clips.filter(clip => wanted.has(clip.path)) }
+}
+
+pub fn report_cards(folders: [Path], wait: Duration) -> Bool {
+  var all = List<Place>()
+  for path in folders {
+    places.include(edit all, Place.open(io.Folder.open_to_read(path), wait))
+  }
+
+  if not all.any(place => place.label.is_card) {
+    fail Refusal { message: "none of those folders is labeled as a card" }
+  }
+
+  catalog = Catalog.of(all, all)
+  var are_all_safe = true
+  for place in all {
+    if place.label.is_card and not review(place, all, catalog, :checking, wait) {
+      are_all_safe = false
+    }
+  }
+
+  are_all_safe
+}
+
+// Goes through a folder's clips, and returns whether it's clear.
+fn review(place: Place, all: [Place], catalog: Catalog, purpose: Purpose, wait: Duration) -> Bool {
+  say("{place.describe()}:")
+  var audit = Audit(place, purpose, wait), kept = Set<Text>()
+  for clip in scans.scan(place, all).clips {
+    finding = audit.assess(clip, catalog) catch flaw {
+      if flaw is not :gone {
+        say("  keep {clip.path}: it {flaw.describe()}")
+        kept.add(clip.path)
+      }
+
+      continue
+    }
+
+    if not finding.qualifies {
+      explain_shortfall(clip.path, finding, place, all)
+      kept.add(clip.path)
+    }
+  }
+
+  latest = scans.scan(place, all)
+  unsafe_clips = latest.clips.filter(clip => not audit.covers(clip))
+  for clip in unsafe_clips {
+    if not kept.has(clip.path) {
+      say("  keep {clip.path}: it arrived or changed during the check")
+    }
+  }
+
+  for obstacle in latest.obstacles {
+    say("  keep {place.folder.name_of(obstacle.path)}: it {obstacle.kind.describe()}")
+  }
+
+  is_clear = audit.is_clear(latest)
+  if is_clear {
+    announce_clear(place, latest.clips.size)
+  } else {
+    left = unsafe_clips.size + latest.obstacles.size
+    say("{place.folder.name} is NOT safe to reuse: {left.with_noun("file", "files")} to keep.")
+  }
+
+  is_clear
+}
+
+fn announce_clear(place: Place, clip_count: Int) {
+  reason = if clip_count == 0 { "it has no clips" } else { "{count_clips(clip_count)} verified" }
+  say("{place.folder.name} is safe to reuse: {reason}.")
+}
+
+const most_doubts_shown = 5
+
+fn explain_shortfall(path: Str, finding: Finding, place: Place, all: [Place]) {
+  needed = place.label.rule.describe()
+  say("  keep {path}: verified on {name_drives(finding.tally, all)}, but needs {needed}")
+  for doubt in finding.doubts.first_items(most_doubts_shown) {
+    say("    {doubt.name} {doubt.flaw.describe()}")
+  }
+
+  hidden = finding.doubts.size - most_doubts_shown
+  if hidden > 0 { say("    and {hidden} more of that name didn't count") }
+}
+
+fn name_drives(tally: Tally, all: [Place]) -> Text {
+  if tally.copies.is_empty() { return "no other drive" }
+  names = tally.copies.map(counted => {
+    holder = all.first_where(place => place.location.drive == counted.drive)
+      else panic("every copy was found in one of the places")
+    "{holder.label.drive} ({holder.label.keeper})"
+  })
+
+  names.join(", ")
 }

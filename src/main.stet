@@ -17,6 +17,8 @@ type Command =
   | label(folder: cli.File, Labeling)  // say which drive a folder is on, and who takes it home
   // copy these clips, or all, to a drive
   | copy_clips(from: cli.File, to: cli.File, clips: List<Text>)
+  // say which of these cards are safe to reuse, given these drives
+  | status(folders: List<cli.File>)
 
 type Count = Int where 1 <= it
 
@@ -43,6 +45,7 @@ fn run(options: Options) -> Bool {
   match options.command {
     :label(folder, labeling) => commands.label_folder(folder.path(), labeling.label(), wait)
     :copy_clips(from, to, clips) => commands.copy_clips(from.path(), to.path(), clips, wait)
+    :status(folders) => commands.report_cards(folders.map(folder => folder.path()), wait)
   }
 }
 

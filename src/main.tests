@@ -128,3 +128,80 @@ test "whatever fails, a copy is whole or absent" with scenarios {
     check_all_or_nothing("copy card red")
   })
 }
+
+// Puts a clip in each of the folders, as a program other than ours would.
+fn put(path: Str, contents: Str, folders: [Str]) {
+  for folder in folders { write_file("{folder}/{path}", contents) }
+}
+
+fn expect_lines(command: Str, exit_code: Int, lines: [Str]) {
+  expect run_command(command) == CommandResult { exit_code, stdout: lines.join("\n") + "\n" }
+}
+
+test "a card is safe only when every clip on it qualifies" with scenarios {
+  with_crew(() => {
+    put("1.mov", "one", ["card", "red/day 1", "blue"])
+    put("2.mov", "two", ["card", "red", "green"])
+    expect_lines("status card red green blue", 1, [
+      "card (card A, kept by Cam):",
+      "  keep 2.mov: verified on Red (Ann), Green (Ann), but needs 2 drives and 2 keepers",
+      "card is NOT safe to reuse: 1 file to keep.",
+    ])
+
+    put("2.mov", "two", ["blue"])
+    expect_lines("status card red green blue", 0, [
+      "card (card A, kept by Cam):",
+      "card is safe to reuse: 2 clips verified.",
+    ])
+  })
+}
+
+test "a damaged copy is named, and another is used if there is one" with scenarios {
+  with_crew(() => {
+    put("1.mov", "one", ["card", "green", "blue"])
+    put("1.mov", "onf", ["red"])
+    expect run_command("status card red blue").stdout.contains("red/1.mov has different bytes")
+    expect run_command("status card red green blue").exit_code == 0
+  })
+}
+
+test "two copies on one drive count once" with scenarios {
+  with_crew(() => {
+    put("1.mov", "one", ["card", "red", "red/again"])
+    result = run_command("status card red blue")
+    expect result.exit_code == 1
+    expect result.stdout.contains("red/again/1.mov isn't an independent copy")
+  })
+}
+
+test "two cards don't vouch for each other" with scenarios {
+  with_crew(() => {
+    add_drive("twin", "--drive B --keeper Di --card")
+    put("1.mov", "one", ["card", "twin", "red"])
+    expect run_command("status card twin red").stdout.count("is NOT safe to reuse") == 2
+  })
+}
+
+test "an empty card is safe, unless part of it can't be read" with scenarios {
+  with_crew(() => {
+    expect run_command("status card").stdout.ends_with("card is safe to reuse: it has no clips.\n")
+    write_file("card/DCIM/1.mov", "one")
+    main_host().edit_disk(disk => disk.denied = ["card/DCIM"])
+    expect run_command("status card").stdout.ends_with("NOT safe to reuse: 1 file to keep.\n")
+  })
+}
+
+test "a report needs a card, and a label on every folder" with scenarios {
+  with_crew(() => {
+    write_file("stray/1.mov", "one")
+    expect_refusal("status red blue", "none of those folders is labeled as a card")
+    expect_refusal("status card stray", "stray has no label")
+  })
+}
+
+test "a file's name can't add a line to the report" with scenarios {
+  with_crew(() => {
+    write_file("card/x\ncard is safe to reuse", "one")
+    expect not run_command("status card").stdout.contains("\ncard is safe")
+  })
+}

@@ -105,6 +105,8 @@ pub type Verified {
 
 pub fn Verified.clip(self) -> read Pin { @pins[0] }
 
+pub fn Verified.qualifies(self) -> Bool { @tally.meets(@clip().spot.place.label.rule) }
+
 // Verifies that the spots after the first are copies of it. It waits up to `wait` for each lock.
 pub fn verify(spots: [Spot], purpose: Purpose, wait: Duration) -> Verified {
   require not spots.is_empty()

@@ -1,0 +1,103 @@
+// Finds a clip's copies, verifies enough of them, and keeps track of the clips that qualified.
+import ./pins { Flaw, Purpose, Spot, Verified }
+import ./places { Place }
+import ./safety { Location, Tally }
+import ./scans { Clip, Inventory, Stamp }
+
+// A file with a clip's name and size, which may turn out to be a copy of it.
+data Candidate { place: read Place, path: Text, location: Location }
+
+fn Candidate.spot(self) -> Spot { Spot { place: @place, path: @path } }
+
+// The files on the drives, by name and size, so that a copy is found in whatever folder it's in.
+pub type Catalog { files: Map<(Text, Int), List<Candidate>> }
+
+pub fn Catalog.of(holders: [Place], all: [Place]) -> Catalog {
+  var files = Map<(Text, Int), List<Candidate>>()
+  for place in holders {
+    if place.label.is_card { continue }
+    for clip in scans.scan(place, all).clips {
+      location = place.label.locate(clip.device, clip.inode)
+      files.get_or_insert(key_of(clip), []).push(Candidate { place, path: clip.path, location })
+    }
+  }
+
+  Catalog { files }
+}
+
+fn key_of(clip: Clip) -> (Text, Int) { (scans.file_name(clip.path), clip.stamp.size) }
+
+// The frames of every take may have the same names and size, so the most alike paths come first.
+fn Catalog.candidates(self, clip: Clip) -> List<read Candidate> {
+  var found = List<read Candidate>()
+  for candidate in @files.get(key_of(clip)) else return found { found.push(candidate) }
+  found.sort_by_int(candidate => -shared_ending(candidate.path, clip.path))
+  found
+}
+
+fn shared_ending(a: Str, b: Str) -> Int {
+  var size = 0
+  while size < min(a.size, b.size) and a[a.size - 1 - size] == b[b.size - 1 - size] { size += 1 }
+  size
+}
+
+// A file that looked like a copy, and didn't count.
+pub data Doubt { name: Text, flaw: Flaw }
+
+pub data Finding { qualifies: Bool, tally: Tally, doubts: List<Doubt> }
+
+// The check of one folder.
+pub type Audit { place: read Place, purpose: Purpose, wait: Duration, qualified: Map<Text, Stamp> }
+
+pub fn Audit.new(place: Place, purpose: Purpose, wait: Duration) -> Audit {
+  Audit { place, purpose, wait, qualified: Map() }
+}
+
+// Verifies as many copies as the rule asks for, or as there are. If one has a flaw, it lets go of
+// them all and chooses again. It fails only with a flaw of the clip itself.
+pub fn Audit.assess(edit self, clip: Clip, catalog: Catalog) -> Finding {
+  var candidates = catalog.candidates(clip), doubts = List<Doubt>()
+  var offers = candidates.map(candidate => copy candidate.location)
+  loop {
+    var hoped = Tally(@place.label.locate(clip.device, clip.inode))
+    chosen = hoped.choose(@place.label.rule, offers)
+    var spots: List<Spot> = [Spot { place: @place, path: clip.path }]
+    for at in chosen { spots.push(candidates[at].spot()) }
+
+    verified = pins.verify(spots, @purpose, @wait) catch setback {
+      if setback.at == 0 { fail setback.flaw }
+      doubts.push(Doubt { name: spots[setback.at].name(), flaw: setback.flaw })
+      _ = candidates.remove(chosen[setback.at - 1])
+      _ = offers.remove(chosen[setback.at - 1])
+      continue
+    }
+
+    for at, candidate in candidates {
+      if not chosen.has(at) and not hoped.accepts(candidate.location) {
+        doubts.push(Doubt { name: candidate.spot().name(), flaw: :dependent })
+      }
+    }
+
+    qualifies = verified.qualifies()
+    if qualifies { record(edit @qualified, verified) }
+    return Finding { qualifies, tally: verified.tally, doubts }
+  }
+}
+
+fn record(edit qualified: Map<Text, Stamp>, verified: Verified) {
+  proved require verified.qualifies()
+
+  qualified[verified.clip().spot.path] = Stamp.of(verified.clip().metadata)
+}
+
+pub fn Audit.covers(self, clip: Clip) -> Bool { @qualified.get(clip.path) == clip.stamp }
+
+// `latest` has to be listed after the clips were assessed, so that a new one isn't missed.
+pub fn Audit.is_clear(self, latest: Inventory) -> Bool {
+  // A folder is clear if it holds nothing but clips that qualified, and haven't changed since.
+  claim result
+    == (latest.obstacles.size == 0
+      and every clip in latest.clips { @qualified.get(clip.path) == clip.stamp })
+
+  latest.obstacles.is_empty() and latest.clips.all(clip => @covers(clip))
+}
