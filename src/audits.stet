@@ -54,7 +54,8 @@ pub fn Audit.new(place: Place, purpose: Purpose, wait: Duration) -> Audit {
 }
 
 // Verifies as many copies as the rule asks for, or as there are. If one has a flaw, it lets go of
-// them all and chooses again. It fails only with a flaw of the clip itself.
+// them all and chooses again. It removes a clip that qualifies if that's the audit's purpose, and
+// fails only with a flaw of the clip itself.
 pub fn Audit.assess(edit self, clip: Clip, catalog: Catalog) -> Finding {
   var candidates = catalog.candidates(clip), doubts = List<Doubt>()
   var offers = candidates.map(candidate => copy candidate.location)
@@ -79,7 +80,13 @@ pub fn Audit.assess(edit self, clip: Clip, catalog: Catalog) -> Finding {
     }
 
     qualifies = verified.qualifies()
-    if qualifies { record(edit @qualified, verified) }
+    if qualifies {
+      match @purpose {
+        :checking => record(edit @qualified, verified)
+        :removing => verified.remove_clip() catch e { fail Flaw.unremovable(e.reason) }
+      }
+    }
+
     return Finding { qualifies, tally: verified.tally, doubts }
   }
 }

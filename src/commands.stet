@@ -94,6 +94,16 @@ pub fn report_cards(folders: [Path], wait: Duration) -> Bool {
   are_all_safe
 }
 
+pub fn clear_folder(folder: Path, others: [Path], wait: Duration) -> Bool {
+  var all = List<Place>()
+  places.include(edit all, Place.open(io.Folder.open_to_edit(folder), wait))
+  for path in others {
+    places.include(edit all, Place.open(io.Folder.open_to_read(path), wait))
+  }
+
+  review(all[0], all, Catalog.of(all[1..], all), :removing, wait)
+}
+
 // Goes through a folder's clips, and returns whether it's clear.
 fn review(place: Place, all: [Place], catalog: Catalog, purpose: Purpose, wait: Duration) -> Bool {
   say("{place.describe()}:")
@@ -111,6 +121,8 @@ fn review(place: Place, all: [Place], catalog: Catalog, purpose: Purpose, wait: 
     if not finding.qualifies {
       explain_shortfall(clip.path, finding, place, all)
       kept.add(clip.path)
+    } else if purpose is :removing {
+      say("  removed {clip.path}: verified on {name_drives(finding.tally, all)}")
     }
   }
 
@@ -126,20 +138,21 @@ fn review(place: Place, all: [Place], catalog: Catalog, purpose: Purpose, wait: 
     say("  keep {place.folder.name_of(obstacle.path)}: it {obstacle.kind.describe()}")
   }
 
-  is_clear = audit.is_clear(latest)
-  if is_clear {
-    announce_clear(place, latest.clips.size)
-  } else {
-    left = unsafe_clips.size + latest.obstacles.size
-    say("{place.folder.name} is NOT safe to reuse: {left.with_noun("file", "files")} to keep.")
+  // A drive may hold other folders, so only a card is ever called safe to reuse.
+  goal = if place.label.is_card { "safe to reuse" } else { "clear" }
+  if audit.is_clear(latest) {
+    announce_clear(place, goal, latest.clips.size)
+    return true
   }
 
-  is_clear
+  left = unsafe_clips.size + latest.obstacles.size
+  say("{place.folder.name} is NOT {goal}: {left.with_noun("file", "files")} to keep.")
+  false
 }
 
-fn announce_clear(place: Place, clip_count: Int) {
+fn announce_clear(place: Place, goal: Str, clip_count: Int) {
   reason = if clip_count == 0 { "it has no clips" } else { "{count_clips(clip_count)} verified" }
-  say("{place.folder.name} is safe to reuse: {reason}.")
+  say("{place.folder.name} is {goal}: {reason}.")
 }
 
 const most_doubts_shown = 5

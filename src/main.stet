@@ -19,6 +19,8 @@ type Command =
   | copy_clips(from: cli.File, to: cli.File, clips: List<Text>)
   // say which of these cards are safe to reuse, given these drives
   | status(folders: List<cli.File>)
+  // remove each clip that has enough copies in the other folders
+  | clear(folder: cli.File, others: List<cli.File>)
 
 type Count = Int where 1 <= it
 
@@ -46,6 +48,9 @@ fn run(options: Options) -> Bool {
     :label(folder, labeling) => commands.label_folder(folder.path(), labeling.label(), wait)
     :copy_clips(from, to, clips) => commands.copy_clips(from.path(), to.path(), clips, wait)
     :status(folders) => commands.report_cards(folders.map(folder => folder.path()), wait)
+    :clear(folder, others) => {
+      commands.clear_folder(folder.path(), others.map(other => other.path()), wait)
+    }
   }
 }
 

@@ -205,3 +205,79 @@ test "a file's name can't add a line to the report" with scenarios {
     expect not run_command("status card").stdout.contains("\ncard is safe")
   })
 }
+
+test "clearing removes the clips that qualify, and keeps the rest" with scenarios {
+  with_crew(() => {
+    put("1.mov", "one", ["card", "red", "blue"])
+    put("2.mov", "two", ["card", "red"])
+    expect_lines("clear card red blue", 1, [
+      "card (card A, kept by Cam):",
+      "  removed 1.mov: verified on Red (Ann), Blue (Bo)",
+      "  keep 2.mov: verified on Red (Ann), but needs 2 drives and 2 keepers",
+      "card is NOT safe to reuse: 1 file to keep.",
+    ])
+
+    expect read_file("card/1.mov") is none and read_file("card/2.mov") == "two"
+    expect run_command("copy card blue").exit_code == 0
+    expect run_command("clear card red blue").stdout.ends_with("safe to reuse: it has no clips.\n")
+    expect read_file("card/2.mov") is none and read_file("card/.lastcopy.json") is not none
+  })
+}
+
+test "a drive is cleared only down to the rule" with scenarios {
+  with_crew(() => {
+    put("1.mov", "one", ["card", "red", "green", "blue"])
+    expect run_command("clear blue card red green").exit_code == 1
+    expect run_command("clear red card green blue").stdout
+      .ends_with("red is clear: it has no clips.\n")
+    expect run_command("clear green card red blue").exit_code == 1
+    expect holders("1.mov", "one") == ["green", "blue"]
+  })
+}
+
+fn holders(path: Str, contents: Str) -> List<Text> {
+  drives: List<Text> = ["red", "green", "blue"]
+  drives.filter(drive => read_file("{drive}/{path}") == contents)
+}
+
+test "a folder doesn't vouch for itself" with scenarios {
+  with_crew(() => {
+    expect run_command("label red --drive Red --keeper Ann --copies 1").exit_code == 0
+    put("1.mov", "one", ["red", "red/again"])
+    expect run_command("clear red red ./red").exit_code == 1
+    expect read_file("red/1.mov") == "one" and read_file("red/again/1.mov") == "one"
+  })
+}
+
+test "a weaker rule on one label removes nothing" with scenarios {
+  with_crew(() => {
+    put("1.mov", "one", ["red", "blue"])
+    expect run_command("label red --drive Red --keeper Ann --copies 1").exit_code == 0
+    expect_refusal("clear red blue", "red and blue have different rules")
+  })
+}
+
+// What one drive has under the clip's name.
+table Holding | contents: Str {
+  nothing     | ""
+  good        | "take"
+  damaged     | "tale"
+  cut_short   | "ta"
+}
+
+test "status and clear agree with the spec's rule, whatever the drives hold" with scenarios {
+  (red, green, blue) = (each(Holding.all), each(Holding.all), each(Holding.all))
+  with_crew(() => {
+    put("1.mov", "take", ["card"])
+    for (drive, holding) in [("red", red), ("green", green), ("blue", blue)] {
+      if holding is not :nothing { put("1.mov", holding.contents, [drive]) }
+    }
+
+    is_safe = (red is :good or green is :good) and blue is :good
+    before = main_host().edit_disk(disk => copy disk.files)
+    expect (run_command("status card red green blue").exit_code == 0) == is_safe
+    expect main_host().edit_disk(disk => disk.files == before)
+    expect (run_command("clear card red green blue").exit_code == 0) == is_safe
+    expect (read_file("card/1.mov") is none) == is_safe
+  })
+}

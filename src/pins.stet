@@ -16,7 +16,15 @@ pub data Spot { place: read Place, path: Str }
 pub fn Spot.name(self) -> Text { @place.folder.name_of(@path) }
 
 // Why a file can't be relied on.
-pub type Flaw = gone | busy | unfinished | changed | different | dependent | failed(FsError)
+pub type Flaw =
+  | gone
+  | busy
+  | unfinished
+  | changed
+  | different
+  | dependent
+  | failed(FsError)
+  | unremovable(FsError)
 
 pub fn Flaw.of(error: io.Error) -> Flaw {
   match error.reason {
@@ -35,6 +43,7 @@ pub fn Flaw.describe(self) -> Text {
     :different => "has different bytes"
     :dependent => "isn't an independent copy"
     :failed(reason) => "can't be used: {reason}"
+    :unremovable(reason) => "couldn't be removed: {reason}"
   }
 }
 
@@ -97,7 +106,7 @@ pub type Purpose = checking | removing
 pub type Verified {
   pub readonly pins: List<Pin>,  // the clip, and then its copies
   pub readonly tally: Tally,
-  purpose: Purpose,
+  pub readonly purpose: Purpose,
 }
   // The files that count toward the rule are the very ones that are pinned.
   claim @pins.size == @tally.copies.size + 1 and @pins[0].location == @tally.clip
@@ -107,9 +116,18 @@ pub fn Verified.clip(self) -> read Pin { @pins[0] }
 
 pub fn Verified.qualifies(self) -> Bool { @tally.meets(@clip().spot.place.label.rule) }
 
+// Removes the clip. Its copies stay pinned until the removal is on the disk.
+pub fn Verified.remove_clip(self) {
+  proved require @purpose is :removing and @qualifies()
+
+  spot = @clip().spot
+  spot.place.folder.remove(spot.path)
+}
+
 // Verifies that the spots after the first are copies of it. It waits up to `wait` for each lock.
 pub fn verify(spots: [Spot], purpose: Purpose, wait: Duration) -> Verified {
   require not spots.is_empty()
+  claim if succeeds { result.purpose == purpose }
 
   var pins = List<Pin>()
   for at, spot in spots {
