@@ -145,6 +145,8 @@ test "a card is safe only when every clip on it qualifies" with scenarios {
     expect_lines("status card red green blue", 1, [
       "card (card A, kept by Cam):",
       "  keep 2.mov: verified on Red (Ann), Green (Ann), but needs 2 drives and 2 keepers",
+      "    copy it to blue",
+      "  Still to do: copy 1 clip (3 B) to blue (drive Blue, kept by Bo).",
       "card is NOT safe to reuse: 1 file to keep.",
     ])
 
@@ -214,6 +216,8 @@ test "clearing removes the clips that qualify, and keeps the rest" with scenario
       "card (card A, kept by Cam):",
       "  removed 1.mov: verified on Red (Ann), Blue (Bo)",
       "  keep 2.mov: verified on Red (Ann), but needs 2 drives and 2 keepers",
+      "    copy it to blue",
+      "  Still to do: copy 1 clip (3 B) to blue (drive Blue, kept by Bo).",
       "card is NOT safe to reuse: 1 file to keep.",
     ])
 
@@ -279,5 +283,41 @@ test "status and clear agree with the spec's rule, whatever the drives hold" wit
     expect main_host().edit_disk(disk => disk.files == before)
     expect (run_command("clear card red green blue").exit_code == 0) == is_safe
     expect (read_file("card/1.mov") is none) == is_safe
+  })
+}
+
+test "making the copies that a report asks for frees the cards" with scenarios {
+  with_crew(() => {
+    add_drive("second", "--drive B --keeper Di --card")
+    put("1.mov", "one", ["card"])
+    put("2.mov", "two", ["card", "blue"])
+    put("3.mov", "three", ["second", "red", "blue"])
+    expect_lines("status card second red green blue", 1, [
+      "card (card A, kept by Cam):",
+      "  keep 1.mov: verified on no other drive, but needs 2 drives and 2 keepers",
+      "    copy it to red and blue",
+      "  keep 2.mov: verified on Blue (Bo), but needs 2 drives and 2 keepers",
+      "    copy it to red",
+      "  Still to do: copy 2 clips (6 B) to red (drive Red, kept by Ann).",
+      "  Still to do: copy 1 clip (3 B) to blue (drive Blue, kept by Bo).",
+      "card is NOT safe to reuse: 2 files to keep.",
+      "second (card B, kept by Di):",
+      "second is safe to reuse: 1 clip verified.",
+    ])
+
+    expect run_command("copy card red").exit_code == 0
+    expect run_command("copy card blue 1.mov").exit_code == 0
+    expect run_command("status card second red green blue").exit_code == 0
+  })
+}
+
+test "a report says when the drives at hand aren't enough" with scenarios {
+  with_crew(() => {
+    put("1.mov", "x".repeat(5_000), ["card", "red"])
+    expect run_command("status card red green").stdout
+      .contains("copy it to 1 more drive, with 1 new keeper\n")
+    main_host().edit_disk(disk => disk.free_bytes = 100)
+    expect run_command("status card red blue").stdout
+      .contains("Still to do: find more drives with room for 1 clip (5.0 kB).")
   })
 }

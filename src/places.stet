@@ -33,6 +33,11 @@ pub fn Place.open(take folder: io.Folder, wait: Duration) -> Place {
 
 pub fn Place.describe(self) -> Text { "{@folder.name} ({@label.describe()})" }
 
+// Returns the free bytes on the folder's disk, if it says.
+pub fn Place.room(self) -> Int? {
+  if Disk.free_space(@folder.handle) is :ok(bytes) { bytes } else { none }
+}
+
 // Adds a place to a command's list, unless it's there already under any name.
 pub fn include(edit places: List<Place>, take place: Place) {
   here = place.location

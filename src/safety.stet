@@ -77,7 +77,7 @@ pub fn Tally.meets(self, rule: Rule) -> Bool {
 }
 
 // Counts as few of the offers as will meet the rule, or as bring it closer if it can't be met, and
-// returns their positions. It prefers those that come first.
+// returns their positions. It prefers those that come first, and lists new keepers before the rest.
 pub fn Tally.choose(edit self, rule: Rule, offers: [Location]) -> List<Size> {
   var chosen = List<Size>()
 

@@ -1,0 +1,142 @@
+// Goes through a folder's clips for `status` or `clear`, and tells the user about them.
+import printf
+import ./advice { Advice, Destination }
+import ./audits { Audit, Catalog, Finding }
+import ./output { count_clips, say }
+import ./pins { Purpose }
+import ./places { Place }
+import ./safety { Tally }
+import ./scans { Clip }
+
+const most_doubts_shown = 5
+
+// `destinations` has one item for each of `all`.
+pub type Review { all: [Place], catalog: Catalog, destinations: List<Destination>, wait: Duration }
+
+pub fn Review.new(all: [Place], take catalog: Catalog, wait: Duration) -> Review {
+  destinations = all.map(place => Destination { location: place.location, room: place.room() })
+  Review { all, catalog, destinations, wait }
+}
+
+// Returns whether the folder is clear.
+pub fn Review.go_through(edit self, place: Place, purpose: Purpose) -> Bool {
+  say("{place.describe()}:")
+  var audit = Audit(place, purpose, @wait), kept = Set<Text>(), chores = Chores(@all.size)
+  for clip in scans.scan(place, @all).clips {
+    finding = audit.assess(clip, @catalog) catch flaw {
+      if flaw is not :gone {
+        say("  keep {clip.path}: it {flaw.describe()}")
+        kept.add(clip.path)
+      }
+
+      continue
+    }
+
+    if not finding.qualifies {
+      remedy = advice.advise(edit @destinations, place.label.rule, finding.tally, clip.stamp.size)
+      @explain_shortfall(place, clip, finding, remedy)
+      chores.add(remedy, clip.stamp.size)
+      kept.add(clip.path)
+    } else if purpose is :removing {
+      say("  removed {clip.path}: verified on {@name_drives(finding.tally)}")
+    }
+  }
+
+  latest = scans.scan(place, @all)
+  unsafe_clips = latest.clips.filter(clip => not audit.covers(clip))
+  for clip in unsafe_clips {
+    if not kept.has(clip.path) {
+      say("  keep {clip.path}: it arrived or changed during the check")
+    }
+  }
+
+  for obstacle in latest.obstacles {
+    say("  keep {place.folder.name_of(obstacle.path)}: it {obstacle.kind.describe()}")
+  }
+
+  // A drive may hold other folders, so only a card is ever called safe to reuse.
+  goal = if place.label.is_card { "safe to reuse" } else { "clear" }
+  if audit.is_clear(latest) {
+    announce_clear(place, goal, latest.clips.size)
+    return true
+  }
+
+  chores.list(@all)
+  left = unsafe_clips.size + latest.obstacles.size
+  say("{place.folder.name} is NOT {goal}: {left.with_noun("file", "files")} to keep.")
+  false
+}
+
+fn announce_clear(place: Place, goal: Str, clip_count: Int) {
+  reason = if clip_count == 0 { "it has no clips" } else { "{count_clips(clip_count)} verified" }
+  say("{place.folder.name} is {goal}: {reason}.")
+}
+
+fn Review.explain_shortfall(self, place: Place, clip: Clip, finding: Finding, remedy: Advice) {
+  needed = place.label.rule.describe()
+  say("  keep {clip.path}: verified on {@name_drives(finding.tally)}, but needs {needed}")
+  for doubt in finding.doubts.first_items(most_doubts_shown) {
+    say("    {doubt.name} {doubt.flaw.describe()}")
+  }
+
+  hidden = finding.doubts.size - most_doubts_shown
+  if hidden > 0 { say("    and {hidden} more of that name didn't count") }
+
+  var targets = remedy.targets.map(at => copy @all[at].folder.name)
+  if remedy.more_drives > 0 {
+    var more = remedy.more_drives.with_noun("more drive", "more drives")
+    if remedy.more_keepers > 0 {
+      more += ", with {remedy.more_keepers.with_noun("new keeper", "new keepers")}"
+    }
+
+    targets.push(more)
+  }
+
+  say("    copy it to {targets.join(" and ")}")
+}
+
+fn Review.name_drives(self, tally: Tally) -> Text {
+  if tally.copies.is_empty() { return "no other drive" }
+  names = tally.copies.map(counted => {
+    holder = @all.first_where(place => place.location.drive == counted.drive)
+      else panic("every copy was found in one of the places")
+    "{holder.label.drive} ({holder.label.keeper})"
+  })
+
+  names.join(", ")
+}
+
+type Load { clips: Int = 0, bytes: Int = 0 }
+
+fn Load.add(edit self, size: Int) {
+  @clips += 1
+  @bytes = @bytes.saturating_add(size)  // A damaged disk can report any size.
+}
+
+fn Load.describe(self) -> Text {
+  "{count_clips(@clips)} ({printf.format_size(@bytes, :decimal)})"
+}
+
+// The copies that would free one folder: a load for each place, and one that they can't take.
+type Chores { by_place: List<Load>, elsewhere: Load }
+
+fn Chores.new(place_count: Size) -> Chores {
+  Chores { by_place: List.filled(place_count, Load {}), elsewhere: Load {} }
+}
+
+fn Chores.add(edit self, remedy: Advice, size: Int) {
+  for at in remedy.targets { @by_place[at].add(size) }
+  if remedy.more_drives > 0 { @elsewhere.add(size) }
+}
+
+fn Chores.list(self, all: [Place]) {
+  for at, load in @by_place {
+    if load.clips > 0 {
+      say("  Still to do: copy {load.describe()} to {all[at].describe()}.")
+    }
+  }
+
+  if @elsewhere.clips > 0 {
+    say("  Still to do: find more drives with room for {@elsewhere.describe()}.")
+  }
+}
