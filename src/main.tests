@@ -1,6 +1,8 @@
 // These tests run the real main on a simulated machine.
+import sim
+import tasks
 import server/scenarios {
-  CommandResult, check_all_or_nothing, main_host, read_file, run_command, write_file,
+  CommandResult, check_all_or_nothing, main_host, power_loss, read_file, run_command, write_file,
 }
 
 // Each folder is a mount of its own.
@@ -319,5 +321,112 @@ test "a report says when the drives at hand aren't enough" with scenarios {
     main_host().edit_disk(disk => disk.free_bytes = 100)
     expect run_command("status card red blue").stdout
       .contains("Still to do: find more drives with room for 1 clip (5.0 kB).")
+  })
+}
+
+// Any one of the three copies may go, but not two.
+fn with_one_spare_copy(scene: fn()) {
+  with_crew(() => {
+    expect run_command("label green --drive Green --keeper Di").exit_code == 0
+    put("1.mov", "one", ["red", "green", "blue"])
+    scene()
+  })
+}
+
+const cleaners: List<Text> = [
+  "clear red green blue",
+  "clear green blue red",
+  "clear blue red green",
+]
+
+test "of two cleaners, exactly one removes the spare copy, wherever the first is paused"
+    with scenarios {
+  with_one_spare_copy(() => {
+    var operation = 1
+    loop {
+      put("1.mov", "one", ["red", "green", "blue"])
+      (first, second) = sim.pause_at_file_operation(
+        operation,
+        1s,
+        () => run_command(cleaners[0]),
+        _ => run_command(cleaners[1]),
+      )
+
+      expect holders("1.mov", "one").size == 2
+      expect first.exit_code + (second else break).exit_code == 1
+      operation += 1
+    }
+
+    expect operation > 30
+  })
+}
+
+test "of three cleaners at once, exactly one removes the spare copy" with scenarios {
+  with_one_spare_copy(() => {
+    results = simulate(only: [], () => tasks.map(cleaners, command => run_command(command)))
+    expect results.map(result => result.exit_code).sorted() == [0, 1, 1]
+    expect holders("1.mov", "one").size == 2
+  })
+}
+
+test "whatever fails, three cleaners leave the copies that the rule asks for" with scenarios {
+  with_one_spare_copy(() => {
+    _ = simulate(() => tasks.map(cleaners, command => run_command(command)))
+    power_loss()
+    expect holders("1.mov", "one").size >= 2
+  })
+}
+
+test "two copiers of one card make one copy" with scenarios {
+  with_crew(() => {
+    put("1.mov", "one", ["card"])
+    results = simulate(only: [], () => tasks.map_index(2, _ => run_command("copy card red")))
+    expect results.all(result => result.exit_code == 0)
+    expect results.count(result => result.stdout.contains("1 clip copied")) == 1
+    expect read_file("red/A/1.mov") == "one" and read_file("red/A.2/1.mov") is none
+  })
+}
+
+test "whatever fails, a cleaner beside the copiers waits for whole copies" with scenarios {
+  with_crew(() => {
+    footage = "x".repeat(5_000)
+    put("1.mov", footage, ["card"])
+    jobs: List<Text> = ["copy card red", "copy card blue"]
+    simulate(() => {
+      _ = tasks.all(
+        () => tasks.map(jobs, job => run_command(job)),
+        () => for _ in 0..3 { _ = run_command("clear card red blue") },
+      )
+    })
+
+    power_loss()
+    expect read_file("card/1.mov") == footage or holders("A/1.mov", footage) == ["red", "blue"]
+  })
+}
+
+test "copies that were only in memory survive a power cut once the card is called safe"
+    with scenarios {
+  with_crew(() => {
+    put("1.mov", "one", ["card"])
+    main_host().run_function(
+      () => for drive in ["red", "blue"] {
+        io.make_folders("./{drive}/day/one", durable: false)
+        io.save("./{drive}/day/one/1.mov", "one", durable: false)
+      }
+    )
+
+    expect run_command(each("status card red blue", "clear card red blue")).exit_code == 0
+    main_host().edit_disk(disk => disk.restart(0))
+    expect holders("day/one/1.mov", "one") == ["red", "blue"]
+  })
+}
+
+test "whatever fails, clearing can be run again" with scenarios {
+  with_crew(() => {
+    put("DCIM/1.mov", "one", ["card", "red", "blue"])
+
+    // A second run can't sync a removal that it never saw. A power cut may then bring the clip
+    // back, which loses nothing.
+    check_all_or_nothing("clear card red blue", second_run_lasts: false)
   })
 }

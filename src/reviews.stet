@@ -62,7 +62,8 @@ pub fn Review.go_through(edit self, place: Place, purpose: Purpose) -> Bool {
   }
 
   chores.list(@all)
-  left = unsafe_clips.size + latest.obstacles.size
+  left =
+    Set.of(unsafe_clips.map(clip => copy clip.path)).union(audit.stuck).size + latest.obstacles.size
   say("{place.folder.name} is NOT {goal}: {left.with_noun("file", "files")} to keep.")
   false
 }
