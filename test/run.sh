@@ -26,3 +26,58 @@ mkdir card red blue
 expect_exit 0 label card --drive A --keeper Cam --pooled --card
 expect_exit 0 label red --drive Red --keeper Ann --pooled
 expect_exit 0 label blue --drive Blue --keeper Bo --pooled
+
+mkdir card/DCIM
+head -c 3000000 /dev/urandom > card/DCIM/1.mov
+chmod 444 card/DCIM/1.mov
+touch -d 2020-01-01 card/DCIM/1.mov
+expect_exit 1 status card red blue
+expect_text 'copy it to red and blue'
+
+expect_exit 0 copy card red
+cmp card/DCIM/1.mov red/A/DCIM/1.mov
+[ "$(stat -c %Y card/DCIM/1.mov)" = "$(stat -c %Y red/A/DCIM/1.mov)" ]
+
+# A hard link, a symbolic link and half a copy are all useless.
+mkdir -p blue/A/DCIM blue/symlink blue/half
+ln red/A/DCIM/1.mov blue/A/DCIM/1.mov
+ln -s ../../card/DCIM/1.mov blue/symlink/1.mov
+head -c 1500000 card/DCIM/1.mov > blue/half/1.mov
+expect_exit 1 clear card red blue
+expect_text "blue/A/DCIM/1.mov isn't an independent copy"
+
+expect_exit 0 copy card blue
+expect_text 'to blue/A.2/DCIM/1.mov'
+expect_exit 0 status card red blue
+expect_text 'card is safe to reuse: 1 clip verified.'
+rm blue/A/DCIM/1.mov
+
+# Nor does a copy count while it's open for writing, or while another program has locked it.
+exec 3>> blue/A.2/DCIM/1.mov
+expect_exit 1 clear card red blue
+expect_text 'is still being written'
+flock 3
+expect_exit 1 --wait 100ms clear card red blue
+expect_text 'is in use by someone else'
+exec 3>&-
+
+# A name needn't be UTF-8, and a pipe is neither read nor overlooked.
+odd_name=$(printf 'caf\351.mov')
+echo take > "card/$odd_name"
+mkfifo card/pipe
+expect_exit 1 copy card red
+expect_exit 1 copy card blue
+expect_exit 1 clear card red blue
+expect_text "card/pipe: it isn't a regular file"
+[ ! -e card/DCIM/1.mov ]
+[ ! -e "card/$odd_name" ]
+[ -e "red/A/$odd_name" ]
+
+rm card/pipe
+expect_exit 0 clear card red blue
+expect_text 'card is safe to reuse'
+
+# Without --pooled, Linux's word goes against the label's.
+expect_exit 0 label blue --drive Blue --keeper Bo
+expect_exit 2 clear card red blue
+expect_text 'one device'
