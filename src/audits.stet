@@ -49,7 +49,7 @@ pub data Finding { qualifies: Bool, tally: Tally, doubts: List<Doubt> }
 // The check of one folder.
 pub type Audit {
   place: read Place,
-  purpose: Purpose,
+  pub readonly purpose: Purpose,
   wait: Duration,
   qualified: Map<Text, Stamp> = Map(),
   pub readonly stuck: Set<Text> = Set(),  // their removal failed, though their names may be gone
@@ -63,6 +63,9 @@ pub fn Audit.new(place: Place, purpose: Purpose, wait: Duration) -> Audit {
 // them all and chooses again. It removes a clip that qualifies if that's the audit's purpose, and
 // fails only with a flaw of the clip itself.
 pub fn Audit.assess(edit self, clip: Clip, catalog: Catalog) -> Finding {
+  claim @purpose == old @purpose
+  claim before Verified.remove_clip(_) { old @purpose is :removing }
+
   var candidates = catalog.candidates(clip), doubts = List<Doubt>()
   var offers = candidates.map(candidate => copy candidate.location)
   loop {

@@ -69,6 +69,10 @@ fn select(inventory: scans.Inventory, paths: [Text], source: Place) -> scans.Inv
 }
 
 pub fn report_cards(folders: [Path], wait: Duration) -> Bool {
+  // A report only reads, locks and syncs.
+  claim pins.Verified.remove_clip never called
+  claim never uses files except [files.read, io.Folder.lock, pins.verify, pins.Verified.remove_clip]
+
   var all = List<Place>()
   for path in folders {
     places.include(edit all, Place.open(io.Folder.open_to_read(path), wait))

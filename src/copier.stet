@@ -74,6 +74,19 @@ fn blocked(error: io.Error) -> Filling {
 
 // A failure of the source is a Setback, and one of the target is an io.Error.
 fn write(source: Spot, target: Spot, wait: Duration) {
+  // The copy may not replace anything, and only gets its name after it was filled without a
+  // failure.
+  claim before file_changes.with_uncommitted_file_in(_, _, how, _) { how.overwrite is :nothing }
+  claim before PendingFile.commit(_) { fill_draft returned _ }
+  claim never uses files except [
+    files.read,
+    pins.verify,
+    io.Folder.make_folders,
+    file_changes.with_uncommitted_file_in,
+    fill_draft,
+    PendingFile.commit,
+  ]
+
   spots = [source]
   pinned = pins.verify(spots, :checking, wait)
   folder = target.place.folder

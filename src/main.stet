@@ -3,9 +3,23 @@ import cli
 import io
 import system
 import ./commands
+import ./copier
 import ./labels { Label, Name }
+import ./pins
 import ./places { Refusal }
 import ./safety { Rule }
+
+// A file is only removed by `remove_clip`, whose callers have to prove that the rule is met.
+// Nothing else changes a disk, apart from saving a label and making a copy.
+claim never uses files except [
+  files.read,
+  io.Folder.open_to_edit,
+  io.Folder.lock,
+  pins.verify,
+  pins.Verified.remove_clip,
+  places.save_label,
+  copier.write,
+]
 
 // Copies and clears film footage, and never removes the last good copy.
 data Options {

@@ -128,6 +128,14 @@ pub fn Verified.remove_clip(self) {
 pub fn verify(spots: [Spot], purpose: Purpose, wait: Duration) -> Verified {
   require not spots.is_empty()
   claim if succeeds { result.purpose == purpose }
+  claim never uses files except [files.read, io.File.lock, io.File.sync, io.Folder.sync]
+
+  // The bytes are compared under the locks, and the names are checked again afterward.
+  claim before compare_all(_) { lock_all returned _ }
+  claim if succeeds { compare_all returned _ }
+  claim if succeeds {
+    after compare_all(_) returned _ { confirm_all returned _ }
+  }
 
   var pins = List<Pin>()
   for at, spot in spots {

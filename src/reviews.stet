@@ -20,9 +20,17 @@ pub fn Review.new(all: [Place], take catalog: Catalog, wait: Duration) -> Review
 
 // Returns whether the folder is clear.
 pub fn Review.go_through(edit self, place: Place, purpose: Purpose) -> Bool {
+  claim before pins.Verified.remove_clip(_) { purpose is :removing }
+
+  // A folder is only announced as clear, or reported so, if its audit says that it is.
+  claim before announce_clear(_, _, _) { last Audit.is_clear returned true }
+  claim if succeeds and result { last Audit.is_clear returned true }
+
   say("{place.describe()}:")
   var audit = Audit(place, purpose, @wait), kept = Set<Text>(), chores = Chores(@all.size)
   for clip in scans.scan(place, @all).clips {
+    invariant audit.purpose == purpose
+
     finding = audit.assess(clip, @catalog) catch flaw {
       if flaw is not :gone {
         say("  keep {clip.path}: it {flaw.describe()}")
