@@ -176,22 +176,74 @@ pub const piece_size = 256 * 1024
 
 // Reads the clip just once, however many copies there are, since cards are slow.
 fn compare_all(pins: [Pin]) {
-  size = pins[0].metadata.size
-  for at, pin in pins {
-    if pin.metadata.size != size { fail Setback { at, flaw: :different } }
+  require not pins.is_empty()
+  claim never uses files except [files.read]
+
+  // If no file changes meanwhile, each copy holds exactly the clip's bytes.
+  claim if succeeds {
+    every at in 1..pins.size {
+      every clip: List<u8> {
+        every other: List<u8> {
+          if io.holds(pins[0].file.name, clip) and io.holds(pins[at].file.name, other) {
+            clip == other
+          }
+        }
+      }
+    }
   }
 
   if pins.size == 1 { return }
 
+  size = blaming(0, () => pins[0].file.size())
+  for at in 1..pins.size {
+    invariant every k in 0..at { has_size(pins[k], size) }
+
+    if blaming(at, () => pins[at].file.size()) != size { fail Setback { at, flaw: :different } }
+  }
+
   var offset = 0
   while offset < size {
+    invariant 0 <= offset <= size
+    invariant every k in 0..pins.size { has_size(pins[k], size) }
+    invariant every k in 1..pins.size { start_alike(pins[0], pins[k], offset) }
+
     count = min(size - offset, if offset == 0 { first_piece_size } else { piece_size })
     expected = blaming(0, () => pins[0].read(offset, count))
     for at in 1..pins.size {
+      invariant every k in 0..pins.size { has_size(pins[k], size) }
+      invariant every k in 1..pins.size { start_alike(pins[0], pins[k], offset) }
+      invariant every k in 0..at { has_piece(pins[k], offset, expected) }
+
       found = blaming(at, () => pins[at].read(offset, count))
       if found != expected { fail Setback { at, flaw: :different } }
     }
 
     offset += count
+  }
+}
+
+spec fn has_size(pin: Pin, size: Int) -> Bool {
+  every contents: List<u8> {
+    if io.holds(pin.file.name, contents) { contents.size == size }
+  }
+}
+
+spec fn has_piece(pin: Pin, offset: Int, piece: [u8]) -> Bool {
+  every contents: List<u8> {
+    if io.holds(pin.file.name, contents) {
+      0 <= offset
+        and offset + piece.size <= contents.size
+        and contents[offset..offset + piece.size] == piece
+    }
+  }
+}
+
+spec fn start_alike(a: Pin, b: Pin, size: Int) -> Bool {
+  every first: List<u8> {
+    every second: List<u8> {
+      if io.holds(a.file.name, first) and io.holds(b.file.name, second) {
+        0 <= size <= min(first.size, second.size) and first[..size] == second[..size]
+      }
+    }
   }
 }
