@@ -430,3 +430,29 @@ test "whatever fails, clearing can be run again" with scenarios {
     check_all_or_nothing("clear card red blue", second_run_lasts: false)
   })
 }
+
+test "a folder that was just made survives a power cut once it's labeled" with scenarios {
+  with_crew(() => {
+    main_host().run_function(() => io.make_folders("red/shoot", durable: false))
+    expect run_command("label red/shoot --drive Red --keeper Ann").exit_code == 0
+    main_host().edit_disk(disk => disk.restart(0))
+    expect read_file("red/shoot/.lastcopy.json") is not none
+  })
+}
+
+test "it works on disks as plain as a card's, but not on one without locks" with scenarios {
+  with_crew(() => {
+    main_host().edit_disk(disk => {
+      (disk.supports_links, disk.can_sync_folders, disk.fixed_mode) = (false, false, 0o755)
+    })
+
+    put("DCIM/1.mov", "one", ["card"])
+    for job in ["copy card red", "copy card blue", "status card red blue"] {
+      expect run_command(job).exit_code == 0
+    }
+
+    main_host().edit_disk(disk => disk.has_flock = false)
+    expect_refusal("clear card red blue", "card")
+    expect read_file("card/DCIM/1.mov") == "one"
+  })
+}

@@ -56,5 +56,8 @@ pub fn include(edit places: List<Place>, take place: Place) {
 pub fn save_label(path: Path, label: Label, wait: Duration) {
   folder = io.Folder.open_to_edit(path)
   _lock = folder.lock(wait)
+
+  // It exists, but this makes its name durable, and every copy relies on that.
+  io.make_folders(path)
   folder.save(labels.file_name, "{json.encode(label)}\n")
 }
