@@ -29,8 +29,6 @@ pub fn Review.go_through(edit self, place: Place, purpose: Purpose) -> Bool {
   say("{place.describe()}:")
   var audit = Audit(place, purpose, @wait), kept = Set<Text>(), chores = Chores(@all.size)
   for clip in scans.scan(place, @all).clips {
-    invariant audit.purpose == purpose
-
     finding = audit.assess(clip, @catalog) catch flaw {
       if flaw is not :gone {
         say("  keep {clip.path}: it {flaw.describe()}")

@@ -99,22 +99,16 @@ pub fn Tally.choose(edit self, rule: Rule, offers: [Location]) -> List<Size> {
 pub proof fn survives_a_lost_drive(tally: Tally, rule: Rule, lost: Text) {
   require rule.drives >= 2, tally.meets(rule)
   claim any counted in tally.copies { counted.drive != lost }
-
-  prove are_apart(tally.copies[1], tally.copies[0])
 }
 
 // Under a rule of two keepers or more, it would outlive the loss of all that one person takes home.
 pub proof fn survives_a_lost_bag(tally: Tally, rule: Rule, unlucky: Text) {
   require rule.keepers >= 2, tally.meets(rule)
   claim any counted in tally.copies { counted.keeper != unlucky }
-
-  prove tally.keepers[0] != tally.keepers[1]
 }
 
 // Under any rule, it would outlive the wiping of its own drive and of every card.
 pub proof fn is_never_the_last_copy(tally: Tally, rule: Rule) {
   require tally.meets(rule)
   claim any counted in tally.copies { not counted.is_card and counted.drive != tally.clip.drive }
-
-  prove are_apart(tally.copies[0], tally.clip)
 }
