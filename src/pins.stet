@@ -114,7 +114,13 @@ pub type Verified {
 
 pub fn Verified.clip(self) -> read Pin { @pins[0] }
 
-pub fn Verified.qualifies(self) -> Bool { @tally.meets(@clip().spot.place.label.rule) }
+pub fn Verified.qualifies(self) -> Bool {
+  // The rule is the one on the clip's own folder, and the clip isn't one of its own copies.
+  spec rule = @pins[0].spot.place.label.rule
+  claim result == (@pins.size - 1 >= rule.drives and @tally.keepers.size >= rule.keepers)
+
+  @tally.meets(@clip().spot.place.label.rule)
+}
 
 // Removes the clip. Its copies stay pinned until the removal is on the disk.
 pub fn Verified.remove_clip(self) {
