@@ -81,3 +81,11 @@ expect_text 'card is safe to reuse'
 expect_exit 0 label blue --drive Blue --keeper Bo
 expect_exit 2 clear card red blue
 expect_text 'one device'
+
+# A copier that the system stops partway leaves no clip, and nothing is left over after the next.
+head -c 3000000 /dev/urandom > card/2.mov
+if (ulimit -c 0; ulimit -f 100; exec "$PROGRAM" copy card red) > out 2>&1; then exit 1; fi
+[ ! -e red/A/2.mov ]
+expect_exit 0 copy card red
+cmp card/2.mov red/A/2.mov
+[ -z "$(ls -A red/A | grep '^\.')" ]
