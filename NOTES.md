@@ -4,6 +4,7 @@
 - **What is the rule?** The spec gives no numbers. A crew chooses how many drives a clip needs and how many people have to keep them, and both default to 2.
 - **May a card hold one of the required copies?** We say no, since a camera can format a card without asking.
 - **What is a clip?** We take every regular file, sidecars and hidden files too, since formatting a card loses those as well.
+- **What if the labels say two drives, and Linux says one device?** We believe Linux and refuse, unless both labels say `--pooled`.
 
 ## What must always hold
 1. A clip is only removed while enough other copies are locked and have its exact bytes, however many people are clearing at once.
@@ -12,3 +13,19 @@
 4. A card is only called safe to reuse when every clip on it qualifies.
 5. Copying never overwrites footage, and never leaves part of a clip under a clip's name.
 6. Asking for a report never changes anything.
+
+## Other rules
+- All the folders in a command have to carry the same rule, and folders on one drive the same keeper, or it's refused. To change the rule, label each folder again.
+- A label is the file .lastcopy.json. `clear` leaves it and the empty folders, but formatting a card removes it.
+- Labeling waits for the commands that are using the folder.
+- Names of drives and keepers ignore case and spaces at their ends. They can't be blank, start with a dot, or contain a slash or a control character.
+- A copy has the clip's file name, and may be anywhere below a labeled folder. A renamed file isn't found.
+- A copy on the drive that's being cleared doesn't count, even in another folder.
+- A card's clips are copied to DRIVE/PATH, where DRIVE is the card's name, and a drive's to PATH. If something else has that name, they go to DRIVE.2/PATH, then DRIVE.3/PATH and so on. They keep their modification times where the disk allows.
+- `copy` doesn't read back what it wrote. `status` and `clear` do the verifying.
+- `copy` refuses a card, or the source's own drive, as its target. In a pooled folder, it doesn't take a file with several hard links for a copy that's already there.
+- A clip that's open for writing is neither copied nor removed. Linux only tells that of the user's own files, or to root, and the others are judged by their bytes and times.
+- A link, a pipe, a mount, anything unreadable, or a copy in progress or left by a killed copier keeps a folder from being clear. Copying that clip again removes the leftover.
+- A subfolder is left alone, and keeps its parent from being clear, if it's named in the command too, or has a label that's damaged or has another rule. Any other label there is ignored, since `cp -r` brings a card's along.
+- The advice prefers the folders that were named first, among those with room.
+- If `clear` is interrupted and the power then fails, a removed clip may come back.
