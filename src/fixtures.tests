@@ -8,7 +8,7 @@ import ./safety { Rule }
 // Each folder is a mount of its own.
 pub fn disk_with_drives() -> FakeDisk {
   var disk = FakeDisk.new()
-  for folder in ["card", "red", "blue"] {
+  for folder in ["card", "red", "blue", "green", "gold"] {
     disk.folders[folder] = true
     disk.mount(folder)
   }

@@ -21,6 +21,12 @@ claim never uses files except [
   copier.write,
 ]
 
+// Every removal rests on the locks and checks of `verify`. A `Verified` can't be copied, and holds
+// those locks for as long as it exists.
+claim before pins.Verified.remove_clip(verified) {
+  any pins.verify returned made { identical(made, verified) }
+}
+
 // Copies and clears film footage, and never removes the last good copy.
 data Options {
   wait: Duration = 5m,  // how long to wait for each lock that someone else holds

@@ -126,6 +126,14 @@ pub fn Verified.qualifies(self) -> Bool {
 pub fn Verified.remove_clip(self) {
   proved require @purpose is :removing and @qualifies()
 
+  // It removes the clip's name and no other, waits for the disk, and lets go of no lock.
+  claim before io.Folder.remove(folder, path, durable) {
+    identical(folder, @pins[0].spot.place.folder) and path == @pins[0].spot.path and durable
+  }
+
+  claim if succeeds { io.Folder.remove returned _ }
+  claim never uses files except [io.Folder.remove]
+
   spot = @clip().spot
   spot.place.folder.remove(spot.path)
 }
@@ -135,6 +143,11 @@ pub fn verify(spots: [Spot], purpose: Purpose, wait: Duration) -> Verified {
   require not spots.is_empty()
   claim if succeeds { result.purpose == purpose }
   claim never uses files except [files.read, io.File.lock, io.File.sync, io.Folder.sync]
+
+  // Every file is locked before the comparison, just once, and is still locked afterward.
+  claim before compare_all(compared) { are_locked(compared, purpose) }
+  claim if succeeds { are_locked(result.pins, purpose) }
+  claim if succeeds { io.File.lock.calls.size == result.pins.size }
 
   // The bytes are compared under the locks, and the names are checked again afterward.
   claim before compare_all(_) { lock_all returned _ }
@@ -164,10 +177,37 @@ pub fn verify(spots: [Spot], purpose: Purpose, wait: Duration) -> Verified {
 
 // Everyone takes their locks in the same order, so two cleaners can't each wait for the other.
 fn lock_all(pins: [Pin], purpose: Purpose, wait: Duration) {
+  claim if succeeds { are_locked(pins, purpose) }
+
+  // Locking a file again would change the kind of its lock.
+  claim if succeeds { io.File.lock.calls.size == pins.size }
+
   var order = List.filled_by(pins.size, at => at)
+  spec unsorted = order
   order.sort_by(at => (pins[at].location.device, pins[at].location.inode))
-  for at in order {
+  prove every at in 0..pins.size { order.has(at) } by {
+    prove unsorted[at] == at and unsorted.has(at)
+  }
+
+  for done, at in order {
+    invariant every k in 0..done {
+      is_locked(pins[order[k]], is_exclusive: order[k] == 0 and purpose is :removing)
+    }
+
     blaming(at, () => pins[at].file.lock(wait, shared: at > 0 or purpose is :checking))
+  }
+}
+
+// The clip has an exclusive lock if it's to be removed, and every other file has a shared one.
+spec fn are_locked(pins: [Pin], purpose: Purpose) -> Bool {
+  every at in 0..pins.size {
+    is_locked(pins[at], is_exclusive: at == 0 and purpose is :removing)
+  }
+}
+
+spec fn is_locked(pin: Pin, is_exclusive: Bool) -> Bool {
+  any io.File.lock(file, _, shared) returned _ {
+    identical(file, pin.file) and shared != is_exclusive
   }
 }
 

@@ -74,3 +74,46 @@ test "a pinned copy can be checked by others, but not taken for removal" {
   _ = take held
   _ = verify([clip_in(crew.red)], :removing, 1s)
 }
+
+const drives: List<Text> = ["card", "red", "blue", "green", "gold"]
+
+// The first `count` of the drives, each of which holds a.mov and has its own keeper.
+fn holders(count: Size) -> List<Place> {
+  drives.first_items(count).map(drive => {
+    io.save("./{drive}/a.mov", "take")
+    labeled("./{drive}", label_for(drive, drive))
+  })
+}
+
+type Hold = free | shared | exclusive
+
+// Finds out how a.mov is locked, by trying to lock it as another program would.
+fn hold_on(place: Place) -> Hold {
+  file = place.folder.open("a.mov")
+  file.lock(0s, shared: true) catch io.Error { reason: :busy, .. } { return :exclusive }
+  file.lock(0s) catch io.Error { reason: :busy, .. } { return :shared }
+  :free
+}
+
+test "every file stays locked until it's let go, and only a clip that's to be removed exclusively" {
+  (all, purpose) = (holders(each(1..=drives.size)), each(Purpose.all))
+  held = verify(all.map(place => clip_in(place)), purpose, 1s)
+  expect hold_on(all[0]) == if purpose is :removing { Hold.exclusive } else { :shared }
+  for place in all[1..] { expect hold_on(place) == :shared }
+
+  _ = take held
+  for place in all { expect hold_on(place) == :free }
+}
+
+test "no file that someone else is removing counts, and giving up frees the others" {
+  (all, taken) = (holders(drives.size), each(0..drives.size))
+  other = all[taken].folder.open("a.mov")
+  other.lock()
+  expect verify(all.map(place => clip_in(place)), each(Purpose.all), 1s) fails Setback {
+    at: taken,
+    flaw: :busy,
+  }
+
+  other.unlock()
+  for place in all { expect hold_on(place) == :free }
+}
