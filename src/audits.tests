@@ -1,6 +1,6 @@
 import io
 import tasks
-import ./fixtures { disk_with_drives, label_for, labeled }
+import ./fixtures { Meddling, disk_with_drives, label_for, labeled }
 
 with Fs, Disk, FileInfo, FileControl = disk_with_drives()
 
@@ -26,7 +26,15 @@ test "a clip that arrives or changes after the check keeps the card from being c
   expect not audit.is_clear(scans.scan(all[0], all))
 }
 
-type Meddling = removes | replaces | overwrites
+test "a clip that's changed in place after the check keeps the card from being clear" {
+  all = crew()
+  var audit = Audit(all[0], :checking, 1s)
+  expect audit.assess(scans.scan(all[0], all).clips[0], Catalog.of(all[1..], all)).qualifies
+
+  meddling = each(Meddling.all)
+  meddling.apply("card/a.mov")
+  expect audit.is_clear(scans.scan(all[0], all)) == (meddling is :removes)
+}
 
 test "a copy that's lost while we wait for its lock doesn't count" (meddling: Meddling) {
   all = crew()
@@ -39,13 +47,7 @@ test "a copy that's lost while we wait for its lock doesn't count" (meddling: Me
   (finding, _) = tasks.all(
     () => audit.assess(clip, catalog),
     () => {
-      _ = tasks.sleep(1s)
-      match meddling {
-        :removes => io.remove("blue/a.mov")
-        :replaces => io.save("blue/a.mov", "tale")
-        :overwrites => io.open_to_write("blue/a.mov").write_at(2, "l")
-      }
-
+      meddling.apply("blue/a.mov")
       other.unlock()
     },
   )

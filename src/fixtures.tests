@@ -1,6 +1,8 @@
 // Helpers for the tests of the modules that use the disk.
+import file_details
 import io
 import system { FakeDisk }
+import tasks
 import ./labels { Label }
 import ./places { Place }
 import ./safety { Rule }
@@ -24,4 +26,24 @@ pub fn labeled(path: Path, label: Label) -> Place {
   io.make_folders(path)
   places.save_label(path, label, 0s)
   Place.open(io.Folder.open_to_edit(path), 0s)
+}
+
+// What a program that ignores our locks may do to a file. Each of these changes its bytes.
+pub type Meddling = removes | replaces | overwrites | overwrites_and_backdates | appends | truncates
+
+pub fn Meddling.apply(self, path: Path) {
+  _ = tasks.sleep(1s)  // so that the file gets a later time
+  was = file_details.metadata(path, follow: false) else panic("there's a file to meddle with")
+  other_bytes = "?".repeat(was.size)
+  match self {
+    :removes => io.remove(path)
+    :replaces => io.save(path, other_bytes)
+    :overwrites => io.open_to_write(path).write_at(0, other_bytes)
+    :overwrites_and_backdates => {
+      io.open_to_write(path).write_at(0, other_bytes)
+      file_details.set_times(path, was.modified, was.accessed)
+    }
+    :appends => io.open_to_write(path).add("?")
+    :truncates => io.open_to_write(path).resize(was.size - 1)
+  }
 }

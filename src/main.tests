@@ -4,6 +4,7 @@ import tasks
 import server/scenarios {
   CommandResult, check_all_or_nothing, main_host, power_loss, read_file, run_command, write_file,
 }
+import ./fixtures { Meddling }
 
 // Each folder is a mount of its own.
 fn add_drive(folder: Str, options: Str) {
@@ -454,5 +455,48 @@ test "it works on disks as plain as a card's, but not on one without locks" with
     main_host().edit_disk(disk => disk.has_flock = false)
     expect_refusal("clear card red blue", "card")
     expect read_file("card/DCIM/1.mov") == "one"
+  })
+}
+
+// The writes, syncs and removals so far.
+fn disk_changes() -> Int { main_host().edit_disk(disk => disk.changes_tried) }
+
+test "a clip stays if it or a copy changes at any point before the last sync" with scenarios {
+  (meddling, folder) = (each(Meddling.all), each("card", "red", "blue"))
+  with_crew(() => {
+    put("1.mov", "one", ["card", "red", "blue"])
+    idle = disk_changes()
+    expect run_command("status card red blue").exit_code == 0
+    sync_count = disk_changes() - idle
+    expect sync_count >= 2
+
+    var operation = 1
+    loop {
+      put("1.mov", "one", ["card", "red", "blue"])
+      last_sync = disk_changes() + sync_count
+      (result, has_meddled) = sim.pause_at_file_operation(
+        operation,
+        1m,
+        () => run_command("clear card red blue"),
+        _ => {
+          is_in_time = disk_changes() < last_sync
+          if is_in_time {
+            main_host().run_function(() => meddling.apply("./{folder}/1.mov"))
+          }
+
+          is_in_time
+        },
+      )
+
+      if has_meddled != true { break }
+      expect not result.stdout.contains("removed")
+      if folder != "card" or meddling is not :removes {
+        expect result.exit_code == 1 and read_file("card/1.mov") is not none
+      }
+
+      operation += 1
+    }
+
+    expect operation > 30
   })
 }

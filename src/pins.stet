@@ -70,10 +70,36 @@ pub fn Pin.read(self, offset: Int, count: Int) -> List<u8> {
 // Fails unless the name still leads to this very file, unchanged and finished. A lock doesn't show
 // that, since it may be granted on a file that another cleaner has just removed.
 pub fn Pin.confirm(self) {
+  claim if succeeds { is_confirmed(self) }
+
   folder = @spot.place.folder
   if folder.is_open_for_writing(@spot.path) == true { fail Flaw.unfinished }
   now = file_details.metadata_in(folder, @spot.path) else fail Flaw.gone
   if not now.is_same_file(@metadata) or Stamp.of(now) != Stamp.of(@metadata) { fail Flaw.changed }
+}
+
+// Linux didn't say that the file is open for writing, and its name led to it as it was when opened.
+pub spec fn is_confirmed(pin: Pin) -> Bool {
+  is_finished = any io.Folder.is_open_for_writing(folder, path) returned is_open {
+    is_at(pin.spot, folder, path) and is_open != true
+  }
+
+  is_intact = any file_details.metadata_in(folder, path) returned found {
+    is_at(pin.spot, folder, path) and found is some(now) and is_untouched(pin.metadata, now)
+  }
+
+  is_finished and is_intact
+}
+
+spec fn is_at(spot: Spot, folder: io.Folder, path: Str) -> Bool {
+  identical(folder, spot.place.folder) and path == spot.path
+}
+
+// This doesn't use a Stamp, so that a slip there can't weaken it.
+spec fn is_untouched(then: Metadata, now: Metadata) -> Bool {
+  (now.device, now.inode, now.size) == (then.device, then.inode, then.size)
+    and now.modified == then.modified
+    and now.changed == then.changed
 }
 
 // A copy that another program made may be only in memory, so sync it and each name that leads to
@@ -128,7 +154,7 @@ pub fn Verified.remove_clip(self) {
 
   // It removes the clip's name and no other, waits for the disk, and lets go of no lock.
   claim before io.Folder.remove(folder, path, durable) {
-    identical(folder, @pins[0].spot.place.folder) and path == @pins[0].spot.path and durable
+    is_at(@pins[0].spot, folder, path) and durable
   }
 
   claim if succeeds { io.Folder.remove returned _ }
@@ -149,11 +175,17 @@ pub fn verify(spots: [Spot], purpose: Purpose, wait: Duration) -> Verified {
   claim if succeeds { are_locked(result.pins, purpose) }
   claim if succeeds { io.File.lock.calls.size == result.pins.size }
 
-  // The bytes are compared under the locks, and the names are checked again afterward.
-  claim before compare_all(_) { lock_all returned _ }
-  claim if succeeds { compare_all returned _ }
+  // All the files are compared, and each is checked again after that and after the last sync.
   claim if succeeds {
-    after compare_all(_) returned _ { confirm_all returned _ }
+    any compare_all(compared) returned _ { identical(compared, result.pins) }
+  }
+
+  claim if succeeds {
+    after compare_all(_) returned _ { are_confirmed(result.pins) }
+  }
+
+  claim if succeeds {
+    after Pin.make_durable(_) returned _ { are_confirmed(result.pins) }
   }
 
   var pins = List<Pin>()
@@ -213,7 +245,17 @@ spec fn is_locked(pin: Pin, is_exclusive: Bool) -> Bool {
 
 // The clip comes last, so that the least time passes between its check and its removal.
 fn confirm_all(pins: [Pin]) {
-  for at, pin in reverse pins { blaming(at, () => pin.confirm()) }
+  claim if succeeds { are_confirmed(pins) }
+
+  for at, pin in reverse pins {
+    invariant every k in at..pins.size { is_confirmed(pins[k]) }
+
+    blaming(at, () => pin.confirm())
+  }
+}
+
+spec fn are_confirmed(pins: [Pin]) -> Bool {
+  every at in 0..pins.size { is_confirmed(pins[at]) }
 }
 
 // The first piece is small, because another take with the same name and size differs at once.

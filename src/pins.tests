@@ -1,4 +1,4 @@
-import ./fixtures { disk_with_drives, label_for, labeled }
+import ./fixtures { Meddling, disk_with_drives, label_for, labeled }
 import ./labels { Label }
 
 with Fs, Disk, FileInfo, FileControl = disk_with_drives()
@@ -116,4 +116,33 @@ test "no file that someone else is removing counts, and giving up frees the othe
 
   other.unlock()
   for place in all { expect hold_on(place) == :free }
+}
+
+test "a pin notices any change to its file" {
+  (all, meddling) = (holders(1), each(Meddling.all))
+  pin = Pin.open(clip_in(all[0]))
+  pin.confirm()
+  meddling.apply("card/a.mov")
+  expected: Flaw = if meddling is :removes { :gone } else { :changed }
+  expect blaming(0, () => pin.confirm()) fails Setback { at: 0, flaw: expected }
+}
+
+test "a pin notices another file under its name, even with the same size and times" {
+  all = holders(1)
+  for take_name in ["one", "two"] { Fs.files["card/{take_name}/a.mov"] = copy take_name.bytes }
+  pin = Pin.open(Spot { place: all[0], path: "one/a.mov" })
+  io.rename("card/one", "card/old")
+  io.rename("card/two", "card/one")
+  expect Stamp.of(Pin.open(pin.spot).metadata) == Stamp.of(pin.metadata)
+  expect pin.confirm() fails Flaw.changed
+}
+
+test "a wrong byte or an unfinished file is found, however many copies come before it" {
+  (all, at) = (holders(drives.size), each(1..drives.size))
+  spots = all.map(place => clip_in(place))
+  writer = io.open_to_write("./{drives[at]}/a.mov")
+  writer.write_at(3, "?")
+  expect verify(spots, :removing, 1s) fails Setback { at, flaw: :unfinished }
+  writer.close()
+  expect verify(spots, :removing, 1s) fails Setback { at, flaw: :different }
 }

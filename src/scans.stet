@@ -12,6 +12,11 @@ import ./places { Place }
 pub data Stamp { size: Int, modified: system.FileTime, changed: system.FileTime }
 
 pub fn Stamp.of(metadata: Metadata) -> Stamp {
+  // A program can keep a file's size and put back its modification time, but not the time of its
+  // last change.
+  claim result.size == metadata.size
+  claim result.modified == metadata.modified and result.changed == metadata.changed
+
   Stamp { size: metadata.size, modified: metadata.modified, changed: metadata.changed }
 }
 
