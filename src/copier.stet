@@ -74,10 +74,16 @@ fn blocked(error: io.Error) -> Filling {
 
 // A failure of the source is a Setback, and one of the target is an io.Error.
 fn write(source: Spot, target: Spot, wait: Duration) {
-  // The copy may not replace anything, and only gets its name after it was filled without a
-  // failure.
+  // The copy may not replace anything, and only gets its name after it was filled from the source
+  // without a failure.
   claim before file_changes.with_uncommitted_file_in(_, _, how, _) { how.overwrite is :nothing }
-  claim before PendingFile.commit(_) { fill_draft returned _ }
+  claim before PendingFile.commit(draft) {
+    any fill_draft(filled, pin) returned _ {
+      identical(filled, draft) and identical(pin.spot, source)
+    }
+  }
+
+  claim if succeeds { PendingFile.commit returned _ }
   claim never uses files except [
     files.read,
     pins.verify,
@@ -103,8 +109,28 @@ fn write(source: Spot, target: Spot, wait: Duration) {
 }
 
 fn fill_draft(draft: PendingFile, source: Pin) {
+  // Each piece goes where it was in the clip, and no byte is left out.
+  claim before system.OpenFile.write_at(file, at, bytes) {
+    identical(file.id(), draft.file)
+      and any Pin.read(pin, offset, _) returned piece {
+        identical(pin, source) and offset == at and piece == bytes
+      }
+  }
+
+  claim if succeeds { is_written_up_to(source.metadata.size) }
+
+  // The clip is still as it was when it was opened, after the last of it has been read.
+  claim if succeeds { pins.is_confirmed(source) }
+  claim if succeeds {
+    after Pin.read(_, _, _) returned _ { pins.is_confirmed(source) }
+  }
+
+  claim never uses files except [files.read, system.OpenFile.write_at, FileControl.set_times_in]
+
   size = source.metadata.size
   for offset in 0..size by pins.piece_size {
+    invariant is_written_up_to(offset)
+
     piece = pins.blaming(0, () => source.read(offset, min(size - offset, pins.piece_size)))
     draft.file.write_at(offset, piece)
   }
@@ -115,5 +141,11 @@ fn fill_draft(draft: PendingFile, source: Pin) {
   times = source.metadata
   if FileControl.set_times_in(draft.file, [], times.modified, times.accessed) is :failed(reason) {
     if reason is not :denied | :unsupported { fail reason }
+  }
+}
+
+spec fn is_written_up_to(size: Int) -> Bool {
+  every position in 0..size {
+    any system.OpenFile.write_at(_, at, bytes) returned _ { at <= position < at + bytes.size }
   }
 }

@@ -2,7 +2,8 @@
 import sim
 import tasks
 import server/scenarios {
-  CommandResult, check_all_or_nothing, main_host, power_loss, read_file, run_command, write_file,
+  CommandResult, check_all_or_nothing, main_host, power_loss, read_file, read_file_bytes,
+  remove_file, run_command, write_file,
 }
 import ./fixtures { Meddling }
 
@@ -498,5 +499,78 @@ test "a clip stays if it or a copy changes at any point before the last sync" wi
     }
 
     expect operation > 30
+  })
+}
+
+// No two pieces of it are alike, so one that's written in the wrong place shows.
+fn footage_of(size: Size) -> List<u8> { List.filled_by(size, at => u8(at % 251)) }
+
+test "a copy has exactly the clip's bytes, wherever its last piece ends" with scenarios {
+  piece = pins.piece_size
+  footage = footage_of(each(0, 1, piece - 1, piece, piece + 1, 2 * piece + 1))
+  with_crew(() => {
+    write_file("card/1.mov", footage)
+    expect run_command("copy card red").exit_code == 0
+    expect read_file_bytes("red/A/1.mov") == footage
+  })
+}
+
+// This counts a copy that hasn't got its name yet too.
+fn footage_bytes_on(drive: Str) -> Int {
+  main_host().edit_disk(disk => {
+    var total = 0
+    for path, bytes in disk.files {
+      if path.starts_with("{drive}/") and path.contains(".mov") { total += bytes.size }
+    }
+
+    total
+  })
+}
+
+test "a clip that changes before its last piece is written leaves no stale or mixed copy"
+    with scenarios {
+  (meddling, footage) = (each(Meddling.all), footage_of(pins.piece_size + 10))
+  with_crew(() => {
+    var operation = 1, was_caught_halfway = false
+    loop {
+      write_file("card/1.mov", footage)
+      (result, written) = sim.pause_at_file_operation(
+        operation,
+        1m,
+        () => run_command("copy card red"),
+        _ => {
+          so_far = footage_bytes_on("red")
+          if so_far < footage.size { main_host().run_function(() => meddling.apply("card/1.mov")) }
+          so_far
+        },
+      )
+
+      if written == footage.size { break }
+      if written == pins.piece_size { was_caught_halfway = true }
+      if read_file_bytes("red/A/1.mov") is some(copied) {
+        expect result.exit_code == 0 and copied == read_file_bytes("card/1.mov")
+        remove_file("red/A/1.mov")
+      } else if meddling is not :removes {
+        expect result.exit_code == 1 and result.stdout.starts_with("not copied card/1.mov: it ")
+      }
+
+      expect footage_bytes_on("red") == 0
+      operation += 1
+    }
+
+    expect was_caught_halfway
+  })
+}
+
+test "a clip that's still being recorded isn't copied" with scenarios {
+  with_crew(() => {
+    write_file("card/1.mov", "on")
+    _camera = main_host().run_function(() => io.open_to_write("card/1.mov"))
+    expect_lines("--wait 1s copy card red", 1, [
+      "not copied card/1.mov: it is still being written",
+      "0 clips copied, 0 already there, 1 not copied.",
+    ])
+
+    expect footage_bytes_on("red") == 0
   })
 }

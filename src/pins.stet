@@ -64,6 +64,12 @@ fn Pin.open(spot: Spot) -> Pin {
 }
 
 pub fn Pin.read(self, offset: Int, count: Int) -> List<u8> {
+  claim if succeeds {
+    any io.File.read_exact(file, at, size) returned found {
+      identical(file, @file) and at == offset and size == count and found == result
+    }
+  }
+
   @file.read_exact(offset, count) else fail Flaw.changed
 }
 
@@ -168,6 +174,11 @@ pub fn Verified.remove_clip(self) {
 pub fn verify(spots: [Spot], purpose: Purpose, wait: Duration) -> Verified {
   require not spots.is_empty()
   claim if succeeds { result.purpose == purpose }
+  claim if succeeds {
+    result.pins.size == spots.size
+      and every at in 0..spots.size { identical(result.pins[at].spot, spots[at]) }
+  }
+
   claim never uses files except [files.read, io.File.lock, io.File.sync, io.Folder.sync]
 
   // Every file is locked before the comparison, just once, and is still locked afterward.
