@@ -574,3 +574,123 @@ test "a clip that's still being recorded isn't copied" with scenarios {
     expect footage_bytes_on("red") == 0
   })
 }
+
+// Drives with a copy of one clip each, under one rule. `bags` has a letter for each drive's keeper.
+data Crew { bags: Text, drives: Int, keepers: Int, is_pooled: Bool = false }
+
+fn Crew.folders(self) -> List<Text> { List.filled_by(@bags.size, at => "drive{at}") }
+
+fn Crew.run(self, scene: fn()) {
+  scenarios.run(main, autostart: false, () => {
+    for at, folder in @folders() {
+      options =
+        "--drive {folder} --keeper {Char(@bags[at])} --copies {@drives} --keepers {@keepers}"
+      if @is_pooled {
+        main_host().edit_disk(disk => disk.folders[folder] = true)
+        expect run_command("label {folder} {options} --pooled").exit_code == 0
+      } else {
+        add_drive(folder, options)
+      }
+    }
+
+    put("1.mov", "one", @folders())
+    scene()
+  })
+}
+
+// Each cleaner names the other drives in an order of its own, and so prefers other copies.
+fn Crew.clear(self, at: Int) -> CommandResult {
+  folders = @folders()
+  run_command("clear {folders[at..].join(" ")} {folders[..at].join(" ")}")
+}
+
+fn Crew.holders(self) -> List<Int> {
+  var found = List<Int>()
+  for at, folder in @folders() {
+    if read_file("{folder}/1.mov") == "one" { found.push(at) }
+  }
+
+  found
+}
+
+// The rule as the spec puts it, with none of the program's code.
+fn Crew.is_enough(self, holding: [Int]) -> Bool {
+  holding.size >= @drives and Set.of(holding.map(at => @bags[at])).size >= @keepers
+}
+
+// Judges the cleaners of these drives, which ran at the same time and met no faults.
+fn Crew.expect_fair_outcome(self, cleared: [Int], results: [CommandResult]) {
+  left = @holders()
+  expect left.size == @bags.size or @is_enough(left)
+  for at in 0..@bags.size { expect left.has(at) or cleared.has(at) }
+  for turn, at in cleared {
+    expect results[turn].exit_code == if left.has(at) { 1 } else { 0 }
+
+    // None gave up for no reason, or waited for one who was waiting for them.
+    expect not left.has(at) or not @is_enough(left.filter(other => other != at))
+    expect not results[turn].stdout.contains("in use by someone else")
+  }
+}
+
+// Each has a copy to spare, which two cleaners could both take for theirs.
+const tight_crews: List<Crew> = [
+  Crew { bags: "AA", drives: 1, keepers: 1 },
+  Crew { bags: "AAA", drives: 2, keepers: 1 },
+  Crew { bags: "AAB", drives: 2, keepers: 2 },
+  Crew { bags: "AABB", drives: 2, keepers: 2 },  // Two may go, but not from one bag.
+  Crew { bags: "AABB", drives: 3, keepers: 2 },
+  Crew { bags: "ABCC", drives: 3, keepers: 3 },
+  Crew { bags: "ABCD", drives: 3, keepers: 3, is_pooled: true },
+]
+
+test "two cleaners keep any rule, wherever the first is paused" with scenarios {
+  crew = each(tight_crews)
+  (a, b) = (each(0..crew.bags.size), each(0..crew.bags.size))
+  crew.run(() => {
+    var operation = 1
+    loop {
+      put("1.mov", "one", crew.folders())
+      (first, second) =
+        sim.pause_at_file_operation(operation, 1s, () => crew.clear(a), _ => crew.clear(b))
+      crew.expect_fair_outcome([a, b], [first, second else break])
+      operation += 1
+    }
+
+    expect operation > 30
+  })
+}
+
+test "a cleaner on every drive at once keeps any rule, and leaves no copy to spare" with scenarios {
+  crew = each(tight_crews)
+  everyone = List.filled_by(crew.bags.size, at => Int(at))
+  crew.run(() => {
+    results = simulate(only: [], () => tasks.map(everyone, at => crew.clear(at)))
+    crew.expect_fair_outcome(everyone, results)
+  })
+}
+
+test "whatever fails, a cleaner on every drive at once keeps any rule" with scenarios {
+  crew = each(tight_crews)
+  crew.run(() => {
+    _ = simulate(() => tasks.map_index(crew.bags.size, at => crew.clear(at)))
+    power_loss()
+    expect crew.is_enough(crew.holders())
+  })
+}
+
+type Few = Int where 1 <= it <= 5
+
+test "cleaners keep the rule of any crew" (bags: [Few; 5], a: Few, b: Few, is_pooled: Bool)
+    with scenarios {
+  crew = Crew {
+    bags: bags.map(bag => "{bag}").join(""),
+    drives: max(a, b),
+    keepers: min(a, b),
+    is_pooled,
+  }
+
+  crew.run(() => {
+    results = simulate(only: [], () => tasks.map_index(5, at => crew.clear(at)))
+    crew.expect_fair_outcome([0, 1, 2, 3, 4], results)
+  })
+}
