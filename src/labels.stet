@@ -18,6 +18,10 @@ pub data Label { drive: Name, keeper: Name, is_card: Bool, is_pooled: Bool, rule
 pub Label is Json { is_saved = true }
 
 pub fn Label.locate(self, device: Int, inode: Int) -> Location {
+  claim result.drive == unicode.name_key(@drive) and result.keeper == unicode.name_key(@keeper)
+  claim result.is_card == @is_card and result.is_pooled == @is_pooled
+  claim result.device == device and result.inode == inode
+
   Location {
     drive: unicode.name_key(@drive),
     keeper: unicode.name_key(@keeper),
@@ -43,6 +47,15 @@ pub table Conflict | explanation: Str {
 pub fn conflict(a: Label, a_device: Int, b: Label, b_device: Int) -> Conflict? {
   // A cleaner with a weaker rule could otherwise remove a copy that another's rule relies on.
   claim if a.rule != b.rule { result is not none }
+
+  // A drive has one keeper and is a card or not, and a device is one drive unless it's a pool.
+  claim if result is none {
+    if unicode.name_key(a.drive) == unicode.name_key(b.drive) {
+      unicode.name_key(a.keeper) == unicode.name_key(b.keeper) and a.is_card == b.is_card
+    } else {
+      a_device != b_device or (a.is_pooled and b.is_pooled)
+    }
+  }
 
   if a.rule != b.rule { return :rules }
   if unicode.name_key(a.drive) != unicode.name_key(b.drive) {

@@ -1,4 +1,5 @@
 // These tests run the real main on a simulated machine.
+import file_details
 import sim
 import tasks
 import server/scenarios {
@@ -177,6 +178,46 @@ test "two copies on one drive count once" with scenarios {
     result = run_command("status card red blue")
     expect result.exit_code == 1
     expect result.stdout.contains("red/again/1.mov isn't an independent copy")
+  })
+}
+
+test "a keeper counts once, however their name is spelled" with scenarios {
+  with_crew(() => {
+    expect run_command("label red --drive Red --keeper Åsa").exit_code == 0
+    spelling = each("ÅSA", " Åsa ", "A\u{30a}sa")
+    expect run_command("label blue --drive Blue --keeper '{spelling}'").exit_code == 0
+    put("1.mov", "one", ["card", "red", "blue"])
+    expect run_command("clear card red blue").exit_code == 1
+    expect read_file("card/1.mov") == "one"
+  })
+}
+
+test "two partitions count as one drive, however its name is spelled" with scenarios {
+  spelling = each("RÖD", " Röd ", "Ro\u{308}d")
+  scenarios.run(main, autostart: false, () => {
+    add_drive("card", "--drive A --keeper Cam --card --keepers 1")
+    add_drive("first", "--drive Röd --keeper Ann --keepers 1")
+    add_drive("second", "--drive '{spelling}' --keeper Ann --keepers 1")
+    put("1.mov", "one", ["card", "first", "second"])
+    expect run_command("clear card first second").exit_code == 1
+    expect read_file("card/1.mov") == "one"
+  })
+}
+
+test "a hard link in a pool is neither counted nor taken for a copy that's there" with scenarios {
+  with_crew(() => {
+    for (drive, keeper) in [("left", "Ann"), ("right", "Bo")] {
+      write_file("red/{drive}/A/other", "")
+      expect run_command("label red/{drive} --drive {drive} --keeper {keeper} --pooled").exit_code
+        == 0
+    }
+
+    put("1.mov", "one", ["card", "red/left/A"])
+    main_host()
+      .run_function(() => file_details.make_hard_link("red/left/A/1.mov", "red/right/A/1.mov"))
+    expect run_command("clear card red/left red/right").exit_code == 1
+    expect run_command("copy card red/right").stdout.contains("to red/right/A.2/1.mov")
+    expect run_command("clear card red/left red/right").exit_code == 0
   })
 }
 

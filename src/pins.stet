@@ -56,8 +56,22 @@ pub type Pin {
   pub readonly metadata: Metadata,  // as it was when the file was opened
   pub readonly location: Location,
 }
+  // The rule is applied to what the file's own label and Linux say about it.
+  claim @location == @spot.place.label.locate(@metadata.device, @metadata.inode)
 
 fn Pin.open(spot: Spot) -> Pin {
+  claim if succeeds {
+    any io.Folder.open(folder, path) returned opened {
+      is_at(spot, folder, path) and identical(opened, result.file)
+    }
+  }
+
+  claim if succeeds {
+    any file_details.metadata_of<io.File>(opened) returned found {
+      identical(opened, result.file) and found == result.metadata
+    }
+  }
+
   file = spot.place.folder.open(spot.path)
   metadata = file_details.metadata_of(file)
   Pin { spot, file, metadata, location: spot.place.label.locate(metadata.device, metadata.inode) }

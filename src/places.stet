@@ -40,6 +40,18 @@ pub fn Place.room(self) -> Int? {
 
 // Adds a place to a command's list, unless it's there already under any name.
 pub fn include(edit places: List<Place>, take place: Place) {
+  // A place is only added if its label agrees with each of the others.
+  claim if places.size > old places.size {
+    every other in old places {
+      labels.conflict(
+        other.label,
+        other.location.device,
+        old place.label,
+        old place.location.device,
+      ) is none
+    }
+  }
+
   here = place.location
   for other in places {
     there = other.location

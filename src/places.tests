@@ -28,6 +28,17 @@ test "labels that can't both be true are refused" {
   expect refusal_beside_red("blue", weaker).contains("different rules")
 }
 
+test "a label has to agree with every earlier one, in a pool too" {
+  var all = List<Place>()
+  include(edit all, labeled("blue", label_for("Blue", "Bo")))
+  include(edit all, labeled("red/a", Label { ..label_for("Red", "Ann"), is_pooled: true }))
+  include(edit all, labeled("red/b", Label { ..label_for("Green", "Di"), is_pooled: true }))
+  expect include(edit all, labeled("red/c", Label {
+    ..label_for("Red", "Bo"),
+    is_pooled: true,
+  })) fails Refusal { message: "red/a and red/c are on one drive, but have different keepers" }
+}
+
 test "a folder that's named twice is used once" {
   var all = List<Place>()
   include(edit all, labeled("red", label_for("Red", "Ann")))
