@@ -680,7 +680,7 @@ const tight_crews: List<Crew> = [
   Crew { bags: "AAB", drives: 2, keepers: 2 },
   Crew { bags: "AABB", drives: 2, keepers: 2 },  // Two may go, but not from one bag.
   Crew { bags: "AABB", drives: 3, keepers: 2 },
-  Crew { bags: "ABCC", drives: 3, keepers: 3 },
+  Crew { bags: "AABC", drives: 3, keepers: 3 },
   Crew { bags: "ABCD", drives: 3, keepers: 3, is_pooled: true },
 ]
 
@@ -698,6 +698,20 @@ test "two cleaners keep any rule, wherever the first is paused" with scenarios {
     }
 
     expect operation > 30
+  })
+}
+
+test "under any rule, the copies that a removal relied on survive a power cut" with scenarios {
+  crew = each(tight_crews)
+  crew.run(() => {
+    for folder in crew.folders()[1..] {
+      remove_file("{folder}/1.mov")
+      main_host().run_function(() => io.save("./{folder}/1.mov", "one", durable: false))
+    }
+
+    expect crew.clear(0).exit_code == 0
+    main_host().edit_disk(disk => disk.restart(0))
+    expect crew.is_enough(crew.holders())
   })
 }
 

@@ -125,6 +125,8 @@ spec fn is_untouched(then: Metadata, now: Metadata) -> Bool {
 // A copy that another program made may be only in memory, so sync it and each name that leads to
 // it.
 fn Pin.make_durable(self) {
+  claim if succeeds { is_synced(self) }
+
   @file.sync()
   folder = @spot.place.folder
   var below = @spot.path
@@ -134,6 +136,10 @@ fn Pin.make_durable(self) {
   }
 
   folder.sync()
+}
+
+spec fn is_synced(pin: Pin) -> Bool {
+  any io.File.sync(file) returned _ { identical(file, pin.file) }
 }
 
 // Runs a step on the spot at this position, which gets the blame if it fails.
@@ -200,6 +206,11 @@ pub fn verify(spots: [Spot], purpose: Purpose, wait: Duration) -> Verified {
   claim if succeeds { are_locked(result.pins, purpose) }
   claim if succeeds { io.File.lock.calls.size == result.pins.size }
 
+  // Every copy's bytes have been synced.
+  claim if succeeds {
+    every at in 1..result.pins.size { is_synced(result.pins[at]) }
+  }
+
   // All the files are compared, and each is checked again after that and after the last sync.
   claim if succeeds {
     any compare_all(compared) returned _ { identical(compared, result.pins) }
@@ -227,7 +238,12 @@ pub fn verify(spots: [Spot], purpose: Purpose, wait: Duration) -> Verified {
   lock_all(pins, purpose, wait)
   confirm_all(pins)
   compare_all(pins)
-  for at in 1..pins.size { blaming(at, () => pins[at].make_durable()) }
+  for at in 1..pins.size {
+    invariant every k in 1..at { is_synced(pins[k]) }
+
+    blaming(at, () => pins[at].make_durable())
+  }
+
   confirm_all(pins)
   Verified { pins, tally, purpose }
 }
