@@ -1,6 +1,7 @@
 # Notes
 
 ## Open questions about the spec
+- **Must a copy be read from the drive itself, and not from memory?** Today it may come from memory, which can break rule 1 below. If a drive loses the writes of a copy that another program made, Linux reports that to one sync only. That run refuses the copy and says to unplug the drive, but a second run without unplugging counts it. Stet has no call that bypasses the cache, so closing this takes foreign code or a helper program, and slower checks.
 - **What is the rule?** The spec gives no numbers. A crew chooses how many drives a clip needs and how many people have to keep them, and both default to 2.
 - **May a card hold one of the required copies?** We say no, since a camera can format a card without asking.
 - **What is a clip?** We take every regular file, sidecars and hidden files too, since formatting a card loses those as well.

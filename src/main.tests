@@ -464,6 +464,22 @@ test "copies that were only in memory survive a power cut once the card is calle
   })
 }
 
+test "a copy whose writes were lost doesn't count, then or after its drive is unplugged"
+    with scenarios {
+  with_crew(() => {
+    put("1.mov", "one", ["card", "blue"])
+    main_host().run_function(() => io.save("red/1.mov", "one", durable: false))
+    main_host().edit_disk(disk => disk.failing_syncs = 1)
+    expect run_command("clear card red blue").stdout.contains(
+      "red/1.mov couldn't be synced: the system reported an error. Unplug its drive before"
+    )
+
+    main_host().edit_disk(disk => disk.drop_cache())
+    expect run_command("clear card red blue").exit_code == 1
+    expect read_file("card/1.mov") == "one"
+  })
+}
+
 test "whatever fails, clearing can be run again" with scenarios {
   with_crew(() => {
     put("DCIM/1.mov", "one", ["card", "red", "blue"])

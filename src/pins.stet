@@ -24,6 +24,7 @@ pub type Flaw =
   | different
   | dependent
   | failed(FsError)
+  | unsynced(FsError)
   | unremovable(FsError)
 
 pub fn Flaw.of(error: io.Error) -> Flaw {
@@ -43,6 +44,7 @@ pub fn Flaw.describe(self) -> Text {
     :different => "has different bytes"
     :dependent => "isn't an independent copy"
     :failed(reason) => "can't be used: {reason}"
+    :unsynced(reason) => "couldn't be synced: {reason}. Unplug its drive before you check it again"
     :unremovable(reason) => "couldn't be removed: {reason}"
   }
 }
@@ -127,7 +129,9 @@ spec fn is_untouched(then: Metadata, now: Metadata) -> Bool {
 fn Pin.make_durable(self) {
   claim if succeeds { is_synced(self) }
 
-  @file.sync()
+  // Linux reports lost writes just once, and then serves those bytes from memory as if all were
+  // well. So this is the only chance to warn of it.
+  @file.sync() catch e { fail Flaw.unsynced(e.reason) }
   folder = @spot.place.folder
   var below = @spot.path
   while below.cut_last('/') is (parent, some(_)) {

@@ -50,7 +50,7 @@ test "a file that's open for writing is unfinished, though its bytes match" {
 test "a copy that can't be synced doesn't count" {
   crew = crew_with("take")
   Fs.failing_syncs = 1
-  expect crew.check() fails Setback { at: 1, flaw: :failed(:other) }
+  expect crew.check() fails Setback { at: 1, flaw: :unsynced(:other) }
 }
 
 test "a second name for a file isn't a copy of it" {
