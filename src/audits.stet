@@ -65,6 +65,19 @@ pub fn Audit.new(place: Place, purpose: Purpose, wait: Duration) -> Audit {
 pub fn Audit.assess(edit self, clip: Clip, catalog: Catalog) -> Finding {
   claim @purpose == old @purpose
   claim before Verified.remove_clip(_) { old @purpose is :removing }
+  claim before Verified.remove_clip(verified) { pins.came_from_verify(verified) }
+
+  // No other clip is removed, or noted as safe, and this one only as it was when it was verified.
+  claim before Verified.remove_clip(verified) { is_about(verified, old @place, clip) }
+  claim every path: Text {
+    if @qualified.get(path) is some(stamp) and (old @qualified).get(path) != stamp {
+      path == clip.path and any pins.verify returned verified {
+        is_about(verified, old @place, clip)
+          and verified.qualifies()
+          and stamp == Stamp.of(verified.pins[0].metadata)
+      }
+    }
+  }
 
   var candidates = catalog.candidates(clip), doubts = List<Doubt>()
   var offers = candidates.map(candidate => copy candidate.location)
@@ -101,6 +114,11 @@ pub fn Audit.assess(edit self, clip: Clip, catalog: Catalog) -> Finding {
 
     return Finding { qualifies, tally: verified.tally, doubts }
   }
+}
+
+spec fn is_about(verified: Verified, place: Place, clip: Clip) -> Bool {
+  spot = verified.pins[0].spot
+  identical(spot.place, place) and spot.path == clip.path
 }
 
 fn record(edit qualified: Map<Text, Stamp>, verified: Verified) {

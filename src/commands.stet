@@ -73,6 +73,9 @@ pub fn report_cards(folders: [Path], wait: Duration) -> Bool {
   claim pins.Verified.remove_clip never called
   claim never uses files except [files.read, io.Folder.lock, pins.verify, pins.Verified.remove_clip]
 
+  // One card that isn't safe decides the exit code.
+  claim if succeeds { result == (Review.go_through never returned false) }
+
   var all = List<Place>()
   for path in folders {
     places.include(edit all, Place.open(io.Folder.open_to_read(path), wait))

@@ -23,9 +23,7 @@ claim never uses files except [
 
 // Every removal rests on the locks and checks of `verify`. A `Verified` can't be copied, and holds
 // those locks for as long as it exists.
-claim before pins.Verified.remove_clip(verified) {
-  any pins.verify returned made { identical(made, verified) }
-}
+claim before pins.Verified.remove_clip(verified) { pins.came_from_verify(verified) }
 
 // Copies and clears film footage, and never removes the last good copy.
 data Options {

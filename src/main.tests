@@ -559,6 +559,56 @@ test "a clip stays if it or a copy changes at any point before the last sync" wi
   })
 }
 
+test "a clip that's recorded during a check keeps the card from being safe" with scenarios {
+  command = each("status card red blue", "clear card red blue")
+  with_crew(() => {
+    var operation = 1
+    loop {
+      put("1.mov", "one", ["card", "red", "blue"])
+      idle = disk_changes()
+      (result, was_in_time) = sim.pause_at_file_operation(
+        operation,
+        1m,
+        () => run_command(command),
+        _ => {
+          is_in_time = disk_changes() == idle  // No copy has been synced yet.
+          write_file("card/2.mov", "two")
+          is_in_time
+        },
+      )
+
+      if was_in_time != true { break }
+      expect result.exit_code == 1
+      expect result.stdout.ends_with("card is NOT safe to reuse: 1 file to keep.\n")
+      expect read_file("card/2.mov") == "two"
+      remove_file("card/2.mov")
+      operation += 1
+    }
+
+    expect operation > 30
+  })
+}
+
+test "whichever call fails, a card with an uncopied clip isn't called safe" with scenarios {
+  command = each("status card red blue", "clear card red blue")
+  with_crew(() => {
+    put("DCIM/2.mov", "two", ["card", "red"])
+    var good_calls = 0
+    loop {
+      put("DCIM/1.mov", "one", ["card", "red", "blue"])
+      main_host().edit_disk(disk => disk.failing_calls = [good_calls])
+      result = run_command(command)
+      has_failed = main_host().edit_disk(disk => replace(edit disk.failing_calls, []).is_empty())
+      expect result.exit_code is 1 | 2 and not result.stdout.contains("is safe to reuse")
+      expect read_file("card/DCIM/2.mov") == "two"
+      if not has_failed { break }
+      good_calls += 1
+    }
+
+    expect good_calls > 30
+  })
+}
+
 // No two pieces of it are alike, so one that's written in the wrong place shows.
 fn footage_of(size: Size) -> List<u8> { List.filled_by(size, at => u8(at % 251)) }
 

@@ -252,6 +252,10 @@ pub fn verify(spots: [Spot], purpose: Purpose, wait: Duration) -> Verified {
   Verified { pins, tally, purpose }
 }
 
+pub spec fn came_from_verify(verified: Verified) -> Bool {
+  any verify returned made { identical(made, verified) }
+}
+
 // Everyone takes their locks in the same order, so two cleaners can't each wait for the other.
 fn lock_all(pins: [Pin], purpose: Purpose, wait: Duration) {
   claim if succeeds { are_locked(pins, purpose) }

@@ -21,10 +21,18 @@ pub fn Review.new(all: [Place], take catalog: Catalog, wait: Duration) -> Review
 // Returns whether the folder is clear.
 pub fn Review.go_through(edit self, place: Place, purpose: Purpose) -> Bool {
   claim before pins.Verified.remove_clip(_) { purpose is :removing }
+  claim before pins.Verified.remove_clip(verified) { pins.came_from_verify(verified) }
 
   // A folder is only announced as clear, or reported so, if its audit says that it is.
   claim before announce_clear(_, _, _) { last Audit.is_clear returned true }
   claim if succeeds and result { last Audit.is_clear returned true }
+
+  // The verdict rests on a listing of this folder that's made after the last clip was assessed.
+  claim before Audit.is_clear(_, latest) {
+    was_listed(place, latest)
+      and (after Audit.assess returned _ { was_listed(place, latest) })
+      and (after Audit.assess failed _ { was_listed(place, latest) })
+  }
 
   say("{place.describe()}:")
   var audit = Audit(place, purpose, @wait), kept = Set<Text>(), chores = Chores(@all.size)
@@ -72,6 +80,10 @@ pub fn Review.go_through(edit self, place: Place, purpose: Purpose) -> Bool {
     Set.of(unsafe_clips.map(clip => copy clip.path)).union(audit.stuck).size + latest.obstacles.size
   say("{place.folder.name} is NOT {goal}: {left.with_noun("file", "files")} to keep.")
   false
+}
+
+spec fn was_listed(place: Place, inventory: scans.Inventory) -> Bool {
+  any scans.scan(scanned, _) returned found { identical(scanned, place) and found == inventory }
 }
 
 fn announce_clear(place: Place, goal: Str, clip_count: Int) {

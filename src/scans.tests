@@ -42,7 +42,36 @@ test "a label that came with a copied card is ignored, but one that's in use isn
 
 test "a folder with another rule is left alone" {
   red = labeled("red", label_for("Red", "Ann"))
-  _ = labeled("red/A", Label { ..label_for("Red", "Ann"), rule: Rule { drives: 3, keepers: 2 } })
+  rule = each(Rule { drives: 3, keepers: 2 }, Rule { drives: 2, keepers: 1 })
+  _ = labeled("red/A", Label { ..label_for("Red", "Ann"), rule })
   io.save("red/A/a.mov", "x")
   expect scan(red, []) == Inventory { obstacles: [Obstacle { path: "A", kind: :labeled }] }
+}
+
+test "a folder with a damaged label is left alone" {
+  red = labeled("red", label_for("Red", "Ann"))
+  io.make_folders("red/A")
+  io.save("red/A/.lastcopy.json", each("", "\{}"))
+  io.save("red/A/a.mov", "x")
+  expect scan(red, []) == Inventory { obstacles: [Obstacle { path: "A", kind: :labeled }] }
+}
+
+// The last two only look like a label and an unfinished copy.
+table Part | text: Str {
+  plain    | "DCIM"
+  hidden   | ".Trashes"
+  spaced   | "take 1"
+  backup   | ".lastcopy.json.bak"
+  saving   | "a.saving"
+}
+
+type Depth = List<Part> where it.size <= 6
+
+test "a listing has every file of any tree" (files: List<(Depth, Part)>) {
+  red = labeled("red", label_for("Red", "Ann"))
+  paths =
+    files.map(((folders, name)) => folders.map(part => "{part.text} folder/").join("") + name.text)
+  for path in paths { Fs.files["red/{path}"] = [] }
+  expect clips_in(red) == Set.of(paths).keys().sorted()
+  expect scan(red, []).obstacles.is_empty()
 }
