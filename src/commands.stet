@@ -17,6 +17,15 @@ pub fn label_folder(path: Path, label: Label, wait: Duration) -> Bool {
 
 // Copies the clips in `only`, or all of them if it's empty.
 pub fn copy_clips(from: Path, to: Path, only: [Text], wait: Duration) -> Bool {
+  // Copying removes no clip and changes no label.
+  claim never uses files except [
+    files.read,
+    io.Folder.open_to_edit,
+    io.Folder.lock,
+    pins.verify,
+    copier.write,
+  ]
+
   var all = List<Place>()
   places.include(edit all, Place.open(io.Folder.open_to_read(from), wait))
   places.include(edit all, Place.open(io.Folder.open_to_edit(to), wait))

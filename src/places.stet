@@ -66,6 +66,16 @@ pub fn include(edit places: List<Place>, take place: Place) {
 
 // Waits for the commands that are using the folder to end.
 pub fn save_label(path: Path, label: Label, wait: Duration) {
+  // This is the only save that may replace a file, and it only names the label.
+  claim before io.Folder.save(_, name, _, _) { name == labels.file_name }
+  claim never uses files except [
+    files.read,
+    io.Folder.open_to_edit,
+    io.Folder.lock,
+    io.make_folders,
+    io.Folder.save,
+  ]
+
   folder = io.Folder.open_to_edit(path)
   _lock = folder.lock(wait)
 
