@@ -264,12 +264,7 @@ fn lock_all(pins: [Pin], purpose: Purpose, wait: Duration) {
   claim if succeeds { io.File.lock.calls.size == pins.size }
 
   var order = List.filled_by(pins.size, at => at)
-  spec unsorted = order
   order.sort_by(at => (pins[at].location.device, pins[at].location.inode))
-  prove every at in 0..pins.size { order.has(at) } by {
-    prove unsorted[at] == at and unsorted.has(at)
-  }
-
   for done, at in order {
     invariant every k in 0..done {
       is_locked(pins[order[k]], is_exclusive: order[k] == 0 and purpose is :removing)
@@ -296,11 +291,7 @@ spec fn is_locked(pin: Pin, is_exclusive: Bool) -> Bool {
 fn confirm_all(pins: [Pin]) {
   claim if succeeds { are_confirmed(pins) }
 
-  for at, pin in reverse pins {
-    invariant every k in at..pins.size { is_confirmed(pins[k]) }
-
-    blaming(at, () => pin.confirm())
-  }
+  for at, pin in reverse pins { blaming(at, () => pin.confirm()) }
 }
 
 spec fn are_confirmed(pins: [Pin]) -> Bool {
