@@ -47,20 +47,29 @@ It ends with:
 
 ## How sure it is
 
-**Proved**
-- A clip is only removed, or counted as safe, when its copies meet the rule on its folder's label. None of them is on a card, and no two of them, nor one and the clip, are hard links or share a drive. That goes by the labels and by the device and inode numbers. Reading those, and matching the spelling of names, is only tested.
+**Proved,** under any rule and for any number of copies
+- A clip is only removed, or counted as safe, when its copies meet the rule on its folder's label. None of them is on a card, and no two of them, nor one and the clip, are hard links or share a drive. That goes by each file's own label, device and inode. Reading a label, and matching the spelling of names, is only tested.
 - So some copy is on another drive than the clip's. Under the default rule, one also outlives the loss of any one drive, or of all that one keeper takes home.
-- Copies are compared before they count, and the comparison only passes identical bytes, provided that the files don't change while it reads them.
-- A folder is only called clear or safe if its last listing shows nothing but clips that qualified, with the same sizes and times. Making that listing is only tested.
-- `status` never writes or removes a file, and `copy` only saves a file in a way that refuses to replace one.
+- Every copy that counts has a shared lock, and a clip that's to be removed has an exclusive one. All are taken before the comparison, and none is let go or changed before the removal, which takes only the clip's own name. That such locks keep cleaners apart is up to Linux, and is only tested.
+- Every copy is compared before it counts, and the comparison only passes identical bytes, provided that the files don't change while it reads them.
+- Every copy's bytes are synced before it counts. Syncing the folders above it is only tested.
+- After the comparison and the syncs, the clip and every copy are checked again: each name leads to the file that was opened, with the same size, modification time and time of last change, and Linux doesn't say that it's open for writing.
+- A folder is only called clear or safe if a listing that's made after its clips were checked shows nothing but clips that qualified, with the same sizes and times. That the listing misses nothing is only tested. `status` only exits with 0 if every card that it went through is safe.
+- A new copy only gets its name once every byte of the clip has been written to it, in its place, and the clip has then passed that same check. It's saved in a way that refuses to replace a file. That it's whole or absent after a crash is only tested.
+- `status` never writes or removes a file, `copy` never removes a clip, and `label` saves no file but the label.
+
+The proofs say what never happens. A program that refused everything would pass most of them, so all that should succeed is left to the tests.
 
 **Only tested**
-- The locks, and so that simultaneous cleaners leave enough copies: with one cleaner paused at each of its file operations, with three under simulated kills, power cuts and disk failures, and with five real processes.
-- Noticing that a file is still being written, or has changed or gone, and that copies survive a power cut.
-- That a clip with enough copies does get cleared, and that the advice asks for the fewest copies.
+- That simultaneous cleaners leave enough copies and keepers, leave none to spare, and never wait for each other in a circle. That's tried under rules of 1 to 5 drives, with shared keepers and in a pool: with one cleaner paused at each of its file operations, with up to five in varied orders, with up to four under simulated kills, power cuts and disk failures, and with five real processes.
+- That those checks notice a real change, with a clip or a copy removed, replaced, rewritten, backdated, grown or cut short at each file operation, and that copies survive a power cut.
+- That a clip with enough copies does get cleared, that `status` goes through every card, where a copy goes, and that the advice asks for the fewest copies.
+
+**Checked at run time**
+- A label's names and rule, each time that one is given or read.
 
 **What it can't see**
 - Two partitions of one disk look like two devices, so give them the same `--drive`.
-- Other programs needn't respect the locks. A change that one makes is noticed only up to the last check, just before the removal.
-- Linux may serve a fresh copy from memory. To check the drive itself, unplug it and plug it in again before `status`.
+- Other programs needn't respect the locks. A change that one makes is noticed only up to the last check, just before the removal, and only if it shows in the file's size or times. A disk with coarse times, such as FAT, can hide one.
+- Linux may serve a fresh copy from memory. To check the drive itself, unplug it and plug it in again before `status`. **Always do that after "couldn't be synced":** Linux reports lost writes only once, so the next run would count that copy.
 - On a network share, locks between machines depend on the share. That hasn't been tested.
