@@ -61,7 +61,7 @@ It ends with:
 The proofs say what never happens. A program that refused everything would pass most of them, so all that should succeed is left to the tests.
 
 **Only tested**
-- That simultaneous cleaners leave enough copies and keepers, leave none to spare, and never wait for each other in a circle. That's tried under rules of 1 to 5 drives, with shared keepers and in a pool: with one cleaner paused at each of its file operations, with up to five in varied orders, with up to four under simulated kills, power cuts and disk failures, and with five real processes.
+- That simultaneous cleaners leave enough copies and keepers, leave none to spare, and never wait for each other in a circle. That's tried under rules of 1 to 5 drives, with shared keepers and in a pool: with one cleaner paused at each of its file operations, with up to five in varied orders, and with five real processes. Up to four also leave enough under simulated kills, power cuts and disk failures.
 - That those checks notice a real change, with a clip or a copy removed, replaced, rewritten, backdated, grown or cut short at each file operation, and that copies survive a power cut.
 - That a clip with enough copies does get cleared, that `status` goes through every card, where a copy goes, and that the advice asks for the fewest copies.
 
