@@ -221,6 +221,34 @@ test "a hard link in a pool is neither counted nor taken for a copy that's there
   })
 }
 
+// Labels a folder as one of the drives or cards of a pool, which all show up as one device.
+fn add_to_pool(folder: Str, options: Str) {
+  main_host().run_function(() => io.make_folders(in_machine(folder)))
+  expect run_command("label {folder} {options} --pooled").exit_code == 0
+}
+
+fn in_machine(path: Str) -> Path {
+  top: Path = "."
+  top.inside(path) else panic("a test's paths stay in its working folder")
+}
+
+fn link(from: Str, to: Str) {
+  main_host().run_function(() => file_details.make_hard_link(in_machine(from), in_machine(to)))
+}
+
+test "a hard link in a pool doesn't count, even if the file it leads to isn't counted"
+    with scenarios {
+  with_crew(() => {
+    add_to_pool("left", "--drive Left --keeper Ann")
+    add_to_pool("right", "--drive Right --keeper Bo")
+    put("1.mov", "one", ["card", "left", "left/again"])
+    link("left/again/1.mov", "right/1.mov")
+    result = run_command("clear card left right")
+    expect read_file("card/1.mov") == "one" and result.exit_code == 1
+    expect result.stdout.contains("right/1.mov isn't an independent copy")
+  })
+}
+
 test "two cards don't vouch for each other" with scenarios {
   with_crew(() => {
     add_drive("twin", "--drive B --keeper Di --card")
