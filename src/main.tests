@@ -233,7 +233,10 @@ fn in_machine(path: Str) -> Path {
 }
 
 fn link(from: Str, to: Str) {
-  main_host().run_function(() => file_details.make_hard_link(in_machine(from), in_machine(to)))
+  main_host().run_function(() => {
+    io.make_folders(in_machine(to.cut_last('/').0))
+    file_details.make_hard_link(in_machine(from), in_machine(to))
+  })
 }
 
 test "a hard link in a pool doesn't count, even if the file it leads to isn't counted"
@@ -246,6 +249,46 @@ test "a hard link in a pool doesn't count, even if the file it leads to isn't co
     result = run_command("clear card left right")
     expect read_file("card/1.mov") == "one" and result.exit_code == 1
     expect result.stdout.contains("right/1.mov isn't an independent copy")
+  })
+}
+
+table PoolDrive | keeper: Str {
+  left          | "Ann"
+  middle        | "Ann"
+  right         | "Bo"
+}
+
+test "a clip only goes once its bytes were written on two keepers' drives, whatever links there are"
+    with scenarios {
+  // Each file is written on its drive, if it's its own origin, or else is a link to an earlier one.
+  files = List.filled_by(3, at => (each(PoolDrive.all), each(0..=at)))
+  with_crew(() => {
+    for drive in PoolDrive.all {
+      add_to_pool(drive.name, "--drive {drive.name} --keeper {drive.keeper}")
+    }
+
+    put("1.mov", "one", ["card"])
+    var paths = List<Text>(), keepers = Set<Text>()
+    for at, (drive, origin) in files {
+      path = "{drive.name}/{at}/1.mov"
+      if origin < at {
+        link(paths[origin], path)
+      } else {
+        write_file(path, "one")
+        keepers.add(drive.keeper)
+      }
+
+      paths.push(path)
+    }
+
+    is_cleared = run_command("clear card left middle right").exit_code == 0
+    expect is_cleared == (read_file("card/1.mov") is none)
+    expect not is_cleared or keepers.size == 2
+
+    // The links don't stand in the way of real copies either.
+    for job in ["copy card left", "copy card right", "clear card left middle right"] {
+      expect run_command(job).exit_code == 0
+    }
   })
 }
 
