@@ -24,7 +24,8 @@
 - A copy on the drive that's being cleared doesn't count, even in another folder.
 - A card's clips are copied to DRIVE/PATH, where DRIVE is the card's name, and a drive's to PATH. If something else has that name, they go to DRIVE.2/PATH, then DRIVE.3/PATH and so on. They keep their modification times where the disk allows.
 - `copy` doesn't read back what it wrote. `status` and `clear` do the verifying.
-- `copy` refuses a card, or the source's own drive, as its target. In a pooled folder, it doesn't take a file with several hard links for a copy that's already there.
+- `copy` refuses a card, or the source's own drive, as its target.
+- In a pooled folder, a file with several hard links never counts as a copy, since it may be on any of the pool's drives. `copy` makes another.
 - A clip that's open for writing is neither copied nor removed. Linux only tells that of the user's own files, or to root, and the others are judged by their bytes and times.
 - A link, a pipe, a mount, anything unreadable, or a copy in progress or left by a killed copier keeps a folder from being clear. Copying that clip again removes the leftover.
 - A subfolder is left alone, and keeps its parent from being clear, if it's named in the command too, or has a label that's damaged or has another rule. Any other label there is ignored, since `cp -r` brings a card's along.

@@ -17,7 +17,7 @@ pub fn Catalog.of(holders: [Place], all: [Place]) -> Catalog {
   for place in holders {
     if place.label.is_card { continue }
     for clip in scans.scan(place, all).clips {
-      location = place.label.locate(clip.device, clip.inode)
+      location = place.label.locate(clip.device, clip.inode, clip.links)
       files.get_or_insert(key_of(clip), []).push(Candidate { place, path: clip.path, location })
     }
   }
@@ -82,7 +82,7 @@ pub fn Audit.assess(edit self, clip: Clip, catalog: Catalog) -> Finding {
   var candidates = catalog.candidates(clip), doubts = List<Doubt>()
   var offers = candidates.map(candidate => copy candidate.location)
   loop {
-    var hoped = Tally(@place.label.locate(clip.device, clip.inode))
+    var hoped = Tally(@place.label.locate(clip.device, clip.inode, clip.links))
     chosen = hoped.choose(@place.label.rule, offers)
     var spots: List<Spot> = [Spot { place: @place, path: clip.path }]
     for at in chosen { spots.push(candidates[at].spot()) }

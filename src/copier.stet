@@ -52,9 +52,7 @@ fn fill(source: Spot, target: Spot, wait: Duration) -> Filling {
     return :copied
   }
 
-  // In a pool, a hard link may lead to a file that already counts for another drive.
-  may_be_shared = target.place.label.is_pooled and existing.links > 1
-  if existing.kind is not :file or may_be_shared { return :taken }
+  if existing.kind is not :file { return :taken }
 
   _ = pins.verify([source, target], :checking, wait) catch Setback {
     at: 1,

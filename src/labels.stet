@@ -17,10 +17,11 @@ fn is_name(text: Str) -> Bool {
 pub data Label { drive: Name, keeper: Name, is_card: Bool, is_pooled: Bool, rule: Rule }
 pub Label is Json { is_saved = true }
 
-pub fn Label.locate(self, device: Int, inode: Int) -> Location {
+pub fn Label.locate(self, device: Int, inode: Int, links: Int) -> Location {
   claim result.drive == unicode.name_key(@drive) and result.keeper == unicode.name_key(@keeper)
   claim result.is_card == @is_card and result.is_pooled == @is_pooled
   claim result.device == device and result.inode == inode
+  claim result.is_hard_linked == (links > 1)
 
   Location {
     drive: unicode.name_key(@drive),
@@ -29,6 +30,7 @@ pub fn Label.locate(self, device: Int, inode: Int) -> Location {
     is_pooled: @is_pooled,
     device,
     inode,
+    is_hard_linked: links > 1,
   }
 }
 

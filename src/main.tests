@@ -217,6 +217,10 @@ test "a hard link in a pool is neither counted nor taken for a copy that's there
       .run_function(() => file_details.make_hard_link("red/left/A/1.mov", "red/right/A/1.mov"))
     expect run_command("clear card red/left red/right").exit_code == 1
     expect run_command("copy card red/right").stdout.contains("to red/right/A.2/1.mov")
+
+    // The linked file may be on either drive, so the left one needs a copy of its own too.
+    expect run_command("clear card red/left red/right").exit_code == 1
+    expect run_command("copy card red/left").stdout.contains("to red/left/A.2/1.mov")
     expect run_command("clear card red/left red/right").exit_code == 0
   })
 }
@@ -249,6 +253,15 @@ test "a hard link in a pool doesn't count, even if the file it leads to isn't co
     result = run_command("clear card left right")
     expect read_file("card/1.mov") == "one" and result.exit_code == 1
     expect result.stdout.contains("right/1.mov isn't an independent copy")
+  })
+}
+
+test "outside a pool, a copy that has a second name still counts once" with scenarios {
+  with_crew(() => {
+    put("1.mov", "one", ["card", "red", "blue"])
+    link("red/1.mov", "red/selects/1.mov")
+    expect run_command("clear card red").exit_code == 1
+    expect run_command("clear card red blue").exit_code == 0
   })
 }
 

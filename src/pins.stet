@@ -59,7 +59,7 @@ pub type Pin {
   pub readonly location: Location,
 }
   // The rule is applied to what the file's own label and Linux say about it.
-  claim @location == @spot.place.label.locate(@metadata.device, @metadata.inode)
+  claim @location == @spot.place.label.locate(@metadata.device, @metadata.inode, @metadata.links)
 
 fn Pin.open(spot: Spot) -> Pin {
   claim if succeeds {
@@ -76,7 +76,8 @@ fn Pin.open(spot: Spot) -> Pin {
 
   file = spot.place.folder.open(spot.path)
   metadata = file_details.metadata_of(file)
-  Pin { spot, file, metadata, location: spot.place.label.locate(metadata.device, metadata.inode) }
+  location = spot.place.label.locate(metadata.device, metadata.inode, metadata.links)
+  Pin { spot, file, metadata, location }
 }
 
 pub fn Pin.read(self, offset: Int, count: Int) -> List<u8> {

@@ -27,7 +27,9 @@ pub fn Place.open(take folder: io.Folder, wait: Duration) -> Place {
   }
 
   metadata = file_details.metadata_of(folder)
-  location = label.locate(metadata.device, metadata.inode)
+
+  // A folder's count of links is about its subfolders, and a new copy in it would have one.
+  location = label.locate(metadata.device, metadata.inode, links: 1)
   Place { folder, label, location, lock }
 }
 

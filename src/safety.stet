@@ -16,6 +16,7 @@ pub data Location {
   is_pooled: Bool,  // the label says that several drives show up as this one device
   device: Int,
   inode: Int,
+  is_hard_linked: Bool = false,  // the file has another name somewhere
 }
 
 // Whether one of the two files can be lost with its drive while the other survives.
@@ -40,6 +41,8 @@ pub type Tally {
 }
   // No copy that counts is on a card, or is a hard link to the clip, or shares its drive.
   claim every counted in @copies { not counted.is_card and are_apart(counted, @clip) }
+  // In a pool, none is a hard link at all, even to a file that isn't counted.
+  claim every counted in @copies { not (counted.is_pooled and counted.is_hard_linked) }
   // No two of them are hard links to one file, or share a drive.
   claim every i in 0..@copies.size {
     every j in 0..i { are_apart(@copies[i], @copies[j]) }
@@ -52,6 +55,9 @@ pub type Tally {
 pub fn Tally.new(clip: Location) -> Tally { Tally { clip } }
 
 pub fn Tally.accepts(self, other: Location) -> Bool {
+  // In a pool, a file with several names is on the drive of just one, and nothing says which.
+  if other.is_pooled and other.is_hard_linked { return false }
+
   not other.is_card
     and are_independent(other, @clip)
     and @copies.all(counted => are_independent(other, counted))
@@ -61,6 +67,7 @@ pub fn Tally.accepts(self, other: Location) -> Bool {
 pub fn Tally.add(edit self, other: Location) -> Bool {
   claim result
     == (not other.is_card
+      and not (other.is_pooled and other.is_hard_linked)
       and are_apart(other, old @clip)
       and every counted in old @copies { are_apart(other, counted) })
   claim @clip == old @clip

@@ -21,7 +21,7 @@ pub fn Stamp.of(metadata: Metadata) -> Stamp {
 }
 
 // `path` is below the labeled folder.
-pub data Clip { path: Text, stamp: Stamp, device: Int, inode: Int }
+pub data Clip { path: Text, stamp: Stamp, device: Int, inode: Int, links: Int }
 
 // Something that isn't a clip, but may be or hide footage.
 pub data Obstacle { path: Text, kind: ObstacleKind }
@@ -82,7 +82,7 @@ fn examine(place: Place, path: Str, all: [Place]) -> Entry {
 
   if metadata.kind is not :file { return :obstacle(:not_a_file) }
   if file_trees.is_unfinished(file_name(path)) { return :obstacle(:unfinished) }
-  :clip(Clip { path, stamp: Stamp.of(metadata), device, inode })
+  :clip(Clip { path, stamp: Stamp.of(metadata), device, inode, links: metadata.links })
 }
 
 // `cp -r` takes a card's label along with its clips, so a label with the same rule is ignored.

@@ -48,9 +48,13 @@ expect_text "blue/A/DCIM/1.mov isn't an independent copy"
 
 expect_exit 0 copy card blue
 expect_text 'to blue/A.2/DCIM/1.mov'
+
+# In a pool, nothing says which drive a linked file is on, so red's only counts once the link goes.
+expect_exit 1 status card red blue
+expect_text "red/A/DCIM/1.mov isn't an independent copy"
+rm blue/A/DCIM/1.mov
 expect_exit 0 status card red blue
 expect_text 'card is safe to reuse: 1 clip verified.'
-rm blue/A/DCIM/1.mov
 
 # Nor does a copy count while it's open for writing, or while another program has locked it.
 exec 3>> blue/A.2/DCIM/1.mov
