@@ -305,6 +305,16 @@ test "a clip only goes once its bytes were written on two keepers' drives, whate
   })
 }
 
+test "a card that's inside a pooled drive's folder doesn't count as that drive" with scenarios {
+  with_crew(() => {
+    add_to_pool("left", "--drive Left --keeper Ann")
+    add_to_pool("left/twin", "--drive B --keeper Di --card")
+    put("1.mov", "one", ["card", "left/twin", "blue"])
+    result = run_command("clear card left blue")
+    expect read_file("card/1.mov") == "one" and result.exit_code == 1
+  })
+}
+
 test "two cards don't vouch for each other" with scenarios {
   with_crew(() => {
     add_drive("twin", "--drive B --keeper Di --card")
