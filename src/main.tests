@@ -315,6 +315,31 @@ test "a card that's inside a pooled drive's folder doesn't count as that drive" 
   })
 }
 
+test "leaving a labeled subfolder out of a command never frees a clip" with scenarios {
+  inner = each("red/inner", "red/day/inner")
+  identity = each(
+    "--drive Red --keeper Ann",
+    "--drive Gold --keeper Ann",
+    "--drive Gold --keeper Bo",
+    "--drive Blue --keeper Bo",
+    "--drive B --keeper Di --card",
+  )
+
+  (outer_flag, inner_flag) = (each("", "--pooled"), each("", "--pooled"))
+  with_crew(() => {
+    put("1.mov", "one", ["card", inner, "blue"])
+    expect run_command("label red --drive Red --keeper Ann {outer_flag}").exit_code == 0
+    expect run_command("label {inner} {identity} {inner_flag}").exit_code == 0
+
+    told = run_command("status card red blue {inner}").exit_code
+    untold = run_command("status card red blue").exit_code
+    if told == 1 { expect untold == 1 }
+
+    // A label that can't be true where it is came along with a copy, which counts for its host.
+    if told == 2 { expect untold == 0 }
+  })
+}
+
 test "two cards don't vouch for each other" with scenarios {
   with_crew(() => {
     add_drive("twin", "--drive B --keeper Di --card")
