@@ -7,6 +7,7 @@ import system { FsError }
 import unix { Metadata }
 import ./labels { Label }
 import ./places { Place }
+import ./safety
 
 // Tells whether a file has changed. It leaves out the inode, which a FAT card doesn't keep.
 pub data Stamp { size: Int, modified: system.FileTime, changed: system.FileTime }
@@ -77,7 +78,8 @@ fn examine(place: Place, path: Str, all: [Place]) -> Entry {
   if metadata.kind is :folder {
     if device != place.location.device { return :obstacle(:mounted) }
     is_named = all.any(other => other.location.device == device and other.location.inode == inode)
-    return if is_named or has_other_rule(place, path) { :obstacle(:labeled) } else { :folder }
+    if is_named or has_own_label(place, path, metadata) { return :obstacle(:labeled) }
+    return :folder
   }
 
   if metadata.kind is not :file { return :obstacle(:not_a_file) }
@@ -85,14 +87,16 @@ fn examine(place: Place, path: Str, all: [Place]) -> Entry {
   :clip(Clip { path, stamp: Stamp.of(metadata), device, inode, links: metadata.links })
 }
 
-// `cp -r` takes a card's label along with its clips, so a label with the same rule is ignored.
-fn has_other_rule(place: Place, path: Str) -> Bool {
+// `cp -r` takes a card's label along with its clips, so a label with the same rule is ignored,
+// unless the folder could really be another drive or card of the same pool.
+fn has_own_label(place: Place, path: Str, metadata: Metadata) -> Bool {
   saved = place.folder.read("{path}/{labels.file_name}") catch io.Error { reason: :missing, .. } {
     return false
   }
 
   label = json.decode_saved<Label>(saved) catch _ { return true }
-  label.rule != place.label.rule
+  location = label.locate(metadata.device, metadata.inode, links: 1)
+  label.rule != place.label.rule or safety.are_independent(location, place.location)
 }
 
 pub fn file_name(path: Str) -> Str {
