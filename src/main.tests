@@ -708,6 +708,39 @@ test "a clip that's recorded during a check keeps the card from being safe" with
   })
 }
 
+test "an uncopied clip keeps its card from being safe, whenever it's moved to another folder"
+    with scenarios {
+  command = each("status card red blue", "clear card red blue")
+  (from, to) = each(("DCIM/", ""), ("", "DCIM/"), ("DCIM/", "MISC/"), ("MISC/", "DCIM/"))
+  with_crew(() => {
+    var operation = 1
+    loop {
+      for folder in ["DCIM", "MISC"] { put("{folder}/notes", "two", ["card", "red", "blue"]) }
+      write_file("card/{from}1.mov", "one")
+      (result, moved) = sim.pause_at_file_operation(
+        operation,
+        1m,
+        () => run_command(command),
+        _ => {
+          move("card/{from}1.mov", "card/{to}1.mov")
+          true
+        },
+      )
+
+      expect result.exit_code == 1 and not result.stdout.contains("is safe to reuse")
+      if moved is none { break }
+      remove_file("card/{to}1.mov")
+      operation += 1
+    }
+
+    expect operation > 30
+  })
+}
+
+fn move(from: Str, to: Str) {
+  main_host().run_function(() => io.rename(in_machine(from), in_machine(to)))
+}
+
 test "whichever call fails, a card with an uncopied clip isn't called safe" with scenarios {
   command = each("status card red blue", "clear card red blue")
   with_crew(() => {
