@@ -27,6 +27,10 @@ pub fn Review.go_through(edit self, place: Place, purpose: Purpose) -> Bool {
   claim before announce_clear(_, _, _) { last Audit.is_clear returned true }
   claim if succeeds and result { last Audit.is_clear returned true }
 
+  // A clip that has to be kept rules that out, whatever a later listing shows.
+  claim before announce_clear(_, _, _) { has_nothing_to_keep() }
+  claim if succeeds and result { has_nothing_to_keep() }
+
   // The verdict rests on a listing of this folder that's made after the last clip was assessed.
   claim before Audit.is_clear(_, latest) {
     was_listed(place, latest)
@@ -80,6 +84,13 @@ pub fn Review.go_through(edit self, place: Place, purpose: Purpose) -> Bool {
     Set.of(unsafe_clips.map(clip => copy clip.path)).union(audit.stuck).size + latest.obstacles.size
   say("{place.folder.name} is NOT {goal}: {left.with_noun("file", "files")} to keep.")
   false
+}
+
+// Every clip that was assessed either qualified or had gone.
+spec fn has_nothing_to_keep() -> Bool {
+  all_qualified = every Audit.assess returned finding { finding.qualifies }
+  rest_had_gone = every Audit.assess failed flaw { flaw is :gone }
+  all_qualified and rest_had_gone
 }
 
 spec fn was_listed(place: Place, inventory: scans.Inventory) -> Bool {
