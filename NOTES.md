@@ -29,5 +29,6 @@
 - A clip that's open for writing is neither copied nor removed. Linux only tells that of the user's own files, or to root, and the others are judged by their bytes and times.
 - A link, a pipe, a mount, anything unreadable, or a copy in progress or left by a killed copier keeps a folder from being clear. Copying that clip again removes the leftover.
 - A subfolder is left alone, and keeps its parent from being clear, if it's named in the command too, or has a label that's damaged, has another rule, or names another drive or card of the same pool. Any other label there is ignored, since `cp -r` brings a card's along.
+- Once a run has said to keep a clip, it doesn't call the folder clear, even if that clip is then moved away or removed. The next run does.
 - The advice prefers the folders that were named first, among those with room.
 - If `clear` is interrupted and the power then fails, a removed clip may come back.

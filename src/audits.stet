@@ -52,7 +52,6 @@ pub type Audit {
   pub readonly purpose: Purpose,
   wait: Duration,
   qualified: Map<Text, Stamp> = Map(),
-  pub readonly stuck: Set<Text> = Set(),  // their removal failed, though their names may be gone
 }
 
 pub fn Audit.new(place: Place, purpose: Purpose, wait: Duration) -> Audit {
@@ -105,10 +104,7 @@ pub fn Audit.assess(edit self, clip: Clip, catalog: Catalog) -> Finding {
     if qualifies {
       match @purpose {
         :checking => record(edit @qualified, verified)
-        :removing => verified.remove_clip() catch e {
-          @stuck.add(clip.path)
-          fail Flaw.unremovable(e.reason)
-        }
+        :removing => verified.remove_clip() catch e { fail Flaw.unremovable(e.reason) }
       }
     }
 
@@ -134,8 +130,7 @@ pub fn Audit.is_clear(self, latest: Inventory) -> Bool {
   // A folder is clear if it holds nothing but clips that qualified, and haven't changed since.
   claim result
     == (latest.obstacles.size == 0
-      and @stuck.size == 0
       and every clip in latest.clips { @qualified.get(clip.path) == clip.stamp })
 
-  latest.obstacles.is_empty() and @stuck.is_empty() and latest.clips.all(clip => @covers(clip))
+  latest.obstacles.is_empty() and latest.clips.all(clip => @covers(clip))
 }

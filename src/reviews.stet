@@ -41,6 +41,8 @@ pub fn Review.go_through(edit self, place: Place, purpose: Purpose) -> Bool {
   say("{place.describe()}:")
   var audit = Audit(place, purpose, @wait), kept = Set<Text>(), chores = Chores(@all.size)
   for clip in scans.scan(place, @all).clips {
+    invariant if kept.size == 0 { has_nothing_to_keep() }
+
     finding = audit.assess(clip, @catalog) catch flaw {
       if flaw is not :gone {
         say("  keep {clip.path}: it {flaw.describe()}")
@@ -61,9 +63,8 @@ pub fn Review.go_through(edit self, place: Place, purpose: Purpose) -> Bool {
   }
 
   latest = scans.scan(place, @all)
-  unsafe_clips = latest.clips.filter(clip => not audit.covers(clip))
-  for clip in unsafe_clips {
-    if not kept.has(clip.path) {
+  for clip in latest.clips {
+    if not audit.covers(clip) and kept.add(clip.path) {
       say("  keep {clip.path}: it arrived or changed during the check")
     }
   }
@@ -74,14 +75,15 @@ pub fn Review.go_through(edit self, place: Place, purpose: Purpose) -> Bool {
 
   // A drive may hold other folders, so only a card is ever called safe to reuse.
   goal = if place.label.is_card { "safe to reuse" } else { "clear" }
-  if audit.is_clear(latest) {
+
+  // Folders are listed one at a time, so a clip that's moved meanwhile may be in none of them.
+  if kept.is_empty() and audit.is_clear(latest) {
     announce_clear(place, goal, latest.clips.size)
     return true
   }
 
   chores.list(@all)
-  left =
-    Set.of(unsafe_clips.map(clip => copy clip.path)).union(audit.stuck).size + latest.obstacles.size
+  left = kept.size + latest.obstacles.size
   say("{place.folder.name} is NOT {goal}: {left.with_noun("file", "files")} to keep.")
   false
 }
