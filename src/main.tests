@@ -475,6 +475,25 @@ test "making the copies that a report asks for frees the cards" with scenarios {
   })
 }
 
+test "the advice still frees a card after the rule changes, beside a copy with the old label"
+    with scenarios {
+  with_crew(() => {
+    put("1.mov", "one", ["card", "red/A", "blue"])
+    main_host().run_function(() => io.copy_file("card/.lastcopy.json", "red/A/.lastcopy.json"))
+    for job in [
+      "label card --drive A --keeper Cam --card --keepers 1",
+      "label red --drive Red --keeper Ann --keepers 1",
+      "label blue --drive Blue --keeper Bo --keepers 1",
+    ] {
+      expect run_command(job).exit_code == 0
+    }
+
+    expect run_command("status card red blue").stdout.contains("copy it to red\n")
+    expect run_command("copy card red").exit_code == 0
+    expect run_command("status card red blue").exit_code == 0
+  })
+}
+
 test "a report says when the drives at hand aren't enough" with scenarios {
   with_crew(() => {
     put("1.mov", "x".repeat(5_000), ["card", "red"])
