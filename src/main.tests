@@ -494,6 +494,35 @@ test "the advice still frees a card after the rule changes, beside a copy with t
   })
 }
 
+// What may be odd about a folder on the way to a copy.
+type Oddity = nothing | other_rule | damaged_label | other_drive | card | mount | other_case
+
+test "whatever is odd about a drive's folders, a clip that copy has delivered counts"
+    with scenarios {
+  (oddity, folder, is_there) = (each(Oddity.all), each("left/A", "left/A/DCIM"), each(false, true))
+  with_crew(() => {
+    add_to_pool("left", "--drive Left --keeper Ann")
+    put("DCIM/C1.MOV", "one", ["card", "blue"])
+    write_file("{folder}/notes", "")
+    match oddity {
+      :nothing => {}
+      :other_rule => add_to_pool(folder, "--drive Left --keeper Ann --copies 3")
+      :damaged_label => write_file("{folder}/.lastcopy.json", "")
+      :other_drive => add_to_pool(folder, "--drive Right --keeper Bo")
+      :card => add_to_pool(folder, "--drive B --keeper Di --card")
+      :mount => main_host().edit_disk(disk => disk.mount(folder))
+      :other_case => main_host().edit_disk(disk => disk.ignores_case = true)
+    }
+
+    name = if oddity is :other_case { "c1.mov" } else { "C1.MOV" }
+    if is_there { write_file("left/A/DCIM/{name}", "one") }
+    expect run_command("copy card left").exit_code == 0
+    expect run_command("status card left blue").exit_code == 0
+    expect run_command("copy card left").stdout
+      == "0 clips copied, 1 already there, 0 not copied.\n"
+  })
+}
+
 test "a report says when the drives at hand aren't enough" with scenarios {
   with_crew(() => {
     put("1.mov", "x".repeat(5_000), ["card", "red"])
