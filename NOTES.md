@@ -20,15 +20,15 @@
 - A label is the file .lastcopy.json. `clear` leaves it and the empty folders, but formatting a card removes it.
 - Labeling waits for the commands that are using the folder.
 - Names of drives and keepers ignore case and spaces at their ends. They can't be blank, start with a dot, or contain a slash or a control character.
-- A copy has the clip's file name, and may be anywhere below a labeled folder. A renamed file isn't found.
+- A copy has the clip's file name, ignoring case and spaces at its ends, and may be anywhere below a labeled folder. A renamed file isn't found.
 - A copy on the drive that's being cleared doesn't count, even in another folder.
-- A card's clips are copied to DRIVE/PATH, where DRIVE is the card's name, and a drive's to PATH. If something else has that name, they go to DRIVE.2/PATH, then DRIVE.3/PATH and so on. They keep their modification times where the disk allows.
+- A card's clips are copied to DRIVE/PATH, where DRIVE is the card's name, and a drive's to PATH. If something else has that name, or it's in a mount or a subfolder that's left alone, they go to DRIVE.2/PATH, then DRIVE.3/PATH and so on. They keep their modification times where the disk allows.
 - `copy` doesn't read back what it wrote. `status` and `clear` do the verifying.
 - `copy` refuses a card, or the source's own drive, as its target.
 - In a pooled folder, a file with several hard links never counts as a copy, since it may be on any of the pool's drives. `copy` makes another.
 - A clip that's open for writing is neither copied nor removed. Linux only tells that of the user's own files, or to root, and the others are judged by their bytes and times.
 - A link, a pipe, a mount, anything unreadable, or a copy in progress or left by a killed copier keeps a folder from being clear. Copying that clip again removes the leftover.
-- A subfolder is left alone, and keeps its parent from being clear, if it's named in the command too, or has a label that's damaged, has another rule, or names another drive or card of the same pool. Any other label there is ignored, since `cp -r` brings a card's along.
+- A subfolder is left alone, holds no copies for its parent, and keeps it from being clear, if it's named in the command too, or has a label that's damaged, has another rule, or names another drive or card of the same pool. Any other label there is ignored, since `cp -r` brings a card's along.
 - Once a run has said to keep a clip, it doesn't call the folder clear, even if that clip is then moved away or removed. The next run does.
 - The advice prefers the folders that were named first, among those with room.
 - If `clear` is interrupted and the power then fails, a removed clip may come back.

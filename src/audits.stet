@@ -1,4 +1,5 @@
 // Finds a clip's copies, verifies enough of them, and keeps track of the clips that qualified.
+import unicode
 import ./pins { Flaw, Purpose, Spot, Verified }
 import ./places { Place }
 import ./safety { Location, Tally }
@@ -25,7 +26,10 @@ pub fn Catalog.of(holders: [Place], all: [Place]) -> Catalog {
   Catalog { files }
 }
 
-fn key_of(clip: Clip) -> (Text, Int) { (scans.file_name(clip.path), clip.stamp.size) }
+// Many drives ignore case, so a copy there may be listed under another spelling of its name.
+fn key_of(clip: Clip) -> (Text, Int) {
+  (unicode.name_key(scans.file_name(clip.path)), clip.stamp.size)
+}
 
 // The frames of every take may have the same names and size, so the most alike paths come first.
 fn Catalog.candidates(self, clip: Clip) -> List<read Candidate> {

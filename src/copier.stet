@@ -7,6 +7,7 @@ import system
 import tasks
 import ./pins { Flaw, Pin, Setback, Spot }
 import ./places { Place }
+import ./scans
 
 pub data Delivery { path: Text, is_new: Bool }
 
@@ -46,6 +47,10 @@ fn fill_patiently(source: Spot, target: Spot, wait: Duration) -> Filling {
 }
 
 fn fill(source: Spot, target: Spot, wait: Duration) -> Filling {
+  // A copy that no listing finds would never count.
+  is_reachable = scans.would_reach(target.place, target.path) catch e { return blocked(e) }
+  if not is_reachable { return :taken }
+
   found = file_details.metadata_in(target.place.folder, target.path) catch e { return blocked(e) }
   existing = found else {
     write(source, target, wait) catch io.Error(e) { return blocked(e) }

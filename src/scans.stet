@@ -67,6 +67,14 @@ pub fn scan(place: Place, all: [Place]) -> Inventory {
   found
 }
 
+// Whether `scan` would get as far as a file at this path, once any missing folders were made.
+pub fn would_reach(place: Place, path: Str) -> Bool {
+  (parent, some(_)) = path.cut_last('/') else return true
+  if not would_reach(place, parent) { return false }
+  entry = examine(place, parent, []) catch io.Error { reason: :missing, .. } { return true }
+  entry is :folder
+}
+
 type Entry = clip(Clip) | folder | obstacle(ObstacleKind)
 
 fn examine(place: Place, path: Str, all: [Place]) -> Entry {
