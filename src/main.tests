@@ -534,6 +534,29 @@ test "a report says when the drives at hand aren't enough" with scenarios {
   })
 }
 
+// Each take has one frame, with the same name and size as all the others.
+fn put_takes(day: Str, count: Int, folders: [Str]) {
+  for number in 0..count {
+    put("{day}/{number}/frame.dng", "{day} {number.zero_pad(3)}", folders)
+  }
+}
+
+// The disk counts down to a failure that the command never gets to.
+fn count_file_calls(command: Str, exit_code: Int) -> Int {
+  far_off = 1_000_000
+  main_host().edit_disk(disk => disk.failing_calls = [far_off])
+  expect run_command(command).exit_code == exit_code
+  far_off - main_host().edit_disk(disk => replace(edit disk.failing_calls, [])[0])
+}
+
+test "a report on new frames doesn't open every earlier take for each of them" with scenarios {
+  with_crew(() => {
+    put_takes("mon", 40, ["red", "blue"])
+    put_takes("tue", 40, ["card"])
+    expect count_file_calls("status card red blue", 1) < 200 * 120  // for 120 files
+  })
+}
+
 // Any one of the three copies may go, but not two.
 fn with_one_spare_copy(scene: fn()) {
   with_crew(() => {
