@@ -535,9 +535,9 @@ test "a report says when the drives at hand aren't enough" with scenarios {
 }
 
 // Each take has one frame, with the same name and size as all the others.
-fn put_takes(day: Str, count: Int, folders: [Str]) {
+fn put_takes(day: Str, count: Int, folders: [Str], header: Str = "") {
   for number in 0..count {
-    put("{day}/{number}/frame.dng", "{day} {number.zero_pad(3)}", folders)
+    put("{day}/{number}/frame.dng", header + "{day} {number.zero_pad(3)} ".repeat(1_000), folders)
   }
 }
 
@@ -555,6 +555,22 @@ test "a report on new frames doesn't open every earlier take for each of them" w
     put_takes("tue", 40, ["card"])
     expect count_file_calls("status card red blue", 1) < 200 * 120  // for 120 files
   })
+}
+
+test "twice the takes are about twice the work, however many of their copies exist" with scenarios {
+  (command, copy_count) = (each("status card red blue", "clear card red blue"), each(0..=2))
+  header = "h".repeat(each(0, 5_000))
+  folders: List<Str> = ["card", "red", "blue"]
+  var counts = List<Int>()
+  with_crew(() => {
+    for count in [12, 24] {
+      put_takes("mon", count, ["red", "blue"], header)
+      put_takes("tue", count, folders[..1 + copy_count], header)
+      counts.push(count_file_calls(command, if copy_count == 2 { 0 } else { 1 }))
+    }
+  })
+
+  expect 10 * counts[1] <= 22 * counts[0]
 }
 
 // Any one of the three copies may go, but not two.
