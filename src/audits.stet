@@ -3,10 +3,12 @@ import unicode
 import ./pins { Flaw, Purpose, Spot, Verified }
 import ./places { Place }
 import ./safety { Location, Tally }
+import ./samples { sample_of }
 import ./scans { Clip, Inventory, Stamp }
 
-// A file with a clip's name and size, which may turn out to be a copy of it.
-data Candidate { place: read Place, path: Text, location: Location }
+// A file with a clip's name and size, which may turn out to be a copy of it. No two in a catalog
+// have the same number.
+data Candidate { number: Int, place: read Place, path: Text, location: Location }
 
 fn Candidate.spot(self) -> Spot { Spot { place: @place, path: @path } }
 
@@ -14,12 +16,14 @@ fn Candidate.spot(self) -> Spot { Spot { place: @place, path: @path } }
 pub type Catalog { files: Map<(Text, Int), List<Candidate>> }
 
 pub fn Catalog.of(holders: [Place], all: [Place]) -> Catalog {
-  var files = Map<(Text, Int), List<Candidate>>()
+  var files = Map<(Text, Int), List<Candidate>>(), number = 0
   for place in holders {
     if place.label.is_card { continue }
     for clip in scans.scan(place, all).clips {
       location = place.label.locate(clip.device, clip.inode, clip.links)
-      files.get_or_insert(key_of(clip), []).push(Candidate { place, path: clip.path, location })
+      candidate = Candidate { number, place, path: clip.path, location }
+      files.get_or_insert(key_of(clip), []).push(candidate)
+      number += 1
     }
   }
 
@@ -56,6 +60,7 @@ pub type Audit {
   pub readonly purpose: Purpose,
   wait: Duration,
   qualified: Map<Text, Stamp> = Map(),
+  samples: Map<Int, u64> = Map(),  // of the candidates that differed from some clip, by number
 }
 
 pub fn Audit.new(place: Place, purpose: Purpose, wait: Duration) -> Audit {
@@ -82,19 +87,25 @@ pub fn Audit.assess(edit self, clip: Clip, catalog: Catalog) -> Finding {
     }
   }
 
-  var candidates = catalog.candidates(clip), doubts = List<Doubt>()
+  spot = Spot { place: @place, path: clip.path }
+  var candidates = catalog.candidates(clip)
+  var doubts = rule_out(edit candidates, spot, @samples)
   var offers = candidates.map(candidate => copy candidate.location)
   loop {
     var hoped = Tally(@place.label.locate(clip.device, clip.inode, clip.links))
     chosen = hoped.choose(@place.label.rule, offers)
-    var spots: List<Spot> = [Spot { place: @place, path: clip.path }]
+    var spots: List<Spot> = [spot]
     for at in chosen { spots.push(candidates[at].spot()) }
 
     verified = pins.verify(spots, @purpose, @wait) catch setback {
       if setback.at == 0 { fail setback.flaw }
       doubts.push(Doubt { name: spots[setback.at].name(), flaw: setback.flaw })
-      _ = candidates.remove(chosen[setback.at - 1])
+      flawed = candidates.remove(chosen[setback.at - 1])
       _ = offers.remove(chosen[setback.at - 1])
+      if setback.flaw is :different and sample_of(flawed.spot()) is some(sample) {
+        @samples[flawed.number] = sample
+      }
+
       continue
     }
 
@@ -114,6 +125,28 @@ pub fn Audit.assess(edit self, clip: Clip, catalog: Catalog) -> Finding {
 
     return Finding { qualifies, tally: verified.tally, doubts }
   }
+}
+
+// Drops the candidates whose samples differ from the clip's. Otherwise each frame of a new take
+// would be compared with that frame of every other take.
+fn rule_out(
+  edit candidates: List<read Candidate>,
+  clip: Spot,
+  samples: Map<Int, u64>,
+) -> List<Doubt> {
+  var doubts = List<Doubt>()
+  if not candidates.any(candidate => samples.has(candidate.number)) { return doubts }
+  own = sample_of(clip) else return doubts
+  candidates.retain(candidate => {
+    differs = samples.get(candidate.number) is some(sample) and sample != own
+    if differs {
+      doubts.push(Doubt { name: candidate.spot().name(), flaw: :different })
+    }
+
+    not differs
+  })
+
+  doubts
 }
 
 spec fn is_about(verified: Verified, place: Place, clip: Clip) -> Bool {

@@ -573,6 +573,22 @@ test "twice the takes are about twice the work, however many of their copies exi
   expect 10 * counts[1] <= 22 * counts[0]
 }
 
+test "a file that differed from one clip still counts for another, if all its bytes match"
+    with scenarios {
+  wrong_at = each(0, 6_000, 10_000, 19_999)
+  with_crew(() => {
+    frame = footage_of(20_000)
+    var other = copy frame
+    other[wrong_at] = 255
+    for folder in ["card/1", "card/3"] { write_file("{folder}/frame.dng", other) }
+    for folder in ["card/2", "red", "blue"] { write_file("{folder}/frame.dng", frame) }
+
+    expect run_command("clear card red blue").stdout.count("has different bytes") == 4
+    expect read_file_bytes("card/2/frame.dng") is none
+    for folder in ["card/1", "card/3"] { expect read_file_bytes("{folder}/frame.dng") == other }
+  })
+}
+
 // Any one of the three copies may go, but not two.
 fn with_one_spare_copy(scene: fn()) {
   with_crew(() => {

@@ -31,3 +31,11 @@ if "$PROGRAM" clear card red blue > out; then echo 'a damaged copy counted'; exi
 grep -q 'blue/A/long.mov has different bytes' out
 [ "$(grep -c '^  removed' out)" = $((takes * frames)) ]
 [ -e card/long.mov ]
+
+# The card is used again, so each new frame has the name and size of a frame of every earlier take.
+for take in $(seq "$takes"); do
+  head -c $((frames * 5000)) /dev/urandom | split -b 5000 -a 5 -d - "card/take$take/frame"
+done
+
+if "$PROGRAM" status card red blue > out; then echo 'another take counted'; exit 1; fi
+[ "$(grep -c '^  keep take' out)" = $((takes * frames)) ]
