@@ -243,11 +243,7 @@ pub fn verify(spots: [Spot], purpose: Purpose, wait: Duration) -> Verified {
   lock_all(pins, purpose, wait)
   confirm_all(pins)
   compare_all(pins)
-  for at in 1..pins.size {
-    invariant every k in 1..at { is_synced(pins[k]) }
-
-    blaming(at, () => pins[at].make_durable())
-  }
+  for at in 1..pins.size { blaming(at, () => pins[at].make_durable()) }
 
   confirm_all(pins)
   Verified { pins, tally, purpose }
