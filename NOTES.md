@@ -2,6 +2,9 @@
 
 ## Open questions about the spec
 - **Must a copy be read from the drive itself, and not from memory?** Today it may come from memory, which can break rule 1 below. If a drive loses the writes of a copy that another program made, Linux reports that to one sync only. That run refuses the copy and says to unplug the drive, but a second run without unplugging counts it. Stet has no call that bypasses the cache, so closing this takes foreign code or a helper program, and slower checks.
+- **Should a label be tied to its drive?** Today it's believed wherever it is, which can break rule 2. `cp -a red/. blue/` turns Bo's drive Blue into "Red, kept by Ann", and a card is then cleared with both its copies in Bo's bag. Labeling a card again without `--card` likewise makes it a drive. A label could record its folder's identity, and `label` could refuse to change a card into a drive, but a crew would then have to relabel after some remounts.
+- **Should `--card` insist on the card's top folder?** Today `label card/DCIM --card` is accepted, and is called safe to reuse while card/PRIVATE has uncopied clips, which can break rule 4. Insisting on the top of a mount would rule out cards that are plain folders.
+- **Should a take stay together?** Today each file is handled alone. If a reused card has a longer take under an old name, its first frames go to A.2/ and the rest join the old take in A/. And a frame is removed if another take's frame has its name and bytes, so its own take may have a gap on the drives. No bytes are lost. The alternative is one new folder for each load of a card, and matching copies by their whole path.
 - **What is the rule?** The spec gives no numbers. A crew chooses how many drives a clip needs and how many people have to keep them, and both default to 2.
 - **May a card hold one of the required copies?** We say no, since a camera can format a card without asking.
 - **What is a clip?** We take every regular file, sidecars and hidden files too, since formatting a card loses those as well.
@@ -28,7 +31,7 @@
 - In a pooled folder, a file with several hard links never counts as a copy, since it may be on any of the pool's drives. `copy` makes another.
 - A clip that's open for writing is neither copied nor removed. Linux only tells that of the user's own files, or to root, and the others are judged by their bytes and times.
 - A link, a pipe, a mount, anything unreadable, or a copy in progress or left by a killed copier keeps a folder from being clear. Copying that clip again removes the leftover.
-- A subfolder is left alone, holds no copies for its parent, and keeps it from being clear, if it's named in the command too, or has a label that's damaged, has another rule, or names another drive or card of the same pool. Any other label there is ignored, since `cp -r` brings a card's along.
+- A subfolder is left alone, holds no copies for its parent, and keeps it from being clear, if it's named in the command too, or has a label that's damaged, has another rule, or names another drive or card of the same pool. Any other label there is ignored, since `cp -r` brings a card's along. If a copied label has its folder left alone, remove that label.
 - Once a run has said to keep a clip, it doesn't call the folder clear, even if that clip is then moved away or removed. The next run does.
 - The advice prefers the folders that were named first, among those with room.
 - If `clear` is interrupted and the power then fails, a removed clip may come back.

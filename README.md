@@ -48,13 +48,13 @@ It ends with:
 ## How sure it is
 
 **Proved,** under any rule and for any number of copies
-- A clip is only removed, or counted as safe, when its copies meet the rule on its folder's label. None of them is on a card, and no two of them, nor one and the clip, are hard links or share a drive. That goes by each file's own label, device and inode. Reading a label, and matching the spelling of names, is only tested.
+- A clip is only removed, or counted as safe, when its copies meet the rule on its folder's label. None of them is on a card, and no two of them, nor one and the clip, are hard links or share a drive. In a pool, none has a second name at all. That goes by what Linux says of each file, and by the label of the folder that was named in the command. Reading a label, matching the spelling of names, and staying out of a subfolder that's another drive or card are only tested.
 - So some copy is on another drive than the clip's. Under the default rule, one also outlives the loss of any one drive, or of all that one keeper takes home.
 - Every copy that counts has a shared lock, and a clip that's to be removed has an exclusive one. All are taken before the comparison, and none is let go or changed before the removal, which takes only the clip's own name. That such locks keep cleaners apart is up to Linux, and is only tested.
 - Every copy is compared before it counts, and the comparison only passes identical bytes, provided that the files don't change while it reads them.
 - Every copy's bytes are synced before it counts. Syncing the folders above it is only tested.
 - After the comparison and the syncs, the clip and every copy are checked again: each name leads to the file that was opened, with the same size, modification time and time of last change, and Linux doesn't say that it's open for writing.
-- A folder is only called clear or safe if a listing that's made after its clips were checked shows nothing but clips that qualified, with the same sizes and times. That the listing misses nothing is only tested. `status` only exits with 0 if every card that it went through is safe.
+- A folder is only called clear or safe if every clip that was checked either qualified or had gone, and a listing that's made afterward shows nothing but clips that qualified, with the same sizes and times. `status` only succeeds if every card that it went through is safe. That the listings miss nothing, and that the exit code follows the verdict, is only tested.
 - A new copy only gets its name once every byte of the clip has been written to it, in its place, and the clip has then passed that same check. It's saved in a way that refuses to replace a file. That it's whole or absent after a crash is only tested.
 - `status` never writes or removes a file, `copy` never removes a clip, and `label` saves no file but the label.
 
@@ -62,14 +62,18 @@ The proofs say what never happens. A program that refused everything would pass 
 
 **Only tested**
 - That simultaneous cleaners leave enough copies and keepers, leave none to spare, and never wait for each other in a circle. That's tried under rules of 1 to 5 drives, with shared keepers and in a pool: with one cleaner paused at each of its file operations, with up to five in varied orders, and with five real processes. Up to four also leave enough under simulated kills, power cuts and disk failures.
-- That those checks notice a real change, with a clip or a copy removed, replaced, rewritten, backdated, grown or cut short at each file operation, and that copies survive a power cut.
-- That a clip with enough copies does get cleared, that `status` goes through every card, where a copy goes, and that the advice asks for the fewest copies.
+- That those checks notice a real change, with a clip or a copy removed, replaced, rewritten, backdated, grown or cut short at each file operation, that an uncopied clip is noticed when it's moved to another folder, and that copies survive a power cut.
+- That a clip with enough copies does get cleared, that `status` goes through every card, that a copy goes where `status` will find it, and that the advice asks for the fewest copies.
+- That the file operations grow in step with the footage, when the frames of many takes share a name and size.
 
 **Checked at run time**
 - A label's names and rule, each time that one is given or read.
 
 **What it can't see**
 - Two partitions of one disk look like two devices, so give them the same `--drive`.
-- Other programs needn't respect the locks. A change that one makes is noticed only up to the last check, just before the removal, and only if it shows in the file's size or times. A disk with coarse times, such as FAT, can hide one.
+- A label is believed wherever it is. Copying a whole drive with `cp -a` or `rsync` replaces the target's label too, so **label the target again afterward.** Give `--card` each time that you label a card.
+- "Safe to reuse" only covers what's below the labeled folder, and not the rest of its card.
+- In a pool, a hard link looks like a real copy once the file's other names are removed.
+- Other programs needn't respect the locks. A change that one makes is noticed only up to the last check, just before the removal, and only if it shows in the file's size or times. A disk with coarse times, such as FAT, can hide one. A clip that's moved between folders twice during one check can be missed.
 - Linux may serve a fresh copy from memory. To check the drive itself, unplug it and plug it in again before `status`. **Always do that after "couldn't be synced":** Linux reports lost writes only once, so the next run would count that copy.
 - On a network share, locks between machines depend on the share. That hasn't been tested.
