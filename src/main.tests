@@ -686,7 +686,7 @@ test "copies that were only in memory survive a power cut once the card is calle
   })
 }
 
-test "a copy whose writes were lost doesn't count, then or after its drive is unplugged"
+test "a copy whose writes were lost doesn't count, then, next time or once it's unplugged"
     with scenarios {
   with_crew(() => {
     put("1.mov", "one", ["card", "blue"])
@@ -696,6 +696,7 @@ test "a copy whose writes were lost doesn't count, then or after its drive is un
       "red/1.mov couldn't be synced: the system reported an error. Unplug its drive before"
     )
 
+    expect run_command("clear card red blue").exit_code == 1
     main_host().edit_disk(disk => disk.drop_cache())
     expect run_command("clear card red blue").exit_code == 1
     expect read_file("card/1.mov") == "one"
