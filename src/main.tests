@@ -703,6 +703,52 @@ test "a copy whose writes were lost doesn't count, then, next time or once it's 
   })
 }
 
+// Writes the file, but its drive keeps a wrong byte at this position. Linux still has the right one
+// in memory, and has already reported the loss.
+fn write_with_loss(path: Str, footage: [u8], lost_at: Size) {
+  var on_drive = copy footage
+  on_drive[lost_at] = ~footage[lost_at]
+  write_file(path, on_drive)
+  file = main_host().run_function(() => io.open_to_write(in_machine(path)))
+  main_host().edit_disk(disk => disk.failing_syncs = 1)
+  main_host().run_function(() => {
+    file.write_at(0, footage)
+    expect file.sync() fails io.Error { .. }
+  })
+}
+
+test "files are judged by what their drives hold, whichever lost a write, however often we ask"
+    with scenarios {
+  paths: List<Text> = ["card/1.mov", "red/A/1.mov", "green/A/1.mov", "blue/A/1.mov"]
+  (spoiled, lost_at, footage) = (each(paths), each(0, 4_096, 9_999), footage_of(10_000))
+  with_crew(() => {
+    for path in paths { write_file(path, footage) }
+    write_with_loss(spoiled, footage, lost_at)
+
+    // Ann has a second drive, and Bo doesn't.
+    is_safe = spoiled.starts_with("red") or spoiled.starts_with("green")
+    for command in ["status", "status", "clear", "clear"] {
+      expect read_file_bytes(spoiled) == footage
+      expect run_command("{command} card red green blue").exit_code == if is_safe { 0 } else { 1 }
+    }
+
+    expect (read_file_bytes("card/1.mov") is none) == is_safe
+  })
+}
+
+test "a copy isn't already there if its drive, or the clip's, lost a write" with scenarios {
+  paths: List<Text> = ["card/1.mov", "red/A/1.mov"]
+  (spoiled, lost_at, footage) = (each(paths), each(0, 4_096, 9_999), footage_of(10_000))
+  with_crew(() => {
+    for path in paths { write_file(path, footage) }
+    write_with_loss(spoiled, footage, lost_at)
+    expect_lines("copy card red", 0, [
+      "copied card/1.mov to red/A.2/1.mov",
+      "1 clip copied, 0 already there, 0 not copied.",
+    ])
+  })
+}
+
 test "whatever fails, clearing can be run again" with scenarios {
   with_crew(() => {
     put("DCIM/1.mov", "one", ["card", "red", "blue"])

@@ -211,7 +211,11 @@ pub fn verify(spots: [Spot], purpose: Purpose, wait: Duration) -> Verified {
   claim if succeeds { are_locked(result.pins, purpose) }
   claim if succeeds { io.File.lock.calls.size == result.pins.size }
 
-  // Every copy's bytes have been synced.
+  // Every copy's bytes have been synced, and before the comparison, so it sees what the drive kept.
+  claim before compare_all(compared) {
+    every at in 1..compared.size { is_synced(compared[at]) }
+  }
+
   claim if succeeds {
     every at in 1..result.pins.size { is_synced(result.pins[at]) }
   }
