@@ -1,14 +1,8 @@
 # Notes
 
 ## Open questions about the spec
-- **Must a copy be read from the drive itself, and not from memory?** Today it may come from memory, which can break rule 1 below. If a drive loses the writes of a copy that another program made, Linux reports that to one sync only. That run refuses the copy and says to unplug the drive, but a second run without unplugging counts it. Stet has no call that bypasses the cache, so closing this takes foreign code or a helper program, and slower checks.
 - **Should a label be tied to its drive?** Today it's believed wherever it is, which can break rule 2. `cp -a red/. blue/` turns Bo's drive Blue into "Red, kept by Ann", and a card is then cleared with both its copies in Bo's bag. Labeling a card again without `--card` likewise makes it a drive. A label could record its folder's identity, and `label` could refuse to change a card into a drive, but a crew would then have to relabel after some remounts.
 - **Should `--card` insist on the card's top folder?** Today `label card/DCIM --card` is accepted, and is called safe to reuse while card/PRIVATE has uncopied clips, which can break rule 4. Insisting on the top of a mount would rule out cards that are plain folders.
-- **Should a take stay together?** Today each file is handled alone. If a reused card has a longer take under an old name, its first frames go to A.2/ and the rest join the old take in A/. And a frame is removed if another take's frame has its name and bytes, so its own take may have a gap on the drives. No bytes are lost. The alternative is one new folder for each load of a card, and matching copies by their whole path.
-- **What is the rule?** The spec gives no numbers. A crew chooses how many drives a clip needs and how many people have to keep them, and both default to 2.
-- **May a card hold one of the required copies?** We say no, since a camera can format a card without asking.
-- **What is a clip?** We take every regular file, sidecars and hidden files too, since formatting a card loses those as well.
-- **What if the labels say two drives, and Linux says one device?** We believe Linux and refuse, unless both labels say `--pooled`.
 
 ## What must always hold
 1. A clip is only removed while enough other copies are locked and have its exact bytes, however many people are clearing at once.
@@ -17,8 +11,11 @@
 4. A card is only called safe to reuse when every clip on it qualifies.
 5. Copying never overwrites footage, and never leaves part of a clip under a clip's name.
 6. Asking for a report never changes anything.
+7. A copy only counts by the bytes that its drive gives back.
 
 ## Other rules
+- A clip is any regular file, sidecars and hidden files too, since formatting a card loses those as well.
+- Each file is handled alone, so a reused card's take can be split between A/ and A.2/, and another take's frame with the same name and bytes counts as a copy. The owner wants takes kept together, in a later ticket.
 - All the folders in a command have to carry the same rule, and folders on one drive the same keeper, or it's refused. To change the rule, label each folder again.
 - A label is the file .lastcopy.json. `clear` leaves it and the empty folders, but formatting a card removes it.
 - Labeling waits for the commands that are using the folder.
@@ -27,6 +24,7 @@
 - A copy on the drive that's being cleared doesn't count, even in another folder.
 - A card's clips are copied to DRIVE/PATH, where DRIVE is the card's name, and a drive's to PATH. If something else has that name, or it's in a mount or a subfolder that's left alone, they go to DRIVE.2/PATH, then DRIVE.3/PATH and so on. They keep their modification times where the disk allows.
 - `copy` doesn't read back what it wrote. `status` and `clear` do the verifying.
+- If Linux won't read a clip from its drive, the clip is kept. If it won't read either of two files that `copy` has to compare, the clip is reported as not copied. A file system that says it would use the cache anyway, as ext4 does with `data=journal`, counts as refusing.
 - `copy` refuses a card, or the source's own drive, as its target.
 - In a pooled folder, a file with several hard links never counts as a copy, since it may be on any of the pool's drives. `copy` makes another.
 - A clip that's open for writing is neither copied nor removed. Linux only tells that of the user's own files, or to root, and the others are judged by their bytes and times.

@@ -2,7 +2,7 @@
 
 Copies and clears film footage on Linux, and never removes the last good copy. Several people can run it at once, with no server or database: each folder carries a label, and the commands lock the clips themselves.
 
-Build it with `stet release -o out/lastcopy`, and put `out/` on your PATH.
+Build it with `stet release -o out/lastcopy`, and put `out/` on your PATH. That takes a C compiler, with the headers of Linux 6.1 or later. **Ship the folder `lastcopy.foreign` beside the program,** which won't start without it. It holds Stet's loader and one small library, built from src/uncached.c, which reads files past Linux's cache and changes none.
 
 | Command | What it does |
 |-|-|
@@ -11,7 +11,7 @@ Build it with `stet release -o out/lastcopy`, and put `out/` on your PATH.
 | `status FOLDER...` | Says which of the cards are safe to reuse, and which further copies would free the others |
 | `clear FOLDER OTHER...` | Removes each clip in FOLDER, a card or a drive, that has enough copies in the others |
 
-By default, a clip may go once **2 other drives, with 2 different keepers,** hold its exact bytes. Those copies are locked, compared and synced first, and stay locked until the clip is gone. Copies on cards, hard links, unfinished copies and second copies on one drive don't count.
+By default, a clip may go once **2 other drives, with 2 different keepers,** hold its exact bytes. Those copies are locked, synced and compared first, and stay locked until the clip is gone. Every comparison reads both the clip and the copy from their own drives. If Linux refuses that, the copy doesn't count, and the report says why. Copies on cards, hard links, unfinished copies and second copies on one drive don't count.
 
 The exit code is 0 if everything was copied, safe or cleared, 1 if something wasn't, and 2 if the command couldn't start. `--wait 30s` sets how long to wait for each lock (5 minutes by default).
 
@@ -51,8 +51,8 @@ It ends with:
 - A clip is only removed, or counted as safe, when its copies meet the rule on its folder's label. None of them is on a card, and no two of them, nor one and the clip, are hard links or share a drive. In a pool, none has a second name at all. That goes by what Linux says of each file, and by the label of the folder that was named in the command. Reading a label, matching the spelling of names, and staying out of a subfolder that's another drive or card are only tested.
 - So some copy is on another drive than the clip's. Under the default rule, one also outlives the loss of any one drive, or of all that one keeper takes home.
 - Every copy that counts has a shared lock, and a clip that's to be removed has an exclusive one. All are taken before the comparison, and none is let go or changed before the removal, which takes only the clip's own name. That such locks keep cleaners apart is up to Linux, and is only tested.
-- Every copy is compared before it counts, and the comparison only passes identical bytes, provided that the files don't change while it reads them.
-- Every copy's bytes are synced before it counts. Syncing the folders above it is only tested.
+- Every copy is compared before it counts. The comparison reads only through src/uncached.c, and only passes if that gives back identical bytes for the clip and the copy, provided that the files don't change meanwhile.
+- Every copy's bytes are synced before it's compared. Syncing the folders above it is only tested.
 - After the comparison and the syncs, the clip and every copy are checked again: each name leads to the file that was opened, with the same size, modification time and time of last change, and Linux doesn't say that it's open for writing.
 - A folder is only called clear or safe if every clip that was checked either qualified or had gone, and a listing that's made afterward shows nothing but clips that qualified, with the same sizes and times. `status` only succeeds if every card that it went through is safe. That the listings miss nothing, and that the exit code follows the verdict, is only tested.
 - A new copy only gets its name once every byte of the clip has been written to it, in its place, and the clip has then passed that same check. It's saved in a way that refuses to replace a file. That it's whole or absent after a crash is only tested.
@@ -60,7 +60,10 @@ It ends with:
 
 The proofs say what never happens. A program that refused everything would pass most of them, so all that should succeed is left to the tests.
 
+They trust src/uncached.c, which runs in the program's own process: that it returns what the drive holds of the file that it's asked for, changes no file, and leaves the program's memory alone. It reads with `O_DIRECT`, except on tmpfs and ramfs, which have no drive.
+
 **Only tested**
+- That each comparison really reads the disk, by the kernel's own count. Lost writes and refused reads are tested on a simulated disk.
 - That simultaneous cleaners leave enough copies and keepers, leave none to spare, and never wait for each other in a circle. That's tried under rules of 1 to 5 drives, with shared keepers and in a pool: with one cleaner paused at each of its file operations, with up to five in varied orders, and with five real processes. Up to four also leave enough under simulated kills, power cuts and disk failures.
 - That those checks notice a real change, with a clip or a copy removed, replaced, rewritten, backdated, grown or cut short at each file operation, that an uncopied clip is noticed when it's moved to another folder, and that copies survive a power cut.
 - That a clip with enough copies does get cleared, that `status` goes through every card, that a copy goes where `status` will find it, and that the advice asks for the fewest copies.
@@ -75,5 +78,6 @@ The proofs say what never happens. A program that refused everything would pass 
 - "Safe to reuse" only covers what's below the labeled folder, and not the rest of its card.
 - In a pool, a hard link looks like a real copy once the file's other names are removed.
 - Other programs needn't respect the locks. A change that one makes is noticed only up to the last check, just before the removal, and only if it shows in the file's size or times. A disk with coarse times, such as FAT, can hide one. A clip that's moved between folders twice during one check can be missed.
-- Linux may serve a fresh copy from memory. To check the drive itself, unplug it and plug it in again before `status`. **Always do that after "couldn't be synced":** Linux reports lost writes only once, so the next run would count that copy.
+- Some caches remain: a drive's or a card reader's own, a RAID controller's, a virtual machine's host's, a file server's, and whatever is behind a FUSE driver (such as ntfs-3g or mergerfs) or a loop device. A file system may also ignore `O_DIRECT` without saying so, as older ZFS does, or Btrfs for a compressed file. Linux is asked to forget the file first, but that doesn't reach ZFS's own cache, or pages that another program has mapped.
+- Names, sizes and the file system's record of where a file lies may still come from memory. So after "couldn't be synced", unplug the drive and plug it in again.
 - On a network share, locks between machines depend on the share. That hasn't been tested.

@@ -1,8 +1,9 @@
 import io
 import tasks
-import ./fixtures { Meddling, disk_with_drives, label_for, labeled }
+import ./fixtures { Meddling, SoundDrives, disk_with_drives, label_for, labeled }
+import ./uncached { Uncached }
 
-with Fs, Disk, FileInfo, FileControl = disk_with_drives()
+with Fs, Disk, FileInfo, FileControl = disk_with_drives(), Uncached = SoundDrives {}
 
 // The card comes first, and each of the three holds a.mov.
 fn crew() -> List<Place> {

@@ -1,11 +1,13 @@
 // Helpers for the tests of the modules that use the disk.
 import file_details
+import glue
 import io
 import system { FakeDisk }
 import tasks
 import ./labels { Label }
 import ./places { Place }
 import ./safety { Rule }
+import ./uncached { Source, Stale, Uncached }
 
 // Each folder is a mount of its own.
 pub fn disk_with_drives() -> FakeDisk {
@@ -16,6 +18,36 @@ pub fn disk_with_drives() -> FakeDisk {
   }
 
   disk
+}
+
+pub fn in_machine(path: Str) -> Path {
+  top: Path = "."
+  top.inside(path) else panic("a test's paths stay in its working folder")
+}
+
+pub fn path_of(source: Source) -> Text {
+  system.decode_file_name(concat([source.folder, "/", source.path])).trim_prefix("./")
+}
+
+// Does on the simulated disk what uncached.c does on a real one, but knows nothing of lost writes.
+pub fn read_simulated(source: Source, offset: Size, count: Size) -> List<u8> {
+  {
+    file = io.open(in_machine(path_of(source)))
+    found = file_details.metadata_of(file)
+    if (found.device, found.inode) != (source.device, source.inode) { fail Stale.changed }
+    file.read_exact(offset, count) else fail Stale.changed
+  } catch io.Error(e) {
+    if e.reason is :missing { fail Stale.gone }
+    fail glue.LibraryError { message: "{e.reason}" }
+  }
+}
+
+pub data SoundDrives {}
+
+pub SoundDrives is Uncached {
+  fn read(self, source: Source, offset: Size, count: Size) -> List<u8> {
+    read_simulated(source, offset, count)
+  }
 }
 
 pub fn label_for(drive: Str, keeper: Str) -> Label {

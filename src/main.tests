@@ -1,12 +1,32 @@
 // These tests run the real main on a simulated machine.
 import file_details
+import glue
 import sim
 import tasks
 import server/scenarios {
   CommandResult, check_all_or_nothing, main_host, power_loss, read_file, read_file_bytes,
   remove_file, run_command, write_file,
 }
-import ./fixtures { Meddling }
+import ./fixtures { Meddling, in_machine, path_of, read_simulated }
+import ./uncached { Source, Uncached }
+
+// Gives back what the simulated drives hold, and leaves the machine's cache as it is.
+shared type FakeDrives { refused: List<Text> = [] }
+
+FakeDrives is Uncached {
+  fn read(self, source: Source, offset: Size, count: Size) -> List<u8> {
+    if @refused.has(path_of(source)) { fail glue.LibraryError { message: "Linux says no" } }
+    cached = read_simulated(source, offset, count)
+    main_host().edit_disk(disk => {
+      if not disk.has_lost_writes() { return copy cached }
+      var replugged = copy disk
+      replugged.drop_cache()
+      copy replugged.files[path_of(source)][offset..offset + count]
+    })
+  }
+}
+
+with Uncached = FakeDrives {}
 
 // Each folder is a mount of its own.
 fn add_drive(folder: Str, options: Str) {
@@ -229,11 +249,6 @@ test "a hard link in a pool is neither counted nor taken for a copy that's there
 fn add_to_pool(folder: Str, options: Str) {
   main_host().run_function(() => io.make_folders(in_machine(folder)))
   expect run_command("label {folder} {options} --pooled").exit_code == 0
-}
-
-fn in_machine(path: Str) -> Path {
-  top: Path = "."
-  top.inside(path) else panic("a test's paths stay in its working folder")
 }
 
 fn link(from: Str, to: Str) {
@@ -749,6 +764,18 @@ test "a copy isn't already there if its drive, or the clip's, lost a write" with
   })
 }
 
+test "nothing counts on a file that Linux won't read from its drive, and the report says why"
+    with scenarios {
+  command = each("status card red blue", "clear card red blue", "copy card red")
+  with_crew(() => {
+    put("1.mov", "one", ["card", "red/A", "blue"])
+    Uncached.refused = [each("card/1.mov", "red/A/1.mov")]
+    result = run_command(command)
+    expect result.exit_code == 1 and read_file("card/1.mov") == "one"
+    expect result.stdout.contains("can't be read from its drive: Linux says no\n")
+  })
+}
+
 test "whatever fails, clearing can be run again" with scenarios {
   with_crew(() => {
     put("DCIM/1.mov", "one", ["card", "red", "blue"])
@@ -788,25 +815,19 @@ test "it works on disks as plain as a card's, but not on one without locks" with
 // The writes, syncs and removals so far.
 fn disk_changes() -> Int { main_host().edit_disk(disk => disk.changes_tried) }
 
-test "a clip stays if it or a copy changes at any point before the last sync" with scenarios {
+test "a clip stays if it or a copy changes at any point before the last read" with scenarios {
   (meddling, folder) = (each(Meddling.all), each("card", "red", "blue"))
   with_crew(() => {
-    put("1.mov", "one", ["card", "red", "blue"])
-    idle = disk_changes()
-    expect run_command("status card red blue").exit_code == 0
-    sync_count = disk_changes() - idle
-    expect sync_count >= 2
-
     var operation = 1
     loop {
       put("1.mov", "one", ["card", "red", "blue"])
-      last_sync = disk_changes() + sync_count
+      last_read = Uncached.read.calls.size + 3
       (result, has_meddled) = sim.pause_at_file_operation(
         operation,
         1m,
         () => run_command("clear card red blue"),
         _ => {
-          is_in_time = disk_changes() < last_sync
+          is_in_time = Uncached.read.calls.size < last_read
           if is_in_time {
             main_host().run_function(() => meddling.apply("./{folder}/1.mov"))
           }

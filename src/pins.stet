@@ -3,12 +3,14 @@
 // Whoever relies on a file holds a shared flock on it, and whoever removes one holds an exclusive
 // flock. So a copy that has been verified stays until its `Verified` is dropped.
 import file_details
+import glue
 import io
 import system { FsError }
 import unix { Metadata }
 import ./places { Place }
 import ./safety { Location, Tally }
 import ./scans { Stamp }
+import ./uncached { Source, Stale, Uncached }
 
 // A name below a labeled folder.
 pub data Spot { place: read Place, path: Str }
@@ -25,6 +27,7 @@ pub type Flaw =
   | dependent
   | failed(FsError)
   | unsynced(FsError)
+  | unread(Text)
   | unremovable(FsError)
 
 pub fn Flaw.of(error: io.Error) -> Flaw {
@@ -45,6 +48,7 @@ pub fn Flaw.describe(self) -> Text {
     :dependent => "isn't an independent copy"
     :failed(reason) => "can't be used: {reason}"
     :unsynced(reason) => "couldn't be synced: {reason}. Unplug its drive before you check it again"
+    :unread(reason) => "can't be read from its drive: {reason}"
     :unremovable(reason) => "couldn't be removed: {reason}"
   }
 }
@@ -80,6 +84,7 @@ fn Pin.open(spot: Spot) -> Pin {
   Pin { spot, file, metadata, location }
 }
 
+// Linux may answer this from memory, so it's only for copying.
 pub fn Pin.read(self, offset: Int, count: Int) -> List<u8> {
   claim if succeeds {
     any io.File.read_exact(file, at, size) returned found {
@@ -88,6 +93,25 @@ pub fn Pin.read(self, offset: Int, count: Int) -> List<u8> {
   }
 
   @file.read_exact(offset, count) else fail Flaw.changed
+}
+
+fn Pin.read_from_drive(self, offset: Size, count: Size) -> List<u8> {
+  claim if succeeds { has_piece(self, offset, count, result) }
+
+  source = Source {
+    folder: system.raw_name_bytes(@spot.place.folder.name),
+    path: system.raw_name_bytes(@spot.path),
+    device: @metadata.device,
+    inode: @metadata.inode,
+  }
+
+  Uncached.read(source, offset, count) catch e {
+    match e {
+      Stale(:gone) => fail Flaw.gone
+      Stale(:changed) => fail Flaw.changed
+      glue.LibraryError(error) => fail Flaw.unread(error.message)
+    }
+  }
 }
 
 // Fails unless the name still leads to this very file, unchanged and finished. A lock doesn't show
@@ -130,8 +154,8 @@ spec fn is_untouched(then: Metadata, now: Metadata) -> Bool {
 fn Pin.make_durable(self) {
   claim if succeeds { is_synced(self) }
 
-  // Linux reports lost writes just once, and then serves those bytes from memory as if all were
-  // well. So this is the only chance to warn of it.
+  // Linux reports lost writes just once. A later comparison finds lost bytes, but not a lost entry
+  // in the file system's own tables, so this is the only chance to warn of that.
   @file.sync() catch e { fail Flaw.unsynced(e.reason) }
   folder = @spot.place.folder
   var below = @spot.path
@@ -204,7 +228,7 @@ pub fn verify(spots: [Spot], purpose: Purpose, wait: Duration) -> Verified {
       and every at in 0..spots.size { identical(result.pins[at].spot, spots[at]) }
   }
 
-  claim never uses files except [files.read, io.File.lock, io.File.sync, io.Folder.sync]
+  claim never uses files except [files.read, io.File.lock, io.File.sync, io.Folder.sync, Uncached]
 
   // Every file is locked before the comparison, just once, and is still locked afterward.
   claim before compare_all(compared) { are_locked(compared, purpose) }
@@ -246,9 +270,9 @@ pub fn verify(spots: [Spot], purpose: Purpose, wait: Duration) -> Verified {
 
   lock_all(pins, purpose, wait)
   confirm_all(pins)
-  compare_all(pins)
   for at in 1..pins.size { blaming(at, () => pins[at].make_durable()) }
 
+  compare_all(pins)
   confirm_all(pins)
   Verified { pins, tally, purpose }
 }
@@ -306,16 +330,16 @@ pub const piece_size = 256 * 1024
 // Reads the clip just once, however many copies there are, since cards are slow.
 fn compare_all(pins: [Pin]) {
   require not pins.is_empty()
-  claim never uses files except [files.read]
 
-  // If no file changes meanwhile, each copy holds exactly the clip's bytes.
+  // Nothing is written meanwhile, and nothing is read through Linux's cache.
+  claim never uses files except [Uncached]
+
+  // If no file changes meanwhile, each copy's drive gives back exactly what the clip's does.
   claim if succeeds {
     every at in 1..pins.size {
       every clip: List<u8> {
         every other: List<u8> {
-          if io.holds(pins[0].file.name, clip) and io.holds(pins[at].file.name, other) {
-            clip == other
-          }
+          if drive_holds(pins[0], clip) and drive_holds(pins[at], other) { clip == other }
         }
       }
     }
@@ -323,27 +347,25 @@ fn compare_all(pins: [Pin]) {
 
   if pins.size == 1 { return }
 
-  size = blaming(0, () => pins[0].file.size())
+  size = pins[0].metadata.size
   for at in 1..pins.size {
-    invariant every k in 0..at { has_size(pins[k], size) }
-
-    if blaming(at, () => pins[at].file.size()) != size { fail Setback { at, flaw: :different } }
+    if pins[at].metadata.size != size { fail Setback { at, flaw: :different } }
   }
 
   var offset = 0
   while offset < size {
-    invariant 0 <= offset <= size
-    invariant every k in 0..pins.size { has_size(pins[k], size) }
+    invariant 0 <= offset
     invariant every k in 1..pins.size { start_alike(pins[0], pins[k], offset) }
 
-    count = min(size - offset, if offset == 0 { first_piece_size } else { piece_size })
-    expected = blaming(0, () => pins[0].read(offset, count))
+    // A drive is read in whole blocks, so the later pieces end where a block does.
+    wanted = if offset == 0 { first_piece_size } else { piece_size - offset % piece_size }
+    count = min(size - offset, wanted)
+    expected = blaming(0, () => pins[0].read_from_drive(offset, count))
     for at in 1..pins.size {
-      invariant every k in 0..pins.size { has_size(pins[k], size) }
       invariant every k in 1..pins.size { start_alike(pins[0], pins[k], offset) }
-      invariant every k in 0..at { has_piece(pins[k], offset, expected) }
+      invariant every k in 0..at { has_piece(pins[k], offset, count, expected) }
 
-      found = blaming(at, () => pins[at].read(offset, count))
+      found = blaming(at, () => pins[at].read_from_drive(offset, count))
       if found != expected { fail Setback { at, flaw: :different } }
     }
 
@@ -351,18 +373,20 @@ fn compare_all(pins: [Pin]) {
   }
 }
 
-spec fn has_size(pin: Pin, size: Int) -> Bool {
-  every contents: List<u8> {
-    if io.holds(pin.file.name, contents) { contents.size == size }
-  }
+// Whether `contents` has the file's size, and agrees with all that its drive has given back.
+spec fn drive_holds(pin: Pin, contents: [u8]) -> Bool {
+  contents.size == pin.metadata.size
+    and every Uncached.read(source, offset, count) returned piece {
+      if source.device == pin.metadata.device and source.inode == pin.metadata.inode {
+        offset + count <= contents.size and contents[offset..offset + count] == piece
+      }
+    }
 }
 
-spec fn has_piece(pin: Pin, offset: Int, piece: [u8]) -> Bool {
+spec fn has_piece(pin: Pin, offset: Int, count: Int, piece: [u8]) -> Bool {
   every contents: List<u8> {
-    if io.holds(pin.file.name, contents) {
-      0 <= offset
-        and offset + piece.size <= contents.size
-        and contents[offset..offset + piece.size] == piece
+    if drive_holds(pin, contents) {
+      0 <= offset <= offset + count <= contents.size and contents[offset..offset + count] == piece
     }
   }
 }
@@ -370,7 +394,7 @@ spec fn has_piece(pin: Pin, offset: Int, piece: [u8]) -> Bool {
 spec fn start_alike(a: Pin, b: Pin, size: Int) -> Bool {
   every first: List<u8> {
     every second: List<u8> {
-      if io.holds(a.file.name, first) and io.holds(b.file.name, second) {
+      if drive_holds(a, first) and drive_holds(b, second) {
         0 <= size <= min(first.size, second.size) and first[..size] == second[..size]
       }
     }

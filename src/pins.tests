@@ -1,7 +1,7 @@
-import ./fixtures { Meddling, disk_with_drives, label_for, labeled }
+import ./fixtures { Meddling, SoundDrives, disk_with_drives, label_for, labeled }
 import ./labels { Label }
 
-with Fs, Disk, FileInfo, FileControl = disk_with_drives()
+with Fs, Disk, FileInfo, FileControl = disk_with_drives(), Uncached = SoundDrives {}
 
 type Crew { card: Place, red: Place, blue: Place }
 
@@ -27,10 +27,9 @@ test "equal copies are verified, even of an empty clip" {
 }
 
 test "one wrong byte is found, in any piece" {
-  second_end = first_piece_size + piece_size
-  var contents = List.filled(second_end + 10, u8(7))
+  var contents = List.filled(piece_size + 10, u8(7))
   crew = crew_with(contents)
-  contents[each(0, 4095, 4096, second_end - 1, second_end, second_end + 9)] = 8
+  contents[each(0, 4095, 4096, piece_size - 1, piece_size, piece_size + 9)] = 8
   io.save("blue/a.mov", contents)
   expect crew.check() fails Setback { at: 2, flaw: :different }
 }

@@ -81,6 +81,22 @@ rm card/pipe
 expect_exit 0 clear card red blue
 expect_text 'card is safe to reuse'
 
+# The C code reaches any path that a listing does, reads a file that ends anywhere in a block, and
+# reads a drive that lives in memory too.
+memory=$(mktemp -d -p /dev/shm 2> /dev/null || mktemp -d -p .)
+trap 'rm -rf "$memory"' EXIT
+mkdir "$memory/$odd_name"
+expect_exit 0 label "$memory/$odd_name" --drive Gold --keeper Di --pooled
+for size in 0 1 4096 4097 65536 262144 262145; do head -c $size /dev/urandom > card/$size.raw; done
+deep=$(printf '%0200d/' $(seq 15))
+mkdir -p "card/$deep" "deeper/$deep"
+echo take > "deeper/$deep/3.mov"
+mv deeper "card/$deep"
+expect_exit 0 copy card red
+expect_exit 0 copy card "$memory/$odd_name"
+expect_exit 0 clear card red "$memory/$odd_name"
+rm -r card/0* red/A/0*
+
 # Without --pooled, Linux's word goes against the label's.
 expect_exit 0 label blue --drive Blue --keeper Bo
 expect_exit 2 clear card red blue
