@@ -363,6 +363,41 @@ test "two cards don't vouch for each other" with scenarios {
   })
 }
 
+// Writes a label as the first release did.
+fn write_old_label(folder: Str, drive: Str, keeper: Str, is_card: Bool, is_pooled: Bool = false) {
+  names = `"drive":"` + drive + `","keeper":"` + keeper + `"`
+  flags = `"is_card":` + "{is_card}" + `,"is_pooled":` + "{is_pooled}"
+  rule = `"rule":{"drives":2,"keepers":2}`
+  write_file("{folder}/.lastcopy.json", "\{{names},{flags},{rule}}\n")
+}
+
+test "a card only becomes a drive on purpose" with scenarios {
+  scenarios.run(main, autostart: false, () => {
+    write_old_label("card", "A", "Cam", is_card: true, is_pooled: true)
+    write_old_label("twin", "B", "Cam", is_card: true, is_pooled: true)
+    write_old_label("red", "Red", "Ann", is_card: false, is_pooled: true)
+    put("1.mov", "take one\n", ["card", "twin", "red/A"])
+
+    relabel = "label twin --drive B --keeper Di --pooled"
+    for option in ["--card", "--not-card"] { expect_refusal(relabel, option) }
+    expect run_command("clear card red twin").exit_code == 1
+    expect_lines("{relabel} --card", 0, [
+      "twin is card B, kept by Di. A clip needs 2 drives and 2 keepers.",
+    ])
+
+    expect_refusal("{relabel} --card --not-card", "--not-card")
+    expect_lines("{relabel} --not-card", 0, [
+      "twin is drive B, kept by Di. A clip needs 2 drives and 2 keepers.",
+    ])
+
+    expect_lines("clear card red twin", 0, [
+      "card (card A, kept by Cam):",
+      "  removed 1.mov: verified on Red (Ann), B (Di)",
+      "card is safe to reuse: it has no clips.",
+    ])
+  })
+}
+
 test "an empty card is safe, unless part of it can't be read" with scenarios {
   with_crew(() => {
     expect run_command("status card").stdout.ends_with("card is safe to reuse: it has no clips.\n")
