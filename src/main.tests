@@ -49,10 +49,14 @@ fn with_crew(scene: fn()) {
   })
 }
 
+fn all_files() -> Map<Text, List<u8>> { main_host().edit_disk(disk => copy disk.files) }
+
 fn expect_refusal(command: Str, words: Str) {
+  before = all_files()
   result = run_command(command)
   expect result.exit_code == 2 and result.stdout == ""
   expect result.stderr.contains(words)
+  expect all_files() == before
 }
 
 test "a label records the drive, the keeper and the rule" with scenarios {
@@ -395,6 +399,35 @@ test "a card only becomes a drive on purpose" with scenarios {
       "  removed 1.mov: verified on Red (Ann), B (Di)",
       "card is safe to reuse: it has no clips.",
     ])
+  })
+}
+
+test "no other options make a drive of a folder with a card's label, even a copied one"
+    with scenarios {
+  folder = each("card", "red", "red/A")
+  names = each("--drive A --keeper Cam", "--drive Red --keeper Ann")
+  options = each("", "--pooled", "--copies 1")
+  with_crew(() => {
+    saved = read_file("card/.lastcopy.json") else panic("the crew's card is labeled")
+    write_file("{folder}/.lastcopy.json", saved)
+    expect_refusal("label {folder} {names} {options}", "--not-card")
+  })
+}
+
+test "whichever call fails, forgetting --card leaves a card as it was" with scenarios {
+  with_crew(() => {
+    before = all_files()
+    var good_calls = 0
+    loop {
+      main_host().edit_disk(disk => disk.failing_calls = [good_calls])
+      result = run_command("label card --drive A --keeper Di")
+      has_failed = main_host().edit_disk(disk => replace(edit disk.failing_calls, []).is_empty())
+      expect result.exit_code == 2 and all_files() == before
+      if not has_failed { break }
+      good_calls += 1
+    }
+
+    expect good_calls > 3
   })
 }
 
