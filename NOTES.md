@@ -1,7 +1,7 @@
 # Notes
 
 ## Open questions about the spec
-- **Should a label be tied to its drive?** Today it's believed wherever it is, which can break rule 2. `cp -a red/. blue/` turns Bo's drive Blue into "Red, kept by Ann", and a card is then cleared with both its copies in Bo's bag. Labeling a card again without `--card` likewise makes it a drive. A label could record its folder's identity, and `label` could refuse to change a card into a drive, but a crew would then have to relabel after some remounts.
+- **Should a label be tied to its drive?** Today it's believed wherever it is, which can break rule 2. `cp -a red/. blue/` turns Bo's drive Blue into "Red, kept by Ann", and a card is then cleared with both its copies in Bo's bag. A label could record its folder's identity, but a crew would then have to relabel after some remounts.
 - **Should `--card` insist on the card's top folder?** Today `label card/DCIM --card` is accepted, and is called safe to reuse while card/PRIVATE has uncopied clips, which can break rule 4. Insisting on the top of a mount would rule out cards that are plain folders.
 
 ## What must always hold
@@ -18,6 +18,7 @@
 - Each file is handled alone, so a reused card's take can be split between A/ and A.2/, and another take's frame with the same name and bytes counts as a copy. The owner wants takes kept together, in a later ticket.
 - All the folders in a command have to carry the same rule, and folders on one drive the same keeper, or it's refused. To change the rule, label each folder again.
 - A label is the file .lastcopy.json. `clear` leaves it and the empty folders, but formatting a card removes it.
+- A label that Linux can't read may be a card's, so replacing it takes `--card` or `--not-card`.
 - Labeling waits for the commands that are using the folder.
 - Names of drives and keepers ignore case and spaces at their ends. They can't be blank, start with a dot, or contain a slash or a control character.
 - A copy has the clip's file name, ignoring case and spaces at its ends, and may be anywhere below a labeled folder. A renamed file isn't found.

@@ -6,7 +6,7 @@ Build it with `stet release -o out/lastcopy`, and put `out/` on your PATH. That 
 
 | Command | What it does |
 |-|-|
-| `label FOLDER --drive NAME --keeper NAME` | Says which drive a folder is on, and who takes it home. Add `--card` for a camera card, and label the card's top folder. `--copies N --keepers N` set the rule |
+| `label FOLDER --drive NAME --keeper NAME` | Says which drive a folder is on, and who takes it home. Add `--card` for a camera card, and label the card's top folder. A folder with a card's label only becomes a drive with `--not-card`. `--copies N --keepers N` set the rule |
 | `copy FROM TO [CLIP...]` | Copies every clip, or those named, to a drive. It never replaces a file |
 | `status FOLDER...` | Says which of the cards are safe to reuse, and which further copies would free the others |
 | `clear FOLDER OTHER...` | Removes each clip in FOLDER, a card or a drive, that has enough copies in the others |
@@ -74,7 +74,7 @@ They trust src/uncached.c, which runs in the program's own process: that it retu
 
 **What it can't see**
 - Two partitions of one disk look like two devices, so give them the same `--drive`.
-- A label is believed wherever it is. Copying a whole drive with `cp -a` or `rsync` replaces the target's label too, so **label the target again afterward.** Give `--card` each time that you label a card.
+- A label is believed wherever it is. Copying a whole drive with `cp -a` or `rsync` replaces the target's label too, so **label the target again afterward.**
 - "Safe to reuse" only covers what's below the labeled folder, and not the rest of its card.
 - In a pool, a hard link looks like a real copy once the file's other names are removed.
 - Other programs needn't respect the locks. A change that one makes is noticed only up to the last check, just before the removal, and only if it shows in the file's size or times. A disk with coarse times, such as FAT, can hide one. A clip that's moved between folders twice during one check can be missed.

@@ -9,8 +9,8 @@ import ./output { count_clips, say }
 import ./reviews { Review }
 import ./scans
 
-pub fn label_folder(path: Path, label: Label, wait: Duration) -> Bool {
-  places.save_label(path, label, wait)
+pub fn label_folder(path: Path, label: Label, wait: Duration, is_not_card: Bool) -> Bool {
+  places.save_label(path, label, wait, is_not_card)
   say("{path.display()} is {label.describe()}. A clip needs {label.rule.describe()}.")
   true
 }

@@ -46,10 +46,13 @@ data Labeling {
   drive: Name,        // the name on the drive or card
   keeper: Name,       // who takes it home
   card: Bool,         // it's a camera card, so its clips never count as copies
+  not_card: Bool,     // it's a drive, even if it has a card's label now
   pooled: Bool,       // it's a separate drive, though it shares a device with other pooled folders
   copies: Count = 2,  // how many other drives have to hold a clip before it may go
   keepers: Count?,    // how many people have to keep those drives (2, or 1 with --copies 1)
-} where (keepers else 1) <= copies, "--keepers is more than --copies"
+}
+  where (keepers else 1) <= copies, "--keepers is more than --copies",
+    not (card and not_card), "give --card or --not-card, but not both"
 
 Options is cli.Cli { command as "COMMAND" }
 Command is cli.Cli { copy_clips as "copy" }
@@ -63,7 +66,9 @@ fn Labeling.label(self) -> Label {
 fn run(options: Options) -> Bool {
   wait = options.wait
   match options.command {
-    :label(folder, labeling) => commands.label_folder(folder.path(), labeling.label(), wait)
+    :label(folder, labeling) => {
+      commands.label_folder(folder.path(), labeling.label(), wait, labeling.not_card)
+    }
     :copy_clips(from, to, clips) => commands.copy_clips(from.path(), to.path(), clips, wait)
     :status(folders) => commands.report_cards(folders.map(folder => folder.path()), wait)
     :clear(folder, others) => {

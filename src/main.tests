@@ -431,6 +431,22 @@ test "whichever call fails, forgetting --card leaves a card as it was" with scen
   })
 }
 
+test "--not-card is harmless elsewhere, and isn't needed to replace a damaged label"
+    with scenarios {
+  with_crew(() => {
+    write_file("red/footage/1.mov", "take one\n")
+    for _ in 0..2 {
+      expect_lines("label red/footage --drive Red --keeper Ann --not-card", 0, [
+        "red/footage is drive Red, kept by Ann. A clip needs 2 drives and 2 keepers.",
+      ])
+    }
+
+    write_file("card/.lastcopy.json", each("", "\{}"))
+    expect run_command("label card --drive Gold --keeper Di").exit_code == 0
+    expect run_command("clear card").stdout.starts_with("card (drive Gold, kept by Di)")
+  })
+}
+
 test "an empty card is safe, unless part of it can't be read" with scenarios {
   with_crew(() => {
     expect run_command("status card").stdout.ends_with("card is safe to reuse: it has no clips.\n")

@@ -66,8 +66,9 @@ pub fn include(edit places: List<Place>, take place: Place) {
   places.push(place)
 }
 
-// Waits for the commands that are using the folder to end.
-pub fn save_label(path: Path, label: Label, wait: Duration) {
+// Waits for the commands that are using the folder to end. A card only becomes a drive if the user
+// has said that it `is_not_card`.
+pub fn save_label(path: Path, label: Label, wait: Duration, is_not_card: Bool = false) {
   // This is the only save that may replace a file, and it only names the label.
   claim before io.Folder.save(_, name, _, _) { name == labels.file_name }
   claim never uses files except [
@@ -80,8 +81,23 @@ pub fn save_label(path: Path, label: Label, wait: Duration) {
 
   folder = io.Folder.open_to_edit(path)
   _lock = folder.lock(wait)
+  if not label.is_card and not is_not_card { refuse_if_card(folder) }
 
   // It exists, but this makes its name durable, and every copy relies on that.
   io.make_folders(path)
   folder.save(labels.file_name, "{json.encode(label)}\n")
+}
+
+fn refuse_if_card(folder: io.Folder) {
+  choice = "Give --card if it's a card, or --not-card to make it a drive"
+  saved = folder.read(labels.file_name) catch e {
+    if e.reason is :missing { return }
+    fail Refusal { message: "{folder.name} has a label that can't be read: {e.reason}. {choice}" }
+  }
+
+  // A damaged label may be replaced by any other.
+  label = json.decode_saved<Label>(saved) catch _ { return }
+  if label.is_card {
+    fail Refusal { message: "{folder.name} has a card's label. {choice}" }
+  }
 }
