@@ -447,6 +447,22 @@ test "--not-card is harmless elsewhere, and isn't needed to replace a damaged la
   })
 }
 
+// Does what `cp -a from/. to/` does.
+fn copy_onto(from: Str, to: Str) {
+  for path, contents in all_files() {
+    if path.strip_prefix("{from}/") is some(below) { write_file("{to}/{below}", contents) }
+  }
+}
+
+test "a label that was copied over a drive's own isn't believed" with scenarios {
+  with_crew(() => {
+    expect run_command("label green --drive Green --keeper Bo").exit_code == 0
+    put("1.mov", "one", ["card", "red/A", "green/A"])
+    copy_onto("red", "blue")
+    expect_refusal("clear card blue green", "label it again")
+  })
+}
+
 test "an empty card is safe, unless part of it can't be read" with scenarios {
   with_crew(() => {
     expect run_command("status card").stdout.ends_with("card is safe to reuse: it has no clips.\n")
