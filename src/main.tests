@@ -463,6 +463,98 @@ test "a label that was copied over a drive's own isn't believed" with scenarios 
   })
 }
 
+fn wipe(folder: Str) {
+  for path, _ in all_files() {
+    if path.starts_with("{folder}/") { remove_file(path) }
+  }
+}
+
+// Does what `rsync -a --delete from/ to/` does.
+fn clone(from: Str, to: Str) {
+  wipe(to)
+  copy_onto(from, to)
+}
+
+// What a folder has been through, before it was last labeled.
+type Past = nothing | old_label | overwritten | cloned
+
+test "whatever is copied onto a labeled folder, it's refused until it's labeled again"
+    with scenarios {
+  (past, is_card) = (each(Past.all), each(false, true))
+  (is_source_card, is_source_old) = (each(false, true), each(false, true))
+  relabel = "label blue --drive Blue --keeper Bo"
+  with_crew(() => {
+    if is_source_old {
+      wipe("red")
+      write_old_label("red", "Red", "Ann", is_source_card)
+    } else {
+      expect run_command("label red --drive Red --keeper Ann {kind(is_source_card)}").exit_code == 0
+    }
+
+    match past {
+      :nothing => {}
+      :old_label => {
+        wipe("blue")
+        write_old_label("blue", "Blue", "Bo", is_card)
+      }
+      :overwritten => copy_onto("red", "blue")
+      :cloned => clone("red", "blue")
+    }
+
+    expect run_command("{relabel} {kind(is_card)}").exit_code == 0
+    put("1.mov", "one", ["card", "red", "green"])
+    copy_onto("red", "blue")
+    for command in [
+      "copy card blue",
+      "copy blue green",
+      "status card blue green",
+      "clear card green blue",
+      "clear blue red green",
+    ] {
+      expect_refusal(
+        command,
+        "blue has had another drive or card copied onto it, so label it again",
+      )
+    }
+
+    // Whichever of the two was a card, it takes the user's word to say what the folder is.
+    if is_card or is_source_card { expect_refusal(relabel, "--not-card") }
+    option = if is_card or is_source_card { kind(is_card) } else { "" }
+    expect run_command("{relabel} {option}").exit_code == 0
+    expect run_command("clear card green blue").exit_code == if is_card { 1 } else { 0 }
+  })
+}
+
+fn kind(is_card: Bool) -> Str {
+  if is_card { "--card" } else { "--not-card" }
+}
+
+test "whatever fails while a drive is labeled again, a later copy onto it is noticed"
+    with scenarios {
+  with_crew(() => {
+    _ = simulate(() => run_command("label blue --drive Blue --keeper Di"))
+    write_old_label("blue", "Red", "Ann", is_card: false)
+    expect_refusal("status card blue", "label it again")
+  })
+}
+
+test "a label holds when its drive has another path, device and inodes" with scenarios {
+  with_crew(() => {
+    put("1.mov", "one", ["card", "red", "blue"])
+    clone("red", "green")
+    expect run_command("clear card green blue").stdout.contains("removed 1.mov: verified on Red")
+  })
+}
+
+test "a card that's copied into a subfolder brings its clips and nothing else" with scenarios {
+  with_crew(() => {
+    put("1.mov", "one", ["card", "green", "blue"])
+    copy_onto("card", "red/A")
+    expect run_command("status card red blue").stdout.ends_with(": 1 clip verified.\n")
+    expect run_command("clear red green blue").stdout.ends_with("red is clear: it has no clips.\n")
+  })
+}
+
 test "an empty card is safe, unless part of it can't be read" with scenarios {
   with_crew(() => {
     expect run_command("status card").stdout.ends_with("card is safe to reuse: it has no clips.\n")
