@@ -1,7 +1,7 @@
 # Notes
 
 ## Open questions about the spec
-- **Should a label be tied to its drive?** Today it's believed wherever it is, which can break rule 2. `cp -a red/. blue/` turns Bo's drive Blue into "Red, kept by Ann", and a card is then cleared with both its copies in Bo's bag. A label could record its folder's identity, but a crew would then have to relabel after some remounts.
+- **Should a card with a damaged label need `--not-card` to become a drive?** The ticket says that a damaged label can be replaced as before, so it doesn't, and forgetting `--card` there still makes a drive. The card's mark is often intact, so `label` could refuse.
 - **Should `--card` insist on the card's top folder?** Today `label card/DCIM --card` is accepted, and is called safe to reuse while card/PRIVATE has uncopied clips, which can break rule 4. Insisting on the top of a mount would rule out cards that are plain folders.
 
 ## What must always hold
@@ -12,12 +12,15 @@
 5. Copying never overwrites footage, and never leaves part of a clip under a clip's name.
 6. Asking for a report never changes anything.
 7. A copy only counts by the bytes that its drive gives back.
+8. Neither copying onto a labeled drive nor forgetting an option makes a folder count as another drive, or a card as a drive.
 
 ## Other rules
 - A clip is any regular file, sidecars and hidden files too, since formatting a card loses those as well.
 - Each file is handled alone, so a reused card's take can be split between A/ and A.2/, and another take's frame with the same name and bytes counts as a copy. The owner wants takes kept together, in a later ticket.
 - All the folders in a command have to carry the same rule, and folders on one drive the same keeper, or it's refused. To change the rule, label each folder again.
-- A label is the file .lastcopy.json. `clear` leaves it and the empty folders, but formatting a card removes it.
+- A label is the file .lastcopy.json, with an empty mark beside it, such as .lastcopy.drive-0123456789abcdef. Neither is a clip, in any folder. `clear` leaves them and the empty folders, but formatting a card removes them.
+- A card that had a drive copied onto it still needs `--card` or `--not-card` when it's labeled again.
+- Copying between two folders whose labels say exactly the same calls for no new label, since they're one drive.
 - A label that Linux can't read may be a card's, so replacing it takes `--card` or `--not-card`.
 - Labeling waits for the commands that are using the folder.
 - Names of drives and keepers ignore case and spaces at their ends. They can't be blank, start with a dot, or contain a slash or a control character.

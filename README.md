@@ -13,6 +13,8 @@ Build it with `stet release -o out/lastcopy`, and put `out/` on your PATH. That 
 
 By default, a clip may go once **2 other drives, with 2 different keepers,** hold its exact bytes. Those copies are locked, synced and compared first, and stay locked until the clip is gone. Every comparison reads both the clip and the copy from their own drives. If Linux refuses that, the copy doesn't count, and the report says why. Copies on cards, hard links, unfinished copies and second copies on one drive don't count.
 
+`label` leaves an empty hidden file, the label's *mark*, whose name goes with that label alone. If `cp -a` or `rsync -a` copies another drive or card onto the folder, the marks no longer match, and the folder is refused until you label it again. Moving a drive to another mount or computer needs no new label. Earlier releases take a mark for a clip, so upgrade the whole crew.
+
 The exit code is 0 if everything was copied, safe or cleared, 1 if something wasn't, and 2 if the command couldn't start. `--wait 30s` sets how long to wait for each lock (5 minutes by default).
 
 ## Try it
@@ -56,7 +58,8 @@ It ends with:
 - After the comparison and the syncs, the clip and every copy are checked again: each name leads to the file that was opened, with the same size, modification time and time of last change, and Linux doesn't say that it's open for writing.
 - A folder is only called clear or safe if every clip that was checked either qualified or had gone, and a listing that's made afterward shows nothing but clips that qualified, with the same sizes and times. `status` only succeeds if every card that it went through is safe. That the listings miss nothing, and that the exit code follows the verdict, is only tested.
 - A new copy only gets its name once every byte of the clip has been written to it, in its place, and the clip has then passed that same check. It's saved in a way that refuses to replace a file. That it's whole or absent after a crash is only tested.
-- `status` never writes or removes a file, `copy` never removes a clip, and `label` saves no file but the label.
+- `status` never writes or removes a file, `copy` never removes a clip, and `label` changes no file whose name doesn't begin with `.lastcopy.`.
+- A folder's label is only believed if every mark that was found beside it matches it. Writing and finding the marks is only tested.
 
 The proofs say what never happens. A program that refused everything would pass most of them, so all that should succeed is left to the tests.
 
@@ -67,6 +70,7 @@ They trust src/uncached.c, which runs in the program's own process: that it retu
 - That simultaneous cleaners leave enough copies and keepers, leave none to spare, and never wait for each other in a circle. That's tried under rules of 1 to 5 drives, with shared keepers and in a pool: with one cleaner paused at each of its file operations, with up to five in varied orders, and with five real processes. Up to four also leave enough under simulated kills, power cuts and disk failures.
 - That those checks notice a real change, with a clip or a copy removed, replaced, rewritten, backdated, grown or cut short at each file operation, that an uncopied clip is noticed when it's moved to another folder, and that copies survive a power cut.
 - That a clip with enough copies does get cleared, that `status` goes through every card, that a copy goes where `status` will find it, and that the advice asks for the fewest copies.
+- That a folder is refused once another has been copied onto it, that a card only becomes a drive with `--not-card`, and that a labeling that's cut short leaves the old label or the new one.
 - That the file operations grow in step with the footage, when the frames of many takes share a name and size.
 
 **Checked at run time**
@@ -74,7 +78,7 @@ They trust src/uncached.c, which runs in the program's own process: that it retu
 
 **What it can't see**
 - Two partitions of one disk look like two devices, so give them the same `--drive`.
-- A label is believed wherever it is. Copying a whole drive with `cp -a` or `rsync` replaces the target's label too, so **label the target again afterward.**
+- Where nothing of the target's label is left, as after a clone or `rsync --delete`, the target passes for the drive that it was copied from, so **label it again yourself.** The same goes for any copy onto a folder that has no mark, because an earlier release labeled it or the mark was deleted. Label such a folder once more to protect it.
 - "Safe to reuse" only covers what's below the labeled folder, and not the rest of its card.
 - In a pool, a hard link looks like a real copy once the file's other names are removed.
 - Other programs needn't respect the locks. A change that one makes is noticed only up to the last check, just before the removal, and only if it shows in the file's size or times. A disk with coarse times, such as FAT, can hide one. A clip that's moved between folders twice during one check can be missed.

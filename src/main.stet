@@ -9,7 +9,7 @@ import ./pins
 import ./places { Refusal }
 import ./safety { Rule }
 
-// A file is only removed by `remove_clip`, whose callers have to prove that the rule is met.
+// A clip is only removed by `remove_clip`, whose callers have to prove that the rule is met.
 // Nothing else changes a disk, apart from saving a label and making a copy.
 claim never uses files except [
   files.read,

@@ -67,6 +67,9 @@ test "a label records the drive, the keeper and the rule" with scenarios {
 
     expect (try read_file("red/.lastcopy.json")).trim()
       == `{"drive":"Red","keeper":"Di","is_card":false,"is_pooled":false,"rule":{"drives":3,"keepers":2}}`
+
+    // A release that named marks differently would refuse every folder that this one has labeled.
+    expect read_file("red/.lastcopy.drive-d65faf97c9a554aa") == ""
     expect run_command("label card --drive A --keeper Cam --card --copies 1").stdout
       == "card is card A, kept by Cam. A clip needs 1 drive and 1 keeper.\n"
   })
@@ -83,7 +86,24 @@ test "a label that makes no sense is refused" with scenarios {
 }
 
 test "whatever fails, a label is the old one or the new one" with scenarios {
-  with_crew(() => check_all_or_nothing("label red --drive Red --keeper Di"))
+  is_old = each(false, true)
+  with_crew(() => {
+    if is_old {
+      wipe("red")
+      write_old_label("red", "Red", "Ann", is_card: false)
+    }
+
+    put("1.mov", "one", ["card"])  // so that the advice shows red's label
+    check_all_or_nothing("label red --drive Red --keeper Di", reads: ["status card red"])
+  })
+}
+
+test "whatever fails while a copied label is mended, it's never believed" with scenarios {
+  with_crew(() => {
+    copy_onto("red", "blue")
+    put("1.mov", "one", ["card"])
+    check_all_or_nothing("label blue --drive Blue --keeper Bo", reads: ["status card blue"])
+  })
 }
 
 test "a card is copied into a folder of its name, and only once" with scenarios {
@@ -534,7 +554,11 @@ test "whatever fails while a drive is labeled again, a later copy onto it is not
   with_crew(() => {
     _ = simulate(() => run_command("label blue --drive Blue --keeper Di"))
     write_old_label("blue", "Red", "Ann", is_card: false)
-    expect_refusal("status card blue", "label it again")
+
+    // A late power cut may undo the labeling's last rename meanwhile, so the files can change.
+    result = run_command("status card blue")
+    expect result.exit_code == 2 and result.stdout == ""
+    expect result.stderr.contains("label it again")
   })
 }
 

@@ -3,6 +3,7 @@ import file_details
 import io
 import json
 import ./labels { Label }
+import ./marks { Mark }
 import ./safety { Location }
 
 // An open folder. Its label can't be changed until this is dropped.
@@ -16,14 +17,37 @@ pub type Place {
 // A reason not to start a command.
 pub data Refusal { message: Text }
 
-pub fn Place.open(take folder: io.Folder, wait: Duration) -> Place {
-  lock = folder.lock(wait, shared: true)
+data LabelFile { label: Label, fingerprint: Text }
+
+fn read_label(folder: io.Folder) -> LabelFile {
   saved = folder.read(labels.file_name) catch io.Error { reason: :missing, .. } {
     fail Refusal { message: "{folder.name} has no label. Is it plugged in?" }
   }
 
   label = json.decode_saved<Label>(saved) catch e {
     fail Refusal { message: "{folder.name} has a damaged label: {e}" }
+  }
+
+  fingerprint = marks.fingerprint_of(label, saved)
+  LabelFile { label, fingerprint }
+}
+
+pub fn Place.open(take folder: io.Folder, wait: Duration) -> Place {
+  // A label is only believed if every mark that was found beside it stands for it.
+  claim if succeeds {
+    any read_label returned found {
+      found.label == result.label and any marks.list returned present {
+        every mark in present { mark.stands_for(found.fingerprint) }
+      }
+    }
+  }
+
+  lock = folder.lock(wait, shared: true)
+  LabelFile { label, fingerprint } = read_label(folder)
+  if not marks.allow(marks.list(folder), fingerprint) {
+    fail Refusal {
+      message: "{folder.name} has had another drive or card copied onto it, so label it again",
+    }
   }
 
   metadata = file_details.metadata_of(folder)
@@ -71,33 +95,74 @@ pub fn include(edit places: List<Place>, take place: Place) {
 pub fn save_label(path: Path, label: Label, wait: Duration, is_not_card: Bool = false) {
   // This is the only save that may replace a file, and it only names the label.
   claim before io.Folder.save(_, name, _, _) { name == labels.file_name }
+
+  // Every other name that it touches is one of ours too.
+  claim before io.Folder.open_to_write(_, name, _, _, _) { name.starts_with(marks.prefix) }
+  claim before io.Folder.remove(_, name, _) { name.starts_with(marks.prefix) }
+  claim before io.Folder.rename(_, from, to, _, _) {
+    from.starts_with(marks.prefix) and to.starts_with(marks.prefix)
+  }
+
   claim never uses files except [
     files.read,
     io.Folder.open_to_edit,
     io.Folder.lock,
     io.make_folders,
     io.Folder.save,
+    io.Folder.open_to_write,
+    io.Folder.remove,
+    io.Folder.rename,
   ]
 
   folder = io.Folder.open_to_edit(path)
   _lock = folder.lock(wait)
-  if not label.is_card and not is_not_card { refuse_if_card(folder) }
+
+  may_replace_card = label.is_card or is_not_card
+  present = marks.list(folder)
+  previous = some(read_label(folder)) catch e {
+    // Any label may replace one that's missing or damaged, but an unreadable one may be a card's.
+    if e is io.Error(error) and not may_replace_card {
+      fail ask_if_card(folder, "has a label that can't be read: {error.reason}")
+    }
+
+    none
+  }
+
+  if previous is some(found) and not may_replace_card {
+    // A card's mark outlasts a drive's label that was copied onto it.
+    if found.label.is_card or present.any(mark => mark.is_of_card()) {
+      fail ask_if_card(folder, "has a card's label")
+    }
+  }
 
   // It exists, but this makes its name durable, and every copy relies on that.
   io.make_folders(path)
-  folder.save(labels.file_name, "{json.encode(label)}\n")
+  replace_label(folder, previous, present, label)
 }
 
-fn refuse_if_card(folder: io.Folder) {
+fn ask_if_card(folder: io.Folder, reason: Str) -> Refusal {
   choice = "Give --card if it's a card, or --not-card to make it a drive"
-  saved = folder.read(labels.file_name) catch e {
-    if e.reason is :missing { return }
-    fail Refusal { message: "{folder.name} has a label that can't be read: {e.reason}. {choice}" }
+  Refusal { message: "{folder.name} {reason}. {choice}" }
+}
+
+// A label and its mark can't change in one step, so meanwhile the mark stands for both labels.
+// Wherever this stops, a folder that had a good label has one, and one that had a mark has one.
+fn replace_label(folder: io.Folder, previous: LabelFile?, present: [Mark], label: Label) {
+  saved = "{json.encode(label)}\n"
+  fingerprint = marks.fingerprint_of(label, saved)
+  final = Mark([fingerprint])
+
+  var interim = final
+  if previous is some(found) and marks.allow(present, found.fingerprint) {
+    interim = Mark([found.fingerprint, fingerprint])
+    if present is [own] { folder.rename(own.name, interim.name) }
   }
 
-  // A damaged label may be replaced by any other.
-  label = json.decode_saved<Label>(saved) catch _ { return }
-  if label.is_card {
-    fail Refusal { message: "{folder.name} has a card's label. {choice}" }
+  if not folder.exists(interim.name) { _ = folder.open_to_write(interim.name) }
+  folder.save(labels.file_name, saved)
+  for mark in present {
+    if mark.name != interim.name { folder.remove(mark.name) }
   }
+
+  folder.rename(interim.name, final.name)
 }

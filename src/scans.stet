@@ -6,6 +6,7 @@ import json
 import system { FsError }
 import unix { Metadata }
 import ./labels { Label }
+import ./marks { Mark }
 import ./places { Place }
 import ./safety
 
@@ -55,7 +56,7 @@ pub fn scan(place: Place, all: [Place]) -> Inventory {
       path = if parent.is_empty() { copy name } else { "{parent}/{name}" }
       entry = examine(place, path, all) catch e { Entry.obstacle(:unreadable(e.reason)) }
       match take entry {
-        :clip(clip) => found.clips.push(clip)
+        :clip(clip) => if Mark.from_name(name) is none { found.clips.push(clip) }
         :folder => folders.push(path)
         :obstacle(kind) => found.obstacles.push(Obstacle { path, kind })
       }

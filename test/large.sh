@@ -19,7 +19,7 @@ done
 "$PROGRAM" copy card red > out &
 "$PROGRAM" copy card blue > out2
 wait $!
-diff -r -x .lastcopy.json card red/A
+diff -r -x '.lastcopy.*' card red/A
 "$PROGRAM" status card red blue > out
 grep -q 'card is safe to reuse' out
 

@@ -97,6 +97,13 @@ expect_exit 0 copy card "$memory/$odd_name"
 expect_exit 0 clear card red "$memory/$odd_name"
 rm -r card/0* red/A/0*
 
+# A drive that another was copied onto has to be labeled again.
+cp -a red/. blue/
+expect_exit 2 status card blue
+expect_text 'blue has had another drive or card copied onto it, so label it again'
+expect_exit 0 label blue --drive Blue --keeper Bo --pooled
+expect_exit 0 status card red blue
+
 # Without --pooled, Linux's word goes against the label's.
 expect_exit 0 label blue --drive Blue --keeper Bo
 expect_exit 2 clear card red blue
