@@ -579,6 +579,19 @@ test "a card that's copied into a subfolder brings its clips and nothing else" w
   })
 }
 
+test "part of a card can't be labeled as the card, and isn't called safe" with scenarios {
+  with_crew(() => {
+    wipe("card")
+    put("DCIM/1.mov", "take one\n", ["card", "red", "blue"])
+    write_file("card/PRIVATE/2.mov", "take two\n")
+    expect_refusal("label card/DCIM --drive A --keeper Cam --card", "top folder")
+
+    write_old_label("card/DCIM", "A", "Cam", is_card: true)
+    expect_refusal("status card/DCIM", "top folder")
+    expect_refusal("status card/DCIM red blue", "top folder")
+  })
+}
+
 test "an empty card is safe, unless part of it can't be read" with scenarios {
   with_crew(() => {
     expect run_command("status card").stdout.ends_with("card is safe to reuse: it has no clips.\n")
