@@ -20,19 +20,14 @@ pub fn disk_with_drives() -> FakeDisk {
   disk
 }
 
-pub fn in_machine(path: Str) -> Path {
-  top: Path = "."
-  top.inside(path) else panic("a test's paths stay in its working folder")
-}
-
 pub fn path_of(source: Source) -> Text {
-  system.decode_file_name(concat([source.folder, "/", source.path])).trim_prefix("./")
+  system.decode_file_name(concat([source.folder, "/", source.path]))
 }
 
 // Does on the simulated disk what uncached.c does on a real one, but knows nothing of lost writes.
 pub fn read_simulated(source: Source, offset: Size, count: Size) -> List<u8> {
   {
-    file = io.open(in_machine(path_of(source)))
+    file = io.open(system.any_path(path_of(source)))
     found = file_details.metadata_of(file)
     if (found.device, found.inode) != (source.device, source.inode) { fail Stale.changed }
     file.read_exact(offset, count) else fail Stale.changed

@@ -7,7 +7,7 @@ import server/scenarios {
   CommandResult, check_all_or_nothing, main_host, power_loss, read_file, read_file_bytes,
   remove_file, run_command, write_file,
 }
-import ./fixtures { Meddling, in_machine, path_of, read_simulated }
+import ./fixtures { Meddling, path_of, read_simulated }
 import ./uncached { Source, Uncached }
 
 // Gives back what the simulated drives hold, and leaves the machine's cache as it is.
@@ -28,13 +28,21 @@ FakeDrives is Uncached {
 
 with Uncached = FakeDrives {}
 
-// Each folder is a mount of its own.
-fn add_drive(folder: Str, options: Str) {
+// Mounts a new device's folder `root` at `folder`, and lists that as Linux would.
+fn mount(folder: Str, root: Str = "/") {
   main_host().edit_disk(disk => {
     disk.folders[folder] = true
     disk.mount(folder)
   })
 
+  listed = read_file("/proc/self/mountinfo") else "1 1 8:1 / / rw - ext4 /dev/root rw\n"
+  (id, point) = (listed.count("\n") + 1, folder.replace(" ", `\040`))
+  write_file("/proc/self/mountinfo", "{listed}{id} 1 8:{id} {root} /here/{point} rw - exfat x rw\n")
+}
+
+// Each folder is a mount of its own.
+fn add_drive(folder: Str, options: Str) {
+  mount(folder)
   expect run_command("label {folder} {options}").exit_code == 0
 }
 
@@ -273,6 +281,11 @@ test "a hard link in a pool is neither counted nor taken for a copy that's there
 fn add_to_pool(folder: Str, options: Str) {
   main_host().run_function(() => io.make_folders(in_machine(folder)))
   expect run_command("label {folder} {options} --pooled").exit_code == 0
+}
+
+fn in_machine(path: Str) -> Path {
+  top: Path = "."
+  top.inside(path) else panic("a test's paths stay in its working folder")
 }
 
 fn link(from: Str, to: Str) {
@@ -592,6 +605,51 @@ test "part of a card can't be labeled as the card, and isn't called safe" with s
   })
 }
 
+// Ways to name some or all of a card. "bound" is a bind mount of a card's DCIM.
+table CardPath | path: Str           | is_whole: Bool {
+  top          | "NO NAME"           | true
+  roundabout   | "./NO NAME/DCIM/.." | true
+  link_to_top  | "whole"             | true
+  subfolder    | "NO NAME/DCIM"      | false
+  deeper       | "NO NAME/DCIM/100/" | false
+  link_to_part | "part"              | false
+  bind_mount   | "bound"             | false
+}
+
+test "an unpooled card is only labeled or judged as a whole, however it's named" with scenarios {
+  (card, pooling) = (each(CardPath.all), each("", "--pooled"))
+  with_crew(() => {
+    mount("NO NAME")
+    mount("bound", root: "/DCIM")
+    put("100/1.mov", "one", ["NO NAME/DCIM", "bound"])
+    main_host().run_function(() => {
+      file_details.make_symlink("NO NAME", "whole")
+      file_details.make_symlink("NO NAME/DCIM", "part")
+    })
+
+    is_allowed = card.is_whole or pooling == "--pooled"
+    path = "'{card.path}'"
+    label = "label {path} --drive B --keeper Di --card {pooling}"
+    if is_allowed {
+      expect run_command(label).exit_code == 0
+    } else {
+      expect_refusal(label, "top folder")
+      for folder in ["NO NAME/DCIM", "NO NAME/DCIM/100", "bound"] {
+        write_old_label(folder, "B", "Di", is_card: true)
+      }
+    }
+
+    for drive in ["red", "blue"] { expect run_command("copy {path} {drive}").exit_code == 0 }
+    for command in ["status card red blue {path}", "clear card {path}", "clear {path} red blue"] {
+      if is_allowed {
+        expect run_command(command).exit_code == 0
+      } else {
+        expect_refusal(command, "top folder")
+      }
+    }
+  })
+}
+
 test "an empty card is safe, unless part of it can't be read" with scenarios {
   with_crew(() => {
     expect run_command("status card").stdout.ends_with("card is safe to reuse: it has no clips.\n")
@@ -754,7 +812,7 @@ test "whatever is odd about a drive's folders, a clip that copy has delivered co
       :damaged_label => write_file("{folder}/.lastcopy.json", "")
       :other_drive => add_to_pool(folder, "--drive Right --keeper Bo")
       :card => add_to_pool(folder, "--drive B --keeper Di --card")
-      :mount => main_host().edit_disk(disk => disk.mount(folder))
+      :mount => mount(folder)
       :other_case => main_host().edit_disk(disk => disk.ignores_case = true)
     }
 
