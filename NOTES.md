@@ -13,6 +13,7 @@
 6. Asking for a report never changes anything.
 7. A copy only counts by the bytes that its drive gives back.
 8. Neither copying onto a labeled drive nor forgetting an option makes a folder count as another drive, or a card as a drive.
+9. An unpooled card is only called safe when all of it was checked.
 
 ## Other rules
 - A clip is any regular file, sidecars and hidden files too, since formatting a card loses those as well.
@@ -22,6 +23,7 @@
 - A card that had a drive copied onto it still needs `--card` or `--not-card` when it's labeled again.
 - Copying between two folders whose labels say exactly the same calls for no new label, since they're one drive.
 - A label that Linux can't read may be a card's, so replacing it takes `--card` or `--not-card`.
+- A bind mount of a card's subfolder isn't the card's top. `status` and `clear` refuse part of a card wherever it comes in the command.
 - Labeling waits for the commands that are using the folder.
 - Names of drives and keepers ignore case and spaces at their ends. They can't be blank, start with a dot, or contain a slash or a control character.
 - A copy has the clip's file name, ignoring case and spaces at its ends, and may be anywhere below a labeled folder. A renamed file isn't found.

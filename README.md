@@ -6,7 +6,7 @@ Build it with `stet release -o out/lastcopy`, and put `out/` on your PATH. That 
 
 | Command | What it does |
 |-|-|
-| `label FOLDER --drive NAME --keeper NAME` | Says which drive a folder is on, and who takes it home. Add `--card` for a camera card, and label the card's top folder. A folder with a card's label only becomes a drive with `--not-card`. `--copies N --keepers N` set the rule |
+| `label FOLDER --drive NAME --keeper NAME` | Says which drive a folder is on, and who takes it home. Add `--card` for a camera card, whose folder has to be the top of its mount. A folder with a card's label only becomes a drive with `--not-card`. `--copies N --keepers N` set the rule |
 | `copy FROM TO [CLIP...]` | Copies every clip, or those named, to a drive. It never replaces a file |
 | `status FOLDER...` | Says which of the cards are safe to reuse, and which further copies would free the others |
 | `clear FOLDER OTHER...` | Removes each clip in FOLDER, a card or a drive, that has enough copies in the others |
@@ -71,6 +71,7 @@ They trust src/uncached.c, which runs in the program's own process: that it retu
 - That those checks notice a real change, with a clip or a copy removed, replaced, rewritten, backdated, grown or cut short at each file operation, that an uncopied clip is noticed when it's moved to another folder, and that copies survive a power cut.
 - That a clip with enough copies does get cleared, that `status` goes through every card, that a copy goes where `status` will find it, and that the advice asks for the fewest copies.
 - That a folder is refused once another has been copied onto it, that a card only becomes a drive with `--not-card`, and that a labeling that's cut short leaves the old label or the new one.
+- That `label`, `status` and `clear` refuse an unpooled card's folder that isn't the top of its mount, going by /proc/self/mountinfo.
 - That the file operations grow in step with the footage, when the frames of many takes share a name and size.
 
 **Checked at run time**
@@ -79,7 +80,7 @@ They trust src/uncached.c, which runs in the program's own process: that it retu
 **What it can't see**
 - Two partitions of one disk look like two devices, so give them the same `--drive`.
 - Where nothing of the target's label is left, as after a clone or `rsync --delete`, the target passes for the drive that it was copied from, so **label it again yourself.** The same goes for any copy onto a folder that has no mark, because an earlier release labeled it or the mark was deleted. Label such a folder once more to protect it.
-- "Safe to reuse" only covers what's below the labeled folder, and not the rest of its card.
+- A pooled card may be any folder, so there "safe to reuse" only covers what's below that folder. For any card, it doesn't cover another partition.
 - In a pool, a hard link looks like a real copy once the file's other names are removed.
 - Other programs needn't respect the locks. A change that one makes is noticed only up to the last check, just before the removal, and only if it shows in the file's size or times. A disk with coarse times, such as FAT, can hide one. A clip that's moved between folders twice during one check can be missed.
 - Some caches remain: a drive's or a card reader's own, a RAID controller's, a virtual machine's host's, a file server's, and whatever is behind a FUSE driver (such as ntfs-3g or mergerfs) or a loop device. A file system may also ignore `O_DIRECT` without saying so, as older ZFS does, or Btrfs for a compressed file. Linux is asked to forget the file first, but that doesn't reach ZFS's own cache, or pages that another program has mapped.

@@ -87,7 +87,7 @@ pub fn report_cards(folders: [Path], wait: Duration) -> Bool {
 
   var all = List<Place>()
   for path in folders {
-    places.include(edit all, Place.open(io.Folder.open_to_read(path), wait))
+    places.include(edit all, open_for_review(io.Folder.open_to_read(path), wait))
   }
 
   if not all.any(place => place.label.is_card) {
@@ -104,11 +104,18 @@ pub fn report_cards(folders: [Path], wait: Duration) -> Bool {
 
 pub fn clear_folder(folder: Path, others: [Path], wait: Duration) -> Bool {
   var all = List<Place>()
-  places.include(edit all, Place.open(io.Folder.open_to_edit(folder), wait))
+  places.include(edit all, open_for_review(io.Folder.open_to_edit(folder), wait))
   for path in others {
-    places.include(edit all, Place.open(io.Folder.open_to_read(path), wait))
+    places.include(edit all, open_for_review(io.Folder.open_to_read(path), wait))
   }
 
   var review = Review(all, Catalog.of(all[1..], all), wait)
   review.go_through(all[0], :removing)
+}
+
+// `copy` doesn't use this, since it's always worth rescuing part of a card.
+fn open_for_review(take folder: io.Folder, wait: Duration) -> Place {
+  place = Place.open(folder, wait)
+  places.refuse_part_of_card(place.folder, place.label)
+  place
 }

@@ -17,6 +17,7 @@ pub fn disk_with_drives() -> FakeDisk {
     disk.mount(folder)
   }
 
+  disk.write_file("/proc/self/mountinfo", "2 1 8:2 / /here/card rw - exfat x rw\n")
   disk
 }
 

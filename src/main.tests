@@ -381,7 +381,11 @@ test "leaving a labeled subfolder out of a command never frees a clip" with scen
   with_crew(() => {
     put("1.mov", "one", ["card", inner, "blue"])
     expect run_command("label red --drive Red --keeper Ann {outer_flag}").exit_code == 0
-    expect run_command("label {inner} {identity} {inner_flag}").exit_code == 0
+    if identity.ends_with("--card") and inner_flag == "" {
+      write_old_label(inner, "B", "Di", is_card: true)  // `label` refuses to put this one there.
+    } else {
+      expect run_command("label {inner} {identity} {inner_flag}").exit_code == 0
+    }
 
     told = run_command("status card red blue {inner}").exit_code
     untold = run_command("status card red blue").exit_code

@@ -4,6 +4,7 @@ import io
 import json
 import ./labels { Label }
 import ./marks { Mark }
+import ./mounts
 import ./safety { Location }
 
 // An open folder. Its label can't be changed until this is dropped.
@@ -64,6 +65,16 @@ pub fn Place.room(self) -> Int? {
   if Disk.free_space(@folder.handle) is :ok(bytes) { bytes } else { none }
 }
 
+// A format wipes all of a card, so a verdict has to cover it all. In a pool, only the label says
+// where a card begins.
+pub fn refuse_part_of_card(folder: io.Folder, label: Label) {
+  if label.is_card and not label.is_pooled and not mounts.is_top(folder) {
+    fail Refusal {
+      message: "{folder.name} isn't the top of a card, so label the card's top folder",
+    }
+  }
+}
+
 // Adds a place to a command's list, unless it's there already under any name.
 pub fn include(edit places: List<Place>, take place: Place) {
   // A place is only added if its label agrees with each of the others.
@@ -115,6 +126,7 @@ pub fn save_label(path: Path, label: Label, wait: Duration, is_not_card: Bool = 
   ]
 
   folder = io.Folder.open_to_edit(path)
+  refuse_part_of_card(folder, label)
   _lock = folder.lock(wait)
 
   may_replace_card = label.is_card or is_not_card

@@ -22,7 +22,7 @@ test "labels that can't both be true are refused" {
   expect refusal_beside_red("red/b", label_for("Blue", "Bo")).contains("one device")
   expect refusal_beside_red("red/b", Label { ..label_for("Blue", "Bo"), is_pooled: true })
     .contains("one device")
-  expect refusal_beside_red("red/b", Label { ..label_for("Red", "Ann"), is_card: true })
+  expect refusal_beside_red("card", Label { ..label_for("Red", "Ann"), is_card: true })
     .contains("only one of them is a card")
   weaker = Label { ..label_for("Blue", "Bo"), rule: Rule { drives: 1, keepers: 1 } }
   expect refusal_beside_red("blue", weaker).contains("different rules")

@@ -104,6 +104,11 @@ expect_text 'blue has had another drive or card copied onto it, so label it agai
 expect_exit 0 label blue --drive Blue --keeper Bo --pooled
 expect_exit 0 status card red blue
 
+# An unpooled card has to be a whole mount.
+expect_exit 2 label card/DCIM --drive A --keeper Cam --card
+expect_text "label the card's top folder"
+[ -z "$(ls -A card/DCIM)" ]
+
 # Without --pooled, Linux's word goes against the label's.
 expect_exit 0 label blue --drive Blue --keeper Bo
 expect_exit 2 clear card red blue
