@@ -63,7 +63,7 @@ It ends with:
 
 The proofs say what never happens. A program that refused everything would pass most of them, so all that should succeed is left to the tests.
 
-They trust src/uncached.c, which runs in the program's own process: that it returns what the drive holds of the file that it's asked for, changes no file, and leaves the program's memory alone. It reads with `O_DIRECT`, except on tmpfs and ramfs, which have no drive.
+They trust src/uncached.c, which runs in the program's own process: that it returns what the drive holds of the file that it's asked for, changes no file, and leaves the program's memory alone. It reads with `O_DIRECT`, and only does without on tmpfs and ramfs, which have no drive.
 
 **Only tested**
 - That each comparison really reads the disk, by the kernel's own count. Lost writes and refused reads are tested on a simulated disk.

@@ -19,12 +19,14 @@ static char *c_string(Bytes bytes) {
 
 // Like io.Folder, this goes down a name at a time, so a path can have any length but no link.
 // O_NONBLOCK keeps it from waiting, should a pipe have taken the name.
-static int open_source(Source source) {
+static int open_source(Source source, int last_flags) {
   int file = open(c_string(source.folder), O_PATH | O_CLOEXEC);
   char *rest = c_string(source.path);
   while (file >= 0 && rest) {
     int folder = file;
-    file = openat(folder, strsep(&rest, "/"), O_RDONLY | O_NOFOLLOW | O_NONBLOCK | O_CLOEXEC);
+    char *name = strsep(&rest, "/");
+    int flags = O_RDONLY | O_NOFOLLOW | O_NONBLOCK | O_CLOEXEC;
+    file = openat(folder, name, rest ? flags : flags | last_flags);
     close(folder);
   }
 
@@ -44,8 +46,8 @@ static bool ignores_direct(int file) {
   return (found.stx_mask & STATX_DIOALIGN) && found.stx_dio_offset_align == 0;
 }
 
-static StetOutcome read_open_file(int file, Source source, int64_t offset, int64_t count,
-                                  StetOutcome ok(Bytes result)) {
+static StetOutcome read_open_file(int file, bool is_direct, Source source, int64_t offset,
+                                  int64_t count, StetOutcome ok(Bytes result)) {
   struct stat found;
   if (fstat(file, &found) != 0) return stet_fail("%s", strerror(errno));
   if ((int64_t)found.st_dev != source.device || (int64_t)found.st_ino != source.inode) {
@@ -53,7 +55,7 @@ static StetOutcome read_open_file(int file, Source source, int64_t offset, int64
   }
 
   if (!lives_in_memory(file)) {
-    if (ignores_direct(file) || fcntl(file, F_SETFL, O_DIRECT) != 0) {
+    if (!is_direct || ignores_direct(file)) {
       return stet_fail("its file system refuses to bypass the cache");
     }
 
@@ -81,11 +83,15 @@ static StetOutcome read_open_file(int file, Source source, int64_t offset, int64
 
 static StetOutcome uncached_read(Source source, int64_t offset, int64_t count,
                                  StetOutcome ok(Bytes result)) {
-  int file = open_source(source);
+  int file = open_source(source, O_DIRECT);
+
+  // A file system that lives in memory may refuse O_DIRECT, and doesn't need it.
+  bool is_direct = file >= 0;
+  if (!is_direct) file = open_source(source, 0);
   if (file < 0 && errno == ENOENT) return fail_with_Stale(Stale_gone);
   if (file < 0) return stet_fail("%s", strerror(errno));
 
-  StetOutcome outcome = read_open_file(file, source, offset, count, ok);
+  StetOutcome outcome = read_open_file(file, is_direct, source, offset, count, ok);
   close(file);
   return outcome;
 }
