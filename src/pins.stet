@@ -354,7 +354,6 @@ fn compare_all(pins: [Pin]) {
 
   var offset = 0
   while offset < size {
-    invariant 0 <= offset
     invariant every k in 1..pins.size { start_alike(pins[0], pins[k], offset) }
 
     // A drive is read in whole blocks, so the later pieces end where a block does.
@@ -362,7 +361,6 @@ fn compare_all(pins: [Pin]) {
     count = min(size - offset, wanted)
     expected = blaming(0, () => pins[0].read_from_drive(offset, count))
     for at in 1..pins.size {
-      invariant every k in 1..pins.size { start_alike(pins[0], pins[k], offset) }
       invariant every k in 0..at { has_piece(pins[k], offset, count, expected) }
 
       found = blaming(at, () => pins[at].read_from_drive(offset, count))
