@@ -2,7 +2,6 @@
 
 ## Open questions about the spec
 - **Should a card with a damaged label need `--not-card` to become a drive?** The ticket says that a damaged label can be replaced as before, so it doesn't, and forgetting `--card` there still makes a drive. The card's mark is often intact, so `label` could refuse.
-- **Should `--card` insist on the card's top folder?** Today `label card/DCIM --card` is accepted, and is called safe to reuse while card/PRIVATE has uncopied clips, which can break rule 4. Insisting on the top of a mount would rule out cards that are plain folders.
 
 ## What must always hold
 1. A clip is only removed while enough other copies are locked and have its exact bytes, however many people are clearing at once.

@@ -13,7 +13,7 @@ Build it with `stet release -o out/lastcopy`, and put `out/` on your PATH. That 
 
 By default, a clip may go once **2 other drives, with 2 different keepers,** hold its exact bytes. Those copies are locked, synced and compared first, and stay locked until the clip is gone. Every comparison reads both the clip and the copy from their own drives. If Linux refuses that, the copy doesn't count, and the report says why. Copies on cards, hard links, unfinished copies and second copies on one drive don't count.
 
-`label` leaves an empty hidden file, the label's *mark*, whose name goes with that label alone. If `cp -a` or `rsync -a` copies another drive or card onto the folder, the marks no longer match, and the folder is refused until you label it again. Moving a drive to another mount or computer needs no new label. Earlier releases take a mark for a clip, so upgrade the whole crew.
+`label` leaves an empty hidden file, the label's *mark*, whose name goes with that label alone. If `cp -a` or `rsync -a` copies another drive or card onto the folder, the marks no longer match, and the folder is refused until you label it again. Moving a drive to another mount or computer needs no new label. Labels from earlier releases still work, but those releases take a mark for a clip, so upgrade the whole crew.
 
 The exit code is 0 if everything was copied, safe or cleared, 1 if something wasn't, and 2 if the command couldn't start. `--wait 30s` sets how long to wait for each lock (5 minutes by default).
 
@@ -58,8 +58,8 @@ It ends with:
 - After the comparison and the syncs, the clip and every copy are checked again: each name leads to the file that was opened, with the same size, modification time and time of last change, and Linux doesn't say that it's open for writing.
 - A folder is only called clear or safe if every clip that was checked either qualified or had gone, and a listing that's made afterward shows nothing but clips that qualified, with the same sizes and times. `status` only succeeds if every card that it went through is safe. That the listings miss nothing, and that the exit code follows the verdict, is only tested.
 - A new copy only gets its name once every byte of the clip has been written to it, in its place, and the clip has then passed that same check. It's saved in a way that refuses to replace a file. That it's whole or absent after a crash is only tested.
-- `status` never writes or removes a file, `copy` never removes a clip, and `label` changes no file whose name doesn't begin with `.lastcopy.`.
-- A folder's label is only believed if every mark that was found beside it matches it. Writing and finding the marks is only tested.
+- `status` never writes or removes a file, `copy` never removes a clip, and `label` only saves, renames or removes files whose names begin with `.lastcopy.`.
+- A folder's label is only believed if every mark that was found beside it matches it. Writing and finding the marks, and that a mark matches no other label, are only tested.
 
 The proofs say what never happens. A program that refused everything would pass most of them, so all that should succeed is left to the tests.
 

@@ -39,7 +39,7 @@ static bool lives_in_memory(int file) {
   return system.f_type == TMPFS_MAGIC || system.f_type == RAMFS_MAGIC;
 }
 
-// Some file systems accept O_DIRECT, and then use the cache anyway. Since Linux 6.1 they can say so.
+// Some file systems accept O_DIRECT, and then use the cache anyway. Linux 6.1 lets them say so.
 static bool ignores_direct(int file) {
   struct statx found;
   if (statx(file, "", AT_EMPTY_PATH, STATX_DIOALIGN, &found) != 0) return false;
