@@ -2,7 +2,7 @@
 
 Copies and clears film footage on Linux, and never removes the last good copy. Several people can run it at once, with no server or database: each folder carries a label, and the commands lock the clips themselves.
 
-Build it with `stet release -o out/lastcopy`, and put `out/` on your PATH. That takes a C compiler, with the headers of Linux 6.1 or later. **Ship the folder `lastcopy.foreign` beside the program,** which won't start without it. It holds Stet's loader and one small library, built from src/uncached.c, which reads files past Linux's cache and changes none.
+Build it with `stet release -o out/lastcopy`, and put `out/` on your PATH. That takes a C compiler, with the headers of Linux 6.1 or later. **Ship the folder `lastcopy.foreign` beside the program,** which won't start without it. It holds Stet's loader and one small library, built from src/uncached.c, which reads files past Linux's cache and changes none. Ship `lastcopy.licenses.txt` too.
 
 | Command | What it does |
 |-|-|
