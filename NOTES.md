@@ -1,7 +1,9 @@
 # Notes
 
 ## Open questions about the spec
-- **Should a card with a damaged label need `--not-card` to become a drive?** The ticket says that a damaged label can be replaced as before, so it doesn't, and forgetting `--card` there still makes a drive. The card's mark is often intact, so `label` could refuse.
+- **Should a drive pass on the record of a load that it no longer holds any of?** It doesn't, just as an empty card gets none. Otherwise a shuttle drive would hand every new drive the records of all that it ever carried.
+- **Should a full copy from a drive fail if that drive lacks part of a load?** It doesn't. It copies what's there, with the whole record, and `check` counts the rest as missing.
+- **How is a load retired?** `clear` leaves its record, so `check` on that drive needs the drives that hold the load now. For today, delete the emptied folder.
 
 ## What must always hold
 1. A clip is only removed while enough other copies are locked and have its exact bytes, however many people are clearing at once.
@@ -13,13 +15,16 @@
 7. A copy only counts by the bytes that its drive gives back.
 8. Neither copying onto a labeled drive nor forgetting an option makes a folder count as another drive, or a card as a drive.
 9. An unpooled card is only called safe when all of it was checked.
+10. `copy` never mixes two loads in one folder, however many copy at once or are killed, and a full copy that succeeds leaves the whole load in one.
+11. A record never loses or changes an entry.
+12. `check` only succeeds if every recorded clip has enough independent copies that give back its recorded bytes.
 
 ## Other rules
 - A clip is any regular file, sidecars and hidden files too, since formatting a card loses those as well.
-- Each file is handled alone, so a reused card's take can be split between A/ and A.2/, and another take's frame with the same name and bytes counts as a copy. The owner wants takes kept together, in a later ticket.
+- `status`, `clear` and `check` count each clip's copies alone, so another take's frame with the same name and bytes counts as a copy.
 - All the folders in a command have to carry the same rule, and folders on one drive the same keeper, or it's refused. To change the rule, label each folder again.
 - A label is the file .lastcopy.json, with an empty mark beside it, such as .lastcopy.drive-0123456789abcdef. Neither is a clip, in any folder. `clear` leaves them and the empty folders, but formatting a card removes them.
-- A card that had a drive copied onto it still needs `--card` or `--not-card` when it's labeled again.
+- A folder with a card's mark needs `--card` or `--not-card` when it's labeled again, even if its label is damaged, missing or a drive's.
 - Copying between two folders whose labels say exactly the same calls for no new label, since they're one drive.
 - A label that Linux can't read may be a card's, so replacing it takes `--card` or `--not-card`.
 - A bind mount of a card's subfolder isn't the card's top. `status` and `clear` refuse part of a card wherever it comes in the command.
@@ -27,7 +32,9 @@
 - Names of drives and keepers ignore case and spaces at their ends. They can't be blank, start with a dot, or contain a slash or a control character.
 - A copy has the clip's file name, ignoring case and spaces at its ends, and may be anywhere below a labeled folder. A renamed file isn't found.
 - A copy on the drive that's being cleared doesn't count, even in another folder.
-- A card's clips are copied to DRIVE/PATH, where DRIVE is the card's name, and a drive's to PATH. If something else has that name, or it's in a mount or a subfolder that's left alone, they go to DRIVE.2/PATH, then DRIVE.3/PATH and so on. They keep their modification times where the disk allows.
+- A drive's files that are in no record are copied to PATH. If something else has that name, or it's in a mount, a subfolder that's left alone or a recorded folder, they go to DRIVE.2/PATH, then DRIVE.3/PATH and so on, where DRIVE is the source's name. One that a recorded folder already holds at that path is already there.
+- A drive's load goes to DRIVE.2/PATH too, if the folder above PATH is blocked in one of those ways.
+- Copies keep their modification times where the disk allows.
 - `copy` doesn't read back what it wrote. `status` and `clear` do the verifying.
 - If Linux won't read a clip from its drive, the clip is kept. If it won't read either of two files that `copy` has to compare, the clip is reported as not copied. A file system that says it would use the cache anyway, as ext4 does with `data=journal`, counts as refusing.
 - `copy` refuses a card, or the source's own drive, as its target.
@@ -38,3 +45,15 @@
 - Once a run has said to keep a clip, it doesn't call the folder clear, even if that clip is then moved away or removed. The next run does.
 - The advice prefers the folders that were named first, among those with room.
 - If `clear` is interrupted and the power then fails, a removed clip may come back.
+
+### Loads and records
+- A record is the file .lastcopy.record, which is never a clip. Anything else of that name is a bad record. On a card, it's ignored.
+- Fitting goes by clips and not by the card's name, so if A/ fits and has another card's record, the record gains this card's name too.
+- A card's record is saved after its clips. Until then the folder has an empty record, which keeps other files out, and which `check` passes over. From a drive, the clips in such a folder stay together as a load, and stay unrecorded.
+- A copier has a load's folder to itself. Another that may belong there waits, and after `--wait` reports its clips as not copied.
+- A clip that changes after `copy` has listed it isn't copied, since it may belong to another load.
+- If a file that decides whether a folder fits can't be read, the folder is only taken if it already holds or records every path of the load. So is one with an unreadable subfolder, or with another record below it.
+- When only some clips are named, an unreadable one that wasn't named is left out of the record without a word. If the record can't be saved, that counts as one more not copied.
+- The clips beside a bad record are in no record, and are copied as other files. A record that Linux can't read is reported as not copied.
+- A record at the very top of a drive is checked, and its load is copied to the card's name, but the top never takes a load.
+- For `check`, a clip is damaged if it's locked, open for writing or in an unreadable subfolder, and missing if a link or a folder has its name. It doesn't look for records in a subfolder that's left alone. If it finds no record, it exits with 2 even if a subfolder is unreadable, and names that too.
