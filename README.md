@@ -6,7 +6,7 @@ Build it with `stet release -o out/lastcopy`, and put `out/` on your PATH. That 
 
 | Command | What it does |
 |-|-|
-| `label FOLDER --drive NAME --keeper NAME` | Says which drive a folder is on, and who takes it home. Add `--card` for a camera card, whose folder has to be the top of its mount. A folder with a card's label only becomes a drive with `--not-card`. `--copies N --keepers N` set the rule |
+| `label FOLDER --drive NAME --keeper NAME` | Says which drive a folder is on, and who takes it home. Add `--card` for a camera card, whose folder has to be the top of its mount. A folder with a card's label or mark only becomes a drive with `--not-card`. `--copies N --keepers N` set the rule |
 | `copy FROM TO [CLIP...]` | Copies every clip, or those named, to a drive. It never replaces a file |
 | `status FOLDER...` | Says which of the cards are safe to reuse, and which further copies would free the others |
 | `clear FOLDER OTHER...` | Removes each clip in FOLDER, a card or a drive, that has enough copies in the others |

@@ -468,7 +468,7 @@ test "whichever call fails, forgetting --card leaves a card as it was" with scen
   })
 }
 
-test "--not-card is harmless elsewhere, and isn't needed to replace a damaged label"
+test "--not-card is harmless elsewhere, and isn't needed to replace a drive's damaged label"
     with scenarios {
   with_crew(() => {
     write_file("red/footage/1.mov", "take one\n")
@@ -478,9 +478,21 @@ test "--not-card is harmless elsewhere, and isn't needed to replace a damaged la
       ])
     }
 
-    write_file("card/.lastcopy.json", each("", "\{}"))
-    expect run_command("label card --drive Gold --keeper Di").exit_code == 0
-    expect run_command("clear card").stdout.starts_with("card (drive Gold, kept by Di)")
+    write_file("blue/.lastcopy.json", each("", "\{}"))
+    expect run_command("label blue --drive Gold --keeper Di").exit_code == 0
+    expect run_command("clear blue").stdout.starts_with("blue (drive Gold, kept by Di)")
+  })
+}
+
+test "a card's mark calls for --card or --not-card, whatever became of its label" with scenarios {
+  (is_missing, is_card) = (each(false, true), each(false, true))
+  with_crew(() => {
+    write_file("card/.lastcopy.json", each("", "\{}", "junk\n"))
+    if is_missing { remove_file("card/.lastcopy.json") }
+    relabel = "label card --drive Gold --keeper Di"
+    expect_refusal(relabel, "--not-card")
+    expect run_command("{relabel} {kind(is_card)}").exit_code == 0
+    expect run_command("clear card").stdout.starts_with("card (card Gold") == is_card
   })
 }
 

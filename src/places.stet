@@ -132,7 +132,7 @@ pub fn save_label(path: Path, label: Label, wait: Duration, is_not_card: Bool = 
   may_replace_card = label.is_card or is_not_card
   present = marks.list(folder)
   previous = some(read_label(folder)) catch e {
-    // Any label may replace one that's missing or damaged, but an unreadable one may be a card's.
+    // An unreadable label may be a card's.
     if e is io.Error(error) and not may_replace_card {
       fail ask_if_card(folder, "has a label that can't be read: {error.reason}")
     }
@@ -140,11 +140,13 @@ pub fn save_label(path: Path, label: Label, wait: Duration, is_not_card: Bool = 
     none
   }
 
-  if previous is some(found) and not may_replace_card {
-    // A card's mark outlasts a drive's label that was copied onto it.
-    if found.label.is_card or present.any(mark => mark.is_of_card()) {
+  if not may_replace_card {
+    if previous is some(found) and found.label.is_card {
       fail ask_if_card(folder, "has a card's label")
     }
+
+    // A card's mark outlasts a label that's damaged, deleted or replaced by a drive's.
+    if present.any(mark => mark.is_of_card()) { fail ask_if_card(folder, "has a card's mark") }
   }
 
   // It exists, but this makes its name durable, and every copy relies on that.
