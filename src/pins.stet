@@ -7,6 +7,7 @@ import glue
 import io
 import system { FsError }
 import unix { Metadata }
+import ./digests { Digest, Digester }
 import ./places { Place }
 import ./safety { Location, Tally }
 import ./scans { Stamp }
@@ -279,6 +280,41 @@ pub fn verify(spots: [Spot], purpose: Purpose, wait: Duration) -> Verified {
 
 pub spec fn came_from_verify(verified: Verified) -> Bool {
   any verify returned made { identical(made, verified) }
+}
+
+// Reads a file from its drive with the locks and checks of `verify`, and fails with a Flaw unless
+// it stays as it was `listed`. One that's to count as a copy is synced first.
+pub fn measure(spot: Spot, listed: Stamp, is_copy: Bool, wait: Duration) -> Digest {
+  claim never uses files except [files.read, verify, io.File.sync, io.Folder.sync, Uncached]
+
+  spots = [spot]
+  {
+    pinned = verify(spots, :checking, wait)
+    blaming(0, () => pinned.clip().measure(listed, is_copy))
+  } catch setback {
+    fail setback.flaw
+  }
+}
+
+fn Pin.measure(self, listed: Stamp, is_copy: Bool) -> Digest {
+  if Stamp.of(@metadata) != listed { fail Flaw.changed }
+  if is_copy { @make_durable() }
+  digest = @digest()
+  @confirm()
+  digest
+}
+
+fn Pin.digest(self) -> Digest {
+  // Nothing is read through Linux's cache.
+  claim never uses files except [Uncached]
+
+  size = @metadata.size
+  var digester = Digester(size)
+  for offset in 0..size by piece_size {
+    digester.add(@read_from_drive(offset, min(size - offset, piece_size)))
+  }
+
+  digester.finish()
 }
 
 // Everyone takes their locks in the same order, so two cleaners can't each wait for the other.

@@ -1,5 +1,6 @@
 import ./fixtures { Meddling, SoundDrives, disk_with_drives, label_for, labeled }
 import ./labels { Label }
+import ./samples { sample_of }
 
 with Fs, Disk, FileInfo, FileControl = disk_with_drives(), Uncached = SoundDrives {}
 
@@ -144,4 +145,27 @@ test "a wrong byte or an unfinished file is found, however many copies come befo
   expect verify(spots, :removing, 1s) fails Setback { at, flaw: :unfinished }
   writer.close()
   expect verify(spots, :removing, 1s) fails Setback { at, flaw: :different }
+}
+
+fn stamp_of(spot: Spot) -> Stamp { Stamp.of(Pin.open(spot).metadata) }
+
+test "a file's digest has its sample, and shows one wrong byte at its end" {
+  var contents = List.filled_by(each(1, 4_097, 3 * piece_size + 1), at => u8(at % 251))
+  crew = crew_with(contents)
+  contents[contents.size - 1] = 255
+  io.save("blue/a.mov", contents)
+
+  spots = [clip_in(crew.card), clip_in(crew.red), clip_in(crew.blue)]
+  digests = spots.map(spot => measure(spot, stamp_of(spot), is_copy: true, wait: 1s))
+  expect digests[0] == digests[1] and digests[0].sha256 != digests[2].sha256
+  for at, spot in spots { expect digests[at].sample == sample_of(spot) }
+}
+
+test "a file that has changed since it was listed has no digest" {
+  (all, meddling) = (holders(1), each(Meddling.all))
+  spot = clip_in(all[0])
+  listed = stamp_of(spot)
+  meddling.apply("card/a.mov")
+  expected: Flaw = if meddling is :removes { :gone } else { :changed }
+  expect measure(spot, listed, is_copy: false, wait: 1s) fails expected
 }
