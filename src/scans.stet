@@ -8,6 +8,7 @@ import unix { Metadata }
 import ./labels { Label }
 import ./marks { Mark }
 import ./places { Place }
+import ./records
 import ./safety
 
 // Tells whether a file has changed. It leaves out the inode, which a FAT card doesn't keep.
@@ -40,7 +41,11 @@ pub fn ObstacleKind.describe(self) -> Text {
   }
 }
 
-pub data Inventory { clips: List<Clip> = [], obstacles: List<Obstacle> = [] }
+pub data Inventory {
+  clips: List<Clip> = [],
+  obstacles: List<Obstacle> = [],
+  recorded: List<Text> = [],  // the folders that have a record, good or bad
+}
 
 // Returns what's in a place, in order of path. It stays out of any of `all` that are inside it.
 pub fn scan(place: Place, all: [Place]) -> Inventory {
@@ -53,10 +58,13 @@ pub fn scan(place: Place, all: [Place]) -> Inventory {
 
     for name in names {
       if name == labels.file_name { continue }
-      path = if parent.is_empty() { copy name } else { "{parent}/{name}" }
+      is_record = name == records.file_name
+      if is_record { found.recorded.push(parent) }
+
+      path = records.join(parent, name)
       entry = examine(place, path, all) catch e { Entry.obstacle(:unreadable(e.reason)) }
       match take entry {
-        :clip(clip) => if Mark.from_name(name) is none { found.clips.push(clip) }
+        :clip(clip) => if not is_record and Mark.from_name(name) is none { found.clips.push(clip) }
         :folder => folders.push(path)
         :obstacle(kind) => found.obstacles.push(Obstacle { path, kind })
       }
@@ -65,6 +73,7 @@ pub fn scan(place: Place, all: [Place]) -> Inventory {
 
   found.clips.sort_by(clip => clip.path[..])
   found.obstacles.sort_by(obstacle => obstacle.path[..])
+  found.recorded.sort()
   found
 }
 

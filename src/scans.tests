@@ -13,6 +13,12 @@ test "every regular file but the label is a clip" {
   expect scan(red, []).obstacles.is_empty()
 }
 
+test "a record isn't a clip, and its folder is listed" {
+  red = labeled("red", label_for("Red", "Ann"))
+  for folder in ["day/B/", "A.2/", "A/", ""] { Fs.files["red/{folder}.lastcopy.record"] = [] }
+  expect scan(red, []) == Inventory { recorded: ["", "A", "A.2", "day/B"] }
+}
+
 test "whatever can't be accounted for is an obstacle" {
   red = labeled("red", label_for("Red", "Ann"))
   Fs.files["red/.a.mov.af63da4c8601e926.saving~"] = []
