@@ -20,8 +20,7 @@ pub fn Catalog.of(holders: [Place], all: [Place]) -> Catalog {
   for place in holders {
     if place.label.is_card { continue }
     for clip in scans.scan(place, all).clips {
-      location = place.label.locate(clip.device, clip.inode, clip.links)
-      candidate = Candidate { number, place, path: clip.path, location }
+      candidate = Candidate { number, place, path: clip.path, location: clip.locate(place) }
       files.get_or_insert(key_of(clip), []).push(candidate)
       number += 1
     }
@@ -92,7 +91,7 @@ pub fn Audit.assess(edit self, clip: Clip, catalog: Catalog) -> Finding {
   var doubts = rule_out(edit candidates, spot, @samples)
   var offers = candidates.map(candidate => copy candidate.location)
   loop {
-    var hoped = Tally(@place.label.locate(clip.device, clip.inode, clip.links))
+    var hoped = Tally(clip.locate(@place))
     chosen = hoped.choose(@place.label.rule, offers)
     var spots: List<Spot> = [spot]
     for at in chosen { spots.push(candidates[at].spot()) }

@@ -4,12 +4,13 @@ import file_trees
 import io
 import json
 import system { FsError }
+import unicode
 import unix { Metadata }
 import ./labels { Label }
 import ./marks { Mark }
 import ./places { Place }
 import ./records
-import ./safety
+import ./safety { Location }
 
 // Tells whether a file has changed. It leaves out the inode, which a FAT card doesn't keep.
 pub data Stamp { size: Int, modified: system.FileTime, changed: system.FileTime }
@@ -25,6 +26,8 @@ pub fn Stamp.of(metadata: Metadata) -> Stamp {
 
 // `path` is below the labeled folder.
 pub data Clip { path: Text, stamp: Stamp, device: Int, inode: Int, links: Int }
+
+pub fn Clip.locate(self, place: Place) -> Location { place.label.locate(@device, @inode, @links) }
 
 // Something that isn't a clip, but may be or hide footage.
 pub data Obstacle { path: Text, kind: ObstacleKind }
@@ -47,9 +50,20 @@ pub data Inventory {
   recorded: List<Text> = [],  // the folders that have a record, good or bad
 }
 
+// What couldn't be looked into. An unfinished copy hides nothing, and may be renamed as it's
+// listed.
+pub fn Inventory.unreadable(self) -> List<Obstacle> {
+  @obstacles.filter(obstacle => {
+    obstacle.kind is :unreadable(_) and not file_trees.is_unfinished(file_name(obstacle.path))
+  })
+}
+
 // Returns what's in a place, in order of path. It stays out of any of `all` that are inside it.
-pub fn scan(place: Place, all: [Place]) -> Inventory {
-  var found = Inventory {}, folders: List<Text> = [""]
+pub fn scan(place: Place, all: [Place]) -> Inventory { scan_below(place, "", all) }
+
+// Its paths begin with `folder`.
+pub fn scan_below(place: Place, folder: Str, all: [Place]) -> Inventory {
+  var found = Inventory {}, folders: List<Text> = [folder]
   while folders.pop() is some(parent) {
     names = place.folder.list_names(parent) catch e {
       found.obstacles.push(Obstacle { path: parent, kind: :unreadable(e.reason) })
@@ -120,4 +134,26 @@ fn has_own_label(place: Place, path: Str, metadata: Metadata) -> Bool {
 pub fn file_name(path: Str) -> Str {
   (before, after) = path.cut_last('/')
   after else before
+}
+
+pub fn is_below(path: Str, folder: Str) -> Bool {
+  folder.is_empty() or path.starts_with("{folder}/")
+}
+
+// A place's clips, by path.
+pub type Listing { place: read Place, pub readonly clips: Map<Text, Clip>, by_key: Map<Text, Text> }
+
+pub fn Listing.new(place: Place, clips: [Clip]) -> Listing {
+  from place
+
+  by_key = Map.of(clips, clip => (unicode.name_key(clip.path), copy clip.path))
+  Listing { place, clips: Map.of(clips, clip => (copy clip.path, copy clip)), by_key }
+}
+
+// A drive that ignores case may list a clip under another spelling than the one that it was given.
+pub fn Listing.find(self, path: Str) -> read Clip? {
+  if @clips.has(path) { return @clips.get(path) }
+  clip = try @clips.get(try @by_key.get(unicode.name_key(path)))
+  found = file_details.metadata_in(@place.folder, path) catch _ { return none }
+  if found?.inode == clip.inode { clip } else { none }
 }
