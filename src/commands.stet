@@ -3,11 +3,15 @@ import io
 import ./audits { Catalog }
 import ./copier
 import ./labels { Label }
-import ./pins { Spot }
+import ./loads { Load }
+import ./pins
 import ./places { Place, Refusal }
-import ./output { count_clips, say }
+import ./output { say }
+import ./records
 import ./reviews { Review }
 import ./scans
+import ./shelves { Shelf }
+import ./transfers { Transfer }
 
 pub fn label_folder(path: Path, label: Label, wait: Duration, is_not_card: Bool) -> Bool {
   places.save_label(path, label, wait, is_not_card)
@@ -22,8 +26,11 @@ pub fn copy_clips(from: Path, to: Path, only: [Text], wait: Duration) -> Bool {
     files.read,
     io.Folder.open_to_edit,
     io.Folder.lock,
+    io.Folder.make_folders,
     pins.verify,
+    pins.measure,
     copier.write,
+    records.add_to_record,
   ]
 
   var all = List<Place>()
@@ -38,33 +45,15 @@ pub fn copy_clips(from: Path, to: Path, only: [Text], wait: Duration) -> Bool {
     fail Refusal { message: "both folders are on one drive, so a copy wouldn't count" }
   }
 
-  var inventory = scans.scan(source, all)
-  if not only.is_empty() { inventory = select(inventory, only, source) }
-
-  var copied = 0, present = 0, left = inventory.obstacles.size
-  for clip in inventory.clips {
-    spot = Spot { place: source, path: clip.path }
-    delivery = copier.deliver(spot, target, wait) catch setback {
-      culprit = if setback.at == 0 { "it" } else { "its copy in {target.folder.name}" }
-      say("not copied {spot.name()}: {culprit} {setback.flaw.describe()}")
-      left += 1
-      continue
-    }
-
-    if delivery.is_new {
-      say("copied {spot.name()} to {target.folder.name_of(delivery.path)}")
-      copied += 1
-    } else {
-      present += 1
-    }
+  inventory = scans.scan(source, all)
+  wanted = if only.is_empty() { copy inventory } else { select(inventory, only, source) }
+  var transfer = Transfer(source, target, wanted, wait)
+  if source.label.is_card and not inventory.clips.is_empty() {
+    var shelf = Shelf(target, all, wait)
+    transfer.carry(Load.of_card(source, inventory.clips), edit shelf)
   }
 
-  for obstacle in inventory.obstacles {
-    say("not copied {source.folder.name_of(obstacle.path)}: it {obstacle.kind.describe()}")
-  }
-
-  say("{count_clips(copied)} copied, {present} already there, {left} not copied.")
-  left == 0
+  transfer.finish()
 }
 
 fn select(inventory: scans.Inventory, paths: [Text], source: Place) -> scans.Inventory {

@@ -5,20 +5,32 @@ import file_details
 import io
 import system
 import tasks
+import ./digests { Digest, Digester }
 import ./pins { Flaw, Pin, Setback, Spot }
 import ./places { Place }
-import ./scans
+import ./scans { Stamp }
 
 pub data Delivery { path: Text, is_new: Bool }
 
-// Cameras use the same names again after a format, so a clip has a series of names to try.
-fn destination(source: Spot, attempt: Int) -> Text {
-  label = source.place.label
-  if attempt > 1 { return "{label.drive}.{attempt}/{source.path}" }
-  if label.is_card { "{label.drive}/{source.path}" } else { copy source.path }
+// What makes a file part of a load: it's as it was listed, and has any digest that was recorded.
+pub data Terms { stamp: Stamp, digest: Digest? }
+
+// Copies a load's clip to the place that's been found for it, and returns the copy's digest.
+// In a failure, the source is at 0 and the target at 1.
+pub fn deliver_part(source: Spot, target: Spot, terms: Terms, wait: Duration) -> Digest {
+  digest = write(source, target, wait, terms) catch io.Error(e) {
+    fail Setback { at: 1, flaw: Flaw.of(e) }
+  }
+
+  digest else panic("a copy with terms has a digest")
 }
 
-// In a failure, the source is at 0 and the target at 1.
+// Something else may have a file's name, so it has a series of names to try.
+fn destination(source: Spot, attempt: Int) -> Text {
+  if attempt == 1 { copy source.path } else { "{source.place.label.drive}.{attempt}/{source.path}" }
+}
+
+// Copies a file that's in no load. It fails as `deliver_part` does.
 pub fn deliver(source: Spot, target: Place, wait: Duration) -> Delivery {
   var attempt = 1
   loop {
@@ -53,7 +65,7 @@ fn fill(source: Spot, target: Spot, wait: Duration) -> Filling {
 
   found = file_details.metadata_in(target.place.folder, target.path) catch e { return blocked(e) }
   existing = found else {
-    write(source, target, wait) catch io.Error(e) { return blocked(e) }
+    _ = write(source, target, wait, none) catch io.Error(e) { return blocked(e) }
     return :copied
   }
 
@@ -75,13 +87,14 @@ fn blocked(error: io.Error) -> Filling {
   :taken
 }
 
-// A failure of the source is a Setback, and one of the target is an io.Error.
-fn write(source: Spot, target: Spot, wait: Duration) {
+// A failure of the source is a Setback, and one of the target is an io.Error. Only a load's clip,
+// which has terms, gets a digest.
+fn write(source: Spot, target: Spot, wait: Duration, terms: Terms?) -> Digest? {
   // The copy may not replace anything, and only gets its name after it was filled from the source
   // without a failure.
   claim before file_changes.with_uncommitted_file_in(_, _, how, _) { how.overwrite is :nothing }
   claim before PendingFile.commit(draft) {
-    any fill_draft(filled, pin) returned _ {
+    any fill_draft(filled, pin, _) returned _ {
       identical(filled, draft) and identical(pin.spot, source)
     }
   }
@@ -98,20 +111,29 @@ fn write(source: Spot, target: Spot, wait: Duration) {
 
   spots = [source]
   pinned = pins.verify(spots, :checking, wait)
+  if terms is some(agreed) and Stamp.of(pinned.clip().metadata) != agreed.stamp {
+    fail Setback { at: 0, flaw: :changed }
+  }
+
   folder = target.place.folder
   if target.path.cut_last('/') is (parent, some(_)) { folder.make_folders(parent) }
 
   options = SaveOptions { mode: 0o666, overwrite: :nothing }
   file_changes.with_uncommitted_file_in(folder, target.path, options, draft => {
-    fill_draft(draft, pinned.clip()) catch system.FsError(reason) {
+    digest = fill_draft(draft, pinned.clip(), terms is not none) catch system.FsError(reason) {
       fail folder.error(target.path, reason)
     }
 
+    if terms is some(agreed) and agreed.digest is not none and digest != agreed.digest {
+      fail Setback { at: 0, flaw: :different }
+    }
+
     draft.commit()
+    digest
   })
 }
 
-fn fill_draft(draft: PendingFile, source: Pin) {
+fn fill_draft(draft: PendingFile, source: Pin, needs_digest: Bool) -> Digest? {
   // Each piece goes where it was in the clip, and no byte is left out.
   claim before system.OpenFile.write_at(file, at, bytes) {
     identical(file.id(), draft.file)
@@ -131,11 +153,13 @@ fn fill_draft(draft: PendingFile, source: Pin) {
   claim never uses files except [files.read, system.OpenFile.write_at, FileControl.set_times_in]
 
   size = source.metadata.size
+  var digester = Digester(size)
   for offset in 0..size by pins.piece_size {
     invariant is_written_up_to(offset)
 
     piece = pins.blaming(0, () => source.read(offset, min(size - offset, pins.piece_size)))
     draft.file.write_at(offset, piece)
+    if needs_digest { digester.add(piece) }
   }
 
   pins.blaming(0, () => source.confirm())
@@ -145,6 +169,8 @@ fn fill_draft(draft: PendingFile, source: Pin) {
   if FileControl.set_times_in(draft.file, [], times.modified, times.accessed) is :failed(reason) {
     if reason is not :denied | :unsupported { fail reason }
   }
+
+  if needs_digest { digester.finish() } else { none }
 }
 
 spec fn is_written_up_to(size: Int) -> Bool {

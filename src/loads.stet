@@ -44,6 +44,11 @@ pub fn Reader.measure(edit self, part: Part) -> Digest {
   digest
 }
 
+// Copying a file reads it too.
+pub fn Reader.note_digest(edit self, file: Clip, digest: Digest) { @digests[file.path] = digest }
+
+pub fn Reader.note_flaw(edit self, file: Clip, flaw: Flaw) { @flaws[file.path] = flaw }
+
 // What the load has at the part's path. A drive's file may since have gone bad.
 pub fn Reader.digest_of(edit self, part: Part) -> Digest { part.recorded else @measure(part) }
 

@@ -7,18 +7,23 @@ import ./copier
 import ./labels { Label, Name }
 import ./pins
 import ./places { Refusal }
+import ./records
 import ./safety { Rule }
 
 // A clip is only removed by `remove_clip`, whose callers have to prove that the rule is met.
-// Nothing else changes a disk, apart from saving a label and making a copy.
+// Nothing else changes a disk, apart from saving a label, and making a copy with its folder and its
+// record.
 claim never uses files except [
   files.read,
   io.Folder.open_to_edit,
   io.Folder.lock,
+  io.Folder.make_folders,
   pins.verify,
+  pins.measure,
   pins.Verified.remove_clip,
   places.save_label,
   copier.write,
+  records.add_to_record,
 ]
 
 // Every removal rests on the locks and checks of `verify`. A `Verified` can't be copied, and holds

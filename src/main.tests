@@ -8,6 +8,8 @@ import server/scenarios {
   remove_file, run_command, write_file,
 }
 import ./fixtures { Meddling, path_of, read_simulated }
+import ./records
+import ./scans
 import ./uncached { Source, Uncached }
 
 // Gives back what the simulated drives hold, and leaves the machine's cache as it is.
@@ -182,7 +184,7 @@ test "a full drive is reported, and gets no part of the clip" with scenarios {
 test "whatever fails, a copy is whole or absent" with scenarios {
   with_crew(() => {
     write_file("card/DCIM/1.mov", "x".repeat(5_000))
-    check_all_or_nothing("copy card red")
+    check_all_or_nothing("copy card red", ignored_files: ["red/A/.lastcopy.record"])
   })
 }
 
@@ -259,7 +261,7 @@ test "two partitions count as one drive, however its name is spelled" with scena
 test "a hard link in a pool is neither counted nor taken for a copy that's there" with scenarios {
   with_crew(() => {
     for (drive, keeper) in [("left", "Ann"), ("right", "Bo")] {
-      write_file("red/{drive}/A/other", "")
+      make_folder("red/{drive}/A")
       expect run_command("label red/{drive} --drive {drive} --keeper {keeper} --pooled").exit_code
         == 0
     }
@@ -279,8 +281,12 @@ test "a hard link in a pool is neither counted nor taken for a copy that's there
 
 // Labels a folder as one of the drives or cards of a pool, which all show up as one device.
 fn add_to_pool(folder: Str, options: Str) {
-  main_host().run_function(() => io.make_folders(in_machine(folder)))
+  make_folder(folder)
   expect run_command("label {folder} {options} --pooled").exit_code == 0
+}
+
+fn make_folder(path: Str) {
+  main_host().run_function(() => io.make_folders(in_machine(path)))
 }
 
 fn in_machine(path: Str) -> Path {
@@ -821,7 +827,7 @@ test "whatever is odd about a drive's folders, a clip that copy has delivered co
   with_crew(() => {
     add_to_pool("left", "--drive Left --keeper Ann")
     put("DCIM/C1.MOV", "one", ["card", "blue"])
-    write_file("{folder}/notes", "")
+    make_folder(folder)
     match oddity {
       :nothing => {}
       :other_rule => add_to_pool(folder, "--drive Left --keeper Ann --copies 3")
@@ -1288,6 +1294,7 @@ test "a clip that changes before its last piece is written leaves no stale or mi
       }
 
       expect footage_bytes_on("red") == 0
+      wipe("red/A")  // or its record would send the next copy to A.2
       operation += 1
     }
 
@@ -1439,5 +1446,141 @@ test "cleaners keep the rule of any crew" (bags: [Few; 5], a: Few, b: Few, is_po
   crew.run(() => {
     results = simulate(only: [], () => tasks.map_index(5, at => crew.clear(at)))
     crew.expect_fair_outcome([0, 1, 2, 3, 4], results)
+  })
+}
+
+// Formats the card, and shoots these clips.
+fn shoot(clips: [(Str, Str)], card: Str = "card") {
+  for path, _ in footage_in(card) { remove_file("{card}/{path}") }
+  for (path, contents) in clips { write_file("{card}/{path}", contents) }
+}
+
+// The clips below a folder, with no labels, records or unfinished copies.
+fn footage_in(folder: Str) -> Map<Text, List<u8>> {
+  var found = Map<Text, List<u8>>()
+  for path, contents in all_files() {
+    below = path.strip_prefix("{folder}/") else continue
+    if not scans.file_name(below).starts_with(".") { found[below] = contents }
+  }
+
+  found
+}
+
+fn paths_in(folder: Str) -> List<Text> { footage_in(folder).keys().sorted() }
+
+fn record_in(folder: Str) -> records.Record? {
+  main_host().run_function(() => records.read_record(io.Folder.open_to_read("."), folder))
+}
+
+fn recorded_in(folder: Str) -> List<Text> { record_in(folder)?.clips.keys().sorted() else [] }
+
+fn expect_success(commands: [Str]) {
+  for command in commands { expect run_command(command).exit_code == 0 }
+}
+
+const morning: [(Str, Str)] = [("1.mov", "am one\n"), ("2.mov", "am two\n"), ("cam.ini", "25p\n")]
+const evening: [(Str, Str)] = [("1.mov", "pm one\n"), ("3.mov", "pm three\n"), ("cam.ini", "25p\n")]
+
+test "each load of a card gets a folder, and a record of all its clips" with scenarios {
+  with_crew(() => {
+    expect_lines("copy card red", 0, ["0 clips copied, 0 already there, 0 not copied."])
+    expect not main_host().edit_disk(disk => disk.is_folder("red/A"))
+
+    shoot(morning)
+    expect_success(["copy card red 2.mov"])
+    expect paths_in("red") == ["A/2.mov"] and recorded_in("red/A") == paths_in("card")
+
+    // Only the record shows that A is another load's.
+    shoot([("1.mov", "pm one\n"), ("2.mov", "am two\n"), ("cam.ini", "25p\n")])
+    expect_success(["copy card red"])
+    expect paths_in("red/A") == ["2.mov"] and footage_in("red/A.2") == footage_in("card")
+  })
+}
+
+test "a topped-up or partly cleared card goes on in its folder, wherever that is" with scenarios {
+  folder = each("red/A", "red/day 1/morning")
+  with_crew(() => {
+    shoot(morning)
+    expect_success(["copy card red"])
+    make_folder("red/day 1")
+    if folder != "red/A" { move("red/A", folder) }
+
+    write_file("card/4.mov", "four")
+    expect_lines("copy card red", 0, [
+      "copied card/4.mov to {folder}/4.mov",
+      "1 clip copied, 3 already there, 0 not copied.",
+    ])
+
+    remove_file("card/1.mov")
+    expect_lines("copy card red", 0, ["0 clips copied, 3 already there, 0 not copied."])
+    expect recorded_in(folder) == ["1.mov", "2.mov", "4.mov", "cam.ini"]
+  })
+}
+
+test "a card whose index changed is copied whole again" with scenarios {
+  with_crew(() => {
+    shoot(morning)
+    expect_success(["copy card red"])
+    write_file("card/cam.ini", "50p\n")
+    expect_success(["copy card red"])
+    expect footage_in("red/A.2") == footage_in("card")
+  })
+}
+
+test "clearing a drive leaves its records, which still keep other loads out" with scenarios {
+  with_crew(() => {
+    shoot(morning)
+    expect_success(["copy card red", "copy card green", "copy card blue", "clear red green blue"])
+    expect paths_in("red").is_empty() and recorded_in("red/A") == paths_in("card")
+    shoot(evening)
+    expect_success(["copy card red"])
+    expect paths_in("red") == ["A.2/1.mov", "A.2/3.mov", "A.2/cam.ini"]
+  })
+}
+
+test "a folder with a bad record fits no load, and keeps its record" with scenarios {
+  with_crew(() => {
+    shoot(morning)
+    expect_success(["copy card red"])
+    write_file("red/A/.lastcopy.record", "junk")
+    expect_success(["copy card red"])
+    expect footage_in("red/A.2") == footage_in("card")
+    expect read_file("red/A/.lastcopy.record") == "junk"
+  })
+}
+
+test "a clip that can't be read is left out of the record, until it can be" with scenarios {
+  with_crew(() => {
+    shoot(morning)
+    main_host().edit_disk(disk => disk.denied = ["card/2.mov"])
+    expect run_command("copy card red").exit_code == 1
+    expect recorded_in("red/A") == ["1.mov", "cam.ini"]
+    main_host().edit_disk(disk => disk.denied = [])
+    expect_success(["copy card red"])
+    expect recorded_in("red/A") == paths_in("card")
+  })
+}
+
+test "a copy fails if its record can't be saved" with scenarios {
+  with_crew(() => {
+    put("1.mov", "one", ["card"])
+    put("A/1.mov", "one", ["red"])
+    main_host().edit_disk(disk => disk.free_bytes = 0)
+    result = run_command("copy card red")
+    expect result.exit_code == 1
+    expect result.stdout.starts_with("not copied card: its record in red/A can't be used: ")
+  })
+}
+
+test "a first copy compares none of the card with an earlier load of the same names and sizes"
+    with scenarios {
+  gone = each("red/A/1.mov", "red/A/.lastcopy.record")
+  with_crew(() => {
+    shoot([("1.mov", "am one")])
+    expect_success(["copy card red"])
+    remove_file(gone)
+    shoot([("1.mov", "pm one")])
+    expect_success(["copy card red"])
+    expect read_file("red/A.2/1.mov") == "pm one" and Uncached.read.calls.is_empty()
   })
 }

@@ -90,7 +90,10 @@ pub fn add_to_record(drive: io.Folder, folder: Str, addition: Record) {
 
   claim never uses files except [files.read, io.Folder.make_folders, io.Folder.save, io.Folder.sync]
 
-  found = read_record(drive, folder)
+  found = read_record(drive, folder) catch bad {
+    fail drive.error(join(folder, file_name), if bad is :unreadable(why) { why } else { :changed })
+  }
+
   var record = Record { cards: addition.cards }
   if found is some(earlier) and not earlier.is_blank() { record = copy earlier }
   record.extend(addition)

@@ -44,6 +44,6 @@ test "adding to a record keeps its cards and its entries as they were" {
 test "a bad record is never replaced" {
   red = io.Folder.open_to_edit("red")
   Fs.files["red/A/.lastcopy.record"] = "junk".bytes
-  expect add_to_record(red, "A", record_of("A", [("1.mov", 1)])) fails BadRecord.damaged
+  expect add_to_record(red, "A", record_of("A", [("1.mov", 1)])) fails io.Error { .. }
   expect red.read_text("A/.lastcopy.record") == "junk"
 }

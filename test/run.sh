@@ -95,7 +95,7 @@ mv deeper "card/$deep"
 expect_exit 0 copy card red
 expect_exit 0 copy card "$memory/$odd_name"
 expect_exit 0 clear card red "$memory/$odd_name"
-rm -r card/0* red/A/0*
+rm -r card/0* red/A.2/0*
 
 # A drive that another was copied onto has to be labeled again.
 cp -a red/. blue/
@@ -117,7 +117,7 @@ expect_text 'one device'
 # A copier that the system stops partway leaves no clip, and nothing is left over after the next.
 head -c 3000000 /dev/urandom > card/2.mov
 if (ulimit -c 0; ulimit -f 100; exec "$PROGRAM" copy card red) > out 2>&1; then exit 1; fi
-[ ! -e red/A/2.mov ]
+[ ! -e red/A.3/2.mov ]
 expect_exit 0 copy card red
-cmp card/2.mov red/A/2.mov
-[ -z "$(ls -A red/A | grep '^\.')" ]
+cmp card/2.mov red/A.3/2.mov
+[ "$(ls -A red/A.3 | grep '^\.')" = .lastcopy.record ]

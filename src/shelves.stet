@@ -1,0 +1,102 @@
+// Chooses the folder for a load, and keeps other copiers out of it.
+//
+// A load's copier holds an exclusive flock on the folder from before it judges it until the record
+// is saved. So wherever it's killed, the next one finds part of just one load there.
+import io
+import ./fits { Contents, Standing, contents_of }
+import ./loads { Load, Reader }
+import ./places { Place }
+import ./records { Cards }
+import ./scans
+
+// How often a copier that's waiting for a folder looks to see if another load has taken it.
+const second_look = 5s
+
+// A folder that fits a load, and is locked until this is dropped.
+pub type Berth {
+  pub readonly folder: Text,
+  pub readonly standings: Map<Text, Standing>,
+  lock: io.Lock,
+}
+
+// The folders of the drive that's being copied to.
+pub type Shelf {
+  place: read Place,
+  all: [Place],
+  wait: Duration,
+  cards: Map<Text, Cards>,             // of each recorded folder
+  seen: Map<Text, Contents?> = Map(),  // so that each load of a drive doesn't list them all again
+}
+
+pub fn Shelf.new(place: Place, all: [Place], wait: Duration) -> Shelf {
+  var cards = Map<Text, Cards>()
+  for folder in scans.scan(place, all).recorded {
+    // The top has every other folder in it, and is locked by each command that's using the drive.
+    if folder.is_empty() { continue }
+    found = records.read_record(place.folder, folder) catch _ { continue }
+    if found is some(record) and not record.is_blank() { cards[folder] = record.cards }
+  }
+
+  Shelf { place, all, wait, cards }
+}
+
+// Takes the first folder that fits and has this card's record, or else the first of HOME, HOME.2
+// and so on that fits. It only fails if a folder can't be used.
+pub fn Shelf.find_berth(edit self, load: Load, edit reader: Reader) -> Berth {
+  known = @cards.filter_map((folder, cards) => {
+    if load.cards.any(card => records.is_named(cards, card)) { copy folder } else { none }
+  })
+
+  for folder in known.sorted() {
+    if @try_folder(folder, load, edit reader) is some(berth) { return berth }
+  }
+
+  var number = 1
+  loop {
+    folder = if number == 1 { copy load.home } else { "{load.home}.{number}" }
+    if @try_folder(folder, load, edit reader) is some(berth) { return berth }
+    number += 1
+  }
+}
+
+fn Shelf.try_folder(edit self, folder: Str, load: Load, edit reader: Reader) -> Berth? {
+  // The folder is judged by what's in it after it was locked.
+  claim before Contents.fit(judged, _, _, _) {
+    io.Folder.lock(_, _, shared: false) returned _ and after io.Folder.lock returned _ {
+      any contents_of(_, path, _) returned found {
+        path == folder and found is some(contents) and identical(contents, judged)
+      }
+    }
+  }
+
+  if not @seen.has(folder) {
+    @seen[folder] = contents_of(@place, folder, @all) catch io.Error { reason: :denied, .. } {
+      none
+    }
+  }
+
+  if not (try @seen[folder]).may_fit(load, edit reader) { return none }
+  lock = try @wait_for(folder, load, edit reader)
+  standings = try (try contents_of(@place, folder, @all)).fit(load, edit reader, @wait)
+
+  _ = @seen.swap_remove(folder)
+  for card in load.cards { @cards.get_or_insert(folder, load.cards).push_unique(card) }
+  Berth { folder, standings, lock }
+}
+
+// Returns none if another copier fills the folder with another load meanwhile.
+fn Shelf.wait_for(self, folder: Str, load: Load, edit reader: Reader) -> io.Lock? {
+  @place.folder.make_folders(folder, durable: false)
+  opened = @place.folder.subfolder(folder)
+  var patience = @wait
+  loop {
+    turn = min(patience, second_look)
+    patience -= turn
+    return opened.lock(turn) catch e {
+      if e.reason is not :busy { fail e }
+      if not (try contents_of(@place, folder, @all)).may_fit(load, edit reader) { return none }
+      if patience <= 0s { fail e }
+      continue
+    }
+  }
+}

@@ -1,0 +1,138 @@
+// Carries out one `copy`, and tells the user about each clip.
+import ./copier { Terms }
+import ./fits { Standing }
+import ./loads { Load, Part, Reader }
+import ./output { count_clips, say }
+import ./pins { Flaw, Setback, Spot }
+import ./places { Place }
+import ./records { Record }
+import ./scans { Clip, Inventory }
+import ./shelves { Berth, Shelf }
+
+pub type Transfer {
+  source: read Place,
+  target: read Place,
+  wanted: read Inventory,
+  wait: Duration,
+  reader: Reader,
+  pending: Set<Text>,  // the wanted clips that haven't been reported yet
+  copied: Int = 0,
+  present: Int = 0,
+  left: Int = 0,
+}
+
+pub fn Transfer.new(source: Place, target: Place, wanted: Inventory, wait: Duration) -> Transfer {
+  pending = Set.of(wanted.clips.map(clip => copy clip.path))
+  Transfer { source, target, wanted, wait, reader: Reader(source, wait), pending }
+}
+
+// Copies the load's wanted clips into one folder, and records all of the load there.
+pub fn Transfer.carry(edit self, load: Load, edit shelf: Shelf) {
+  berth = @prepare(load, edit shelf) catch e {
+    for _, part in load.parts {
+      if @pending_file(part) is some(file) {
+        @note_setback(file, Setback { at: 1, flaw: Flaw.of(e) })
+      }
+    }
+
+    return
+  }
+
+  for path, part in load.parts {
+    file = @pending_file(part) else continue
+    @deliver(file, records.join(berth.folder, path), berth.standings[path]) catch setback {
+      @note_setback(file, setback)
+    }
+  }
+
+  @finish_record(load, berth) catch e {
+    culprit = "its record in {@target.folder.name_of(berth.folder)}"
+    say("not copied {@source.folder.name}: {culprit} {Flaw.of(e).describe()}")
+    @left += 1
+  }
+}
+
+fn Transfer.pending_file(self, part: Part) -> Clip? {
+  file = try part.file
+  if @pending.has(file.path) { file } else { none }
+}
+
+// A folder has a record before it gets a clip, so that nothing else is ever added to it.
+fn Transfer.prepare(edit self, load: Load, edit shelf: Shelf) -> Berth {
+  berth = shelf.find_berth(load, edit @reader)
+  if berth.standings.any((_, standing) => standing is :lacking(_)) {
+    records.add_to_record(@target.folder, berth.folder, Record { cards: load.cards })
+  }
+
+  berth
+}
+
+fn Transfer.deliver(edit self, file: Clip, to: Str, standing: Standing) {
+  match standing {
+    :held => @note_present(file)
+    :lacking(recorded) => {
+      (source, target) =
+        (Spot { place: @source, path: file.path }, Spot { place: @target, path: to })
+      terms = Terms { stamp: file.stamp, digest: recorded }
+      digest = copier.deliver_part(source, target, terms, @wait) catch setback {
+        if setback.at == 0 { @reader.note_flaw(file, setback.flaw) }
+        fail setback
+      }
+
+      @reader.note_digest(file, digest)
+      @note_copied(file, to)
+    }
+    :unreachable(setback) | :unconfirmed(setback) => fail setback
+  }
+}
+
+// This only has to read the clips that weren't copied or compared.
+fn Transfer.finish_record(edit self, load: Load, berth: Berth) {
+  var record = Record { cards: load.cards }
+  for path, part in load.parts {
+    if berth.standings[path] is :unconfirmed(_) { continue }
+    record.clips[path] = @reader.digest_of(part) catch _ { continue }
+  }
+
+  if not record.is_blank() { records.add_to_record(@target.folder, berth.folder, record) }
+}
+
+// Copies the files that went with no load, and returns whether everything was copied.
+pub fn Transfer.finish(edit self) -> Bool {
+  for clip in @wanted.clips {
+    if not @pending.has(clip.path) { continue }
+    spot = Spot { place: @source, path: clip.path }
+    delivery = copier.deliver(spot, @target, @wait) catch setback {
+      @note_setback(clip, setback)
+      continue
+    }
+
+    if delivery.is_new { @note_copied(clip, delivery.path) } else { @note_present(clip) }
+  }
+
+  for obstacle in @wanted.obstacles {
+    say("not copied {@source.folder.name_of(obstacle.path)}: it {obstacle.kind.describe()}")
+    @left += 1
+  }
+
+  say("{count_clips(@copied)} copied, {@present} already there, {@left} not copied.")
+  @left == 0
+}
+
+fn Transfer.note_copied(edit self, clip: Clip, to: Str) {
+  say("copied {@source.folder.name_of(clip.path)} to {@target.folder.name_of(to)}")
+  _ = @pending.swap_remove(clip.path)
+  @copied += 1
+}
+
+fn Transfer.note_present(edit self, clip: Clip) {
+  _ = @pending.swap_remove(clip.path)
+  @present += 1
+}
+
+fn Transfer.note_setback(edit self, clip: Clip, setback: Setback) {
+  culprit = if setback.at == 0 { "it" } else { "its copy in {@target.folder.name}" }
+  say("not copied {@source.folder.name_of(clip.path)}: {culprit} {setback.flaw.describe()}")
+  _ = @pending.swap_remove(clip.path)
+  @left += 1
+}
