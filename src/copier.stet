@@ -9,6 +9,7 @@ import ./digests { Digest, Digester }
 import ./pins { Flaw, Pin, Setback, Spot }
 import ./places { Place }
 import ./scans { Stamp }
+import ./shelves
 
 pub data Delivery { path: Text, is_new: Bool }
 
@@ -64,10 +65,7 @@ fn fill(source: Spot, target: Spot, wait: Duration) -> Filling {
   if not is_reachable { return :taken }
 
   found = file_details.metadata_in(target.place.folder, target.path) catch e { return blocked(e) }
-  existing = found else {
-    _ = write(source, target, wait, none) catch io.Error(e) { return blocked(e) }
-    return :copied
-  }
+  existing = found else return add(source, target, wait) catch io.Error(e) { blocked(e) }
 
   if existing.kind is not :file { return :taken }
 
@@ -79,6 +77,15 @@ fn fill(source: Spot, target: Spot, wait: Duration) -> Filling {
   }
 
   :already_there
+}
+
+// Nothing is added to a recorded folder. If that's the drive's top, a new folder is the best there
+// is.
+fn add(source: Spot, target: Spot, wait: Duration) -> Filling {
+  if target.path == source.path and shelves.has_record(target.place, "") { return :taken }
+  _way = shelves.open_way_to(target.place, target.path, wait) else return :taken
+  _ = write(source, target, wait, none)
+  :copied
 }
 
 // A name is taken if a file or a link stands where one of its folders would go.

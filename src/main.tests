@@ -1,6 +1,8 @@
 // These tests run the real main on a simulated machine.
+import codec
 import file_details
 import glue
+import sha256
 import sim
 import tasks
 import server/scenarios {
@@ -1582,5 +1584,134 @@ test "a first copy compares none of the card with an earlier load of the same na
     shoot([("1.mov", "pm one")])
     expect_success(["copy card red"])
     expect read_file("red/A.2/1.mov") == "pm one" and Uncached.read.calls.is_empty()
+  })
+}
+
+test "a drive's other files are never added to a recorded folder, but may be there already"
+    with scenarios {
+  with_crew(() => {
+    shoot(morning)
+    expect_success(["copy card blue 1.mov"])
+    for (path, contents) in morning[..2] { write_file("red/A/{path}", contents) }
+    write_file("red/A/sound/1.wav", "room tone")
+    write_file("red/B/1.mov", "one")
+    expect_lines("copy red blue", 0, [
+      "copied red/A/2.mov to blue/Red.2/A/2.mov",
+      "copied red/A/sound/1.wav to blue/Red.2/A/sound/1.wav",
+      "copied red/B/1.mov to blue/B/1.mov",
+      "3 clips copied, 1 already there, 0 not copied.",
+    ])
+
+    expect not main_host().edit_disk(disk => disk.is_folder("blue/A/sound"))
+  })
+}
+
+test "a record at the top of a drive doesn't keep everything else off it" with scenarios {
+  with_crew(() => {
+    shoot(morning)
+    expect_success(["copy card red"])
+    copy_onto("red/A", "blue")
+    write_file("green/notes", "wrap at six")
+    shoot(evening)
+    expect_success(["copy card blue", "copy green blue"])
+    expect footage_in("blue/A") == footage_in("card") and paths_in("blue/Green.2") == ["notes"]
+  })
+}
+
+// No folder at the top of the drive has clips of two of these loads, by what it holds or records.
+fn expect_unmixed(drive: Str, loads: [Map<Text, List<u8>>]) {
+  tops = Set.of(all_files().filter_map((path, _) => {
+    (top, rest) = (try path.strip_prefix("{drive}/")).cut('/')
+    rest.map(_ => "{drive}/{top}")
+  }))
+
+  for top in tops {
+    if top.contains("/Green.") { continue }  // Other files go there.
+    (held, recorded) = (footage_in(top), record_in(top)?.clips else Map())
+    expect loads.any(load => {
+      held.all((path, contents) => load.get(path) == contents)
+        and recorded.all(
+          (path, digest) => load.get(path).map(bytes => sha_of(bytes)) == digest.sha256
+        )
+    })
+  }
+}
+
+fn sha_of(bytes: [u8]) -> Text { codec.hex(sha256.sha256(bytes)) }
+
+fn holds_whole(drive: Str, load: Map<Text, List<u8>>) -> Bool {
+  ["A", "A.2", "A.3", "A.4"].any(name => {
+    footage_in("{drive}/{name}") == load and recorded_in("{drive}/{name}") == load.keys().sorted()
+  })
+}
+
+// Two cards that are both called A, and a drive with an earlier release's copy of a third. No clip
+// of one has another's place, so only the rule about loads keeps them apart.
+fn with_rival_loads(scene: fn([Map<Text, List<u8>>])) {
+  with_crew(() => {
+    add_drive("twin", "--drive A --keeper Cam --card")
+    shoot([("0.ini", "25p"), ("1.mov", "am")])
+    shoot([("0.ini", "25p"), ("2.mov", "pm")], "twin")
+    write_file("green/A/3.mov", "eve")
+    scene([footage_in("card"), footage_in("twin"), footage_in("green/A")])
+  })
+}
+
+test "a second copier mixes nothing in, wherever the first is paused or killed" with scenarios {
+  (first, second) = each(("card", "card"), ("card", "twin"), ("card", "green"), ("green", "card"))
+  is_killed = each(false, true)
+  with_rival_loads(loads => {
+    var operation = 1
+    loop {
+      for folder in ["A", "A.2", "Green.2"] {
+        main_host().run_function(() => io.remove_tree("red/{folder}"))
+      }
+
+      (one, other) = sim.pause_at_file_operation(
+        operation,
+        12s,  // A file operation that's paused for much longer times out.
+        () => run_command("copy {first} red"),
+        caller => {
+          if is_killed { sim.kill(caller) }
+          run_command("copy {second} red")
+        },
+      )
+
+      expect (other else break).exit_code == 0 and (is_killed or one.exit_code == 0)
+      expect_unmixed("red", loads)
+      if is_killed { expect_success(["copy {first} red"]) }
+      expect_unmixed("red", loads)
+      expect holds_whole("red", loads[0]) and (second != "twin" or holds_whole("red", loads[1]))
+      if first == second { expect paths_in("red") == ["A/0.ini", "A/1.mov"] }
+      operation += 1
+    }
+
+    expect operation > 30
+  })
+}
+
+test "whatever fails, copiers at once mix no loads, and one that succeeds leaves all of its own"
+    with scenarios {
+  with_rival_loads(loads => {
+    jobs: List<Text> = ["copy card red", "copy twin red", "copy green red"]
+    results = simulate(() => tasks.map(jobs, job => run_command(job)))
+    power_loss()
+    expect_unmixed("red", loads)
+    for at in 0..2 {
+      expect results[at].exit_code != 0 or holds_whole("red", loads[at])
+    }
+  })
+}
+
+test "a copier waits for a folder only while it may be its own, and no longer than it's told"
+    with scenarios {
+  with_rival_loads(_ => {
+    expect_success(["copy card red 0.ini"])
+    _lock = main_host().run_function(() => io.lock("red/A/"))
+    expect_success(["--wait 0s copy twin red", "--wait 0s copy green red"])
+    expect_lines("--wait 12s copy card red 1.mov", 1, [
+      "not copied card/1.mov: its copy in red is in use by someone else",
+      "0 clips copied, 0 already there, 1 not copied.",
+    ])
   })
 }

@@ -1,7 +1,9 @@
 // Chooses the folder for a load, and keeps other copiers out of it.
 //
 // A load's copier holds an exclusive flock on the folder from before it judges it until the record
-// is saved. So wherever it's killed, the next one finds part of just one load there.
+// is saved. So wherever it's killed, the next one finds part of just one load there. Whoever adds
+// anything else holds a shared flock on each folder above it.
+import file_details
 import io
 import ./fits { Contents, Standing, contents_of }
 import ./loads { Load, Reader }
@@ -76,7 +78,10 @@ fn Shelf.try_folder(edit self, folder: Str, load: Load, edit reader: Reader) -> 
   }
 
   if not (try @seen[folder]).may_fit(load, edit reader) { return none }
-  lock = try @wait_for(folder, load, edit reader)
+  lock = try lock_while(@place, folder, false, @wait, () => {
+    contents_of(@place, folder, @all) is some(contents) and contents.may_fit(load, edit reader)
+  })
+
   standings = try (try contents_of(@place, folder, @all)).fit(load, edit reader, @wait)
 
   _ = @seen.swap_remove(folder)
@@ -84,17 +89,38 @@ fn Shelf.try_folder(edit self, folder: Str, load: Load, edit reader: Reader) -> 
   Berth { folder, standings, lock }
 }
 
-// Returns none if another copier fills the folder with another load meanwhile.
-fn Shelf.wait_for(self, folder: Str, load: Load, edit reader: Reader) -> io.Lock? {
-  @place.folder.make_folders(folder, durable: false)
-  opened = @place.folder.subfolder(folder)
-  var patience = @wait
+// Makes and locks the folders above a path, so that none becomes a load's until these are dropped.
+// It's none if one is a load's already.
+pub fn open_way_to(place: Place, path: Str, wait: Duration) -> List<io.Lock>? {
+  (parent, some(_)) = path.cut_last('/') else return []
+  var locks = try open_way_to(place, parent, wait)
+  if has_record(place, parent) { return none }
+  locks.push(try lock_while(place, parent, true, wait, () => not has_record(place, parent)))
+  if has_record(place, parent) { none } else { locks }
+}
+
+pub fn has_record(place: Place, folder: Str) -> Bool {
+  file_details.metadata_in(place.folder, records.join(folder, records.file_name)) is not none
+}
+
+// Makes a folder and locks it. It's none if, during the wait, the folder stops being of use.
+fn lock_while(
+  place: Place,
+  folder: Str,
+  is_shared: Bool,
+  wait: Duration,
+  is_of_use: fn() -> Bool fails io.Error,
+) -> io.Lock? {
+  // Whatever is saved in the folder makes it durable.
+  place.folder.make_folders(folder, durable: false)
+  opened = place.folder.subfolder(folder)
+  var patience = wait
   loop {
     turn = min(patience, second_look)
     patience -= turn
-    return opened.lock(turn) catch e {
+    return opened.lock(turn, shared: is_shared) catch e {
       if e.reason is not :busy { fail e }
-      if not (try contents_of(@place, folder, @all)).may_fit(load, edit reader) { return none }
+      if not is_of_use() { return none }
       if patience <= 0s { fail e }
       continue
     }
