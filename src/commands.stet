@@ -3,7 +3,7 @@ import io
 import ./audits { Catalog }
 import ./copier
 import ./labels { Label }
-import ./loads { Load }
+import ./loads
 import ./pins
 import ./places { Place, Refusal }
 import ./output { say }
@@ -45,12 +45,14 @@ pub fn copy_clips(from: Path, to: Path, only: [Text], wait: Duration) -> Bool {
     fail Refusal { message: "both folders are on one drive, so a copy wouldn't count" }
   }
 
-  inventory = scans.scan(source, all)
+  var inventory = scans.scan(source, all)
+  var found = loads.find_loads(source, edit inventory)
   wanted = if only.is_empty() { copy inventory } else { select(inventory, only, source) }
   var transfer = Transfer(source, target, wanted, wait)
-  if source.label.is_card and not inventory.clips.is_empty() {
+  found.retain(load => transfer.wants(load))
+  if not found.is_empty() {
     var shelf = Shelf(target, all, wait)
-    transfer.carry(Load.of_card(source, inventory.clips), edit shelf)
+    for load in found { transfer.carry(load, edit shelf) }
   }
 
   transfer.finish()

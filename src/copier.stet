@@ -26,16 +26,11 @@ pub fn deliver_part(source: Spot, target: Spot, terms: Terms, wait: Duration) ->
   digest else panic("a copy with terms has a digest")
 }
 
-// Something else may have a file's name, so it has a series of names to try.
-fn destination(source: Spot, attempt: Int) -> Text {
-  if attempt == 1 { copy source.path } else { "{source.place.label.drive}.{attempt}/{source.path}" }
-}
-
 // Copies a file that's in no load. It fails as `deliver_part` does.
 pub fn deliver(source: Spot, target: Place, wait: Duration) -> Delivery {
   var attempt = 1
   loop {
-    path = destination(source, attempt)
+    path = shelves.destination(source.place, source.path, attempt)
     match fill_patiently(source, Spot { place: target, path }, wait) {
       :copied => return Delivery { path, is_new: true }
       :already_there => return Delivery { path, is_new: false }

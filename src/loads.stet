@@ -2,19 +2,79 @@
 import ./digests { Digest }
 import ./pins { Flaw, Spot }
 import ./places { Place }
-import ./records { Cards }
+import ./records { Cards, Record }
 import ./samples
-import ./scans { Clip }
+import ./scans { Clip, Inventory, Listing, Obstacle }
 
 // One clip of a load, as a file in the source, as an entry in the source's record, or both.
 pub data Part { size: Int, file: Clip?, recorded: Digest? = none }
 
+// What says that the parts belong together. A blank record is left by a copy that didn't finish, so
+// its folder may have only some of the load.
+pub type Origin = card | record | blank_record
+
 // `parts` is in order of path, below the load's folder. `home` is the first folder to try.
-pub data Load { cards: Cards, home: Text, parts: Map<Text, Part> }
+pub data Load { origin: Origin, cards: Cards, home: Text, parts: Map<Text, Part> }
 
 pub fn Load.of_card(card: Place, clips: [Clip]) -> Load {
-  parts = Map.of(clips, clip => (copy clip.path, Part { size: clip.stamp.size, file: clip }))
-  Load { cards: [card.label.drive], home: card.label.drive, parts }
+  name = card.label.drive
+  Load { origin: :card, cards: [name], home: name, parts: parts_below("", clips) }
+}
+
+fn Load.of_folder(folder: Str, record: Record, clips: [Clip], listing: Listing) -> Load {
+  home = if folder.is_empty() { copy record.cards[0] } else { copy folder }
+  if record.is_blank() {
+    return Load {
+      origin: :blank_record,
+      cards: record.cards,
+      home,
+      parts: parts_below(folder, clips),
+    }
+  }
+
+  var parts = Map<Text, Part>()
+  for path in record.clips.keys().sorted() {
+    digest = record.clips[path]
+    file = listing.find(records.join(folder, path))
+    parts[path] = Part { size: digest.size, file: file.map(clip => copy clip), recorded: digest }
+  }
+
+  Load { origin: :record, cards: record.cards, home, parts }
+}
+
+fn parts_below(folder: Str, clips: [Clip]) -> Map<Text, Part> {
+  var parts = Map<Text, Part>()
+  prefix = records.join(folder, "")
+  for clip in clips {
+    parts[clip.path.strip_prefix(prefix) else continue] = Part { size: clip.stamp.size, file: clip }
+  }
+
+  parts
+}
+
+// Returns a card's load, or a drive's in order of folder. A record that Linux can't read is added
+// to the obstacles.
+pub fn find_loads(source: Place, edit inventory: Inventory) -> List<Load> {
+  if source.label.is_card { return [Load.of_card(source, inventory.clips)] }
+
+  var loads = List<Load>()
+  listing = Listing(source, inventory.clips)
+  for folder in inventory.recorded {
+    found = records.read_record(source.folder, folder) catch bad {
+      if bad is :unreadable(reason) {
+        path = records.join(folder, records.file_name)
+        inventory.obstacles.push_unique(Obstacle { path, kind: :unreadable(reason) })
+      }
+
+      continue
+    }
+
+    if found is some(record) {
+      loads.push(Load.of_folder(folder, record, inventory.clips, listing))
+    }
+  }
+
+  loads
 }
 
 // Remembers what has been read of the source's files, since cards are slow.

@@ -19,6 +19,7 @@ pub type Berth {
   pub readonly folder: Text,
   pub readonly standings: Map<Text, Standing>,
   lock: io.Lock,
+  way: List<io.Lock> = [],
 }
 
 // The folders of the drive that's being copied to.
@@ -53,12 +54,31 @@ pub fn Shelf.find_berth(edit self, load: Load, edit reader: Reader) -> Berth {
     if @try_folder(folder, load, edit reader) is some(berth) { return berth }
   }
 
+  (home, way) = @find_home(load, reader.source)
   var number = 1
   loop {
-    folder = if number == 1 { copy load.home } else { "{load.home}.{number}" }
-    if @try_folder(folder, load, edit reader) is some(berth) { return berth }
+    folder = if number == 1 { copy home } else { "{home}.{number}" }
+    if take @try_folder(folder, load, edit reader) is some(berth) { return Berth { ..berth, way } }
     number += 1
   }
+}
+
+// If the folder above a drive's load can't take it, no number at the end of its name would help.
+fn Shelf.find_home(self, load: Load, source: Place) -> (Text, List<io.Lock>) {
+  var attempt = 1
+  loop {
+    home = destination(source, load.home, attempt)
+    if scans.would_reach(@place, home) and take open_way_to(@place, home, @wait) is some(way) {
+      return (home, way)
+    }
+
+    attempt += 1
+  }
+}
+
+// Something else may be in the way of a source's path, so it has a series of paths to try.
+pub fn destination(source: Place, path: Str, attempt: Int) -> Text {
+  if attempt == 1 { copy path } else { "{source.label.drive}.{attempt}/{path}" }
 }
 
 fn Shelf.try_folder(edit self, folder: Str, load: Load, edit reader: Reader) -> Berth? {

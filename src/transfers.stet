@@ -26,7 +26,12 @@ pub fn Transfer.new(source: Place, target: Place, wanted: Inventory, wait: Durat
   Transfer { source, target, wanted, wait, reader: Reader(source, wait), pending }
 }
 
-// Copies the load's wanted clips into one folder, and records all of the load there.
+pub fn Transfer.wants(self, load: Load) -> Bool {
+  load.parts.any((_, part) => @pending_file(part) is not none)
+}
+
+// Copies the load's wanted clips into one folder, and records all of the load there. A file that no
+// longer matches its record is left for `finish`.
 pub fn Transfer.carry(edit self, load: Load, edit shelf: Shelf) {
   berth = @prepare(load, edit shelf) catch e {
     for _, part in load.parts {
@@ -40,12 +45,14 @@ pub fn Transfer.carry(edit self, load: Load, edit shelf: Shelf) {
 
   for path, part in load.parts {
     file = @pending_file(part) else continue
-    @deliver(file, records.join(berth.folder, path), berth.standings[path]) catch setback {
-      @note_setback(file, setback)
+    @deliver(part, file, records.join(berth.folder, path), berth.standings[path]) catch setback {
+      has_gone_bad = load.origin is :record and setback.at == 0 and setback.flaw is :different
+      if not has_gone_bad { @note_setback(file, setback) }
     }
   }
 
-  @finish_record(load, berth) catch e {
+  if load.origin is not :card { return }
+  @save_record(load, berth) catch e {
     culprit = "its record in {@target.folder.name_of(berth.folder)}"
     say("not copied {@source.folder.name}: {culprit} {Flaw.of(e).describe()}")
     @left += 1
@@ -57,23 +64,33 @@ fn Transfer.pending_file(self, part: Part) -> Clip? {
   if @pending.has(file.path) { file } else { none }
 }
 
-// A folder has a record before it gets a clip, so that nothing else is ever added to it.
+// A folder has a record before it gets a clip, so that nothing else is ever added to it. A card's
+// has to be blank at first, or the card would be read twice.
 fn Transfer.prepare(edit self, load: Load, edit shelf: Shelf) -> Berth {
   berth = shelf.find_berth(load, edit @reader)
-  if berth.standings.any((_, standing) => standing is :lacking(_)) {
+  if load.origin is :record {
+    @save_record(load, berth)
+  } else if berth.standings.any((_, standing) => standing is :lacking(_)) {
     records.add_to_record(@target.folder, berth.folder, Record { cards: load.cards })
   }
 
   berth
 }
 
-fn Transfer.deliver(edit self, file: Clip, to: Str, standing: Standing) {
+fn Transfer.deliver(edit self, part: Part, file: Clip, to: Str, standing: Standing) {
   match standing {
-    :held => @note_present(file)
+    :held => {
+      found = @reader.measure(part) catch flaw { fail Setback { at: 0, flaw } }
+      if part.recorded is some(digest) and found != digest {
+        fail Setback { at: 0, flaw: :different }
+      }
+
+      @note_present(file)
+    }
     :lacking(recorded) => {
       (source, target) =
         (Spot { place: @source, path: file.path }, Spot { place: @target, path: to })
-      terms = Terms { stamp: file.stamp, digest: recorded }
+      terms = Terms { stamp: file.stamp, digest: recorded else part.recorded }
       digest = copier.deliver_part(source, target, terms, @wait) catch setback {
         if setback.at == 0 { @reader.note_flaw(file, setback.flaw) }
         fail setback
@@ -86,8 +103,8 @@ fn Transfer.deliver(edit self, file: Clip, to: Str, standing: Standing) {
   }
 }
 
-// This only has to read the clips that weren't copied or compared.
-fn Transfer.finish_record(edit self, load: Load, berth: Berth) {
+// Of a card, this only has to read the clips that weren't copied or compared.
+fn Transfer.save_record(edit self, load: Load, berth: Berth) {
   var record = Record { cards: load.cards }
   for path, part in load.parts {
     if berth.standings[path] is :unconfirmed(_) { continue }
