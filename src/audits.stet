@@ -21,7 +21,7 @@ pub fn Catalog.of(holders: [Place], all: [Place]) -> Catalog {
     if place.label.is_card { continue }
     for clip in scans.scan(place, all).clips {
       candidate = Candidate { number, place, path: clip.path, location: clip.locate(place) }
-      files.get_or_insert(key_of(clip), []).push(candidate)
+      files.get_or_insert(key_of(clip.path, clip.stamp.size), []).push(candidate)
       number += 1
     }
   }
@@ -30,19 +30,22 @@ pub fn Catalog.of(holders: [Place], all: [Place]) -> Catalog {
 }
 
 // Many drives ignore case, so a copy there may be listed under another spelling of its name.
-fn key_of(clip: Clip) -> (Text, Int) {
-  (unicode.name_key(scans.file_name(clip.path)), clip.stamp.size)
+pub fn key_of(path: Str, size: Int) -> (Text, Int) {
+  (unicode.name_key(scans.file_name(path)), size)
 }
 
 // The frames of every take may have the same names and size, so the most alike paths come first.
 fn Catalog.candidates(self, clip: Clip) -> List<read Candidate> {
   var found = List<read Candidate>()
-  for candidate in @files.get(key_of(clip)) else return found { found.push(candidate) }
+  for candidate in @files.get(key_of(clip.path, clip.stamp.size)) else return found {
+    found.push(candidate)
+  }
+
   found.sort_by_int(candidate => -shared_ending(candidate.path, clip.path))
   found
 }
 
-fn shared_ending(a: Str, b: Str) -> Int {
+pub fn shared_ending(a: Str, b: Str) -> Int {
   var size = 0
   while size < min(a.size, b.size) and a[a.size - 1 - size] == b[b.size - 1 - size] { size += 1 }
   size

@@ -1,6 +1,7 @@
 // What each command does and prints. Each returns whether all went as the user hoped.
 import io
 import ./audits { Catalog }
+import ./checks
 import ./copier
 import ./labels { Label }
 import ./loads
@@ -91,6 +92,18 @@ pub fn report_cards(folders: [Path], wait: Duration) -> Bool {
   }
 
   are_all_safe
+}
+
+pub fn check_records(folders: [Path], wait: Duration) -> Bool {
+  // A check only reads, locks and syncs.
+  claim never uses files except [files.read, io.Folder.lock, pins.measure]
+
+  var all = List<Place>()
+  for path in folders {
+    places.include(edit all, open_for_review(io.Folder.open_to_read(path), wait))
+  }
+
+  checks.check_drives(all, wait)
 }
 
 pub fn clear_folder(folder: Path, others: [Path], wait: Duration) -> Bool {

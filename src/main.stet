@@ -42,6 +42,8 @@ type Command =
   | copy_clips(from: cli.File, to: cli.File, clips: List<Text>)
   // say which of these cards are safe to reuse, given these drives
   | status(folders: List<cli.File>)
+  // say whether every clip that these drives have a record of has enough good copies
+  | check(folders: List<cli.File>)
   // remove each clip that has enough copies in the other folders
   | clear(folder: cli.File, others: List<cli.File>)
 
@@ -76,6 +78,7 @@ fn run(options: Options) -> Bool {
     }
     :copy_clips(from, to, clips) => commands.copy_clips(from.path(), to.path(), clips, wait)
     :status(folders) => commands.report_cards(folders.map(folder => folder.path()), wait)
+    :check(folders) => commands.check_records(folders.map(folder => folder.path()), wait)
     :clear(folder, others) => {
       commands.clear_folder(folder.path(), others.map(other => other.path()), wait)
     }

@@ -1829,3 +1829,90 @@ test "whatever fails, a drive's loads and a card's stay apart" with scenarios {
     }
   })
 }
+
+test "a day's loads are copied and checked as the ticket shows" with scenarios {
+  scenarios.run(main, autostart: false, () => {
+    for card in ["am", "pm"] {
+      write_old_label(card, "A", "Cam", is_card: true, is_pooled: true)
+    }
+
+    write_old_label("red", "Red", "Ann", is_card: false, is_pooled: true)
+    write_old_label("blue", "Blue", "Bo", is_card: false, is_pooled: true)
+    shoot(morning, "am")
+    shoot(evening, "pm")
+    write_file("red/A/1.mov", "am one\n")
+    expect_lines("copy am red", 0, [
+      "copied am/2.mov to red/A/2.mov",
+      "copied am/cam.ini to red/A/cam.ini",
+      "2 clips copied, 1 already there, 0 not copied.",
+    ])
+
+    expect_lines("copy pm red", 0, [
+      "copied pm/1.mov to red/A.2/1.mov",
+      "copied pm/3.mov to red/A.2/3.mov",
+      "copied pm/cam.ini to red/A.2/cam.ini",
+      "3 clips copied, 0 already there, 0 not copied.",
+    ])
+
+    expect_lines("copy pm blue 1.mov", 0, [
+      "copied pm/1.mov to blue/A/1.mov",
+      "1 clip copied, 0 already there, 0 not copied.",
+    ])
+
+    expect_lines("check red blue", 1, [
+      "red/A: 3 clips, 0 missing, 0 damaged, 3 short",
+      "  short 1.mov: verified on Red (Ann), but needs 2 drives and 2 keepers",
+      "  short 2.mov: verified on Red (Ann), but needs 2 drives and 2 keepers",
+      "  short cam.ini: verified on Red (Ann), but needs 2 drives and 2 keepers",
+      "red/A.2: 3 clips, 0 missing, 0 damaged, 2 short",
+      "  short 3.mov: verified on Red (Ann), but needs 2 drives and 2 keepers",
+      "  short cam.ini: verified on Red (Ann), but needs 2 drives and 2 keepers",
+      "blue/A: 3 clips, 2 missing, 0 damaged, 2 short",
+      "  short 3.mov: verified on Red (Ann), but needs 2 drives and 2 keepers",
+      "  short cam.ini: verified on Red (Ann), but needs 2 drives and 2 keepers",
+      "NOT every clip is known to have enough copies.",
+    ])
+
+    expect_lines("copy red blue", 0, [
+      "copied red/A/1.mov to blue/A.2/1.mov",
+      "copied red/A/2.mov to blue/A.2/2.mov",
+      "copied red/A/cam.ini to blue/A.2/cam.ini",
+      "copied red/A.2/3.mov to blue/A/3.mov",
+      "copied red/A.2/cam.ini to blue/A/cam.ini",
+      "5 clips copied, 1 already there, 0 not copied.",
+    ])
+
+    write_file("red/notes.txt", "wrap at six\n")
+    expect_lines("check red blue", 0, [
+      "red/A: 3 clips, 0 missing, 0 damaged, 0 short",
+      "red/A.2: 3 clips, 0 missing, 0 damaged, 0 short",
+      "red: 1 file in no record",
+      "blue/A: 3 clips, 0 missing, 0 damaged, 0 short",
+      "blue/A.2: 3 clips, 0 missing, 0 damaged, 0 short",
+      "Every recorded clip has enough copies.",
+    ])
+
+    write_file("blue/A/3.mov", "pm thr33\n")
+    write_file("red/A/2.mov", "am tw0\n")
+    write_file("blue/A.2/2.mov", "am tw0\n")
+    expect_lines("check blue red", 1, [
+      "blue/A: 3 clips, 0 missing, 1 damaged, 1 short",
+      "  damaged 3.mov",
+      "  short 3.mov: verified on Red (Ann), but needs 2 drives and 2 keepers",
+      "blue/A.2: 3 clips, 0 missing, 1 damaged, 1 short",
+      "  damaged 2.mov",
+      "  short 2.mov: verified on no drive, but needs 2 drives and 2 keepers",
+      "red/A: 3 clips, 0 missing, 1 damaged, 1 short",
+      "  damaged 2.mov",
+      "  short 2.mov: verified on no drive, but needs 2 drives and 2 keepers",
+      "red/A.2: 3 clips, 0 missing, 0 damaged, 1 short",
+      "  short 3.mov: verified on Red (Ann), but needs 2 drives and 2 keepers",
+      "red: 1 file in no record",
+      "NOT every clip is known to have enough copies.",
+    ])
+
+    write_file("card/.lastcopy.json", "junk\n")
+    write_file("card/.lastcopy.card-0123456789abcdef", "")
+    expect_refusal("label card --drive A --keeper Cam --pooled", "--not-card")
+  })
+}

@@ -5,7 +5,7 @@ import json
 import ./labels { Label }
 import ./marks { Mark }
 import ./mounts
-import ./safety { Location }
+import ./safety { Location, Tally }
 
 // An open folder. Its label can't be changed until this is dropped.
 pub type Place {
@@ -59,6 +59,19 @@ pub fn Place.open(take folder: io.Folder, wait: Duration) -> Place {
 }
 
 pub fn Place.describe(self) -> Text { "{@folder.name} ({@label.describe()})" }
+
+// Names the drives that hold a tally's copies, with their keepers. It's none if there are no
+// copies.
+pub fn name_drives(all: [Place], tally: Tally) -> Text? {
+  if tally.copies.is_empty() { return none }
+  names = tally.copies.map(counted => {
+    holder = all.first_where(place => place.location.drive == counted.drive)
+      else panic("every copy was found in one of the places")
+    "{holder.label.drive} ({holder.label.keeper})"
+  })
+
+  names.join(", ")
+}
 
 // Returns the free bytes on the folder's disk, if it says.
 pub fn Place.room(self) -> Int? {

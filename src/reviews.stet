@@ -128,14 +128,7 @@ fn Review.explain_shortfall(self, place: Place, clip: Clip, finding: Finding, re
 }
 
 fn Review.name_drives(self, tally: Tally) -> Text {
-  if tally.copies.is_empty() { return "no other drive" }
-  names = tally.copies.map(counted => {
-    holder = @all.first_where(place => place.location.drive == counted.drive)
-      else panic("every copy was found in one of the places")
-    "{holder.label.drive} ({holder.label.keeper})"
-  })
-
-  names.join(", ")
+  places.name_drives(@all, tally) else "no other drive"
 }
 
 type Load { clips: Int = 0, bytes: Int = 0 }

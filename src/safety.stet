@@ -19,6 +19,12 @@ pub data Location {
   is_hard_linked: Bool = false,  // the file has another name somewhere
 }
 
+// Stands for a clip that only a record tells of, so that a copy on any drive may count. No drive
+// has that name or device.
+pub fn nowhere() -> Location {
+  Location { drive: "/", keeper: "/", is_card: true, is_pooled: false, device: -1, inode: -1 }
+}
+
 // Whether one of the two files can be lost with its drive while the other survives.
 pub fn are_independent(a: Location, b: Location) -> Bool {
   claim result == are_apart(a, b)
