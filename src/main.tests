@@ -1916,3 +1916,168 @@ test "a day's loads are copied and checked as the ticket shows" with scenarios {
     expect_refusal("label card --drive A --keeper Cam --pooled", "--not-card")
   })
 }
+
+const all_is_well = "Every recorded clip has enough copies."
+const all_is_not_well = "NOT every clip is known to have enough copies."
+
+// The card's one clip, 1.mov, has been copied to red and blue.
+fn with_checked_crew(scene: fn()) {
+  with_crew(() => {
+    put("1.mov", "take", ["card"])
+    expect_success(["copy card red", "copy card blue"])
+    scene()
+  })
+}
+
+test "check agrees with the ticket's rule whatever the drives hold, and changes nothing"
+    with scenarios {
+  (red, green, blue) = (each(Holding.all), each(Holding.all), each(Holding.all))
+  with_crew(() => {
+    put("1.mov", "take", ["card"])
+    expect_success(["copy card red"])
+    remove_file("red/A/1.mov")
+    for (folder, holding) in [("red/A", red), ("green/any", green), ("blue", blue)] {
+      if holding is not :nothing { put("1.mov", holding.contents, [folder]) }
+    }
+
+    is_safe = (red is :good or green is :good) and blue is :good
+    (missing, damaged) = (red is :nothing, red is :damaged | :cut_short)
+    counts = [missing, damaged, not is_safe].map(is_so => if is_so { 1 } else { 0 })
+    before = all_files()
+    result = run_command("check card red green blue")
+    expect result.exit_code == counts[2] and all_files() == before
+    expect result.stdout.lines()[0]
+      == "red/A: 1 clip, {counts[0]} missing, {counts[1]} damaged, {counts[2]} short"
+    expect result.stdout.lines().last() == if is_safe { all_is_well } else { all_is_not_well }
+  })
+}
+
+test "check refuses what status does, and drives with no record" with scenarios {
+  with_checked_crew(() => {
+    write_file("stray/1.mov", "take")
+    expect_refusal("check red blue stray", "stray has no label")
+    write_old_label("card/DCIM", "A", "Cam", is_card: true)
+    expect_refusal("check red blue card/DCIM", "top folder")
+
+    copy_onto("red/A", "card/A")
+    main_host().run_function(() => {
+      records.add_to_record(io.Folder.open_to_edit("green"), "A", records.Record { cards: ["A"] })
+    })
+
+    expect_refusal("check card green", "no record")
+    main_host().edit_disk(disk => disk.denied = ["red/A"])
+    expect_refusal("check red", "no record on those drives, and red/A can't be read")
+  })
+}
+
+test "check fails for a bad record or an unreadable folder, and names it" with scenarios {
+  with_checked_crew(() => {
+    write_file("red/A.2/.lastcopy.record{each("", "/1.mov")}", "junk")
+    write_file("red/A.2/2.mov", "two")
+    result = run_command("check red blue")
+    expect result.exit_code == 1 and result.stdout.lines()[1] == "red/A.2: bad record"
+
+    main_host().edit_disk(disk => disk.denied = ["red/A.2"])
+    expect_lines("check red blue", 1, [
+      "red/A: 1 clip, 0 missing, 0 damaged, 0 short",
+      "red/A.2 can't be read: access is denied",
+      "blue/A: 1 clip, 0 missing, 0 damaged, 0 short",
+      all_is_not_well,
+    ])
+  })
+}
+
+// Why a copy doesn't count, though Linux's cache has the right bytes.
+type Trouble = lost_write | refused | denied | being_written | locked
+
+test "check takes a copy for damaged unless its drive gives it back" with scenarios {
+  trouble = each(Trouble.all)
+  with_checked_crew(() => {
+    var open_files = List<io.File>()
+    match trouble {
+      :lost_write => write_with_loss("red/A/1.mov", "take", 3)
+      :refused => Uncached.refused = ["red/A/1.mov"]
+      :denied => main_host().edit_disk(disk => disk.denied = ["red/A/1.mov"])
+      :being_written => {
+        open_files.push(main_host().run_function(() => io.open_to_write("red/A/1.mov")))
+      }
+      :locked => {
+        open_files.push(
+          main_host().run_function(() => io.Folder.open_to_edit("red").open("A/1.mov"))
+        )
+        main_host().run_function(() => open_files[0].lock())
+      }
+    }
+
+    result = run_command("--wait 1s check red blue")
+    expect result.exit_code == 1
+      and result.stdout.lines()[..3] == [
+        "red/A: 1 clip, 0 missing, 1 damaged, 1 short",
+        "  damaged 1.mov",
+        "  short 1.mov: verified on Blue (Bo), but needs 2 drives and 2 keepers",
+      ]
+  })
+}
+
+test "check counts no hard link in a pool and no second copy on a drive, and reads each file once"
+    with scenarios {
+  with_crew(() => {
+    add_to_pool("left", "--drive Left --keeper Ann")
+    add_to_pool("right", "--drive Right --keeper Bo")
+    put("1.mov", "take", ["card"])
+    expect_success(["copy card left"])
+    copy_onto("left/A", "left/again")
+    link("left/again/1.mov", "right/1.mov")
+    result = run_command("check left right ./left")
+    expect result.exit_code == 1 and result.stdout.count("verified on Left (Ann), but") == 2
+    expect Uncached.read.calls.size == 2
+  })
+}
+
+test "check fails if a copy changes at any point before the last read" with scenarios {
+  (meddling, folder) = (each(Meddling.all), each("red", "blue"))
+  with_checked_crew(() => {
+    var operation = 1
+    loop {
+      put("A/1.mov", "take", ["red", "blue"])
+      last_read = Uncached.read.calls.size + 2
+      (result, has_meddled) = sim.pause_at_file_operation(
+        operation,
+        1m,
+        () => run_command("check red blue"),
+        _ => {
+          is_in_time = Uncached.read.calls.size < last_read
+          if is_in_time {
+            main_host().run_function(() => meddling.apply("./{folder}/A/1.mov"))
+          }
+
+          is_in_time
+        },
+      )
+
+      if has_meddled != true { break }
+      expect result.exit_code == 1
+      operation += 1
+    }
+
+    expect operation > 30
+  })
+}
+
+test "whichever call fails, check doesn't pass a clip that's short" with scenarios {
+  with_checked_crew(() => {
+    shoot([("DCIM/2.mov", "two")])
+    expect_success(["copy card red"])
+    var good_calls = 0
+    loop {
+      main_host().edit_disk(disk => disk.failing_calls = [good_calls])
+      result = run_command("check red blue")
+      has_failed = main_host().edit_disk(disk => replace(edit disk.failing_calls, []).is_empty())
+      expect result.exit_code is 1 | 2 and not result.stdout.contains(all_is_well)
+      if not has_failed { break }
+      good_calls += 1
+    }
+
+    expect good_calls > 30
+  })
+}
