@@ -18,7 +18,7 @@ fi
 expect_reads() {
   wanted=$(($1 * size))
   shift
-  cat card/1.mov red/A/1.mov blue/A/1.mov > /dev/null
+  find card red blue -name 1.mov -exec cat {} + > /dev/null
   before=$(bytes_read)
   "$PROGRAM" "$@" > out
   got=$(($(bytes_read) - before))
@@ -34,3 +34,16 @@ expect_reads() {
 expect_reads 2 copy card red
 expect_reads 3 status card red blue
 expect_reads 3 clear card red blue
+expect_reads 2 check red blue
+[ $got -lt $((5 * size / 2)) ] || { echo "check read $got bytes, so some of them twice"; exit 1; }
+
+# A first copy reads the card just once, even beside a load of the same names and sizes. This count
+# includes what comes from the cache.
+bytes_asked_for() { sed -n 's/^rchar: //p' /proc/$$/io; }
+for name in 1.mov 2.mov; do head -c $size /dev/urandom > card/$name; done
+for job in 'red' 'blue 1.mov'; do
+  before=$(bytes_asked_for)
+  "$PROGRAM" copy card $job > out
+  got=$(($(bytes_asked_for) - before))
+  [ $got -lt $((5 * size / 2)) ] || { echo "copy card $job: read $got bytes"; exit 1; }
+done

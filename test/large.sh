@@ -22,6 +22,8 @@ wait $!
 diff -r -x '.lastcopy.*' card red/A
 "$PROGRAM" status card red blue > out
 grep -q 'card is safe to reuse' out
+"$PROGRAM" check red blue > out
+tr -d , < out | grep -q "^blue/A: $((takes * frames + 1)) clips 0 missing 0 damaged 0 short"
 
 # One wrong byte at the very end is enough to keep a clip.
 printf a >> card/long.mov

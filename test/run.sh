@@ -77,6 +77,11 @@ expect_text "card/pipe: it isn't a regular file"
 [ ! -e "card/$odd_name" ]
 [ -e "red/A/$odd_name" ]
 
+# The records outlast the card's clips, and hold a name that isn't UTF-8 too.
+expect_exit 0 check card red blue
+expect_text 'red/A: 2 clips, 0 missing, 0 damaged, 0 short'
+grep -q "$(sha256sum < red/A/DCIM/1.mov | cut -c -64)" red/A/.lastcopy.record
+
 rm card/pipe
 expect_exit 0 clear card red blue
 expect_text 'card is safe to reuse'
