@@ -74,6 +74,12 @@ fn index_of(path: Str, digest: Digest) -> (Text, Text) {
 
 // Chooses the copies that `status` would, if the clip were at this path on a card.
 pub fn Census.count_copies(self, path: Str, digest: Digest, rule: Rule) -> Tally {
+  // Only a file that was read as having the recorded size and checksum counts.
+  claim every counted in result.copies {
+    @witnesses.get(index_of(path, digest)) is some(alike)
+      and any witness in alike { witness.location == counted and witness.digest == digest }
+  }
+
   var tally = Tally(safety.nowhere())
   alike = @witnesses.get(index_of(path, digest)) else return tally
   var offers = alike.filter(witness => witness.digest == digest)

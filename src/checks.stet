@@ -5,6 +5,7 @@ import ./digests { Digest }
 import ./output { count_clips, say }
 import ./places { Place, Refusal }
 import ./records { Record }
+import ./safety { Rule }
 import ./scans { Inventory, Listing }
 
 type Drive {
@@ -33,6 +34,8 @@ fn Drive.new(place: Place, all: [Place]) -> Drive {
 
 // Returns whether every recorded clip is known to have enough copies.
 pub fn check_drives(all: [Place], wait: Duration) -> Bool {
+  claim if succeeds and result { Drive.judge never returned false }
+
   var drives = List<Drive>()
   for place in all {
     if not place.label.is_card { drives.push(Drive(place, all)) }
@@ -86,6 +89,14 @@ fn Drive.name_unreadable(self) -> List<Text> {
 }
 
 fn Drive.judge(self, census: Census, all: [Place]) -> Bool {
+  // A drive only passes if each of its records is good, and has been judged and has passed.
+  claim if result {
+    every _, saved in @records {
+      saved is some(record)
+        and any Drive.judge_record(_, _, judged, _, _, _) returned true { judged == record }
+    }
+  }
+
   listing = Listing(@place, @inventory.clips)
   var is_sound = true, recorded = Set<Text>()
   for folder, saved in @records {
@@ -120,9 +131,19 @@ fn Drive.judge_record(
   census: Census,
   all: [Place],
 ) -> Bool {
+  claim if result {
+    every path, digest in record.clips { was_found_enough(path, digest, @place.label.rule) }
+  }
+
   rule = @place.label.rule
   var missing = 0, damaged = 0, short = 0, lines = List<Text>()
-  for path in record.clips.keys().sorted() {
+  paths = record.clips.keys().sorted()
+  for done, path in paths {
+    invariant short >= 0
+    invariant if short == 0 {
+      every at in 0..done { was_found_enough(paths[at], record.clips[paths[at]], rule) }
+    }
+
     digest = record.clips[path]
     match @state_of(records.join(folder, path), digest, listing) {
       :intact => {}
@@ -145,6 +166,14 @@ fn Drive.judge_record(
   say("{@place.folder.name_of(folder)}: {counts}")
   for line in lines { say(line) }
   short == 0
+}
+
+spec fn was_found_enough(path: Str, digest: Digest, rule: Rule) -> Bool {
+  any Census.count_copies(_, counted, sought, _) returned tally {
+    (counted == path and sought == digest)
+      and tally.copies.size >= rule.drives
+      and tally.keepers.size >= rule.keepers
+  }
 }
 
 type State = intact | missing | damaged

@@ -101,6 +101,13 @@ fn write(source: Spot, target: Spot, wait: Duration, terms: Terms?) -> Digest? {
     }
   }
 
+  // A clip that has been recorded only gets its name if its digest is the recorded one.
+  claim before PendingFile.commit(_) {
+    if terms is some(agreed) and agreed.digest is some(recorded) {
+      any fill_draft returned digest { digest == recorded }
+    }
+  }
+
   claim if succeeds { PendingFile.commit returned _ }
   claim never uses files except [
     files.read,

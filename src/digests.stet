@@ -15,8 +15,14 @@ pub fn Digester.new(size: Int) -> Digester {
   Digester { size, hash: Sha256.new(), sampled: [[], []] }
 }
 
+pub spec fn Digester.has_input(self, input: [u8]) -> Bool { @hash.has_input(input) }
+
 // The pieces have to come in order.
 pub fn Digester.add(edit self, piece: [u8]) {
+  claim every input: List<u8> {
+    if (old self).has_input(input) { @has_input(input + piece) }
+  }
+
   done = @hash.size()
   for at, start in samples.offsets(@size) {
     from = max(start - done, 0)
@@ -28,6 +34,10 @@ pub fn Digester.add(edit self, piece: [u8]) {
 }
 
 pub fn Digester.finish(self) -> Digest {
+  claim every input: List<u8> {
+    if @has_input(input) { result.sha256 == codec.hex(sha256.sha256(input)) }
+  }
+
   sample = xxh.xxh64(@sampled[0] + @sampled[1])
   Digest { size: @hash.size(), sample, sha256: codec.hex(@hash.digest()) }
 }

@@ -2,9 +2,11 @@
 //
 // Whoever relies on a file holds a shared flock on it, and whoever removes one holds an exclusive
 // flock. So a copy that has been verified stays until its `Verified` is dropped.
+import codec
 import file_details
 import glue
 import io
+import sha256
 import system { FsError }
 import unix { Metadata }
 import ./digests { Digest, Digester }
@@ -297,6 +299,12 @@ pub fn measure(spot: Spot, listed: Stamp, is_copy: Bool, wait: Duration) -> Dige
 }
 
 fn Pin.measure(self, listed: Stamp, is_copy: Bool) -> Digest {
+  // A copy is synced before it's read, and any file is checked again afterward.
+  claim before Pin.digest(_) { not is_copy or is_synced(self) }
+  claim if succeeds {
+    after Pin.digest(_) returned _ { is_confirmed(self) }
+  }
+
   if Stamp.of(@metadata) != listed { fail Flaw.changed }
   if is_copy { @make_durable() }
   digest = @digest()
@@ -308,10 +316,23 @@ fn Pin.digest(self) -> Digest {
   // Nothing is read through Linux's cache.
   claim never uses files except [Uncached]
 
+  // If the file doesn't change meanwhile, this is the SHA-256 of all that its drive holds of it.
+  claim if succeeds {
+    every contents: List<u8> {
+      if drive_holds(self, contents) { result.sha256 == codec.hex(sha256.sha256(contents)) }
+    }
+  }
+
   size = @metadata.size
-  var digester = Digester(size)
-  for offset in 0..size by piece_size {
-    digester.add(@read_from_drive(offset, min(size - offset, piece_size)))
+  var digester = Digester(size), offset = 0
+  while offset < size {
+    invariant every contents: List<u8> {
+      if drive_holds(self, contents) { digester.has_input(contents[..offset]) }
+    }
+
+    count = min(size - offset, piece_size)
+    digester.add(@read_from_drive(offset, count))
+    offset += count
   }
 
   digester.finish()

@@ -77,14 +77,18 @@ pub fn read_record(drive: io.Folder, folder: Str) -> Record? {
 // Adds to a folder's record, or makes one. The caller has to hold the folder's exclusive lock.
 pub fn add_to_record(drive: io.Folder, folder: Str, addition: Record) {
   // This replaces only the record, and only with one that has every entry that it had.
-  claim before io.Folder.save(_, path, _, _) { path == join(folder, file_name) }
+  claim before io.Folder.save(_, path, contents, _) {
+    path == join(folder, file_name) and any Record.encode returned text { text.bytes == contents }
+  }
+
   claim before Record.encode(saved) {
-    any read_record returned found {
-      if found is some(earlier) {
-        every path: Text {
-          if earlier.clips.has(path) { saved.clips.get(path) == earlier.clips.get(path) }
+    any read_record(_, from) returned found {
+      from == folder
+        and if found is some(earlier) {
+          every path: Text {
+            if earlier.clips.has(path) { saved.clips.get(path) == earlier.clips.get(path) }
+          }
         }
-      }
     }
   }
 

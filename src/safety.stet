@@ -92,6 +92,8 @@ pub fn Tally.meets(self, rule: Rule) -> Bool {
 // Counts as few of the offers as will meet the rule, or as bring it closer if it can't be met, and
 // returns their positions. It prefers those that come first, and lists new keepers before the rest.
 pub fn Tally.choose(edit self, rule: Rule, offers: [Location]) -> List<Size> {
+  claim every counted in @copies { (old @copies).has(counted) or offers.has(counted) }
+
   var chosen = List<Size>()
 
   // New keepers come first, because each of them brings a new drive too.
