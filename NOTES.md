@@ -11,7 +11,7 @@
 3. An unfinished copy never counts.
 4. A card is only called safe to reuse when every clip on it qualifies.
 5. Copying never overwrites footage, and never leaves part of a clip under a clip's name.
-6. Asking for a report never changes anything.
+6. Asking for a report or a check never changes anything.
 7. A copy only counts by the bytes that its drive gives back.
 8. Neither copying onto a labeled drive nor forgetting an option makes a folder count as another drive, or a card as a drive.
 9. An unpooled card is only called safe when all of it was checked.
@@ -27,7 +27,7 @@
 - A folder with a card's mark needs `--card` or `--not-card` when it's labeled again, even if its label is damaged, missing or a drive's.
 - Copying between two folders whose labels say exactly the same calls for no new label, since they're one drive.
 - A label that Linux can't read may be a card's, so replacing it takes `--card` or `--not-card`.
-- A bind mount of a card's subfolder isn't the card's top. `status` and `clear` refuse part of a card wherever it comes in the command.
+- A bind mount of a card's subfolder isn't the card's top. `status`, `check` and `clear` refuse part of a card wherever it comes in the command.
 - Labeling waits for the commands that are using the folder.
 - Names of drives and keepers ignore case and spaces at their ends. They can't be blank, start with a dot, or contain a slash or a control character.
 - A copy has the clip's file name, ignoring case and spaces at its ends, and may be anywhere below a labeled folder. A renamed file isn't found.
@@ -35,12 +35,12 @@
 - A drive's files that are in no record are copied to PATH. If something else has that name, or it's in a mount, a subfolder that's left alone or a recorded folder, they go to DRIVE.2/PATH, then DRIVE.3/PATH and so on, where DRIVE is the source's name. One that a recorded folder already holds at that path is already there.
 - A drive's load goes to DRIVE.2/PATH too, if the folder above PATH is blocked in one of those ways.
 - Copies keep their modification times where the disk allows.
-- `copy` doesn't read back what it wrote. `status` and `clear` do the verifying.
-- If Linux won't read a clip from its drive, the clip is kept. If it won't read either of two files that `copy` has to compare, the clip is reported as not copied. A file system that says it would use the cache anyway, as ext4 does with `data=journal`, counts as refusing.
+- `copy` doesn't read back what it wrote. `status`, `clear` and `check` do the verifying. A load's clip is already there if its drive gives back the same SHA-256.
+- If Linux won't read a clip from its drive, the clip is kept. If it won't read either of two files that `copy` has to compare, the clip is reported as not copied, unless its load then goes to another folder (see below). A file system that says it would use the cache anyway, as ext4 does with `data=journal`, counts as refusing.
 - `copy` refuses a card, or the source's own drive, as its target.
 - In a pooled folder, a file with several hard links never counts as a copy, since it may be on any of the pool's drives. `copy` makes another.
 - A clip that's open for writing is neither copied nor removed. Linux only tells that of the user's own files, or to root, and the others are judged by their bytes and times.
-- A link, a pipe, a mount, anything unreadable, or a copy in progress or left by a killed copier keeps a folder from being clear. Copying that clip again removes the leftover.
+- A link, a pipe, a mount, anything unreadable, or a copy in progress or left by a killed copier keeps a folder from being clear. Copying that clip to that folder again removes the leftover. If another load has taken the folder meanwhile, it has to be deleted by hand.
 - A subfolder is left alone, holds no copies for its parent, and keeps it from being clear, if it's named in the command too, or has a label that's damaged, has another rule, or names another drive or card of the same pool. Any other label there is ignored, since `cp -r` brings a card's along. If a copied label has its folder left alone, remove that label.
 - Once a run has said to keep a clip, it doesn't call the folder clear, even if that clip is then moved away or removed. The next run does.
 - The advice prefers the folders that were named first, among those with room.
@@ -51,7 +51,7 @@
 - Fitting goes by clips and not by the card's name, so if A/ fits and has another card's record, the record gains this card's name too.
 - A card's record is saved after its clips. Until then the folder has an empty record, which keeps other files out, and which `check` passes over. From a drive, the clips in such a folder stay together as a load, and stay unrecorded.
 - A copier has a load's folder to itself. Another that may belong there waits, and after `--wait` reports its clips as not copied.
-- A clip that changes after `copy` has listed it isn't copied, since it may belong to another load.
+- A clip that changes after `copy` has listed its load isn't copied, since it may belong to another load.
 - If a file that decides whether a folder fits can't be read, the folder is only taken if it already holds or records every path of the load. So is one with an unreadable subfolder, or with another record below it.
 - When only some clips are named, an unreadable one that wasn't named is left out of the record without a word. If the record can't be saved, that counts as one more not copied.
 - The clips beside a bad record are in no record, and are copied as other files. A record that Linux can't read is reported as not copied.

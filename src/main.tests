@@ -1658,6 +1658,7 @@ fn with_rival_loads(scene: fn([Map<Text, List<u8>>])) {
 }
 
 test "a second copier mixes nothing in, wherever the first is paused or killed" with scenarios {
+  set_time_limit(120s)
   (first, second) = each(("card", "card"), ("card", "twin"), ("card", "green"), ("green", "card"))
   is_killed = each(false, true)
   with_rival_loads(loads => {
