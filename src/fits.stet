@@ -34,12 +34,18 @@ pub fn contents_of(place: Place, folder: Str, all: [Place]) -> Contents? {
     fail place.folder.error(folder, reason)
   }
 
-  record = records.read_record(place.folder, folder) catch _ { return none }
+  // On a failing drive, even a record that isn't there can't be read, and no folder would fit.
+  var recorded = Map<Text, Digest>()
+  if found.recorded.has(folder) {
+    record = records.read_record(place.folder, folder) catch _ { return none }
+    recorded = record?.clips else Map()
+  }
+
   Contents {
     place,
     folder,
     held: Listing(place, found.clips),
-    recorded: record?.clips else Map(),
+    recorded,
     inner_loads: found.recorded.filter(inner => inner != folder),
     has_unreadable: not found.unreadable().is_empty(),
   }

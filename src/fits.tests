@@ -86,3 +86,9 @@ test "a clip is found under the spelling that its drive gives it, if the drive i
   expect fit_of(card, red).map(fit => fit["DCIM/C1.MOV"] is :held)
     == if ignores_case { true } else { none }
 }
+
+test "a new folder is judged with no read, whose failure would pass for a bad record" {
+  red = labeled("red", label_for("Red", "Ann"))
+  reads = Fs.read.calls.size
+  expect contents_of(red, "A", []) is not none and Fs.read.calls.size == reads
+}
