@@ -289,6 +289,11 @@ pub spec fn came_from_verify(verified: Verified) -> Bool {
 pub fn measure(spot: Spot, listed: Stamp, is_copy: Bool, wait: Duration) -> Digest {
   claim never uses files except [files.read, verify, io.File.sync, io.Folder.sync, Uncached]
 
+  // The answer is the digest of this very file.
+  claim if succeeds {
+    any Pin.digest(pin) returned digest { identical(pin.spot, spot) and digest == result }
+  }
+
   spots = [spot]
   {
     pinned = verify(spots, :checking, wait)
