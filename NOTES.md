@@ -1,9 +1,7 @@
 # Notes
 
 ## Open questions about the spec
-- **Should a drive pass on the record of a load that it no longer holds any of?** It doesn't, just as an empty card gets none. Otherwise a shuttle drive would hand every new drive the records of all that it ever carried.
-- **Should a full copy from a drive fail if that drive lacks part of a load?** It doesn't. It copies what's there, with the whole record, and `check` counts the rest as missing.
-- **How is a load retired?** `clear` leaves its record, so `check` on that drive needs the drives that hold the load now. For today, delete the emptied folder.
+- **Is a take that someone dragged to a card's trash litter?** It isn't the laptop's own housekeeping, and it may be the last copy, so rule 4 still covers it: the card isn't safe to reuse until that file has enough copies, or the trash is emptied. In every other way it's passed over, and so is all of a drive's trash. If the trash should never hold a card back, say so.
 
 ## What must always hold
 1. A clip is only removed while enough other copies are locked and have its exact bytes, however many people are clearing at once.
@@ -18,9 +16,11 @@
 10. `copy` never mixes two loads in one folder, however many copy at once or are killed, and a full copy that succeeds leaves the whole load in one.
 11. A record never loses or changes an entry.
 12. `check` only succeeds if every recorded clip has enough independent copies that give back its recorded bytes.
+13. Litter that appears, changes or goes never makes `copy` copy a load again.
+14. No command changes or removes litter.
 
 ## Other rules
-- A clip is any regular file, sidecars and hidden files too, since formatting a card loses those as well.
+- A clip is any regular file but litter, sidecars and hidden files too, since formatting a card loses those as well.
 - `status`, `clear` and `check` count each clip's copies alone, so another take's frame with the same name and bytes counts as a copy.
 - All the folders in a command have to carry the same rule, and folders on one drive the same keeper, or it's refused. To change the rule, label each folder again.
 - A label is the file .lastcopy.json, with an empty mark beside it, such as .lastcopy.drive-0123456789abcdef. Neither is a clip, in any folder. `clear` leaves them and the empty folders, but formatting a card removes them.
@@ -55,5 +55,15 @@
 - If a file that decides whether a folder fits can't be read, the folder is only taken if it already holds or records every path of the load. So is one with an unreadable subfolder, or with another record below it.
 - When only some clips are named, an unreadable one that wasn't named is left out of the record without a word. If the record can't be saved, that counts as one more not copied.
 - The clips beside a bad record are in no record, and are copied as other files. A record that Linux can't read is reported as not copied.
+- A drive passes on no record of a load that it holds none of. If it lacks part of a load, `copy` succeeds with the part that it has and the whole record, and `check` counts the rest as missing.
 - A record at the very top of a drive is checked, and its load is copied to the card's name, but the top never takes a load.
 - For `check`, a clip is damaged if it's locked, open for writing or in an unreadable subfolder, and missing if a link or a folder has its name. It doesn't look for records in a subfolder that's left alone. If it finds no record, it exits with 2 even if a subfolder is unreadable, and names that too.
+
+### Litter
+- The kind has to match too. A folder called Thumbs.db or `._old` holds clips, a file called .Trashes is a clip, and a link, a pipe or a mount is never litter. Only the case of ASCII letters is ignored.
+- Litter that can't be read is passed over too, as is a name of litter whose kind Linux won't tell.
+- An unfinished copy is never litter, though that of a clip such as _DSC0001.MOV has a name that begins with `._`.
+- A record that has only litter counts as an empty one. A drive doesn't pass a record's litter on to the next, and a record inside litter, such as a load's that's in the trash, is ignored.
+- Nothing is copied into litter, so a card called $RECYCLE.BIN goes to $RECYCLE.BIN.2.
+- If litter has the very name that a load's clip or its folder needs, the load's folder still fits, and that clip is reported as not copied until the litter is deleted by hand.
+- In a card's .Trashes or $RECYCLE.BIN, the laptop's own files are those with litter's names, and Windows's `$I` files. Any other file that's found there needs copies as a clip does, but is never copied, removed or counted.
