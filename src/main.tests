@@ -2175,3 +2175,126 @@ test "loads go where a plain model puts them" (day: Day) with scenarios {
     }
   })
 }
+
+// Labels a card and two drives as the tickets' cases do.
+fn with_pooled_crew(scene: fn()) {
+  scenarios.run(main, autostart: false, () => {
+    write_old_label("card", "A", "Cam", is_card: true, is_pooled: true)
+    write_old_label("red", "Red", "Ann", is_card: false, is_pooled: true)
+    write_old_label("blue", "Blue", "Bo", is_card: false, is_pooled: true)
+    scene()
+  })
+}
+
+const card_litter: [(Str, Str)] = [
+  (".DS_Store", "view 1\n"),
+  ("DCIM/._1.mov", "tags\n"),
+  ("DCIM/THUMBS.DB", "thumbs\n"),
+  (".fseventsd/fseventsd-uuid", "mount 1\n"),
+  (".Spotlight-V100/VolumeConfiguration.plist", "index\n"),
+  (".Trashes/501/.DS_Store", "view 2\n"),
+  ("$RECYCLE.BIN/desktop.ini", "icon\n"),
+  ("System Volume Information/IndexerVolumeGuid", "guid\n"),
+]
+
+test "litter is passed over as the ticket shows" with scenarios {
+  with_pooled_crew(() => {
+    shoot([("DCIM/1.mov", "take one\n"), (".cam.ini", "25p\n")])
+    for (path, contents) in card_litter { write_file("card/{path}", contents) }
+    expect_lines("copy card red", 0, [
+      "copied card/.cam.ini to red/A/.cam.ini",
+      "copied card/DCIM/1.mov to red/A/DCIM/1.mov",
+      "2 clips copied, 0 already there, 0 not copied.",
+    ])
+
+    write_file("card/DCIM/2.mov", "take two\n")
+    write_file("card/.fseventsd/fseventsd-uuid", "mount 2\n")
+    write_file("red/A/.DS_Store", "view 3\n")
+    write_file("red/A/DCIM/desktop.ini", "icon\n")
+    write_file("red/.fseventsd/fseventsd-uuid", "mount 3\n")
+    expect_lines("copy card red", 0, [
+      "copied card/DCIM/2.mov to red/A/DCIM/2.mov",
+      "1 clip copied, 2 already there, 0 not copied.",
+    ])
+
+    expect_lines("copy red blue", 0, [
+      "copied red/A/.cam.ini to blue/A/.cam.ini",
+      "copied red/A/DCIM/1.mov to blue/A/DCIM/1.mov",
+      "copied red/A/DCIM/2.mov to blue/A/DCIM/2.mov",
+      "3 clips copied, 0 already there, 0 not copied.",
+    ])
+
+    expect_lines("status card red blue", 0, [
+      "card (card A, kept by Cam):",
+      "card is safe to reuse: 3 clips verified.",
+    ])
+
+    var left = all_files()
+    expect_lines("clear card red blue", 0, [
+      "card (card A, kept by Cam):",
+      "  removed .cam.ini: verified on Red (Ann), Blue (Bo)",
+      "  removed DCIM/1.mov: verified on Red (Ann), Blue (Bo)",
+      "  removed DCIM/2.mov: verified on Red (Ann), Blue (Bo)",
+      "card is safe to reuse: it has no clips.",
+    ])
+
+    for path in recorded_in("red/A") { _ = left.swap_remove("card/{path}") }
+    expect all_files() == left
+    expect_refusal("copy card red .DS_Store", "no clip")
+  })
+}
+
+test "a copy in a drive's trash doesn't count" with scenarios {
+  trash = each(".Trashes/501", "$RECYCLE.BIN")
+  with_checked_crew(() => {
+    make_folder("red/{trash}")
+    move("red/A", "red/{trash}/A")
+    expect run_command("clear card red blue").exit_code == 1 and read_file("card/1.mov") == "take"
+    expect_lines("check red blue", 1, [
+      "blue/A: 1 clip, 0 missing, 0 damaged, 1 short",
+      "  short 1.mov: verified on Blue (Bo), but needs 2 drives and 2 keepers",
+      all_is_not_well,
+    ])
+  })
+}
+
+test "a card with litter's name isn't copied into litter" with scenarios {
+  with_crew(() => {
+    expect_success(["label card --drive 'System Volume Information' --keeper Cam --card"])
+    put("1.mov", "one", ["card"])
+    expect_success(["copy card red", "copy red blue", "status card red blue"])
+    expect paths_in("red") == ["System Volume Information.2/1.mov"]
+  })
+}
+
+test "litter that goes at any point of a copy sends no load to another folder" with scenarios {
+  path = each("red/A/.DS_Store", "red/A/.fseventsd", "card/._1.mov")
+  with_checked_crew(() => {
+    write_file("card/2.mov", "two")
+    record = read_file("red/A/.lastcopy.record") else panic("the first copy left a record")
+    var operation = 1
+    loop {
+      write_file(if path.ends_with(".fseventsd") { "{path}/0001" } else { copy path }, "litter")
+      (result, removed) = sim.pause_at_file_operation(
+        operation,
+        1s,
+        () => run_command("copy card red"),
+        _ => {
+          main_host().run_function(() => io.remove_tree(in_machine(path)))
+          true
+        },
+      )
+
+      expect result == CommandResult {
+        stdout: "copied card/2.mov to red/A/2.mov\n1 clip copied, 1 already there, 0 not copied.\n",
+      }
+
+      if removed is none { break }
+      remove_file("red/A/2.mov")
+      write_file("red/A/.lastcopy.record", record)
+      operation += 1
+    }
+
+    expect operation > 30
+  })
+}

@@ -1,4 +1,4 @@
-// Lists the clips in a labeled folder, and whatever else is there.
+// Lists the clips in a labeled folder, and whatever else is there but litter.
 import file_details
 import file_trees
 import io
@@ -7,6 +7,7 @@ import system { FsError }
 import unicode
 import unix { Metadata }
 import ./labels { Label }
+import ./litter
 import ./marks { Mark }
 import ./places { Place }
 import ./records
@@ -76,10 +77,16 @@ pub fn scan_below(place: Place, folder: Str, all: [Place]) -> Inventory {
       if is_record { found.recorded.push(parent) }
 
       path = records.join(parent, name)
-      entry = examine(place, path, all) catch e { Entry.obstacle(:unreadable(e.reason)) }
+      entry = examine(place, path, all) catch e {
+        // A laptop may have removed its litter since it was listed.
+        if litter.is_file_name(name) or litter.is_folder_name(name) { continue }
+        Entry.obstacle(:unreadable(e.reason))
+      }
+
       match take entry {
         :clip(clip) => if not is_record and Mark.from_name(name) is none { found.clips.push(clip) }
         :folder => folders.push(path)
+        :litter => {}
         :obstacle(kind) => found.obstacles.push(Obstacle { path, kind })
       }
     }
@@ -94,12 +101,12 @@ pub fn scan_below(place: Place, folder: Str, all: [Place]) -> Inventory {
 // Whether `scan` would get as far as a file at this path, once any missing folders were made.
 pub fn would_reach(place: Place, path: Str) -> Bool {
   (parent, some(_)) = path.cut_last('/') else return true
-  if not would_reach(place, parent) { return false }
+  if litter.is_folder_name(file_name(parent)) or not would_reach(place, parent) { return false }
   entry = examine(place, parent, []) catch io.Error { reason: :missing, .. } { return true }
   entry is :folder
 }
 
-type Entry = clip(Clip) | folder | obstacle(ObstacleKind)
+type Entry = clip(Clip) | folder | litter | obstacle(ObstacleKind)
 
 fn examine(place: Place, path: Str, all: [Place]) -> Entry {
   // A damaged card can list a name that it then can't find, so that isn't passed over.
@@ -109,6 +116,7 @@ fn examine(place: Place, path: Str, all: [Place]) -> Entry {
 
   if metadata.kind is :folder {
     if device != place.location.device { return :obstacle(:mounted) }
+    if litter.is_folder_name(file_name(path)) { return :litter }
     is_named = all.any(other => other.location.device == device and other.location.inode == inode)
     if is_named or has_own_label(place, path, metadata) { return :obstacle(:labeled) }
     return :folder
@@ -116,6 +124,7 @@ fn examine(place: Place, path: Str, all: [Place]) -> Entry {
 
   if metadata.kind is not :file { return :obstacle(:not_a_file) }
   if file_trees.is_unfinished(file_name(path)) { return :obstacle(:unfinished) }
+  if litter.is_file_name(file_name(path)) { return :litter }
   :clip(Clip { path, stamp: Stamp.of(metadata), device, inode, links: metadata.links })
 }
 

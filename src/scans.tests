@@ -5,7 +5,7 @@ with Fs, Disk, FileInfo, FileControl = disk_with_drives()
 
 fn clips_in(place: Place) -> List<Text> { scan(place, []).clips.map(clip => clip.path) }
 
-test "every regular file but the label is a clip" {
+test "every regular file but the label and litter is a clip" {
   red = labeled("red", label_for("Red", "Ann"))
   io.make_folders("red/DCIM/100")
   for path in ["z.mov", "DCIM/100/a.mov", ".hidden"] { red.folder.save(path, "x") }
@@ -36,6 +36,58 @@ test "whatever can't be accounted for is an obstacle" {
       Obstacle { path: "secret", kind: :unreadable(:denied) },
     ],
   }
+}
+
+test "litter is passed over at any depth and in any case, even if it can't be read" {
+  red = labeled("red", label_for("Red", "Ann"))
+  path = each(
+    ".DS_Store",
+    "Thumbs.db",
+    "desktop.ini",
+    "._1.mov",
+    "._",
+    ".fseventsd/0001",
+    ".Spotlight-V100/Store-V2/store.db",
+    ".Trashes/501/A/1.mov",
+    ".Trashes/501/A/.lastcopy.record",
+    "$RECYCLE.BIN/S-1-5-21/$R0A1B2C.mov",
+    "System Volume Information/IndexerVolumeGuid",
+  )
+
+  spelled = each(copy path, path.upper_ascii(), path.lower_ascii())
+  folder = each("red", "red/A/DCIM")
+  Fs.files["{folder}/{spelled}"] = []
+  if each(false, true) { Fs.denied = ["{folder}/{spelled.cut('/').0}"] }
+  expect scan(red, []) == Inventory {}
+}
+
+test "what only looks like litter is a clip" {
+  red = labeled("red", label_for("Red", "Ann"))
+  path = each(
+    "Thumbs.db.mov",
+    "my desktop.ini",
+    "Thumbs.db ",
+    "des\u{212a}top.ini",
+    "_1.mov",
+    "a._1.mov",
+    ".fseventsd",
+    ".Trashes 2/1.mov",
+    "Thumbs.db/1.mov",
+    "._old/1.mov",
+  )
+
+  Fs.files["red/{path}"] = []
+  expect clips_in(red) == [path]
+}
+
+test "an unfinished copy, a link or a mount is an obstacle, even with litter's name" {
+  red = labeled("red", label_for("Red", "Ann"))
+  Fs.files["red/._DSC0001.MOV.af63da4c8601e926.saving~"] = []
+  file_details.make_symlink("../blue", "red/._link")
+  Fs.files["red/.Trashes/a.mov"] = []
+  Fs.mount("red/.Trashes")
+  expect scan(red, []).obstacles.map(obstacle => obstacle.kind)
+    == [:mounted, :unfinished, :not_a_file]
 }
 
 test "a label that came with a copied card is ignored, but one that's in use isn't" {

@@ -1,0 +1,23 @@
+// The names of the housekeeping that Macs and Windows laptops leave on cards and drives.
+import file_trees
+
+const file_names: [Str] = [".DS_Store", "Thumbs.db", "desktop.ini"]
+
+const folder_names: [Str] = [
+  ".fseventsd",
+  ".Spotlight-V100",
+  ".Trashes",
+  "$RECYCLE.BIN",
+  "System Volume Information",
+]
+
+pub fn is_file_name(name: Str) -> Bool {
+  // The unfinished copy of a clip such as _DSC0001.MOV begins with "._" too, and that's ours.
+  is_among(file_names, name) or (name.starts_with("._") and not file_trees.is_unfinished(name))
+}
+
+pub fn is_folder_name(name: Str) -> Bool { is_among(folder_names, name) }
+
+fn is_among(names: [Str], name: Str) -> Bool {
+  names.any(known => name.bytes.equals_no_case_ascii(known))
+}
