@@ -21,7 +21,7 @@ fn Drive.new(place: Place, all: [Place]) -> Drive {
   inventory = scans.scan(place, all)
   var found = Map<Text, Record?>()
   for folder in inventory.recorded {
-    saved = records.read_record(place.folder, folder) catch _ {
+    saved = records.read_without_litter(place.folder, folder) catch _ {
       found[folder] = none
       continue
     }

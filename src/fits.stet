@@ -37,7 +37,7 @@ pub fn contents_of(place: Place, folder: Str, all: [Place]) -> Contents? {
   // On a failing drive, even a record that isn't there can't be read, and no folder would fit.
   var recorded = Map<Text, Digest>()
   if found.recorded.has(folder) {
-    record = records.read_record(place.folder, folder) catch _ { return none }
+    record = records.read_without_litter(place.folder, folder) catch _ { return none }
     recorded = record?.clips else Map()
   }
 

@@ -18,6 +18,12 @@ pub fn is_file_name(name: Str) -> Bool {
 
 pub fn is_folder_name(name: Str) -> Bool { is_among(folder_names, name) }
 
+// Whether a file at this path, below a labeled folder or a load's, is litter or is inside some.
+pub fn covers(path: Str) -> Bool {
+  (folders, some(name)) = path.cut_last('/') else return is_file_name(path)
+  is_file_name(name) or folders.split('/').any(folder => is_folder_name(folder))
+}
+
 fn is_among(names: [Str], name: Str) -> Bool {
   names.any(known => name.bytes.equals_no_case_ascii(known))
 }

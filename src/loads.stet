@@ -60,7 +60,7 @@ pub fn find_loads(source: Place, edit inventory: Inventory) -> List<Load> {
   var loads = List<Load>()
   listing = Listing(source, inventory.clips)
   for folder in inventory.recorded {
-    found = records.read_record(source.folder, folder) catch bad {
+    found = records.read_without_litter(source.folder, folder) catch bad {
       if bad is :unreadable(reason) {
         path = records.join(folder, records.file_name)
         inventory.obstacles.push_unique(Obstacle { path, kind: :unreadable(reason) })

@@ -9,6 +9,7 @@ import server/scenarios {
   CommandResult, check_all_or_nothing, main_host, power_loss, read_file, read_file_bytes,
   remove_file, run_command, write_file,
 }
+import ./digests { Digest }
 import ./fixtures { Meddling, path_of, read_simulated }
 import ./records
 import ./scans
@@ -2296,5 +2297,80 @@ test "litter that goes at any point of a copy sends no load to another folder" w
     }
 
     expect operation > 30
+  })
+}
+
+// As the last release saved it, for a card with 1.mov and two pieces of litter.
+const littered_record = concat([
+  `{"cards":["A"],"clips":{".DS_Store":{"size":7,"sample":11340789799774066982,"sha256":"c5c507cd680ce9c3b89b761a5fa5af0a7ee292eece71e205a22eaf589fcc6dfb"},`,
+  `".fseventsd/fseventsd-uuid":{"size":8,"sample":12038741821780249316,"sha256":"caeaffaf0ee8d95e541396526d4469c5ae1d9d3543ca760e8b3929c0209cc5a8"},`,
+  `"1.mov":{"size":9,"sample":8951227479874479963,"sha256":"83ce8fcad0675bdf6f2f2796b14c933f686d0a665fc1d7c3dffb124064afbb88"}}}`,
+  "\n276c06a7954ca9c6db1d8a6740717dedab5ac0b1a5c2b9bc20e019f586c9ba32\n",
+])
+
+test "litter in an old record is passed over as the ticket shows, and stays there" with scenarios {
+  with_pooled_crew(() => {
+    for drive in ["red", "blue"] { write_file("{drive}/A/.lastcopy.record", littered_record) }
+    put("1.mov", "take one\n", ["red/A", "blue/A"])
+    write_file("red/A/.DS_Store", "view 9\n")
+    write_file("red/A/.fseventsd/fseventsd-uuid", "mount 1\n")
+    write_file("blue/.DS_Store", "view 4\n")
+    write_file("blue/Thumbs.db.mov", "a test shot\n")
+    expect_lines("check red blue", 0, [
+      "red/A: 1 clip, 0 missing, 0 damaged, 0 short",
+      "blue/A: 1 clip, 0 missing, 0 damaged, 0 short",
+      "blue: 1 file in no record",
+      all_is_well,
+    ])
+
+    shoot([("1.mov", "take one\n"), ("2.mov", "take two\n")])
+    write_file("card/.fseventsd/fseventsd-uuid", "mount 5\n")
+    expect_lines("copy card red", 0, [
+      "copied card/2.mov to red/A/2.mov",
+      "1 clip copied, 1 already there, 0 not copied.",
+    ])
+
+    expect recorded_in("red/A") == [".DS_Store", ".fseventsd/fseventsd-uuid", "1.mov", "2.mov"]
+  })
+}
+
+test "a drive passes on an old record without its litter" with scenarios {
+  with_crew(() => {
+    write_file("red/A/.lastcopy.record", littered_record)
+    write_file("red/A/1.mov", "take one\n")
+    write_file("red/A/.DS_Store", "view 1\n")
+    expect_lines("copy red blue", 0, [
+      "copied red/A/1.mov to blue/A/1.mov",
+      "1 clip copied, 0 already there, 0 not copied.",
+    ])
+
+    expect recorded_in("blue/A") == ["1.mov"]
+    expect_lines("copy blue red", 0, ["0 clips copied, 1 already there, 0 not copied."])
+    expect read_file_bytes("red/A/.lastcopy.record") == littered_record
+  })
+}
+
+// Adds an entry to a folder's record, as the last release would have.
+fn record_litter(folder: Str, path: Str) {
+  clips = Map.of_pairs([("{path}", Digest { size: 6, sample: 7, sha256: sha_of("litter") })])
+  main_host().run_function(() => {
+    records.add_to_record(io.Folder.open_to_edit("."), folder, records.Record {
+      cards: ["A"],
+      clips,
+    })
+  })
+}
+
+test "a record of nothing but litter counts as a blank one, and keeps its entries" with scenarios {
+  with_crew(() => {
+    for folder in ["red/A", "green/A", "green/0"] { record_litter(folder, ".DS_Store") }
+    expect_refusal("check red green", "no record")
+
+    // A copier was killed in red/A.
+    write_file("red/A/2.mov", "pm")
+    shoot([("1.mov", "am")])
+    expect_success(["copy card green", "copy red green"])
+    expect paths_in("green") == ["A.2/2.mov", "A/1.mov"]
+    expect recorded_in("green/A") == [".DS_Store", "1.mov"]
   })
 }

@@ -9,6 +9,7 @@ import system { FsError }
 import unicode
 import ./digests { Digest }
 import ./labels { Name }
+import ./litter
 
 pub const file_name = ".lastcopy.record"
 
@@ -72,6 +73,13 @@ pub fn read_record(drive: io.Folder, folder: Str) -> Record? {
   }
 
   decode(saved)
+}
+
+// An earlier release recorded litter. Those entries stay in the file, but nothing goes by them.
+pub fn read_without_litter(drive: io.Folder, folder: Str) -> Record? {
+  var record = try read_record(drive, folder)
+  record.clips.retain((path, _) => not litter.covers(path))
+  record
 }
 
 // Adds to a folder's record, or makes one. The caller has to hold the folder's exclusive lock.

@@ -59,6 +59,7 @@ test "litter is passed over at any depth and in any case, even if it can't be re
   Fs.files["{folder}/{spelled}"] = []
   if each(false, true) { Fs.denied = ["{folder}/{spelled.cut('/').0}"] }
   expect scan(red, []) == Inventory {}
+  expect litter.covers(spelled) and litter.covers("A/DCIM/{spelled}")
 }
 
 test "what only looks like litter is a clip" {
@@ -77,7 +78,7 @@ test "what only looks like litter is a clip" {
   )
 
   Fs.files["red/{path}"] = []
-  expect clips_in(red) == [path]
+  expect clips_in(red) == [path] and not litter.covers(path)
 }
 
 test "an unfinished copy, a link or a mount is an obstacle, even with litter's name" {

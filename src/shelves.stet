@@ -36,7 +36,7 @@ pub fn Shelf.new(place: Place, all: [Place], wait: Duration) -> Shelf {
   for folder in scans.scan(place, all).recorded {
     // The top has every other folder in it, and is locked by each command that's using the drive.
     if folder.is_empty() { continue }
-    found = records.read_record(place.folder, folder) catch _ { continue }
+    found = records.read_without_litter(place.folder, folder) catch _ { continue }
     if found is some(record) and not record.is_blank() { cards[folder] = record.cards }
   }
 
