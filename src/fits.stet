@@ -1,7 +1,7 @@
 // Whether a folder on a drive fits a load.
 //
 // It does if the clips that it holds or records are all in the load, or include all of it, and
-// nothing else has a clip's place.
+// nothing else has a clip's place. Litter has no say.
 import file_details
 import io
 import ./digests { Digest }
@@ -91,7 +91,7 @@ fn are_unlike(a: u64?, b: u64?) -> Bool { a is not none and b is not none and a 
 pub type Standing =
   | held
   | lacking(recorded: Digest?)
-  | unreachable(Setback)  // its place couldn't be looked at
+  | unreachable(Setback)  // its place couldn't be looked at, or litter has it
   | unconfirmed(Setback)  // the folder holds or records that path, but they couldn't be compared
 
 // Returns a standing for each part, or none if the folder doesn't fit.
@@ -136,8 +136,15 @@ fn Contents.standing(
     }
   }
 
-  is_free = @is_free(path) catch e { return :unreachable(Setback { at: 1, flaw: Flaw.of(e) }) }
-  if is_free { :lacking(entry) } else { none }
+  {
+    if @is_free(path) { return :lacking(entry) }
+    if not scans.is_taken_by_litter(@place, join(@folder, path)) { return none }
+  } catch e {
+    return :unreachable(Setback { at: 1, flaw: Flaw.of(e) })
+  }
+
+  // Litter can't be replaced, and going around it would copy the whole load again.
+  :unreachable(Setback { at: 1, flaw: :obstructed })
 }
 
 fn Contents.is_independent(self, held: Clip, source: Place, part: Part) -> Bool {

@@ -2374,3 +2374,20 @@ test "a record of nothing but litter counts as a blank one, and keeps its entrie
     expect recorded_in("green/A") == [".DS_Store", "1.mov"]
   })
 }
+
+test "litter in a clip's place is left alone, and sends no load to another folder" with scenarios {
+  (clip, in_the_way) = each((".Trashes", ".Trashes/501/x"), ("._old/takes/2.mov", "._old"))
+  with_checked_crew(() => {
+    write_file("card/{clip}", "two")
+    write_file("red/A/{in_the_way}", "litter")
+    expect_lines("copy card red", 1, [
+      "not copied card/{clip}: its copy in red has a laptop's litter in its place",
+      "0 clips copied, 1 already there, 1 not copied.",
+    ])
+
+    expect read_file("red/A/{in_the_way}") == "litter"
+    main_host().run_function(() => io.remove_tree(in_machine("red/A/{in_the_way.cut('/').0}")))
+    expect_success(["copy card red"])
+    expect read_file("red/A/{clip}") == "two"
+  })
+}

@@ -28,6 +28,7 @@ pub type Flaw =
   | changed
   | different
   | dependent
+  | obstructed
   | failed(FsError)
   | unsynced(FsError)
   | unread(Text)
@@ -49,6 +50,7 @@ pub fn Flaw.describe(self) -> Text {
     :changed => "changed while it was being read"
     :different => "has different bytes"
     :dependent => "isn't an independent copy"
+    :obstructed => "has a laptop's litter in its place"
     :failed(reason) => "can't be used: {reason}"
     :unsynced(reason) => "couldn't be synced: {reason}. Unplug its drive before you check it again"
     :unread(reason) => "can't be read from its drive: {reason}"

@@ -106,6 +106,16 @@ pub fn would_reach(place: Place, path: Str) -> Bool {
   entry is :folder
 }
 
+// Whether litter has this path, or that of a folder above it.
+pub fn is_taken_by_litter(place: Place, path: Str) -> Bool {
+  if path.cut_last('/') is (parent, some(_)) and is_taken_by_litter(place, parent) { return true }
+  entry = examine(place, path, []) catch io.Error { reason: :missing | :not_folder | :link, .. } {
+    return false
+  }
+
+  entry is :litter
+}
+
 type Entry = clip(Clip) | folder | litter | obstacle(ObstacleKind)
 
 fn examine(place: Place, path: Str, all: [Place]) -> Entry {
