@@ -1,5 +1,6 @@
 // Finds a clip's copies, verifies enough of them, and keeps track of the clips that qualified.
 import unicode
+import ./litter
 import ./pins { Flaw, Purpose, Spot, Verified }
 import ./places { Place }
 import ./safety { Location, Tally }
@@ -70,11 +71,12 @@ pub fn Audit.new(place: Place, purpose: Purpose, wait: Duration) -> Audit {
 }
 
 // Verifies as many copies as the rule asks for, or as there are. If one has a flaw, it lets go of
-// them all and chooses again. It removes a clip that qualifies if that's the audit's purpose, and
-// fails only with a flaw of the clip itself.
+// them all and chooses again. It removes a clip that qualifies if that's the audit's purpose,
+// unless it's in the trash, and fails only with a flaw of the clip itself.
 pub fn Audit.assess(edit self, clip: Clip, catalog: Catalog) -> Finding {
   claim @purpose == old @purpose
   claim before Verified.remove_clip(_) { old @purpose is :removing }
+  claim before Verified.remove_clip(_) { not litter.covers(clip.path) }
   claim before Verified.remove_clip(verified) { pins.came_from_verify(verified) }
 
   // No other clip is removed, or noted as safe, and this one only as it was when it was verified.
@@ -89,6 +91,7 @@ pub fn Audit.assess(edit self, clip: Clip, catalog: Catalog) -> Finding {
     }
   }
 
+  purpose = if litter.covers(clip.path) { Purpose.checking } else { @purpose }
   spot = Spot { place: @place, path: clip.path }
   var candidates = catalog.candidates(clip)
   var doubts = rule_out(edit candidates, spot, @samples)
@@ -99,7 +102,7 @@ pub fn Audit.assess(edit self, clip: Clip, catalog: Catalog) -> Finding {
     var spots: List<Spot> = [spot]
     for at in chosen { spots.push(candidates[at].spot()) }
 
-    verified = pins.verify(spots, @purpose, @wait) catch setback {
+    verified = pins.verify(spots, purpose, @wait) catch setback {
       if setback.at == 0 { fail setback.flaw }
       doubts.push(Doubt { name: spots[setback.at].name(), flaw: setback.flaw })
       flawed = candidates.remove(chosen[setback.at - 1])
@@ -119,7 +122,7 @@ pub fn Audit.assess(edit self, clip: Clip, catalog: Catalog) -> Finding {
 
     qualifies = verified.qualifies()
     if qualifies {
-      match @purpose {
+      match purpose {
         :checking => record(edit @qualified, verified)
         :removing => verified.remove_clip() catch e { fail Flaw.unremovable(e.reason) }
       }
@@ -169,7 +172,10 @@ pub fn Audit.is_clear(self, latest: Inventory) -> Bool {
   // A folder is clear if it holds nothing but clips that qualified, and haven't changed since.
   claim result
     == (latest.obstacles.size == 0
-      and every clip in latest.clips { @qualified.get(clip.path) == clip.stamp })
+      and every clip in latest.clips { @qualified.get(clip.path) == clip.stamp }
+      and every clip in latest.trashed { @qualified.get(clip.path) == clip.stamp })
 
-  latest.obstacles.is_empty() and latest.clips.all(clip => @covers(clip))
+  latest.obstacles.is_empty()
+    and latest.clips.all(clip => @covers(clip))
+    and latest.trashed.all(clip => @covers(clip))
 }

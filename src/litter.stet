@@ -3,20 +3,21 @@ import file_trees
 
 const file_names: [Str] = [".DS_Store", "Thumbs.db", "desktop.ini"]
 
-const folder_names: [Str] = [
-  ".fseventsd",
-  ".Spotlight-V100",
-  ".Trashes",
-  "$RECYCLE.BIN",
-  "System Volume Information",
-]
+const folder_names: [Str] = [".fseventsd", ".Spotlight-V100", "System Volume Information"]
+const trash_names: [Str] = [".Trashes", "$RECYCLE.BIN"]
 
 pub fn is_file_name(name: Str) -> Bool {
   // The unfinished copy of a clip such as _DSC0001.MOV begins with "._" too, and that's ours.
   is_among(file_names, name) or (name.starts_with("._") and not file_trees.is_unfinished(name))
 }
 
-pub fn is_folder_name(name: Str) -> Bool { is_among(folder_names, name) }
+pub fn is_folder_name(name: Str) -> Bool { is_among(folder_names, name) or is_trash_name(name) }
+
+// These folders also hold whatever people have thrown away, which may be footage.
+pub fn is_trash_name(name: Str) -> Bool { is_among(trash_names, name) }
+
+// Windows renames what's thrown away to $R…, and notes where it came from in $I… beside it.
+pub fn is_trash_index(name: Str) -> Bool { name.starts_with("$I") }
 
 // Whether a file at this path, below a labeled folder or a load's, is litter or is inside some.
 pub fn covers(path: Str) -> Bool {

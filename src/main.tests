@@ -1194,8 +1194,17 @@ test "a clip that's recorded during a check keeps the card from being safe" with
 test "an uncopied clip keeps its card from being safe, whenever it's moved to another folder"
     with scenarios {
   command = each("status card red blue", "clear card red blue")
-  (from, to) = each(("DCIM/", ""), ("", "DCIM/"), ("DCIM/", "MISC/"), ("MISC/", "DCIM/"))
+  (from, to) = each(
+    ("DCIM/", ""),
+    ("", "DCIM/"),
+    ("DCIM/", "MISC/"),
+    ("MISC/", "DCIM/"),
+    ("DCIM/", ".Trashes/"),
+    (".Trashes/", "DCIM/"),
+  )
+
   with_crew(() => {
+    make_folder("card/.Trashes")
     var operation = 1
     loop {
       for folder in ["DCIM", "MISC"] { put("{folder}/notes", "two", ["card", "red", "blue"]) }
@@ -2389,5 +2398,42 @@ test "litter in a clip's place is left alone, and sends no load to another folde
     main_host().run_function(() => io.remove_tree(in_machine("red/A/{in_the_way.cut('/').0}")))
     expect_success(["copy card red"])
     expect read_file("red/A/{clip}") == "two"
+  })
+}
+
+test "a take in a card's trash is passed over, but the card isn't safe while it lacks copies"
+    with scenarios {
+  command = each("status card red blue", "clear card red blue")
+  path = each(".Trashes/501/2.mov", "$RECYCLE.BIN/S-1-5-21/$R0A1B2C.mov", ".trashes/.Trashes/2.mov")
+  with_crew(() => {
+    write_file("card/{path}", "two")
+    write_file("card/$RECYCLE.BIN/S-1-5-21/$I0A1B2C.mov", "where it was")
+    expect_lines("copy card red", 0, ["0 clips copied, 0 already there, 0 not copied."])
+    put(scans.file_name(path), "two", ["red", "blue/.Trashes"])
+    expect_lines(command, 1, [
+      "card (card A, kept by Cam):",
+      "  keep {path}: it's in the trash, and may be footage that lacks copies",
+      "    put it back and copy it, or empty the trash",
+      "card is NOT safe to reuse: 1 file to keep.",
+    ])
+
+    put(scans.file_name(path), "two", ["blue"])
+    before = all_files()
+    expect_lines(command, 0, [
+      "card (card A, kept by Cam):",
+      "card is safe to reuse: it has no clips.",
+    ])
+
+    expect all_files() == before
+  })
+}
+
+test "neither a drive's trash nor one that can't be read keeps a folder from being clear"
+    with scenarios {
+  with_crew(() => {
+    put(".Trashes/501/1.mov", "one", ["card", "red"])
+    main_host().edit_disk(disk => disk.denied = ["card/.Trashes"])
+    expect_success(["status card red blue", "clear red green blue"])
+    expect read_file("red/.Trashes/501/1.mov") == "one"
   })
 }

@@ -2,6 +2,7 @@
 import printf
 import ./advice { Advice, Destination }
 import ./audits { Audit, Catalog, Finding }
+import ./litter
 import ./output { count_clips, say }
 import ./pins { Purpose }
 import ./places { Place }
@@ -40,7 +41,8 @@ pub fn Review.go_through(edit self, place: Place, purpose: Purpose) -> Bool {
 
   say("{place.describe()}:")
   var audit = Audit(place, purpose, @wait), kept = Set<Text>(), chores = Chores(@all.size)
-  for clip in scans.scan(place, @all).clips {
+  first = scans.scan(place, @all)
+  for clip in first.clips + first.trashed {
     invariant if kept.size == 0 { has_nothing_to_keep() }
 
     finding = audit.assess(clip, @catalog) catch flaw {
@@ -52,7 +54,12 @@ pub fn Review.go_through(edit self, place: Place, purpose: Purpose) -> Bool {
       continue
     }
 
-    if not finding.qualifies {
+    if litter.covers(clip.path) {
+      if finding.qualifies { continue }
+      say("  keep {clip.path}: it's in the trash, and may be footage that lacks copies")
+      say("    put it back and copy it, or empty the trash")
+      kept.add(clip.path)
+    } else if not finding.qualifies {
       remedy = advice.advise(edit @destinations, place.label.rule, finding.tally, clip.stamp.size)
       @explain_shortfall(place, clip, finding, remedy)
       chores.add(remedy, clip.stamp.size)
@@ -63,7 +70,7 @@ pub fn Review.go_through(edit self, place: Place, purpose: Purpose) -> Bool {
   }
 
   latest = scans.scan(place, @all)
-  for clip in latest.clips {
+  for clip in latest.clips + latest.trashed {
     if not audit.covers(clip) and kept.add(clip.path) {
       say("  keep {clip.path}: it arrived or changed during the check")
     }

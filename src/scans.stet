@@ -49,6 +49,7 @@ pub data Inventory {
   clips: List<Clip> = [],
   obstacles: List<Obstacle> = [],
   recorded: List<Text> = [],  // the folders that have a record, good or bad
+  trashed: List<Clip> = [],   // what people threw in a card's trash, and a format would lose
 }
 
 // What couldn't be looked into. An unfinished copy hides nothing, and may be renamed as it's
@@ -87,6 +88,7 @@ pub fn scan_below(place: Place, folder: Str, all: [Place]) -> Inventory {
         :clip(clip) => if not is_record and Mark.from_name(name) is none { found.clips.push(clip) }
         :folder => folders.push(path)
         :litter => {}
+        :trash => if place.label.is_card { found.trashed.append(list_trash(place, path, all)) }
         :obstacle(kind) => found.obstacles.push(Obstacle { path, kind })
       }
     }
@@ -95,7 +97,14 @@ pub fn scan_below(place: Place, folder: Str, all: [Place]) -> Inventory {
   found.clips.sort_by(clip => clip.path[..])
   found.obstacles.sort_by(obstacle => obstacle.path[..])
   found.recorded.sort()
+  found.trashed.sort_by(clip => clip.path[..])
   found
+}
+
+// A laptop may keep others out of its trash, so what can't be seen there is no obstacle.
+fn list_trash(place: Place, folder: Str, all: [Place]) -> List<Clip> {
+  inside = scan_below(place, folder, all)
+  inside.clips.filter(clip => not litter.is_trash_index(file_name(clip.path))) + inside.trashed
 }
 
 // Whether `scan` would get as far as a file at this path, once any missing folders were made.
@@ -113,10 +122,10 @@ pub fn is_taken_by_litter(place: Place, path: Str) -> Bool {
     return false
   }
 
-  entry is :litter
+  entry is :litter | :trash
 }
 
-type Entry = clip(Clip) | folder | litter | obstacle(ObstacleKind)
+type Entry = clip(Clip) | folder | litter | trash | obstacle(ObstacleKind)
 
 fn examine(place: Place, path: Str, all: [Place]) -> Entry {
   // A damaged card can list a name that it then can't find, so that isn't passed over.
@@ -126,6 +135,7 @@ fn examine(place: Place, path: Str, all: [Place]) -> Entry {
 
   if metadata.kind is :folder {
     if device != place.location.device { return :obstacle(:mounted) }
+    if litter.is_trash_name(file_name(path)) { return :trash }
     if litter.is_folder_name(file_name(path)) { return :litter }
     is_named = all.any(other => other.location.device == device and other.location.inode == inode)
     if is_named or has_own_label(place, path, metadata) { return :obstacle(:labeled) }
