@@ -2123,6 +2123,24 @@ table Shot | path: Str {
 
 type Crewmate = red | blue
 
+// Where a laptop leaves its litter, and what it leaves. The model takes no notice of either.
+table Haunt   | folder: Str {
+  card        | "card"
+  card_inside | "card/DCIM"
+  red         | "red"
+  red_load    | "red/A"
+  red_inside  | "red/A.2/DCIM"
+  blue_load   | "blue/A"
+}
+
+table Scrap | path: Str {
+  view      | ".DS_Store"
+  tags      | "._1.mov"
+  thumbs    | "THUMBS.DB"
+  events    | ".fseventsd/0001"
+  trashed   | "$Recycle.Bin/1.mov"
+}
+
 type Deed =
   | record(Shot, is_retake: Bool)
   | delete(Shot)
@@ -2130,13 +2148,18 @@ type Deed =
   | copy_one(Crewmate, Shot)
   | copy_drive(to: Crewmate)
   | lose(Crewmate, Shot)
+  | litter(Haunt, Scrap)
+  | sweep(Haunt)
 
 type Day = List<Deed> where it.size <= 30
 
-test "loads go where a plain model puts them" (day: Day) with scenarios {
+test "loads go where a plain model puts them, whatever litter comes and goes, and it's left alone" (
+  day: Day,
+) with scenarios {
   with_crew(() => {
     var card = Map<Text, Text>(), drives: [ModelDrive; 2] = [Map(), Map()]
-    for deed in [Deed.record(:first, false), :record(:index, false), :copy_card(:red)] + day {
+    var scraps = Map<Text, Text>()
+    for turn, deed in [Deed.record(:first, false), :record(:index, false), :copy_card(:red)] + day {
       load = Set.of(card.map((path, bytes) => (copy path, copy bytes)))
       match deed {
         :record(shot, is_retake) => {
@@ -2169,6 +2192,16 @@ test "loads go where a plain model puts them" (day: Day) with scenarios {
           drives[Int(on)][name].held.retain(clip => clip.0 != shot.path)
           break
         }
+        :litter(haunt, scrap) => {
+          path = "{haunt.folder}/{scrap.path}"
+          scraps[path] = "left at {turn}"
+          write_file(path, scraps[path])
+        }
+        :sweep(haunt) => for path in scraps.keys() {
+          if not path.starts_with("{haunt.folder}/") { continue }
+          remove_file(path)
+          _ = scraps.swap_remove(path)
+        }
       }
     }
 
@@ -2181,8 +2214,16 @@ test "loads go where a plain model puts them" (day: Day) with scenarios {
           == folder.recorded.map(((path, bytes)) => (copy path, sha_of(bytes))).sorted()
       }
 
-      expect footage_in(drive.name) == expected
+      var found = footage_in(drive.name)
+      found.retain((path, _) => not scraps.has("{drive.name}/{path}"))
+      expect found == expected
     }
+
+    for command in ["check red blue", "status card red blue", "clear card red blue"] {
+      _ = run_command(command)
+    }
+
+    for path, contents in scraps { expect read_file(path) == contents }
   })
 }
 
@@ -2435,5 +2476,35 @@ test "neither a drive's trash nor one that can't be read keeps a folder from bei
     main_host().edit_disk(disk => disk.denied = ["card/.Trashes"])
     expect_success(["status card red blue", "clear red green blue"])
     expect read_file("red/.Trashes/501/1.mov") == "one"
+  })
+}
+
+test "a killed copier's leftover isn't taken for litter, even if its name begins with ._"
+    with scenarios {
+  with_crew(() => {
+    write_file("card/_DSC0001.MOV", "one")
+    var operation = 1, has_left_one = false
+    loop {
+      main_host().run_function(() => io.remove_tree("red/A"))
+      write_file("red/A/._DSC0001.MOV", "tags")
+      (_, killed) = sim.pause_at_file_operation(
+        operation,
+        1s,
+        () => run_command("copy card red"),
+        caller => sim.kill(caller),
+      )
+
+      if killed is none { break }
+      if all_files().any((path, _) => path.starts_with("red/A/._DSC0001.MOV.")) {
+        has_left_one = true
+        expect run_command("clear red").stdout.contains("is an unfinished copy")
+      }
+
+      expect_success(["copy card red"])
+      expect paths_in("red") == ["A/_DSC0001.MOV"] and read_file("red/A/._DSC0001.MOV") == "tags"
+      operation += 1
+    }
+
+    expect has_left_one
   })
 }
