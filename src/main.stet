@@ -5,6 +5,7 @@ import system
 import ./commands
 import ./copier
 import ./labels { Label, Name }
+import ./litter
 import ./pins
 import ./places { Refusal }
 import ./records
@@ -29,6 +30,9 @@ claim never uses files except [
 // Every removal rests on the locks and checks of `verify`. A `Verified` can't be copied, and holds
 // those locks for as long as it exists.
 claim before pins.Verified.remove_clip(verified) { pins.came_from_verify(verified) }
+
+// Litter is never removed.
+claim before pins.Verified.remove_clip(verified) { not litter.covers(verified.pins[0].spot.path) }
 
 // Copies and clears film footage, and never removes the last good copy.
 data Options {

@@ -77,6 +77,18 @@ pub fn read_record(drive: io.Folder, folder: Str) -> Record? {
 
 // An earlier release recorded litter. Those entries stay in the file, but nothing goes by them.
 pub fn read_without_litter(drive: io.Folder, folder: Str) -> Record? {
+  // Every other entry is there, as it was saved.
+  claim if succeeds {
+    any read_record(_, from) returned found {
+      from == folder
+        and if found is some(saved) {
+          result is some(kept) and every path: Text {
+            kept.clips.get(path) == if litter.covers(path) { none } else { saved.clips.get(path) }
+          }
+        }
+    }
+  }
+
   var record = try read_record(drive, folder)
   record.clips.retain((path, _) => not litter.covers(path))
   record
