@@ -82,24 +82,37 @@ At wrap, `lastcopy check red blue` reports:
 ## How sure it is
 
 **Proved,** under any rule and for any number of copies
-- A clip is only removed, or counted as safe, when its copies meet the rule on its folder's label. None of them is on a card, and no two of them, nor one and the clip, are hard links or share a drive. In a pool, none has a second name at all. That goes by what Linux says of each file, and by the label of the folder that was named in the command. Reading a label, matching the spelling of names, and staying out of a subfolder that's another drive or card are only tested.
-- So some copy is on another drive than the clip's. Under the default rule, one also outlives the loss of any one drive, or of all that one keeper takes home.
-- For `status` and `clear`, every copy that counts has a shared lock, and a clip that's to be removed has an exclusive one. All are taken before the comparison, and none is let go or changed before the removal, which takes only the clip's own name. That such locks keep cleaners apart is up to Linux, and is only tested.
-- Every such copy is compared before it counts. The comparison reads only through src/uncached.c, and only passes if that gives back identical bytes for the clip and the copy, provided that the files don't change meanwhile.
-- Every copy's bytes are synced before it's compared. Syncing the folders above it is only tested.
-- After the comparison and the syncs, the clip and every copy are checked again: each name leads to the file that was opened, with the same size, modification time and time of last change, and Linux doesn't say that it's open for writing.
-- A folder is only called clear or safe if every clip that was checked either qualified or had gone, and a listing that's made afterward shows nothing but clips that qualified, with the same sizes and times. That includes the takes that it shows in a card's trash. `status` only succeeds if every card that it went through is safe. That the listings miss nothing but litter, and that the exit code follows the verdict, is only tested.
-- A new copy only gets its name once every byte of the clip has been written to it, in its place, and the clip has then passed that same check. It's saved in a way that refuses to replace a file. That it's whole or absent after a crash is only tested.
-- `status` and `check` never write or remove a file, `copy` never removes a clip, and `label` only saves, renames or removes files whose names begin with `.lastcopy.`.
-- `clear` never removes a file whose path is taken for litter's, and reading a record passes over those paths and no others. Which names are litter is only tested.
-- A folder's label is only believed if every mark that was found beside it matches it. Writing and finding the marks, and that a mark matches no other label, are only tested.
-- Saving a record replaces no other file, and keeps every entry that was read from it just before. That nobody else saves it in between rests on the folder's lock, and is only tested.
-- A checksum that's taken for `check`, or to see whether a folder fits, is the SHA-256 of all that src/uncached.c gives back of the file, provided that it doesn't change meanwhile. The one that's taken while a clip is copied is only tested.
-- `check` only passes a drive if none of its records is bad, and each clip in them, litter aside, has copies that meet the rule, are independent as above, and were noted as having the recorded size and checksum. Finding the records, noting each reading against the right file, going through every drive and the exit code are only tested.
+
+*When `status` counts a clip as safe, or `clear` removes it:*
+- Its copies meet the rule on its folder's label.
+- Those copies are *independent*. None is on a card, and none is a hard link to the clip or to another of them, or shares a drive with either. In a pool, none has a second name at all. That goes by what Linux says of each file, and by the label of the folder that you named.
+- So some copy is on another drive. Under the default rule, one also outlives the loss of any one drive, or of all that one keeper takes home.
+- The clip and its copies are locked before they're compared, and stay locked through the removal, which takes only the clip's own name. The copies' locks are shared, and that of a clip to be removed is exclusive. That such locks keep cleaners apart is up to Linux, and is only tested.
+- Each copy is synced, and then its drive gives back the same bytes as the clip's. Syncing the folders above it is only tested.
+- After that, the clip and each copy are checked again. Each is still the same file, with the same size and times, and Linux doesn't say that it's open for writing.
+
+*When a folder is called clear or safe:*
+- Every clip that was checked had enough copies, or had gone. A listing that's made afterward shows only clips that had enough, with the same sizes and times. That includes whatever it lists in a card's trash.
+- `status` only succeeds if every card that it went through is safe.
+
+*When `copy` saves a file:*
+- A new copy only gets its name once all of the clip has been written to it, and the clip is seen not to have changed. It never replaces a file. That it's whole or absent after a crash is only tested.
+- Saving a record replaces no other file, and keeps every entry that was read from it just before. That nobody else saves it in between is only tested.
+
+*When `check` passes a drive:*
+- None of the records that it found there is bad. Each clip in them, litter aside, has enough independent copies, going by its notes of each file's drive, size and checksum. That it keeps those notes correctly is only tested.
+
+*In every command:*
+- `status` and `check` never write or remove a file, `copy` never removes a clip, and `label` only changes files whose names begin with `.lastcopy.`.
+- `clear` never removes litter, and litter's are the only entries that are dropped as a record is read. Which names are litter is only tested.
+- A folder's label is only believed if every mark that was found beside it matches it. Writing the marks, and that a mark matches no other label, are only tested.
+- When a file is read for `check`, or to see whether a folder fits, its checksum is the SHA-256 of all that its drive gives back. The checksum that's taken while a clip is copied is only tested.
+
+**The proofs only cover what the program finds.** Finding every clip, mark and record is only tested, and so is choosing which subfolders to stay out of. [REVIEWS.md](REVIEWS.md) has cases where `check` misses a record, and where a take in a card's trash is missed. Also only tested are reading and writing the text of labels and records, matching the spelling of names, going through every folder that you named, and the exit code. What's proved of a file's bytes assumes that it doesn't change while it's read.
 
 The proofs say what never happens. A program that refused everything would pass most of them, so all that should succeed is left to the tests.
 
-They trust src/uncached.c, which runs in the program's own process: that it returns what the drive holds of the file that it's asked for, changes no file, and leaves the program's memory alone. It reads with `O_DIRECT`, and only does without on tmpfs and ramfs, which have no drive.
+They trust src/uncached.c, which does the reading from the drive for those comparisons and checksums, and runs in the program's own process: that it returns what the drive holds of the file that it's asked for, changes no file, and leaves the program's memory alone. It reads with `O_DIRECT`, and only does without on tmpfs and ramfs, which have no drive.
 
 **Only tested**
 - That each comparison really reads the disk, by the kernel's own count. Lost writes and refused reads are tested on a simulated disk.
@@ -111,12 +124,12 @@ They trust src/uncached.c, which runs in the program's own process: that it retu
 - That a first copy reads the card about once, that `check` reads each file once, and that it notices a copy that's lost a write or changes during the check.
 - That a folder is refused once another has been copied onto it, that a card only becomes a drive with `--not-card`, and that a labeling that's cut short leaves the old label or the new one.
 - That `label`, `status` and `clear` refuse an unpooled card's folder that isn't the top of its mount, going by /proc/self/mountinfo.
-- That the file operations grow in step with the footage, when the frames of many takes share a name and size.
+- That the file operations grow in step with the footage, when the frames of many takes share a name and size, but differ at their start or their middle.
 
 **Checked at run time**
 - A label's names and rule, each time that one is given or read.
 - A record's own checksum, each time that it's read.
-- That a recorded clip's new copy has the recorded checksum, before it gets its name.
+- That the bytes written to a recorded clip's new copy have the recorded checksum, before it gets its name. `copy` doesn't read them back, so run `status` or `check` afterward.
 
 **What it can't see**
 - Two partitions of one disk look like two devices, so give them the same `--drive`.
