@@ -2508,3 +2508,43 @@ test "a killed copier's leftover isn't taken for litter, even if its name begins
     expect has_left_one
   })
 }
+
+test "new takes stay out of a drive's Linux trash, as the ticket shows" with scenarios {
+  with_pooled_crew(() => {
+    write_file("card/1.mov", "am\n")
+    expect_success(["copy card red"])
+    make_folder("red/.Trash-1000/files")
+    move("red/A", "red/.Trash-1000/files/A")
+    write_file("blue/.Trash/1000/files/A/1.mov", "am\n")
+    put("2.mov", "pm\n", ["card", "blue/.Trash-1000/files/A"])
+    expect_lines("copy card red", 0, [
+      "copied card/1.mov to red/A/1.mov",
+      "copied card/2.mov to red/A/2.mov",
+      "2 clips copied, 0 already there, 0 not copied.",
+    ])
+
+    expect_lines("clear card red blue", 1, [
+      "card (card A, kept by Cam):",
+      "  keep 1.mov: verified on Red (Ann), but needs 2 drives and 2 keepers",
+      "    copy it to blue",
+      "  keep 2.mov: verified on Red (Ann), but needs 2 drives and 2 keepers",
+      "    copy it to blue",
+      "  Still to do: copy 2 clips (6 B) to blue (drive Blue, kept by Bo).",
+      "card is NOT safe to reuse: 2 files to keep.",
+    ])
+  })
+}
+
+test "only the take in a card's Linux trash holds it back, as the ticket shows" with scenarios {
+  with_pooled_crew(() => {
+    write_file("card/.Trash-1000/files/0.mov", "only\n")
+    write_file("card/.Trash-1000/info/0.mov.trashinfo", "[Trash Info]\n")
+    write_file("card/.Trash-1000/directorysizes", "\n")
+    expect_lines("status card red blue", 1, [
+      "card (card A, kept by Cam):",
+      "  keep .Trash-1000/files/0.mov: it's in the trash, and may be footage that lacks copies",
+      "    put it back and copy it, or empty the trash",
+      "card is NOT safe to reuse: 1 file to keep.",
+    ])
+  })
+}
