@@ -2548,3 +2548,57 @@ test "only the take in a card's Linux trash holds it back, as the ticket shows" 
     ])
   })
 }
+
+// Where each system puts what's thrown away on a drive.
+table Bin      | trash: Str          | inside: Str {
+  mac          | ".Trashes"          | "501"
+  windows      | "$RECYCLE.BIN"      | "S-1-5-21"
+  linux        | ".Trash-1000"       | "files"
+  linux_root   | ".Trash-0"          | "files"
+  linux_large  | ".trash-4294967294" | "files"
+  linux_shared | ".Trash"            | "1000/files"
+}
+
+type Errand =
+  | shoot
+  | copy_card(Crewmate)
+  | copy_drive(to: Crewmate)
+  | throw_away(Crewmate, Bin, is_deep: Bool)
+
+type Errands = List<Errand> where it.size <= 8
+
+test "whatever was thrown away, emptying the trash loses no copy that was made or counted" (
+  errands: Errands,
+) with scenarios {
+  with_checked_crew(() => {
+    var bins = Set<Text>()
+    for turn, errand in errands + [Errand.shoot, :copy_card(:red), :copy_card(:blue)] {
+      thrown_away = bins.map(bin => footage_in(bin))
+      match errand {
+        :shoot => write_file("card/take {turn}.mov", "take {turn}")
+        :copy_card(to) => expect_success(["copy card {to.name}"])
+        :copy_drive(to) => expect_success(["copy {Crewmate.all[1 - Int(to)].name} {to.name}"])
+        :throw_away(on, bin, is_deep) => {
+          trash = "{on.name}/{if is_deep { "day 1/" } else { "" }}{bin.trash}"
+          make_folder("{on.name}/A")
+          make_folder("{trash}/{bin.inside}")
+          move("{on.name}/A", "{trash}/{bin.inside}/A {turn}")
+          bins.add(trash)
+          continue
+        }
+      }
+
+      expect bins.map(bin => footage_in(bin)) == thrown_away
+    }
+
+    // Each command says the same once the trash is emptied.
+    commands: List<Text> = ["status card red blue", "check red blue"]
+    verdicts = commands.map(command => run_command(command))
+    for bin in bins {
+      main_host().run_function(() => io.remove_tree(in_machine(bin)))
+    }
+
+    expect commands.map(command => run_command(command)) == verdicts
+    expect verdicts.all(verdict => verdict.exit_code == 0)
+  })
+}
