@@ -18,6 +18,7 @@
 12. `check` only succeeds if every recorded clip has enough independent copies that give back its recorded bytes.
 13. Litter that appears, changes or goes never makes `copy` copy a load again.
 14. No command changes or removes litter.
+15. Nothing is copied into a drive's trash, and nothing there counts as a copy.
 
 ## Other rules
 - A clip is any regular file but litter, sidecars and hidden files too, since formatting a card loses those as well.
@@ -67,4 +68,4 @@
 - Where litter had an earlier release copy a load twice, both folders may fit now, and the first by path is topped up.
 - Nothing is copied into litter, so a card called $RECYCLE.BIN goes to $RECYCLE.BIN.2.
 - If litter has the very name that a load's clip or its folder needs, the load's folder still fits, and that clip is reported as not copied until the litter is deleted by hand.
-- In a card's .Trashes or $RECYCLE.BIN, the laptop's own files are those with litter's names, and Windows's `$I` files. Any other file that's found there needs copies as a clip does, but is never copied, removed or counted.
+- In a card's trash, the laptop's own files are those with litter's names, Windows's `$I` files, and, anywhere in a Linux trash, those that end in .trashinfo or are called directorysizes, ignoring case. Any other file that's found there needs copies as a clip does, but is never copied, removed or counted.

@@ -32,10 +32,11 @@ From a drive, recorded loads go first, with their records, in the same way but t
 
 ## Litter
 
-Macs and Windows laptops leave their housekeeping on cards and drives, and every command passes over it. This *litter* is:
+Mac, Windows and Linux laptops leave their housekeeping on cards and drives, and every command passes over it. This *litter* is:
 
 - the files `.DS_Store`, `Thumbs.db` and `desktop.ini`, and files whose names begin with `._`
-- the folders `.fseventsd`, `.Spotlight-V100`, `.Trashes`, `$RECYCLE.BIN` and `System Volume Information`, with what the laptop keeps in them
+- the folders `.fseventsd`, `.Spotlight-V100` and `System Volume Information`, with what the laptop keeps in them
+- the *trash* folders `.Trashes`, `$RECYCLE.BIN`, `.Trash`, and `.Trash-` with digits after it, such as `.Trash-1000`
 
 Those names match whole, ignoring case, at any depth. Other hidden files are still clips.
 

@@ -1,4 +1,4 @@
-// The names of the housekeeping that Macs and Windows laptops leave on cards and drives.
+// The names of the housekeeping that Mac, Windows and Linux laptops leave on cards and drives.
 import file_trees
 
 const file_names: [Str] = [".DS_Store", "Thumbs.db", "desktop.ini"]
@@ -14,10 +14,30 @@ pub fn is_file_name(name: Str) -> Bool {
 pub fn is_folder_name(name: Str) -> Bool { is_among(folder_names, name) or is_trash_name(name) }
 
 // These folders also hold whatever people have thrown away, which may be footage.
-pub fn is_trash_name(name: Str) -> Bool { is_among(trash_names, name) }
+pub fn is_trash_name(name: Str) -> Bool { is_among(trash_names, name) or is_linux_trash_name(name) }
+
+// Linux has one trash that all users share, or one for each user's number.
+fn is_linux_trash_name(name: Str) -> Bool {
+  (stem, user) = name.cut('-')
+  if not is_among([".Trash"], stem) { return false }
+  digits = user else return true
+  not digits.is_empty() and digits.bytes.all(byte => byte.is_digit())
+}
+
+// Whether a file in a trash is the laptop's own note of what was thrown away.
+pub fn is_trash_index(path: Str) -> Bool {
+  (folders, some(name)) = path.cut_last('/') else return false
+  is_windows_index(name) or is_linux_index(folders, name)
+}
 
 // Windows renames what's thrown away to $R…, and notes where it came from in $I… beside it.
-pub fn is_trash_index(name: Str) -> Bool { name.starts_with("$I") }
+fn is_windows_index(name: Str) -> Bool { name.starts_with("$I") }
+
+fn is_linux_index(folders: Str, name: Str) -> Bool {
+  lower = name.lower_ascii()
+  (lower.ends_with(".trashinfo") or lower == "directorysizes")
+    and folders.split('/').any(folder => is_linux_trash_name(folder))
+}
 
 // Whether a file at this path, below a labeled folder or a load's, is litter or is inside some.
 pub fn covers(path: Str) -> Bool {

@@ -104,7 +104,7 @@ pub fn scan_below(place: Place, folder: Str, all: [Place]) -> Inventory {
 // A laptop may keep others out of its trash, so what can't be seen there is no obstacle.
 fn list_trash(place: Place, folder: Str, all: [Place]) -> List<Clip> {
   inside = scan_below(place, folder, all)
-  inside.clips.filter(clip => not litter.is_trash_index(file_name(clip.path))) + inside.trashed
+  inside.clips.filter(clip => not litter.is_trash_index(clip.path)) + inside.trashed
 }
 
 // Whether `scan` would get as far as a file at this path, once any missing folders were made.

@@ -51,6 +51,8 @@ test "litter is passed over at any depth and in any case, even if it can't be re
     ".Trashes/501/A/1.mov",
     ".Trashes/501/A/.lastcopy.record",
     "$RECYCLE.BIN/S-1-5-21/$R0A1B2C.mov",
+    ".Trash/1000/files/1.mov",
+    ".Trash-1000/files/A/.lastcopy.record",
     "System Volume Information/IndexerVolumeGuid",
   )
 
@@ -73,6 +75,13 @@ test "what only looks like litter is a clip" {
     "a._1.mov",
     ".fseventsd",
     ".Trashes 2/1.mov",
+    ".Trash-1000",
+    ".Trash-/1.mov",
+    ".Trash-1000.2/1.mov",
+    ".Trash-1-2/1.mov",
+    ".Trashes-1/1.mov",
+    "1.mov.trashinfo",
+    "directorysizes",
     "Thumbs.db/1.mov",
     "._old/1.mov",
   )
