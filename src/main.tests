@@ -2602,3 +2602,19 @@ test "whatever was thrown away, emptying the trash loses no copy that was made o
     expect verdicts.all(verdict => verdict.exit_code == 0)
   })
 }
+
+test "a drive's backup doesn't pass for the drive, as the ticket shows" with scenarios {
+  with_pooled_crew(() => {
+    write_old_label("red", "Red", "Ann", is_card: false)
+    write_old_label("green", "Green", "Ann", is_card: false, is_pooled: true)
+    copy_onto("blue", "red/old/blue")
+    put("1.mov", "am\n", ["card", "green/A", "red/old/blue/A"])
+    expect_refusal("clear card red/old/blue green", "red/old/blue is inside /here/red,")
+
+    write_old_label("red", "Red", "Ann", is_card: false, is_pooled: true)
+    expect_lines("status card red/old/blue green", 0, [
+      "card (card A, kept by Cam):",
+      "card is safe to reuse: 1 clip verified.",
+    ])
+  })
+}
