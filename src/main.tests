@@ -2618,3 +2618,99 @@ test "a drive's backup doesn't pass for the drive, as the ticket shows" with sce
     ])
   })
 }
+
+// What the folder gold says of itself, when a folder inside it says that it's Bo's drive Blue.
+table Host    | options: Str                          | is_same: Bool {
+  same        | "--drive BLUE --keeper bo"            | true
+  other_rule  | "--drive Blue --keeper Bo --copies 3" | true
+  other_drive | "--drive Gold --keeper Bo"            | false
+  other_bag   | "--drive Blue --keeper Ann"           | false
+  card        | "--drive B --keeper Di --card"        | false
+}
+
+// Ways to name gold/day 1/old/blue. "bound" is a bind mount of it, and "bound_above" of its parent.
+const inner_names: [Str] = [
+  "'gold/day 1/old/blue'",
+  "'/here/gold/day 1/old/blue/A/../'",
+  "shortcut",
+  "bound",
+  "bound_above/blue",
+]
+
+// The simulated disk has no bind mounts, so these are lookalikes that Linux's list calls so.
+fn with_inner_drive(is_pooled: Bool, scene: fn()) {
+  with_checked_crew(() => {
+    for folder in ["gold/day 1/old/blue", "bound", "bound_above/blue"] {
+      copy_onto("blue/A", "{folder}/A")
+      write_old_label(folder, "Blue", "Bo", is_card: false, is_pooled: is_pooled)
+    }
+
+    main_host().run_function(() => file_details.make_symlink("gold/day 1/old/blue", "shortcut"))
+    binds = [
+      `8 1 8:1 /here/gold/day\0401/old/blue /here/bound rw - ext4 /dev/root rw`,
+      `9 1 8:1 /here/gold/day\0401/old /here/bound_above rw - ext4 /dev/root rw`,
+    ]
+
+    listed = read_file("/proc/self/mountinfo") else panic("the crew's drives are mounted")
+    write_file("/proc/self/mountinfo", listed + binds.join("\n"))
+    scene()
+  })
+}
+
+fn commands_with(drive: Str) -> List<Text> {
+  [
+    "copy card {drive}",
+    "copy {drive} green",
+    "status card red {drive}",
+    "check red {drive}",
+    "clear card red {drive}",
+    "clear {drive} red green",
+  ]
+}
+
+fn expect_inside_gold(name: Str, is_refused: Bool) {
+  for command in commands_with(name) {
+    if is_refused {
+      expect_refusal(command, "is inside /here/gold,")
+    } else {
+      // Ann keeps both red and green, so Bo's drive is never clear.
+      expect run_command(command).exit_code == if command.ends_with("red green") { 1 } else { 0 }
+    }
+  }
+}
+
+test "outside a pool, no command takes a folder for another drive or keeper than it's inside"
+    with scenarios {
+  (host, name) = (each(Host.all), each(inner_names))
+  (is_outer_pooled, is_inner_pooled) = (each(false, true), each(false, true))
+  with_inner_drive(is_inner_pooled, () => {
+    if host is :card {
+      write_old_label("gold", "B", "Di", is_card: true, is_pooled: is_outer_pooled)
+    } else {
+      expect_success(["label gold {host.options} {if is_outer_pooled { "--pooled" } else { "" }}"])
+    }
+
+    // A nearer label that agrees makes no difference.
+    write_old_label("gold/day 1", "Blue", "Bo", is_card: false, is_pooled: is_inner_pooled)
+    expect_inside_gold(name, not host.is_same and not (is_outer_pooled and is_inner_pooled))
+  })
+}
+
+type Damage = junk | emptied | overwritten | unreadable
+
+test "a folder is refused inside one whose label can't be believed, unless that's another device"
+    with scenarios {
+  (damage, is_pooled, is_mounted) = (each(Damage.all), each(false, true), each(false, true))
+  with_inner_drive(is_pooled, () => {
+    expect_success(["label gold --drive Gold --keeper Ann --pooled"])
+    match damage {
+      :junk => write_file("gold/.lastcopy.json", "junk\n")
+      :emptied => write_file("gold/.lastcopy.json", "")
+      :overwritten => copy_onto("blue", "gold")
+      :unreadable => main_host().run_function(() => file_details.chmod("gold/.lastcopy.json", 0))
+    }
+
+    if is_mounted { mount("gold/day 1") }
+    expect_inside_gold("shortcut", not is_mounted)
+  })
+}
