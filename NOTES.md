@@ -29,6 +29,7 @@
 - Copying between two folders whose labels say exactly the same calls for no new label, since they're one drive.
 - A label that Linux can't read may be a card's, so replacing it takes `--card` or `--not-card`.
 - A bind mount of a card's subfolder isn't the card's top. `status`, `check` and `clear` refuse part of a card wherever it comes in the command.
+- The label of a folder that a named one lies inside counts as damaged if Linux can't read it, or its marks don't match, even in a pool. A bind mount is inside all that its folder is inside. `label` itself doesn't look at the folders above.
 - Labeling waits for the commands that are using the folder.
 - Names of drives and keepers ignore case and spaces at their ends. They can't be blank, start with a dot, or contain a slash or a control character.
 - A copy has the clip's file name, ignoring case and spaces at its ends, and may be anywhere below a labeled folder. A renamed file isn't found.

@@ -16,6 +16,8 @@ By default, a clip may go once **2 other drives, with 2 different keepers,** hol
 
 `label` leaves an empty hidden file, the label's *mark*, whose name goes with that label alone. If `cp -a` or `rsync -a` copies another drive or card onto the folder, the marks no longer match, and the folder is refused until you label it again. Moving a drive to another mount or computer needs no new label. Labels and copies from earlier releases still work, but those releases take litter for clips, and the older ones mix loads, so upgrade the whole crew.
 
+A drive's backup doesn't pass for the drive. `copy`, `status`, `check` and `clear` refuse a folder that lies inside another on the same device, if that one's label is damaged or gives another drive or keeper, unless both labels are pooled. So after `cp -r blue red/`, name red, where the backup's clips count as Red's.
+
 The exit code is 0 if everything was copied, safe, sound or cleared, 1 if something wasn't, and 2 if the command couldn't start. `--wait 30s` sets how long to wait for each lock (5 minutes by default).
 
 ## Loads
@@ -135,6 +137,7 @@ They trust src/uncached.c, which does the reading from the drive for those compa
 **What it can't see**
 - Two partitions of one disk look like two devices, so give them the same `--drive`.
 - Where nothing of the target's label is left, as after a clone or `rsync --delete`, the target passes for the drive that it was copied from, so **label it again yourself.** The same goes for any copy onto a folder that has no mark, because an earlier release labeled it or the mark was deleted. Label such a folder once more to protect it.
+- **Where both labels are pooled, a drive's backup inside another drive passes for the original,** keeper and all, since it looks like one more drive of the pool. So does one inside a folder that you may not search, or that isn't mounted here, as in a container.
 - A pooled card may be any folder, so there "safe to reuse" only covers what's below that folder. For any card, it doesn't cover another partition.
 - `check` knows only the records that it finds. A load whose records are all deleted, or whose only copy was interrupted, shows at most as files in no record.
 - Footage that has litter's name, or is in one of its folders, is passed over and lost in a format. Only a card's trash is looked into, and only as far as it can be read.

@@ -67,3 +67,10 @@ pub fn conflict(a: Label, a_device: Int, b: Label, b_device: Int) -> Conflict? {
   if unicode.name_key(a.keeper) != unicode.name_key(b.keeper) { return :keepers }
   if a.is_card != b.is_card { :kinds } else { none }
 }
+
+// Whether a label can be true of a folder that lies inside one with the other, on the same device.
+pub fn may_lie_inside(inner: Label, outer: Label) -> Bool {
+  is_same_drive = unicode.name_key(inner.drive) == unicode.name_key(outer.drive)
+  is_same_keeper = unicode.name_key(inner.keeper) == unicode.name_key(outer.keeper)
+  (is_same_drive and is_same_keeper) or (inner.is_pooled and outer.is_pooled)
+}

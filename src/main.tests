@@ -263,6 +263,7 @@ test "two partitions count as one drive, however its name is spelled" with scena
 
 test "a hard link in a pool is neither counted nor taken for a copy that's there" with scenarios {
   with_crew(() => {
+    add_to_pool("red", "--drive Red --keeper Ann")
     for (drive, keeper) in [("left", "Ann"), ("right", "Bo")] {
       make_folder("red/{drive}/A")
       expect run_command("label red/{drive} --drive {drive} --keeper {keeper} --pooled").exit_code
@@ -2712,5 +2713,14 @@ test "a folder is refused inside one whose label can't be believed, unless that'
 
     if is_mounted { mount("gold/day 1") }
     expect_inside_gold("shortcut", not is_mounted)
+  })
+}
+
+test "a folder above that may not be listed is judged by its label, if it has one" with scenarios {
+  (drive, is_refused) = each(("", false), ("Blue", false), ("Gold", true))
+  with_inner_drive(false, () => {
+    if drive != "" { write_old_label("gold", drive, "Bo", is_card: false) }
+    main_host().run_function(() => file_details.chmod("gold", 0o111))
+    expect_inside_gold("shortcut", is_refused)
   })
 }

@@ -18,3 +18,11 @@ test "a mount that another has covered doesn't count" {
   expect not is_listed("/media/card", each(some(20), some(23), none))
   expect is_listed("/media/card", 22)
 }
+
+test "a folder's other paths go through each mount of its device that has it" {
+  mounts = parse((lines + [`24 20 8:17 /day\0401 /mnt rw - exfat /dev/sdb1 rw`]).join("\n"))
+  top = "/media/a b\tc\nd\\e"
+  expect other_paths(mounts, "/mnt/blue", each(some(24), none)) == ["{top}/day 1/blue"]
+  expect other_paths(mounts, "{top}/day 1/blue", each(some(21), none)) == ["/mnt/blue"]
+  expect other_paths(mounts, "{top}/day 10", 21).is_empty()
+}

@@ -2,9 +2,10 @@
 import file_details
 import io
 import json
+import unicode
 import ./labels { Label }
 import ./marks { Mark }
-import ./mounts
+import ./mounts { Outer }
 import ./safety { Location, Tally }
 
 // An open folder. Its label can't be changed until this is dropped.
@@ -43,6 +44,13 @@ pub fn Place.open(take folder: io.Folder, wait: Duration) -> Place {
     }
   }
 
+  // Outside a pool, it's never taken for another drive or keeper than a folder that it lies in.
+  claim if succeeds {
+    any mounts.folders_around returned around {
+      every outer in around { was_found_to_agree(result.label, outer) }
+    }
+  }
+
   lock = folder.lock(wait, shared: true)
   LabelFile { label, fingerprint } = read_label(folder)
   if not marks.allow(marks.list(folder), fingerprint) {
@@ -51,11 +59,64 @@ pub fn Place.open(take folder: io.Folder, wait: Duration) -> Place {
     }
   }
 
+  around = mounts.folders_around(folder)
+  for done, outer in around {
+    invariant every at in 0..done { was_found_to_agree(label, around[at]) }
+
+    refuse_if_at_odds(folder, label, outer)
+  }
+
   metadata = file_details.metadata_of(folder)
 
   // A folder's count of links is about its subfolders, and a new copy in it would have one.
   location = label.locate(metadata.device, metadata.inode, links: 1)
   Place { folder, label, location, lock }
+}
+
+spec fn was_found_to_agree(label: Label, outer: Outer) -> Bool {
+  any label_of(read_from) returned found {
+    identical(read_from, outer) and if found is some(host) { is_part_of(label, host) }
+  }
+}
+
+spec fn is_part_of(inner: Label, outer: Label) -> Bool {
+  (inner.is_pooled and outer.is_pooled)
+    or (unicode.name_key(inner.drive) == unicode.name_key(outer.drive)
+      and unicode.name_key(inner.keeper) == unicode.name_key(outer.keeper))
+}
+
+// `cp -r` takes a drive's label along, and its backup on another drive mustn't pass for it.
+fn refuse_if_at_odds(folder: io.Folder, label: Label, outer: Outer) {
+  claim if succeeds { was_found_to_agree(label, outer) }
+
+  inside = "{folder.name} is inside {outer.name}"
+  found = label_of(outer) catch e {
+    fail match e {
+      DamagedLabel(_) => Refusal { message: "{inside}, whose label is damaged" }
+      io.Error(error) => Refusal { message: "{inside}, whose label can't be read: {error.reason}" }
+    }
+  }
+
+  if found is some(host) and not labels.may_lie_inside(label, host) {
+    fail Refusal { message: "{inside}, which is {host.describe()}" }
+  }
+}
+
+data DamagedLabel {}
+
+// Returns none if the folder shows no label. The user may have no right to list it, or even to
+// search it, as with someone else's home folder.
+fn label_of(outer: Outer) -> Label? {
+  file: Path = "{outer.path}/{labels.file_name}"
+  found = file_details.metadata(file, follow: false) catch io.Error { reason: :denied, .. } { none }
+  if found is none { return none }
+
+  saved = io.read(file)
+  label = json.decode_saved<Label>(saved) catch _ { fail DamagedLabel {} }
+  names = io.list_names(outer.path) catch io.Error { reason: :denied, .. } { [] }
+  present = names.filter_map(name => Mark.from_name(name))
+  if not marks.allow(present, marks.fingerprint_of(label, saved)) { fail DamagedLabel {} }
+  label
 }
 
 pub fn Place.describe(self) -> Text { "{@folder.name} ({@label.describe()})" }

@@ -102,9 +102,11 @@ test "an unfinished copy, a link or a mount is an obstacle, even with litter's n
 
 test "a label that came with a copied card is ignored, but one that's in use isn't" {
   red = labeled("red", label_for("Red", "Ann"))
-  inner = labeled("red/A", label_for("A", "Cam"))
-  io.save("red/A/a.mov", "x")
+  Fs.files["red/A/a.mov"] = "x".bytes
+  places.save_label("red/A", label_for("A", "Cam"), 0s)
   expect clips_in(red) == ["A/a.mov"]
+
+  inner = labeled("red/A", label_for("Red", "Ann"))
   expect scan(red, [inner]) == Inventory { obstacles: [Obstacle { path: "A", kind: :labeled }] }
 }
 

@@ -119,6 +119,14 @@ expect_exit 0 label blue --drive Blue --keeper Bo
 expect_exit 2 clear card red blue
 expect_text 'one device'
 
+# A drive's backup on another drive doesn't pass for it, however it's named.
+mkdir "blue/$odd_name"
+cp -r red "blue/$odd_name/"
+ln -s "blue/$odd_name/red" backup
+expect_exit 2 check backup
+expect_text "backup is inside $(pwd -P)/blue, which is drive Blue"
+(cd backup && expect_exit 2 check . && expect_text '. is inside')
+
 # A copier that the system stops partway leaves no clip, and nothing is left over after the next.
 head -c 3000000 /dev/urandom > card/2.mov
 if (ulimit -c 0; ulimit -f 100; exec "$PROGRAM" copy card red) > out 2>&1; then exit 1; fi
