@@ -2724,3 +2724,27 @@ test "a folder above that may not be listed is judged by its label, if it has on
     expect_inside_gold("shortcut", is_refused)
   })
 }
+
+test "a labeled folder that was thrown away takes no copies and counts for none, even if it's named"
+    with scenarios {
+  (bin, name) = (each(Bin.all), each("", "shortcut"))
+  thrown = "blue/{bin.trash}/{bin.inside}/footage"
+  drive = if name.is_empty() { "'{thrown}'" } else { name }
+  with_checked_crew(() => {
+    make_folder(thrown)
+    move("blue/A", "{thrown}/A")
+    write_old_label(thrown, "Blue", "Bo", is_card: false)
+    main_host().run_function(() => {
+      file_details.make_symlink_below(io.Folder.open_to_edit("."), "shortcut", thrown)
+    })
+
+    for command in commands_with(drive) {
+      // It's always worth rescuing what's there.
+      if command == "copy {drive} green" { continue }
+      expect_refusal(command, "is in a drive's trash")
+    }
+
+    expect_success(["copy {drive} green"])
+    expect read_file("green/A/1.mov") == "take"
+  })
+}
