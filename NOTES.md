@@ -67,6 +67,7 @@
 - An unfinished copy is never litter, though that of a clip such as _DSC0001.MOV has a name that begins with `._`.
 - A record that has only litter counts as an empty one. A drive doesn't pass a record's litter on to the next, and a record inside litter, such as a load's that's in the trash, is ignored.
 - Where litter had an earlier release copy a load twice, both folders may fit now, and the first by path is topped up.
+- A drive's labeled folder that lies in a trash on its device is refused, except as the source of a `copy`.
 - Nothing is copied into litter, so a card called $RECYCLE.BIN goes to $RECYCLE.BIN.2.
 - If litter has the very name that a load's clip or its folder needs, the load's folder still fits, and that clip is reported as not copied until the litter is deleted by hand.
 - In a card's trash, the laptop's own files are those with litter's names, Windows's `$I` files, and, anywhere in a Linux trash, those that end in .trashinfo or are called directorysizes, ignoring case. Any other file that's found there needs copies as a clip does, but is never copied, removed or counted.

@@ -42,6 +42,7 @@ pub fn copy_clips(from: Path, to: Path, only: [Text], wait: Duration) -> Bool {
     fail Refusal { message: "{target.folder.name} is a card, so a copy there wouldn't count" }
   }
 
+  places.refuse_trashed_drive(target)
   if source.location.drive == target.location.drive {
     fail Refusal { message: "both folders are on one drive, so a copy wouldn't count" }
   }
@@ -117,9 +118,10 @@ pub fn clear_folder(folder: Path, others: [Path], wait: Duration) -> Bool {
   review.go_through(all[0], :removing)
 }
 
-// `copy` doesn't use this, since it's always worth rescuing part of a card.
+// `copy` doesn't use this, since it's always worth rescuing part of a card, or what's in a trash.
 fn open_for_review(take folder: io.Folder, wait: Duration) -> Place {
   place = Place.open(folder, wait)
   places.refuse_part_of_card(place.folder, place.label)
+  places.refuse_trashed_drive(place)
   place
 }

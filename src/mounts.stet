@@ -17,8 +17,9 @@ fn lists_as_top(mountinfo: [u8], path: Str, mount_id: Int?) -> Bool {
     and mount.root.is_empty()
 }
 
-// A folder that another lies in. `name` is its full path, and `path` is a way to reach it.
-pub data Outer { name: Text, path: Path }
+// A folder that another lies in. `name` is its full path, `path` is a way to reach it, and `entry`
+// is the name in it that leads to the inner folder.
+pub data Outer { name: Text, path: Path, entry: Text }
 
 // The folders that this one lies in on its own device, nearest first, and then those that a bind
 // mount hides. It leaves out any that the user has no way to reach.
@@ -26,42 +27,45 @@ pub fn folders_around(folder: io.Folder) -> List<Outer> {
   device = file_details.metadata_of(folder).device
   path = real_path_of(folder)
   var found = List<Outer>(), way_up = copy folder.name
-  for name in parents_of(path) {
+  for (name, entry) in steps_up_from(path) {
     // The working folder may be below one that can't be searched, which blocks a full path.
     way_up += "/.."
-    if reach(name, [way_up, name], device) is some(outer) { found.push(outer) }
+    found.push(Outer { name, path: reach([way_up, name], device) else continue, entry })
   }
 
   mountinfo = io.read(list_path) catch io.Error { reason: :missing, .. } { return found }
   for other in other_paths(parse(mountinfo), path, mount_id_of(folder)) {
-    found.append(parents_of(other).filter_map(name => reach(name, [name], device)))
+    for (name, entry) in steps_up_from(other) {
+      found.push(Outer { name, path: reach([name], device) else continue, entry })
+    }
   }
 
   found
 }
 
 // Returns none if the folder is on another device, or none of the ways leads to it.
-fn reach(name: Str, ways: [Str], device: Int) -> Outer? {
+fn reach(ways: [Str], device: Int) -> Path? {
   for way in ways {
     path = system.any_path(way)
     found = file_details.metadata(path, follow: true) catch io.Error { reason: :denied, .. } {
       continue
     }
 
-    return if found?.device == device { Outer { name, path } } else { none }
+    return if found?.device == device { path } else { none }
   }
 
   none
 }
 
-fn parents_of(path: Str) -> List<Text> {
-  var parents = List<Text>(), below = path
-  while below.cut_last('/') is (parent, some(_)) {
-    parents.push(if parent.is_empty() { "/" } else { parent })
+// Each folder above the path, with the name that the path has in it.
+fn steps_up_from(path: Str) -> List<(Text, Text)> {
+  var steps = List<(Text, Text)>(), below = path
+  while below.cut_last('/') is (parent, some(entry)) {
+    steps.push((if parent.is_empty() { "/" } else { parent }, entry))
     below = parent
   }
 
-  parents
+  steps
 }
 
 // Here and in a Mount, no path ends with a slash, so "/" is "".

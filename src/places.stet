@@ -4,6 +4,7 @@ import io
 import json
 import unicode
 import ./labels { Label }
+import ./litter
 import ./marks { Mark }
 import ./mounts { Outer }
 import ./safety { Location, Tally }
@@ -13,6 +14,7 @@ pub type Place {
   pub readonly folder: io.Folder,
   pub readonly label: Label,
   pub readonly location: Location,  // of the folder itself
+  is_in_trash: Bool,
   lock: io.Lock,
 }
 
@@ -70,7 +72,8 @@ pub fn Place.open(take folder: io.Folder, wait: Duration) -> Place {
 
   // A folder's count of links is about its subfolders, and a new copy in it would have one.
   location = label.locate(metadata.device, metadata.inode, links: 1)
-  Place { folder, label, location, lock }
+  is_in_trash = around.any(outer => litter.is_trash_name(outer.entry))
+  Place { folder, label, location, is_in_trash, lock }
 }
 
 spec fn was_found_to_agree(label: Label, outer: Outer) -> Bool {
@@ -146,6 +149,13 @@ pub fn refuse_part_of_card(folder: io.Folder, label: Label) {
     fail Refusal {
       message: "{folder.name} isn't the top of a card, so label the card's top folder",
     }
+  }
+}
+
+// A labeled folder can be thrown away whole, and emptying the trash would lose its copies.
+pub fn refuse_trashed_drive(place: Place) {
+  if place.is_in_trash and not place.label.is_card {
+    fail Refusal { message: "{place.folder.name} is in a drive's trash, so put it back first" }
   }
 }
 
