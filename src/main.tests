@@ -2470,12 +2470,14 @@ test "a take in a card's trash is passed over, but the card isn't safe while it 
   })
 }
 
-test "neither a drive's trash nor one that can't be read keeps a folder from being clear"
-    with scenarios {
+test "a drive's trash doesn't keep it from being clear, even if it can't be read" with scenarios {
   with_crew(() => {
-    put(".Trashes/501/1.mov", "one", ["card", "red"])
-    main_host().edit_disk(disk => disk.denied = ["card/.Trashes"])
-    expect_success(["status card red blue", "clear red green blue"])
+    put(".Trashes/501/1.mov", "one", ["red"])
+    if each(false, true) {
+      main_host().edit_disk(disk => disk.denied = ["red/.Trashes"])
+    }
+
+    expect_success(["clear red green blue"])
     expect read_file("red/.Trashes/501/1.mov") == "one"
   })
 }
@@ -2746,5 +2748,48 @@ test "a labeled folder that was thrown away takes no copies and counts for none,
 
     expect_success(["copy {drive} green"])
     expect read_file("green/A/1.mov") == "take"
+  })
+}
+
+test "neither a label nor a name like Windows's hides a trashed take, as the ticket shows"
+    with scenarios {
+  with_pooled_crew(() => {
+    write_old_label("card/.Trashes/501/B", "B", "Cam", is_card: true, is_pooled: true)
+    write_file("card/.Trashes/501/B/9.mov", "nine\n")
+    write_file("card/.Trashes/501/$Intro.mov", "intro\n")
+    write_file("card/$RECYCLE.BIN/S-1/$RAB12CD/$Interview.mov", "talk\n")
+    write_file("card/$RECYCLE.BIN/S-1/$IAB12CD", "index\n")
+    write_file("card/$RECYCLE.BIN/$IEF34GH.mov", "index\n")
+    expect_lines(each("status card red blue", "clear card red blue"), 1, [
+      "card (card A, kept by Cam):",
+      "  keep $RECYCLE.BIN/S-1/$RAB12CD/$Interview.mov: it's in the trash, and may be footage that lacks copies",
+      "    put it back and copy it, or empty the trash",
+      "  keep .Trashes/501/$Intro.mov: it's in the trash, and may be footage that lacks copies",
+      "    put it back and copy it, or empty the trash",
+      "  keep .Trashes/501/B/9.mov: it's in the trash, and may be footage that lacks copies",
+      "    put it back and copy it, or empty the trash",
+      "card is NOT safe to reuse: 3 files to keep.",
+    ])
+  })
+}
+
+test "a part of a card's trash that can't be read holds the card back, but not a copy of it"
+    with scenarios {
+  folder = each("card/.Trashes/501", "card/.Trashes")
+  with_checked_crew(() => {
+    write_file("card/.Trashes/501/2.mov", "two")
+    if each(false, true) {
+      main_host().edit_disk(disk => disk.denied = [folder])
+    } else {
+      main_host().run_function(() => file_details.chmod(in_machine(folder), 0))
+    }
+
+    expect_lines("copy card red", 0, ["0 clips copied, 1 already there, 0 not copied."])
+    remove_file("card/1.mov")
+    expect_lines(each("status card red blue", "clear card red blue"), 1, [
+      "card (card A, kept by Cam):",
+      "  keep {folder}: it can't be read: access is denied",
+      "card is NOT safe to reuse: 1 file to keep.",
+    ])
   })
 }
