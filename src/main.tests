@@ -2793,3 +2793,70 @@ test "a part of a card's trash that can't be read holds the card back, but not a
     ])
   })
 }
+
+// Folders that may be in a card's trash, and what may be odd about each.
+table Nook | text: Str {
+  user     | "501"
+  account  | "S-1-5-21"
+  renamed  | "$RAB12CD"
+  windows  | "$Recycle.Bin"
+  linux    | ".Trash-7"
+  tagged   | "._old"
+  label    | ".lastcopy.json"
+}
+
+type Cover = nothing | other_card | other_rule | damaged_label | unreadable
+
+table Discard | text: Str {
+  footage     | "9.mov"
+  dollar      | "$Intro.mov"
+  info        | "9.mov.trashinfo"
+  sizes       | "directorysizes"
+}
+
+type Nooks = List<(Nook, Cover)> where it.size <= 3
+
+// From the ticket's words. `folders` begins with the trash.
+fn is_laptops_own(folders: [Text], file: Discard) -> Bool {
+  upward = folders.reversed().map(folder => folder.upper_ascii())
+  match file {
+    :footage => false
+    :dollar => upward.get(if upward[0].starts_with("S-") { 1 } else { 0 }) == "$RECYCLE.BIN"
+    :info | :sizes => folders.any(folder => folder.lower_ascii().cut('-').0 == ".trash")
+  }
+}
+
+test "a card is safe only if all of its trash was seen, and has nothing but the laptop's own" (
+  bin: Bin,
+  nooks: Nooks,
+  file: Discard,
+) with scenarios {
+  with_pooled_crew(() => {
+    var folders: List<Text> = [bin.trash], unreadable: Text? = none
+    for (nook, _) in nooks { folders.push(nook.text) }
+    path = "{folders.join("/")}/{file.text}"
+    write_file("card/{path}", "only")
+    for at, (_, cover) in reverse nooks {
+      folder = "card/{folders[..at + 2].join("/")}"
+      if nooks.get(at + 1) is some((:label, _)) and cover is not :unreadable { continue }
+      match cover {
+        :nothing => {}
+        :other_card => write_old_label(folder, "B", "Cam", is_card: true, is_pooled: true)
+        :other_rule => expect_success(["label '{folder}' --drive C --keeper Di --copies 3"])
+        :damaged_label => write_file("{folder}/.lastcopy.json", "junk")
+        :unreadable => {
+          main_host().run_function(() => file_details.chmod(in_machine(folder), 0))
+          unreadable = folder
+        }
+      }
+    }
+
+    culprit = unreadable else if is_laptops_own(folders, file) { none } else { some(path) }
+    for command in ["status card red blue", "clear card red blue"] {
+      result = run_command(command)
+      kept = result.stdout.lines().filter_map(line => (try line.strip_prefix("  keep ")).cut(':').0)
+      expect kept.first() == culprit and kept.size <= 1
+      expect result.exit_code == kept.size
+    }
+  })
+}
