@@ -1,13 +1,13 @@
 # Notes
 
 ## Open questions about the spec
-- **Is a take that someone dragged to a card's trash litter?** It isn't the laptop's own housekeeping, and it may be the last copy, so rule 4 still covers it: the card isn't safe to reuse until that file has enough copies, or the trash is emptied. In every other way it's passed over, and so is all of a drive's trash. If the trash should never hold a card back, say so.
+None.
 
 ## What must always hold
 1. A clip is only removed while enough other copies are locked and have its exact bytes, however many people are clearing at once.
 2. Hard links and two copies on one drive never count as two, and two drives that one person takes home never count as two keepers.
 3. An unfinished copy never counts.
-4. A card is only called safe to reuse when every clip on it qualifies.
+4. A card is only called safe to reuse when every clip on it qualifies, and so does every take in its trash, all of which was read.
 5. Copying never overwrites footage, and never leaves part of a clip under a clip's name.
 6. Asking for a report or a check never changes anything.
 7. A copy only counts by the bytes that its drive gives back.
@@ -63,11 +63,11 @@
 
 ### Litter
 - The kind has to match too. A folder called Thumbs.db or `._old` holds clips, a file called .Trashes is a clip, and a link, a pipe or a mount is never litter. Only the case of ASCII letters is ignored.
-- Litter that can't be read is passed over too, as is a name of litter whose kind Linux won't tell.
+- Litter that can't be read is passed over too, as is a name of litter whose kind Linux won't tell, unless it's a card's trash or is in one. That only matters to `status` and `clear`, and `copy` doesn't mention it.
 - An unfinished copy is never litter, though that of a clip such as _DSC0001.MOV has a name that begins with `._`.
 - A record that has only litter counts as an empty one. A drive doesn't pass a record's litter on to the next, and a record inside litter, such as a load's that's in the trash, is ignored.
 - Where litter had an earlier release copy a load twice, both folders may fit now, and the first by path is topped up.
 - A drive's labeled folder that lies in a trash on its device is refused, except as the source of a `copy`.
 - Nothing is copied into litter, so a card called $RECYCLE.BIN goes to $RECYCLE.BIN.2.
 - If litter has the very name that a load's clip or its folder needs, the load's folder still fits, and that clip is reported as not copied until the litter is deleted by hand.
-- In a card's trash, the laptop's own files are those with litter's names, Windows's `$I` files, and, anywhere in a Linux trash, those that end in .trashinfo or are called directorysizes, ignoring case. Any other file that's found there needs copies as a clip does, but is never copied, removed or counted.
+- In a card's trash, the laptop's own files are those with litter's names, `$I` files directly in $RECYCLE.BIN or in a folder there whose name begins with S-, and, anywhere in a Linux trash, those that end in .trashinfo or are called directorysizes, ignoring case. Any other file that's found there needs copies as a clip does, but is never copied, removed or counted. A label, a mark, a record, a link, a pipe, a mount or an unfinished copy there isn't a take, and holds nothing back.

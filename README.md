@@ -44,7 +44,7 @@ Those names match whole, ignoring case, at any depth. Other hidden files are sti
 
 Litter is neither a clip nor a copy. It isn't copied, recorded, counted or mentioned, `clear` leaves it, and it has no say in whether a folder fits a load, or is clear or safe to reuse. Entries for litter in an earlier release's records stay there, and are passed over too.
 
-**A take that someone dragged to a card's trash may be the last copy,** so the card isn't safe to reuse while that file lacks copies. `status` and `clear` name it. Put it back and copy it, or empty the trash. Nothing in a drive's trash counts as a copy, or keeps that drive from being clear.
+**A take that someone dragged to a card's trash may be the last copy,** so the card isn't safe to reuse while that file lacks copies. `status` and `clear` name it. Put it back and copy it, or empty the trash. A label in the trash hides nothing, and any part of the trash that can't be read is named, and holds the card back too. Nothing is copied into a drive's trash, and nothing there counts as a copy, or keeps that drive from being clear.
 
 ## Try it
 
@@ -140,7 +140,7 @@ They trust src/uncached.c, which does the reading from the drive for those compa
 - **Where both labels are pooled, a drive's backup inside another drive passes for the original,** keeper and all, since it looks like one more drive of the pool. So does one inside a folder that you may not search, or that isn't mounted here, as in a container.
 - A pooled card may be any folder, so there "safe to reuse" only covers what's below that folder. For any card, it doesn't cover another partition.
 - `check` knows only the records that it finds. A load whose records are all deleted, or whose only copy was interrupted, shows at most as files in no record.
-- Footage that has litter's name, or is in one of its folders, is passed over and lost in a format. Only a card's trash is looked into, and only as far as it can be read.
+- Footage that has litter's name, or is in one of its folders, is passed over and lost in a format. Only a card's trash is looked into, and there the same goes for footage that's named like the laptop's notes of what was thrown away.
 - In a pool, a hard link looks like a real copy once the file's other names are removed.
 - Other programs needn't respect the locks. A change that one makes is noticed only up to the last check, just before the removal, and only if it shows in the file's size or times. A disk with coarse times, such as FAT, can hide one. A clip that's moved between folders twice during one check can be missed.
 - Some caches remain: a drive's or a card reader's own, a RAID controller's, a virtual machine's host's, a file server's, and whatever is behind a FUSE driver (such as ntfs-3g or mergerfs) or a loop device. A file system may also ignore `O_DIRECT` without saying so, as older ZFS does, or Btrfs for a compressed file. Linux is asked to forget the file first, but that doesn't reach ZFS's own cache, or pages that another program has mapped.

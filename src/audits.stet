@@ -172,10 +172,12 @@ pub fn Audit.is_clear(self, latest: Inventory) -> Bool {
   // A folder is clear if it holds nothing but clips that qualified, and haven't changed since.
   claim result
     == (latest.obstacles.size == 0
+      and latest.unread_trash.size == 0
       and every clip in latest.clips { @qualified.get(clip.path) == clip.stamp }
       and every clip in latest.trashed { @qualified.get(clip.path) == clip.stamp })
 
   latest.obstacles.is_empty()
+    and latest.unread_trash.is_empty()
     and latest.clips.all(clip => @covers(clip))
     and latest.trashed.all(clip => @covers(clip))
 }

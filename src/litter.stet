@@ -27,11 +27,16 @@ fn is_linux_trash_name(name: Str) -> Bool {
 // Whether a file in a trash is the laptop's own note of what was thrown away.
 pub fn is_trash_index(path: Str) -> Bool {
   (folders, some(name)) = path.cut_last('/') else return false
-  is_windows_index(name) or is_linux_index(folders, name)
+  is_windows_index(folders, name) or is_linux_index(folders, name)
 }
 
 // Windows renames what's thrown away to $R…, and notes where it came from in $I… beside it.
-fn is_windows_index(name: Str) -> Bool { name.starts_with("$I") }
+// That's at the top of the bin, or of a user's folder there. Deeper down, files keep their names.
+fn is_windows_index(folders: Str, name: Str) -> Bool {
+  upward = folders.split('/').list().reversed()
+  bin = upward.get(if upward[0].starts_with("S-") { 1 } else { 0 }) else return false
+  name.starts_with("$I") and is_among(["$RECYCLE.BIN"], bin)
+}
 
 fn is_linux_index(folders: Str, name: Str) -> Bool {
   lower = name.lower_ascii()

@@ -76,7 +76,8 @@ pub fn Review.go_through(edit self, place: Place, purpose: Purpose) -> Bool {
     }
   }
 
-  for obstacle in latest.obstacles {
+  obstacles = latest.obstacles + latest.unread_trash
+  for obstacle in obstacles {
     say("  keep {place.folder.name_of(obstacle.path)}: it {obstacle.kind.describe()}")
   }
 
@@ -90,7 +91,7 @@ pub fn Review.go_through(edit self, place: Place, purpose: Purpose) -> Bool {
   }
 
   chores.list(@all)
-  left = kept.size + latest.obstacles.size
+  left = kept.size + obstacles.size
   say("{place.folder.name} is NOT {goal}: {left.with_noun("file", "files")} to keep.")
   false
 }

@@ -49,7 +49,8 @@ pub data Inventory {
   clips: List<Clip> = [],
   obstacles: List<Obstacle> = [],
   recorded: List<Text> = [],  // the folders that have a record, good or bad
-  trashed: List<Clip> = [],   // what people threw in a card's trash, and a format would lose
+  trashed: List<Clip> = [],  // what people threw in a card's trash, and a format would lose
+  unread_trash: List<Obstacle> = [],  // the parts of that trash that may hide more
 }
 
 // What couldn't be looked into. An unfinished copy hides nothing, and may be renamed as it's
@@ -65,6 +66,17 @@ pub fn scan(place: Place, all: [Place]) -> Inventory { scan_below(place, "", all
 
 // Its paths begin with `folder`.
 pub fn scan_below(place: Place, folder: Str, all: [Place]) -> Inventory {
+  walk(place, folder, all, is_search: false)
+}
+
+// Like `scan_below`, but no label keeps it out, and its obstacles are all that it couldn't read.
+fn search(place: Place, folder: Str) -> Inventory {
+  var found = walk(place, folder, [], is_search: true)
+  found.obstacles.retain(obstacle => obstacle.kind is :unreadable(_))
+  found
+}
+
+fn walk(place: Place, folder: Str, all: [Place], is_search: Bool) -> Inventory {
   var found = Inventory {}, folders: List<Text> = [folder]
   while folders.pop() is some(parent) {
     names = place.folder.list_names(parent) catch e {
@@ -73,22 +85,27 @@ pub fn scan_below(place: Place, folder: Str, all: [Place]) -> Inventory {
     }
 
     for name in names {
-      if name == labels.file_name { continue }
-      is_record = name == records.file_name
-      if is_record { found.recorded.push(parent) }
+      if name == labels.file_name and not is_search { continue }
+      if name == records.file_name { found.recorded.push(parent) }
 
       path = records.join(parent, name)
-      entry = examine(place, path, all) catch e {
+      entry = examine(place, path, all, is_search) catch e {
+        if place.label.is_card and litter.is_trash_name(name) {
+          found.unread_trash.push(Obstacle { path, kind: :unreadable(e.reason) })
+          continue
+        }
+
         // A laptop may have removed its litter since it was listed.
-        if litter.is_file_name(name) or litter.is_folder_name(name) { continue }
+        may_be_litter = litter.is_file_name(name) or litter.is_folder_name(name)
+        if may_be_litter and (not is_search or e.reason is :missing) { continue }
         Entry.obstacle(:unreadable(e.reason))
       }
 
       match take entry {
-        :clip(clip) => if not is_record and Mark.from_name(name) is none { found.clips.push(clip) }
+        :clip(clip) => if not is_ours(name) { found.clips.push(clip) }
         :folder => folders.push(path)
         :litter => {}
-        :trash => if place.label.is_card { found.trashed.append(list_trash(place, path, all)) }
+        :trash => if place.label.is_card { found.add_trash(search(place, path)) }
         :obstacle(kind) => found.obstacles.push(Obstacle { path, kind })
       }
     }
@@ -98,13 +115,17 @@ pub fn scan_below(place: Place, folder: Str, all: [Place]) -> Inventory {
   found.obstacles.sort_by(obstacle => obstacle.path[..])
   found.recorded.sort()
   found.trashed.sort_by(clip => clip.path[..])
+  found.unread_trash.sort_by(obstacle => obstacle.path[..])
   found
 }
 
-// A laptop may keep others out of its trash, so what can't be seen there is no obstacle.
-fn list_trash(place: Place, folder: Str, all: [Place]) -> List<Clip> {
-  inside = scan_below(place, folder, all)
-  inside.clips.filter(clip => not litter.is_trash_index(clip.path)) + inside.trashed
+fn is_ours(name: Str) -> Bool {
+  name == labels.file_name or name == records.file_name or Mark.from_name(name) is not none
+}
+
+fn Inventory.add_trash(edit self, inside: Inventory) {
+  @trashed += inside.clips.filter(clip => not litter.is_trash_index(clip.path)) + inside.trashed
+  @unread_trash += inside.obstacles + inside.unread_trash
 }
 
 // Whether `scan` would get as far as a file at this path, once any missing folders were made.
@@ -127,7 +148,7 @@ pub fn is_taken_by_litter(place: Place, path: Str) -> Bool {
 
 type Entry = clip(Clip) | folder | litter | trash | obstacle(ObstacleKind)
 
-fn examine(place: Place, path: Str, all: [Place]) -> Entry {
+fn examine(place: Place, path: Str, all: [Place], is_search: Bool = false) -> Entry {
   // A damaged card can list a name that it then can't find, so that isn't passed over.
   metadata =
     file_details.metadata_in(place.folder, path) else fail place.folder.error(path, :missing)
@@ -137,6 +158,7 @@ fn examine(place: Place, path: Str, all: [Place]) -> Entry {
     if device != place.location.device { return :obstacle(:mounted) }
     if litter.is_trash_name(file_name(path)) { return :trash }
     if litter.is_folder_name(file_name(path)) { return :litter }
+    if is_search { return :folder }
     is_named = all.any(other => other.location.device == device and other.location.inode == inode)
     if is_named or has_own_label(place, path, metadata) { return :obstacle(:labeled) }
     return :folder

@@ -145,3 +145,15 @@ test "a listing has every file of any tree" (files: List<(Depth, Part)>) {
   expect clips_in(red) == Set.of(paths).keys().sorted()
   expect scan(red, []).obstacles.is_empty()
 }
+
+test "in a card's trash, only what can't be read is an obstacle, even with litter's name" {
+  card = labeled("card", Label { ..label_for("A", "Cam"), is_card: true })
+  for path in ["._old/1.mov", ".a.mov.af63da4c8601e926.saving~"] {
+    Fs.files["card/.Trashes/{path}"] = []
+  }
+
+  file_details.make_symlink("../../blue", "card/.Trashes/link")
+  Fs.denied = ["card/.Trashes/._old"]
+  expect scan(card, [])
+    == Inventory { unread_trash: [Obstacle { path: ".Trashes/._old", kind: :unreadable(:denied) }] }
+}
