@@ -2860,3 +2860,46 @@ test "a card is safe only if all of its trash was seen, and has nothing but the 
     }
   })
 }
+
+test "check names a recorded load that it leaves alone, as the ticket shows" with scenarios {
+  with_pooled_crew(() => {
+    shoot([("1.mov", "am\n")])
+    expect_success(["copy card red"])
+    shoot([("2.mov", "pm\n")])
+    expect_success(["copy card red", "copy red blue A.2/2.mov"])
+    write_old_label("red/A", "A", "Cam", is_card: true, is_pooled: true)
+    expect_lines("check red blue", 1, [
+      "red/A.2: 1 clip, 0 missing, 0 damaged, 0 short",
+      "red/A isn't checked: it has a label of its own",
+      "blue/A.2: 1 clip, 0 missing, 0 damaged, 0 short",
+      all_is_not_well,
+    ])
+
+    remove_file("red/A/.lastcopy.record")
+    expect_lines("check red blue", 0, [
+      "red/A.2: 1 clip, 0 missing, 0 damaged, 0 short",
+      "blue/A.2: 1 clip, 0 missing, 0 damaged, 0 short",
+      all_is_well,
+    ])
+  })
+}
+
+test "check lists the folders that it leaves alone among those that it can't read" with scenarios {
+  with_crew(() => {
+    for folder in ["red/A", "red/C"] { put(".lastcopy.json", "junk", [folder]) }
+    for folder in ["red/A/old", "red/B", "red/C/secret"] { put(".lastcopy.record", "", [folder]) }
+    main_host().edit_disk(disk => disk.denied = ["red/B", "red/C/secret"])
+    reasons = [
+      "red/A isn't checked: it has a label of its own",
+      "red/B can't be read: access is denied",
+      "red/C isn't checked: it has a label of its own",
+    ]
+
+    expect_refusal("check red blue", "no record on those drives, and {reasons.join(", and ")}\n")
+
+    put("1.mov", "one", ["card"])
+    expect_success(["copy card green", "copy card blue"])
+    result = run_command("check red green blue")
+    expect result.exit_code == 1 and result.stdout.lines()[..3] == reasons
+  })
+}
