@@ -2903,3 +2903,48 @@ test "check lists the folders that it leaves alone among those that it can't rea
     expect result.exit_code == 1 and result.stdout.lines()[..3] == reasons
   })
 }
+
+// The label on a folder above a load, and whether the command names that folder too.
+table Sign    | options: Str                          | is_named: Bool {
+  nothing     | ""                                    | false
+  same_drive  | "--drive Red --keeper Ann"            | false
+  other_rule  | "--drive Red --keeper Ann --copies 3" | false
+  other_drive | "--drive Gold --keeper Di"            | false
+  named_drive | "--drive Teal --keeper Ed"            | true
+  card        | "--drive B --keeper Cam --card"       | false
+  named_card  | "--drive B --keeper Cam --card"       | true
+  damaged     | ""                                    | false
+}
+
+test "check never passes a clip that's short, whatever labels are above its record" with scenarios {
+  (outer, inner, is_readable) = (each(Sign.all), each(Sign.all), each(true, false))
+  with_pooled_crew(() => {
+    shoot([("1.mov", "am")])
+    expect_success(["copy card red"])
+    make_folder("red/day/take")
+    move("red/A", "red/day/take/am")
+    shoot([("2.mov", "pm")])
+    expect_success(["copy card red", "copy card blue"])
+
+    var command = "check red blue"
+    for (folder, sign) in [("red/day", outer), ("red/day/take", inner)] {
+      if sign.options != "" { add_to_pool(folder, sign.options) }
+      if sign is :damaged { write_file("{folder}/.lastcopy.json", "junk") }
+      if sign.is_named and outer is not :damaged { command += " {folder}" }
+    }
+
+    if not is_readable {
+      main_host().run_function(() => file_details.chmod("red/day/take/am", 0))
+    }
+
+    result = run_command(command)
+    expect result.exit_code == 1 and result.stdout.contains("\nred/day")
+    if not is_readable { return }
+
+    // With its copies, the load passes just if it was checked.
+    put("1.mov", "am", ["red", "blue"])
+    is_checked = [outer, inner].all(sign => sign is :nothing | :named_drive | :same_drive)
+      and not (outer is :named_drive and inner is :same_drive)
+    expect run_command(command).exit_code == if is_checked { 0 } else { 1 }
+  })
+}
