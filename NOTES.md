@@ -15,7 +15,7 @@ None.
 9. An unpooled card is only called safe when all of it was checked.
 10. `copy` never mixes two loads in one folder, however many copy at once or are killed, and a full copy that succeeds leaves the whole load in one.
 11. A record never loses or changes an entry.
-12. `check` only succeeds if every recorded clip has enough independent copies that give back its recorded bytes.
+12. `check` only succeeds if every recorded clip has enough independent copies that give back its recorded bytes. It never passes over a record in a labeled subfolder without saying so.
 13. Litter that appears, changes or goes never makes `copy` copy a load again.
 14. No command changes or removes litter.
 15. Nothing is copied into a drive's trash, and nothing there counts as a copy.
@@ -59,7 +59,8 @@ None.
 - The clips beside a bad record are in no record, and are copied as other files. A record that Linux can't read is reported as not copied.
 - A drive passes on no record of a load that it holds none of. If it lacks part of a load, `copy` succeeds with the part that it has and the whole record, and `check` counts the rest as missing.
 - A record at the very top of a drive is checked, and its load is copied to the card's name, but the top never takes a load.
-- For `check`, a clip is damaged if it's locked, open for writing or in an unreadable subfolder, and missing if a link or a folder has its name. It doesn't look for records in a subfolder that's left alone. If it finds no record, it exits with 2 even if a subfolder is unreadable, and names that too.
+- For `check`, a clip is damaged if it's locked, open for writing or in an unreadable subfolder, and missing if a link or a folder has its name. If it finds no record to check, it exits with 2 even if a subfolder is unreadable or isn't checked, and names that too.
+- Any record at any depth has `check` fail for a subfolder that's left alone: an empty or a bad one too, and one in a deeper folder that's named as a drive. As elsewhere, one in litter or in another mount isn't looked for.
 
 ### Litter
 - The kind has to match too. A folder called Thumbs.db or `._old` holds clips, a file called .Trashes is a clip, and a link, a pipe or a mount is never litter. Only the case of ASCII letters is ignored.

@@ -30,7 +30,7 @@ A folder *fits* a load if the clips that it holds or records are all in the load
 
 From a drive, recorded loads go first, with their records, in the same way but to their own PATH, PATH.2 and so on. Other files follow, including any clip that no longer matches its record, and are never added to a recorded folder.
 
-`check` reads each file at most once, and counts copies by the rules of `status`, but against the recorded checksum, and with the record's own drive included. *Missing* and *damaged* are about one folder, and a clip is *short* if all the drives together lack the copies that the rule needs. It fails for a short clip, a bad record or an unreadable subfolder. Files in no record are only counted, so to record an earlier release's copy, copy its card again. `status` and `clear` never go by a record.
+`check` reads each file at most once, and counts copies by the rules of `status`, but against the recorded checksum, and with the record's own drive included. *Missing* and *damaged* are about one folder, and a clip is *short* if all the drives together lack the copies that the rule needs. It fails for a short clip, a bad record or an unreadable subfolder. It also fails for a subfolder that's left alone for its label, and holds a record or can't be searched for one, unless you name that as a drive too. Files in no record are only counted, so to record an earlier release's copy, copy its card again. `status` and `clear` never go by a record.
 
 ## Litter
 

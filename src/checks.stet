@@ -1,4 +1,5 @@
 // Judges the records on some drives for `check`, and tells the user about them.
+import file_details
 import ./audits { key_of }
 import ./censuses { Census, Reading, Readings }
 import ./digests { Digest }
@@ -6,12 +7,13 @@ import ./output { count_clips, say }
 import ./places { Place, Refusal }
 import ./records { Record }
 import ./safety { Rule }
-import ./scans { Inventory, Listing }
+import ./scans { Inventory, Listing, Obstacle }
 
 type Drive {
   place: read Place,
   inventory: Inventory,
   records: Map<Text, Record?>,  // in order of folder, and none for a bad one
+  unchecked: List<Obstacle>,    // what may hide other records
   readings: Readings = Map(),
 }
 
@@ -29,7 +31,22 @@ fn Drive.new(place: Place, all: [Place]) -> Drive {
     if saved is some(record) and not record.is_blank() { found[folder] = record }
   }
 
-  Drive { place, inventory, records: found }
+  unchecked = inventory.obstacles.filter(obstacle => may_hide_record(place, obstacle, all))
+  Drive { place, inventory, records: found, unchecked }
+}
+
+fn may_hide_record(place: Place, obstacle: Obstacle, all: [Place]) -> Bool {
+  if obstacle.kind is not :labeled { return obstacle.is_unreadable() }
+
+  // A drive that's named too gets its own turn, but a card doesn't.
+  metadata = file_details.metadata_in(place.folder, obstacle.path) catch _ { return true }
+  if metadata is some(folder)
+      and all.any(other => other.is_at(folder) and not other.label.is_card) {
+    return false
+  }
+
+  inside = scans.search(place, obstacle.path)
+  not inside.recorded.is_empty() or not inside.obstacles.is_empty()
 }
 
 // Returns whether every recorded clip is known to have enough copies.
@@ -42,7 +59,7 @@ pub fn check_drives(all: [Place], wait: Duration) -> Bool {
   }
 
   if drives.all(drive => drive.records.is_empty()) {
-    reasons = drives.flat_map(drive => drive.name_unreadable())
+    reasons = drives.flat_map(drive => drive.name_unchecked())
     fail Refusal { message: (["there's no record on those drives"] + reasons).join(", and ") }
   }
 
@@ -82,9 +99,10 @@ fn take_census(edit drives: [Drive], wait: Duration) -> Census {
   census
 }
 
-fn Drive.name_unreadable(self) -> List<Text> {
-  @inventory.unreadable().map(obstacle => {
-    "{@place.folder.name_of(obstacle.path)} {obstacle.kind.describe()}"
+fn Drive.name_unchecked(self) -> List<Text> {
+  @unchecked.map(obstacle => {
+    (name, reason) = (@place.folder.name_of(obstacle.path), obstacle.kind.describe())
+    if obstacle.kind is :labeled { "{name} isn't checked: it {reason}" } else { "{name} {reason}" }
   })
 }
 
@@ -96,6 +114,9 @@ fn Drive.judge(self, census: Census, all: [Place]) -> Bool {
         and any Drive.judge_record(_, _, judged, _, _, _) returned true { judged == record }
     }
   }
+
+  // Nor does it pass if it may have other records.
+  claim if result { @unchecked.size == 0 }
 
   listing = Listing(@place, @inventory.clips)
   var is_sound = true, recorded = Set<Text>()
@@ -117,9 +138,8 @@ fn Drive.judge(self, census: Census, all: [Place]) -> Bool {
     say("{@place.folder.name}: {others.with_noun("file", "files")} in no record")
   }
 
-  unreadable = @name_unreadable()
-  for line in unreadable { say(line) }
-  is_sound and unreadable.is_empty()
+  for line in @name_unchecked() { say(line) }
+  is_sound and @unchecked.is_empty()
 }
 
 // Returns whether none of the record's clips is short.

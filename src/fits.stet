@@ -47,7 +47,7 @@ pub fn contents_of(place: Place, folder: Str, all: [Place]) -> Contents? {
     held: Listing(place, found.clips),
     recorded,
     inner_loads: found.recorded.filter(inner => inner != folder),
-    has_unreadable: not found.unreadable().is_empty(),
+    has_unreadable: found.obstacles.any(obstacle => obstacle.is_unreadable()),
   }
 }
 

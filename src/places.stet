@@ -3,6 +3,7 @@ import file_details
 import io
 import json
 import unicode
+import unix { Metadata }
 import ./labels { Label }
 import ./litter
 import ./marks { Mark }
@@ -120,6 +121,10 @@ fn label_of(outer: Outer) -> Label? {
   present = names.filter_map(name => Mark.from_name(name))
   if not marks.allow(present, marks.fingerprint_of(label, saved)) { fail DamagedLabel {} }
   label
+}
+
+pub fn Place.is_at(self, folder: Metadata) -> Bool {
+  @location.device == folder.device and @location.inode == folder.inode
 }
 
 pub fn Place.describe(self) -> Text { "{@folder.name} ({@label.describe()})" }

@@ -33,6 +33,12 @@ pub fn Clip.locate(self, place: Place) -> Location { place.label.locate(@device,
 // Something that isn't a clip, but may be or hide footage.
 pub data Obstacle { path: Text, kind: ObstacleKind }
 
+// Whether it couldn't be looked into. An unfinished copy hides nothing, and may be renamed as it's
+// listed.
+pub fn Obstacle.is_unreadable(self) -> Bool {
+  @kind is :unreadable(_) and not file_trees.is_unfinished(file_name(@path))
+}
+
 pub type ObstacleKind = unfinished | not_a_file | mounted | labeled | unreadable(FsError)
 
 pub fn ObstacleKind.describe(self) -> Text {
@@ -53,14 +59,6 @@ pub data Inventory {
   unread_trash: List<Obstacle> = [],  // the parts of that trash that may hide more
 }
 
-// What couldn't be looked into. An unfinished copy hides nothing, and may be renamed as it's
-// listed.
-pub fn Inventory.unreadable(self) -> List<Obstacle> {
-  @obstacles.filter(obstacle => {
-    obstacle.kind is :unreadable(_) and not file_trees.is_unfinished(file_name(obstacle.path))
-  })
-}
-
 // Returns what's in a place, in order of path. It stays out of any of `all` that are inside it.
 pub fn scan(place: Place, all: [Place]) -> Inventory { scan_below(place, "", all) }
 
@@ -70,7 +68,7 @@ pub fn scan_below(place: Place, folder: Str, all: [Place]) -> Inventory {
 }
 
 // Like `scan_below`, but no label keeps it out, and its obstacles are all that it couldn't read.
-fn search(place: Place, folder: Str) -> Inventory {
+pub fn search(place: Place, folder: Str) -> Inventory {
   var found = walk(place, folder, [], is_search: true)
   found.obstacles.retain(obstacle => obstacle.kind is :unreadable(_))
   found
@@ -159,7 +157,7 @@ fn examine(place: Place, path: Str, all: [Place], is_search: Bool = false) -> En
     if litter.is_trash_name(file_name(path)) { return :trash }
     if litter.is_folder_name(file_name(path)) { return :litter }
     if is_search { return :folder }
-    is_named = all.any(other => other.location.device == device and other.location.inode == inode)
+    is_named = all.any(other => other.is_at(metadata))
     if is_named or has_own_label(place, path, metadata) { return :obstacle(:labeled) }
     return :folder
   }
