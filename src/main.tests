@@ -2948,3 +2948,53 @@ test "check never passes a clip that's short, whatever labels are above its reco
     expect run_command(command).exit_code == if is_checked { 0 } else { 1 }
   })
 }
+
+// Red has the loads A and day/pm, and a file that's in no load.
+fn with_two_loads(scene: fn()) {
+  with_crew(() => {
+    shoot([("1.mov", "am")])
+    expect_success(["copy card red"])
+    shoot([("2.mov", "pm")])
+    expect_success(["copy card red"])
+    make_folder("red/day")
+    move("red/A.2", "red/day/pm")
+    write_file("red/sound/3.wav", "room tone")
+    scene()
+  })
+}
+
+test "a copy that's shut out of its target between loads ends, as the ticket shows" with scenarios {
+  with_two_loads(() => {
+    move("red/day/pm", "red/A.2")
+    var operation = 1
+    loop {
+      main_host().run_function(() => io.remove_tree("blue/A"))
+      (result, is_shut_out) = sim.pause_at_file_operation(
+        operation,
+        1s,
+        () => run_command("copy red blue --wait 1s"),
+        caller => {
+          if read_file("blue/A/1.mov") is none {
+            sim.kill(caller)
+            return false
+          }
+
+          main_host().run_function(() => file_details.chmod("blue", 0))
+          true
+        },
+      )
+
+      operation += 1
+      if is_shut_out == false { continue }
+      expect result.exit_code == 1
+        and result.stdout.lines() == [
+          "copied red/A/1.mov to blue/A/1.mov",
+          "not copied red/A.2/2.mov: its copy in blue can't be used: access is denied",
+          "not copied red/sound/3.wav: its copy in blue can't be used: access is denied",
+          "1 clip copied, 0 already there, 2 not copied.",
+        ]
+
+      break
+    }
+  })
+}
