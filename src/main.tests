@@ -2998,3 +2998,97 @@ test "a copy that's shut out of its target between loads ends, as the ticket sho
     }
   })
 }
+
+// What may happen to a drive for good while it's being copied to.
+type Mishap = shut | unsearchable | read_only | full | file_in_the_way | label_in_the_way
+
+fn Mishap.befall_blue(self) {
+  match self {
+    :shut => set_mode("blue", 0)
+    :unsearchable => set_mode("blue", 0o444)
+    :read_only => set_mode("blue", 0o555)
+    :full => main_host().edit_disk(disk => disk.free_bytes = 0)
+    :file_in_the_way => {
+      main_host().run_function(() => io.remove_tree("blue/day"))
+      write_file("blue/day", "")
+    }
+    :label_in_the_way => write_file("blue/day/.lastcopy.json", "junk")
+  }
+}
+
+fn set_mode(path: Str, mode: Int) {
+  main_host().run_function(() => file_details.chmod(in_machine(path), mode))
+}
+
+fn reset_blue() {
+  set_mode("blue", 0o755)
+  main_host().edit_disk(disk => disk.free_bytes = 1_000_000)
+  main_host().run_function(
+    () => for name in io.list_names("blue") {
+      if not name.starts_with(".") { io.remove_tree("blue/{name}") }
+    }
+  )
+}
+
+test "whenever its target fails for good, copy ends and says what became of each clip"
+    with scenarios {
+  set_time_limit(120s)
+  (mishap, source) = (each(Mishap.all), each("red", "card"))
+  with_two_loads(() => {
+    var operation = 1, has_begun = false
+    loop {
+      reset_blue()
+      (result, has_befallen) = sim.pause_at_file_operation(
+        operation,
+        1s,
+        () => run_command("copy {source} blue --wait 1s"),
+        _ => mishap.befall_blue(),
+      )
+
+      if has_befallen is none { break }
+      operation += 1
+      if result.stdout != "" { has_begun = true }
+      if not has_begun {
+        expect result.exit_code == 2 and result.stderr.contains("access is denied")
+        continue
+      }
+
+      lines = result.stdout.lines()
+      for path in paths_in(source) {
+        expect lines.count(line => line.contains("copied {source}/{path}")) == 1
+      }
+
+      expect result.exit_code == if lines.any(line => line.starts_with("not ")) { 1 } else { 0 }
+    }
+
+    expect has_begun and operation > 30
+  })
+}
+
+test "once it's shut out of its target, copy doesn't go on to read the rest of the card"
+    with scenarios {
+  is_there = each(false, true)
+  with_crew(() => {
+    shoot(morning)
+    var operation = 1
+    loop {
+      reset_blue()
+      if is_there { copy_onto("card", "blue/A") }
+      (_, reads_before) = sim.pause_at_file_operation(
+        operation,
+        1s,
+        () => run_command("copy card blue"),
+        _ => {
+          set_mode("blue", 0)
+          Uncached.read.calls.size
+        },
+      )
+
+      // It may finish with the clip and the copy that it's at.
+      expect Uncached.read.calls.size <= (reads_before else break) + 2
+      operation += 1
+    }
+
+    expect operation > 30
+  })
+}
