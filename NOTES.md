@@ -19,6 +19,7 @@ None.
 13. Litter that appears, changes or goes never makes `copy` copy a load again.
 14. No command changes or removes litter.
 15. Nothing is copied into a drive's trash, and nothing there counts as a copy.
+16. When its target keeps failing, `copy` ends and says what it didn't copy.
 
 ## Other rules
 - A clip is any regular file but litter, sidecars and hidden files too, since formatting a card loses those as well.

@@ -55,12 +55,13 @@ fn fill_patiently(source: Spot, target: Spot, wait: Duration) -> Filling {
 }
 
 fn fill(source: Spot, target: Spot, wait: Duration) -> Filling {
-  // A copy that no listing finds would never count.
-  is_reachable = scans.would_reach(target.place, target.path) catch e { return blocked(e) }
-  if not is_reachable { return :taken }
+  if not is_reachable(target) { return :taken }
 
-  found = file_details.metadata_in(target.place.folder, target.path) catch e { return blocked(e) }
-  existing = found else return add(source, target, wait) catch io.Error(e) { blocked(e) }
+  found = file_details.metadata_in(target.place.folder, target.path) catch e {
+    return blocked(target, e)
+  }
+
+  existing = found else return add(source, target, wait) catch io.Error(e) { blocked(target, e) }
 
   if existing.kind is not :file { return :taken }
 
@@ -83,10 +84,16 @@ fn add(source: Spot, target: Spot, wait: Duration) -> Filling {
   :copied
 }
 
-// A name is taken if a file or a link stands where one of its folders would go.
-fn blocked(error: io.Error) -> Filling {
-  if error.reason is not :not_folder | :link { fail Setback { at: 1, flaw: Flaw.of(error) } }
-  :taken
+// A copy that no listing finds would never count.
+fn is_reachable(target: Spot) -> Bool {
+  pins.blaming(1, () => scans.would_reach(target.place, target.path))
+}
+
+// A name is taken if a file or a link stands where one of its folders would go. That has to be
+// seen, since a failing drive may give the same error for every name.
+fn blocked(target: Spot, error: io.Error) -> Filling {
+  if error.reason is :not_folder | :link and not is_reachable(target) { return :taken }
+  fail Setback { at: 1, flaw: Flaw.of(error) }
 }
 
 // A failure of the source is a Setback, and one of the target is an io.Error. Only a load's clip,

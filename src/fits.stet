@@ -123,6 +123,11 @@ fn Contents.standing(
 ) -> Standing? {
   (entry, file) = (@recorded.get(path), @copy_of(path))
   if entry is not none or file is not none {
+    // A card is slow to read, and that's no use once the folder is out of reach.
+    _ = @place.folder.exists(@folder) catch e {
+      return :unconfirmed(Setback { at: 1, flaw: Flaw.of(e) })
+    }
+
     digest = reader.digest_of(part) catch flaw { return :unconfirmed(Setback { at: 0, flaw }) }
     if entry is not none and entry != digest { return none }
     if file is some(held) {

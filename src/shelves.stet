@@ -5,7 +5,9 @@
 // anything else holds a shared flock on each folder above it.
 import file_details
 import io
+import unicode
 import ./fits { Contents, Standing, contents_of }
+import ./litter
 import ./loads { Load, Reader }
 import ./places { Place }
 import ./records { Cards }
@@ -91,12 +93,7 @@ fn Shelf.try_folder(edit self, folder: Str, load: Load, edit reader: Reader) -> 
     }
   }
 
-  if not @seen.has(folder) {
-    @seen[folder] = contents_of(@place, folder, @all) catch io.Error { reason: :denied, .. } {
-      none
-    }
-  }
-
+  if not @seen.has(folder) { @seen[folder] = first_look(@place, folder, @all) }
   if not (try @seen[folder]).may_fit(load, edit reader) { return none }
   lock = try lock_while(@place, folder, false, @wait, () => {
     contents_of(@place, folder, @all) is some(contents) and contents.may_fit(load, edit reader)
@@ -107,6 +104,27 @@ fn Shelf.try_folder(edit self, folder: Str, load: Load, edit reader: Reader) -> 
   _ = @seen.swap_remove(folder)
   for card in load.cards { @cards.get_or_insert(folder, load.cards).push_unique(card) }
   Berth { folder, standings, lock }
+}
+
+// Returns none if the name can take no load. If nothing has that name, the trouble is higher up and
+// every later name would share it, so that's a failure.
+fn first_look(place: Place, folder: Str, all: [Place]) -> Contents? {
+  found = contents_of(place, folder, all) catch e {
+    if e.reason is :denied and is_taken(place, folder) { return none }
+    fail e
+  }
+
+  if found is none and not is_taken(place, folder) { fail place.folder.error(folder, :changed) }
+  found
+}
+
+// It goes by a listing, since a drive that refuses to look at one name may refuse them all.
+fn is_taken(place: Place, folder: Str) -> Bool {
+  name = scans.file_name(folder)
+  parent = if folder.cut_last('/') is (above, some(_)) { above } else { "" }
+  litter.is_folder_name(name)
+    or place.folder.list_names(parent)
+      .any(listed => unicode.name_key(listed) == unicode.name_key(name))
 }
 
 // Makes and locks the folders above a path, so that none becomes a load's until these are dropped.

@@ -43,16 +43,23 @@ pub fn Transfer.carry(edit self, load: Load, edit shelf: Shelf) {
     return
   }
 
+  var is_target_in_doubt = false
   for path, part in load.parts {
     file = @pending_file(part) else continue
-    @deliver(part, file, records.join(berth.folder, path), berth.standings[path]) catch setback {
+    standing = berth.standings[path]
+    @deliver(part, file, records.join(berth.folder, path), standing) catch setback {
+      if setback.at == 1 and standing is not :unconfirmed(_) { is_target_in_doubt = true }
       has_gone_bad = load.origin is :record and setback.at == 0 and setback.flaw is :different
       if not has_gone_bad { @note_setback(file, setback) }
     }
   }
 
   if load.origin is not :card { return }
-  @save_record(load, berth) catch e {
+  {
+    // The record needs the rest of the card read, which can take an hour, so try the folder first.
+    if is_target_in_doubt { @reserve(load, berth) }
+    @save_record(load, berth)
+  } catch e {
     culprit = "its record in {@target.folder.name_of(berth.folder)}"
     say("not copied {@source.folder.name}: {culprit} {Flaw.of(e).describe()}")
     @left += 1
@@ -71,10 +78,15 @@ fn Transfer.prepare(edit self, load: Load, edit shelf: Shelf) -> Berth {
   if load.origin is :record {
     @save_record(load, berth)
   } else if berth.standings.any((_, standing) => standing is :lacking(_)) {
-    records.add_to_record(@target.folder, berth.folder, Record { cards: load.cards })
+    @reserve(load, berth)
   }
 
   berth
+}
+
+// Makes sure that the folder has a record, if only a blank one.
+fn Transfer.reserve(self, load: Load, berth: Berth) {
+  records.add_to_record(@target.folder, berth.folder, Record { cards: load.cards })
 }
 
 fn Transfer.deliver(edit self, part: Part, file: Clip, to: Str, standing: Standing) {
