@@ -53,6 +53,7 @@ None.
 - A record is the file .lastcopy.record, which is never a clip. Anything else of that name is a bad record. On a card, it's ignored.
 - Fitting goes by clips and not by the card's name, so if A/ fits and has another card's record, the record gains this card's name too.
 - A card's record is saved after its clips. Until then the folder has an empty record, which keeps other files out, and which `check` passes over. From a drive, the clips in such a folder stay together as a load, and stay unrecorded.
+- `copy` goes on to the next name past a folder that it may not open only if it can list the folder above. Otherwise the load is reported as not copied.
 - A copier has a load's folder to itself. Another that may belong there waits, and after `--wait` reports its clips as not copied.
 - A clip that changes after `copy` has listed its load isn't copied, since it may belong to another load.
 - If a file that decides whether a folder fits can't be read, the folder is only taken if it already holds or records every path of the load. So is one with an unreadable subfolder, or with another record below it.

@@ -95,7 +95,7 @@ At wrap, `lastcopy check red blue` reports:
 - After that, the clip and each copy are checked again. Each is still the same file, with the same size and times, and Linux doesn't say that it's open for writing.
 
 *When a folder is called clear or safe:*
-- Every clip that was checked had enough copies, or had gone. A listing that's made afterward shows only clips that had enough, with the same sizes and times. That includes whatever it lists in a card's trash.
+- Every clip that was checked had enough copies, or had gone. A listing that's made afterward shows only clips that had enough, with the same sizes and times. That includes whatever it lists in a card's trash, and it shows no part of that trash as unreadable.
 - `status` only succeeds if every card that it went through is safe.
 
 *When `copy` saves a file:*
@@ -104,14 +104,16 @@ At wrap, `lastcopy check red blue` reports:
 
 *When `check` passes a drive:*
 - None of the records that it found there is bad. Each clip in them, litter aside, has enough independent copies, going by its notes of each file's drive, size and checksum. That it keeps those notes correctly is only tested.
+- It noted no subfolder there that may hide another record. Noticing those is only tested.
 
 *In every command:*
 - `status` and `check` never write or remove a file, `copy` never removes a clip, and `label` only changes files whose names begin with `.lastcopy.`.
 - `clear` never removes litter, and litter's are the only entries that are dropped as a record is read. Which names are litter is only tested.
 - A folder's label is only believed if every mark that was found beside it matches it. Writing the marks, and that a mark matches no other label, are only tested.
+- A folder's label is only believed if each label that was found above it gives the same drive and keeper, or both are pooled. Finding the folders above it, and telling that a label there is damaged, are only tested. Bind mounts are only tried on a simulated list of mounts.
 - When a file is read for `check`, or to see whether a folder fits, its checksum is the SHA-256 of all that its drive gives back. The checksum that's taken while a clip is copied is only tested.
 
-**The proofs only cover what the program finds.** Finding every clip, mark and record is only tested, and so is choosing which subfolders to stay out of. [REVIEWS.md](REVIEWS.md) has cases where `check` misses a record, and where a take in a card's trash is missed. Also only tested are reading and writing the text of labels and records, matching the spelling of names, going through every folder that you named, and the exit code. What's proved of a file's bytes assumes that it doesn't change while it's read.
+**The proofs only cover what the program finds.** Finding every clip, mark and record is only tested, and so is choosing which subfolders to stay out of. Also only tested are reading and writing the text of labels and records, matching the spelling of names, going through every folder that you named, and the exit code. What's proved of a file's bytes assumes that it doesn't change while it's read.
 
 The proofs say what never happens. A program that refused everything would pass most of them, so all that should succeed is left to the tests.
 
@@ -124,6 +126,8 @@ They trust src/uncached.c, which does the reading from the drive for those compa
 - That a clip with enough copies does get cleared, that `status` goes through every card, that a copy goes where `status` will find it, and that the advice asks for the fewest copies.
 - That `copy` never mixes two loads, and that one that succeeds leaves the whole load in one folder. That's tried with a copier paused or killed at each of its file operations, with three at once under simulated kills, power cuts and disk failures, and with real processes. Which folder a load goes to is compared with a plain model.
 - That litter never has a load copied again, is never copied or counted, and is left as it is. That's tried against the same model, and with litter that goes at each file operation of a copy.
+- That nothing is copied into a drive's trash or counted there, that no label or name hides a take in a card's trash, and that `check` names a labeled subfolder that holds a record.
+- That `copy` ends, with a line for each clip that it didn't copy, when its target fails for good. That's tried with six kinds of lasting failure at each of its file operations.
 - That a first copy reads the card about once, that `check` reads each file once, and that it notices a copy that's lost a write or changes during the check.
 - That a folder is refused once another has been copied onto it, that a card only becomes a drive with `--not-card`, and that a labeling that's cut short leaves the old label or the new one.
 - That `label`, `status` and `clear` refuse an unpooled card's folder that isn't the top of its mount, going by /proc/self/mountinfo.
@@ -146,3 +150,5 @@ They trust src/uncached.c, which does the reading from the drive for those compa
 - Some caches remain: a drive's or a card reader's own, a RAID controller's, a virtual machine's host's, a file server's, and whatever is behind a FUSE driver (such as ntfs-3g or mergerfs) or a loop device. A file system may also ignore `O_DIRECT` without saying so, as older ZFS does, or Btrfs for a compressed file. Linux is asked to forget the file first, but that doesn't reach ZFS's own cache, or pages that another program has mapped.
 - Names, sizes and the file system's record of where a file lies may still come from memory. So after "couldn't be synced", unplug the drive and plug it in again.
 - On a network share, locks between machines depend on the share. That hasn't been tested.
+
+[REVIEWS.md](REVIEWS.md) has what reviewers found in earlier versions, some of which still stands.
