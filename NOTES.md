@@ -11,7 +11,7 @@ None.
 5. Copying never overwrites footage, and never leaves part of a clip under a clip's name.
 6. Asking for a report or a check never changes anything.
 7. A copy only counts by the bytes that its drive gives back.
-8. Neither copying onto a labeled drive nor forgetting an option makes a folder count as another drive, or a card as a drive.
+8. Neither copying onto a labeled drive nor forgetting an option makes a folder count as another drive, or a card as a drive. The exception is a pooled folder inside another pooled one, which goes by its own label.
 9. An unpooled card is only called safe when all of it was checked.
 10. `copy` never mixes two loads in one folder, however many copy at once or are killed, and a full copy that succeeds leaves the whole load in one.
 11. A record never loses or changes an entry.
