@@ -72,6 +72,45 @@ fn expect_refusal(command: Str, words: Str) {
   expect all_files() == before
 }
 
+// One of a command's file operations, counted from 1.
+data Pause { operation: Int }
+
+// Runs the command, and holds it at this operation while `meanwhile` runs, for `timeout` at most.
+// `meanwhile` gets the process to kill. Its result is none if the command ended before the pause.
+fn Pause.run<T>(
+  self,
+  command: Str,
+  timeout: Duration,
+  meanwhile: concurrent fn(Int) -> T,
+) -> (CommandResult, T?) {
+  sim.pause_at_file_operation(@operation, timeout, () => run_command(command), meanwhile)
+}
+
+type Round = next | done
+
+// Plays a round for each file operation in turn, until one says that it's done.
+fn at_each_file_operation(play: fn(Pause) -> Round) {
+  var operation = 1
+  while play(Pause { operation }) is :next { operation += 1 }
+
+  // Every command has more than this, so the rounds didn't end before it had begun its work.
+  expect operation > 30
+}
+
+// Runs the command with its first file call failing, then its second and so on, and at last with no
+// failure. Returns how many calls it has.
+fn fail_each_call(command: Str, judge: fn(CommandResult)) -> Int {
+  var good_calls = 0
+  loop {
+    main_host().edit_disk(disk => disk.failing_calls = [good_calls])
+    result = run_command(command)
+    has_failed = main_host().edit_disk(disk => replace(edit disk.failing_calls, []).is_empty())
+    judge(result)
+    if not has_failed { return good_calls }
+    good_calls += 1
+  }
+}
+
 test "a label records the drive, the keeper and the rule" with scenarios {
   with_crew(() => {
     expect run_command("label red --drive Red --keeper Di --copies 3") == CommandResult {
@@ -464,17 +503,11 @@ test "no other options make a drive of a folder with a card's label, even a copi
 test "whichever call fails, forgetting --card leaves a card as it was" with scenarios {
   with_crew(() => {
     before = all_files()
-    var good_calls = 0
-    loop {
-      main_host().edit_disk(disk => disk.failing_calls = [good_calls])
-      result = run_command("label card --drive A --keeper Di")
-      has_failed = main_host().edit_disk(disk => replace(edit disk.failing_calls, []).is_empty())
+    calls = fail_each_call("label card --drive A --keeper Di", result => {
       expect result.exit_code == 2 and all_files() == before
-      if not has_failed { break }
-      good_calls += 1
-    }
+    })
 
-    expect good_calls > 3
+    expect calls > 3
   })
 }
 
@@ -935,22 +968,13 @@ const cleaners: List<Text> = [
 test "of two cleaners, exactly one removes the spare copy, wherever the first is paused"
     with scenarios {
   with_one_spare_copy(() => {
-    var operation = 1
-    loop {
+    at_each_file_operation(pause => {
       put("1.mov", "one", ["red", "green", "blue"])
-      (first, second) = sim.pause_at_file_operation(
-        operation,
-        1s,
-        () => run_command(cleaners[0]),
-        _ => run_command(cleaners[1]),
-      )
-
+      (first, second) = pause.run(cleaners[0], 1s, _ => run_command(cleaners[1]))
       expect holders("1.mov", "one").size == 2
-      expect first.exit_code + (second else break).exit_code == 1
-      operation += 1
-    }
-
-    expect operation > 30
+      expect first.exit_code + (second else return :done).exit_code == 1
+      :next
+    })
   })
 }
 
@@ -1131,64 +1155,48 @@ fn disk_changes() -> Int { main_host().edit_disk(disk => disk.changes_tried) }
 test "a clip stays if it or a copy changes at any point before the last read" with scenarios {
   (meddling, folder) = (each(Meddling.all), each("card", "red", "blue"))
   with_crew(() => {
-    var operation = 1
-    loop {
+    at_each_file_operation(pause => {
       put("1.mov", "one", ["card", "red", "blue"])
       last_read = Uncached.read.calls.size + 3
-      (result, has_meddled) = sim.pause_at_file_operation(
-        operation,
-        1m,
-        () => run_command("clear card red blue"),
-        _ => {
-          is_in_time = Uncached.read.calls.size < last_read
-          if is_in_time {
-            main_host().run_function(() => meddling.apply("./{folder}/1.mov"))
-          }
+      (result, has_meddled) = pause.run("clear card red blue", 1m, _ => {
+        is_in_time = Uncached.read.calls.size < last_read
+        if is_in_time {
+          main_host().run_function(() => meddling.apply("./{folder}/1.mov"))
+        }
 
-          is_in_time
-        },
-      )
+        is_in_time
+      })
 
-      if has_meddled != true { break }
+      if has_meddled != true { return :done }
       expect not result.stdout.contains("removed")
       if folder != "card" or meddling is not :removes {
         expect result.exit_code == 1 and read_file("card/1.mov") is not none
       }
 
-      operation += 1
-    }
-
-    expect operation > 30
+      :next
+    })
   })
 }
 
 test "a clip that's recorded during a check keeps the card from being safe" with scenarios {
   command = each("status card red blue", "clear card red blue")
   with_crew(() => {
-    var operation = 1
-    loop {
+    at_each_file_operation(pause => {
       put("1.mov", "one", ["card", "red", "blue"])
       idle = disk_changes()
-      (result, was_in_time) = sim.pause_at_file_operation(
-        operation,
-        1m,
-        () => run_command(command),
-        _ => {
-          is_in_time = disk_changes() == idle  // No copy has been synced yet.
-          write_file("card/2.mov", "two")
-          is_in_time
-        },
-      )
+      (result, was_in_time) = pause.run(command, 1m, _ => {
+        is_in_time = disk_changes() == idle  // No copy has been synced yet.
+        write_file("card/2.mov", "two")
+        is_in_time
+      })
 
-      if was_in_time != true { break }
+      if was_in_time != true { return :done }
       expect result.exit_code == 1
       expect result.stdout.ends_with("card is NOT safe to reuse: 1 file to keep.\n")
       expect read_file("card/2.mov") == "two"
       remove_file("card/2.mov")
-      operation += 1
-    }
-
-    expect operation > 30
+      :next
+    })
   })
 }
 
@@ -1206,27 +1214,15 @@ test "an uncopied clip keeps its card from being safe, whenever it's moved to an
 
   with_crew(() => {
     make_folder("card/.Trashes")
-    var operation = 1
-    loop {
+    at_each_file_operation(pause => {
       for folder in ["DCIM", "MISC"] { put("{folder}/notes", "two", ["card", "red", "blue"]) }
       write_file("card/{from}1.mov", "one")
-      (result, moved) = sim.pause_at_file_operation(
-        operation,
-        1m,
-        () => run_command(command),
-        _ => {
-          move("card/{from}1.mov", "card/{to}1.mov")
-          true
-        },
-      )
-
+      (result, moved) = pause.run(command, 1m, _ => move("card/{from}1.mov", "card/{to}1.mov"))
       expect result.exit_code == 1 and not result.stdout.contains("is safe to reuse")
-      if moved is none { break }
+      if moved is none { return :done }
       remove_file("card/{to}1.mov")
-      operation += 1
-    }
-
-    expect operation > 30
+      :next
+    })
   })
 }
 
@@ -1238,19 +1234,14 @@ test "whichever call fails, a card with an uncopied clip isn't called safe" with
   command = each("status card red blue", "clear card red blue")
   with_crew(() => {
     put("DCIM/2.mov", "two", ["card", "red"])
-    var good_calls = 0
-    loop {
-      put("DCIM/1.mov", "one", ["card", "red", "blue"])
-      main_host().edit_disk(disk => disk.failing_calls = [good_calls])
-      result = run_command(command)
-      has_failed = main_host().edit_disk(disk => replace(edit disk.failing_calls, []).is_empty())
+    put("DCIM/1.mov", "one", ["card", "red", "blue"])
+    calls = fail_each_call(command, result => {
       expect result.exit_code is 1 | 2 and not result.stdout.contains("is safe to reuse")
       expect read_file("card/DCIM/2.mov") == "two"
-      if not has_failed { break }
-      good_calls += 1
-    }
+      put("DCIM/1.mov", "one", ["card", "red", "blue"])  // for the next run to remove
+    })
 
-    expect good_calls > 30
+    expect calls > 30
   })
 }
 
@@ -1283,21 +1274,16 @@ test "a clip that changes before its last piece is written leaves no stale or mi
     with scenarios {
   (meddling, footage) = (each(Meddling.all), footage_of(pins.piece_size + 10))
   with_crew(() => {
-    var operation = 1, was_caught_halfway = false
-    loop {
+    var was_caught_halfway = false
+    at_each_file_operation(pause => {
       write_file("card/1.mov", footage)
-      (result, written) = sim.pause_at_file_operation(
-        operation,
-        1m,
-        () => run_command("copy card red"),
-        _ => {
-          so_far = footage_bytes_on("red")
-          if so_far < footage.size { main_host().run_function(() => meddling.apply("card/1.mov")) }
-          so_far
-        },
-      )
+      (result, written) = pause.run("copy card red", 1m, _ => {
+        so_far = footage_bytes_on("red")
+        if so_far < footage.size { main_host().run_function(() => meddling.apply("card/1.mov")) }
+        so_far
+      })
 
-      if written == footage.size { break }
+      if written == footage.size { return :done }
       if written == pins.piece_size { was_caught_halfway = true }
       if read_file_bytes("red/A/1.mov") is some(copied) {
         expect result.exit_code == 0 and copied == read_file_bytes("card/1.mov")
@@ -1308,8 +1294,8 @@ test "a clip that changes before its last piece is written leaves no stale or mi
 
       expect footage_bytes_on("red") == 0
       wipe("red/A")  // or its record would send the next copy to A.2
-      operation += 1
-    }
+      :next
+    })
 
     expect was_caught_halfway
   })
@@ -1352,10 +1338,12 @@ fn Crew.run(self, scene: fn()) {
 }
 
 // Each cleaner names the other drives in an order of its own, and so prefers other copies.
-fn Crew.clear(self, at: Int) -> CommandResult {
+fn Crew.cleaner(self, at: Int) -> Text {
   folders = @folders()
-  run_command("clear {folders[at..].join(" ")} {folders[..at].join(" ")}")
+  "clear {folders[at..].join(" ")} {folders[..at].join(" ")}"
 }
+
+fn Crew.clear(self, at: Int) -> CommandResult { run_command(@cleaner(at)) }
 
 fn Crew.holders(self) -> List<Int> {
   var found = List<Int>()
@@ -1400,16 +1388,12 @@ test "two cleaners keep any rule, wherever the first is paused" with scenarios {
   crew = each(tight_crews)
   (a, b) = (each(0..crew.bags.size), each(0..crew.bags.size))
   crew.run(() => {
-    var operation = 1
-    loop {
+    at_each_file_operation(pause => {
       put("1.mov", "one", crew.folders())
-      (first, second) =
-        sim.pause_at_file_operation(operation, 1s, () => crew.clear(a), _ => crew.clear(b))
-      crew.expect_fair_outcome([a, b], [first, second else break])
-      operation += 1
-    }
-
-    expect operation > 30
+      (first, second) = pause.run(crew.cleaner(a), 1s, _ => crew.clear(b))
+      crew.expect_fair_outcome([a, b], [first, second else return :done])
+      :next
+    })
   })
 }
 
@@ -1673,32 +1657,25 @@ test "a second copier mixes nothing in, wherever the first is paused or killed" 
   (first, second) = each(("card", "card"), ("card", "twin"), ("card", "green"), ("green", "card"))
   is_killed = each(false, true)
   with_rival_loads(loads => {
-    var operation = 1
-    loop {
+    at_each_file_operation(pause => {
       for folder in ["A", "A.2", "Green.2"] {
         main_host().run_function(() => io.remove_tree("red/{folder}"))
       }
 
-      (one, other) = sim.pause_at_file_operation(
-        operation,
-        12s,  // A file operation that's paused for much longer times out.
-        () => run_command("copy {first} red"),
-        caller => {
-          if is_killed { sim.kill(caller) }
-          run_command("copy {second} red")
-        },
-      )
+      // A file operation that's paused for much longer than this times out.
+      (one, other) = pause.run("copy {first} red", 12s, caller => {
+        if is_killed { sim.kill(caller) }
+        run_command("copy {second} red")
+      })
 
-      expect (other else break).exit_code == 0 and (is_killed or one.exit_code == 0)
+      expect (other else return :done).exit_code == 0 and (is_killed or one.exit_code == 0)
       expect_unmixed("red", loads)
       if is_killed { expect_success(["copy {first} red"]) }
       expect_unmixed("red", loads)
       expect holds_whole("red", loads[0]) and (second != "twin" or holds_whole("red", loads[1]))
       if first == second { expect paths_in("red") == ["A/0.ini", "A/1.mov"] }
-      operation += 1
-    }
-
-    expect operation > 30
+      :next
+    })
   })
 }
 
@@ -2049,30 +2026,22 @@ test "check counts no hard link in a pool and no second copy on a drive, and rea
 test "check fails if a copy changes at any point before the last read" with scenarios {
   (meddling, folder) = (each(Meddling.all), each("red", "blue"))
   with_checked_crew(() => {
-    var operation = 1
-    loop {
+    at_each_file_operation(pause => {
       put("A/1.mov", "take", ["red", "blue"])
       last_read = Uncached.read.calls.size + 2
-      (result, has_meddled) = sim.pause_at_file_operation(
-        operation,
-        1m,
-        () => run_command("check red blue"),
-        _ => {
-          is_in_time = Uncached.read.calls.size < last_read
-          if is_in_time {
-            main_host().run_function(() => meddling.apply("./{folder}/A/1.mov"))
-          }
+      (result, has_meddled) = pause.run("check red blue", 1m, _ => {
+        is_in_time = Uncached.read.calls.size < last_read
+        if is_in_time {
+          main_host().run_function(() => meddling.apply("./{folder}/A/1.mov"))
+        }
 
-          is_in_time
-        },
-      )
+        is_in_time
+      })
 
-      if has_meddled != true { break }
+      if has_meddled != true { return :done }
       expect result.exit_code == 1
-      operation += 1
-    }
-
-    expect operation > 30
+      :next
+    })
   })
 }
 
@@ -2080,17 +2049,11 @@ test "whichever call fails, check doesn't pass a clip that's short" with scenari
   with_checked_crew(() => {
     shoot([("DCIM/2.mov", "two")])
     expect_success(["copy card red"])
-    var good_calls = 0
-    loop {
-      main_host().edit_disk(disk => disk.failing_calls = [good_calls])
-      result = run_command("check red blue")
-      has_failed = main_host().edit_disk(disk => replace(edit disk.failing_calls, []).is_empty())
+    calls = fail_each_call("check red blue", result => {
       expect result.exit_code is 1 | 2 and not result.stdout.contains(all_is_well)
-      if not has_failed { break }
-      good_calls += 1
-    }
+    })
 
-    expect good_calls > 30
+    expect calls > 30
   })
 }
 
@@ -2324,30 +2287,21 @@ test "litter that goes at any point of a copy sends no load to another folder" w
   with_checked_crew(() => {
     write_file("card/2.mov", "two")
     record = read_file("red/A/.lastcopy.record") else panic("the first copy left a record")
-    var operation = 1
-    loop {
+    at_each_file_operation(pause => {
       write_file(if path.ends_with(".fseventsd") { "{path}/0001" } else { copy path }, "litter")
-      (result, removed) = sim.pause_at_file_operation(
-        operation,
-        1s,
-        () => run_command("copy card red"),
-        _ => {
-          main_host().run_function(() => io.remove_tree(in_machine(path)))
-          true
-        },
-      )
+      (result, removed) = pause.run("copy card red", 1s, _ => {
+        main_host().run_function(() => io.remove_tree(in_machine(path)))
+      })
 
       expect result == CommandResult {
         stdout: "copied card/2.mov to red/A/2.mov\n1 clip copied, 1 already there, 0 not copied.\n",
       }
 
-      if removed is none { break }
+      if removed is none { return :done }
       remove_file("red/A/2.mov")
       write_file("red/A/.lastcopy.record", record)
-      operation += 1
-    }
-
-    expect operation > 30
+      :next
+    })
   })
 }
 
@@ -2486,18 +2440,12 @@ test "a killed copier's leftover isn't taken for litter, even if its name begins
     with scenarios {
   with_crew(() => {
     write_file("card/_DSC0001.MOV", "one")
-    var operation = 1, has_left_one = false
-    loop {
+    var has_left_one = false
+    at_each_file_operation(pause => {
       main_host().run_function(() => io.remove_tree("red/A"))
       write_file("red/A/._DSC0001.MOV", "tags")
-      (_, killed) = sim.pause_at_file_operation(
-        operation,
-        1s,
-        () => run_command("copy card red"),
-        caller => sim.kill(caller),
-      )
-
-      if killed is none { break }
+      (_, killed) = pause.run("copy card red", 1s, caller => sim.kill(caller))
+      if killed is none { return :done }
       if all_files().any((path, _) => path.starts_with("red/A/._DSC0001.MOV.")) {
         has_left_one = true
         expect run_command("clear red").stdout.contains("is an unfinished copy")
@@ -2505,8 +2453,8 @@ test "a killed copier's leftover isn't taken for litter, even if its name begins
 
       expect_success(["copy card red"])
       expect paths_in("red") == ["A/_DSC0001.MOV"] and read_file("red/A/._DSC0001.MOV") == "tags"
-      operation += 1
-    }
+      :next
+    })
 
     expect has_left_one
   })
@@ -2966,26 +2914,19 @@ fn with_two_loads(scene: fn()) {
 test "a copy that's shut out of its target between loads ends, as the ticket shows" with scenarios {
   with_two_loads(() => {
     move("red/day/pm", "red/A.2")
-    var operation = 1
-    loop {
+    at_each_file_operation(pause => {
       main_host().run_function(() => io.remove_tree("blue/A"))
-      (result, is_shut_out) = sim.pause_at_file_operation(
-        operation,
-        1s,
-        () => run_command("copy red blue --wait 1s"),
-        caller => {
-          if read_file("blue/A/1.mov") is none {
-            sim.kill(caller)
-            return false
-          }
+      (result, is_shut_out) = pause.run("copy red blue --wait 1s", 1s, caller => {
+        if read_file("blue/A/1.mov") is none {
+          sim.kill(caller)
+          return false
+        }
 
-          main_host().run_function(() => file_details.chmod("blue", 0))
-          true
-        },
-      )
+        main_host().run_function(() => file_details.chmod("blue", 0))
+        true
+      })
 
-      operation += 1
-      if is_shut_out == false { continue }
+      if is_shut_out == false { return :next }
       expect result.exit_code == 1
         and result.stdout.lines() == [
           "copied red/A/1.mov to blue/A/1.mov",
@@ -2994,8 +2935,8 @@ test "a copy that's shut out of its target between loads ends, as the ticket sho
           "1 clip copied, 0 already there, 2 not copied.",
         ]
 
-      break
-    }
+      :done
+    })
   })
 }
 
@@ -3035,22 +2976,16 @@ test "whenever its target fails for good, copy ends and says what became of each
   set_time_limit(120s)
   (mishap, source) = (each(Mishap.all), each("red", "card"))
   with_two_loads(() => {
-    var operation = 1, has_begun = false
-    loop {
+    var has_begun = false
+    at_each_file_operation(pause => {
       reset_blue()
-      (result, has_befallen) = sim.pause_at_file_operation(
-        operation,
-        1s,
-        () => run_command("copy {source} blue --wait 1s"),
-        _ => mishap.befall_blue(),
-      )
-
-      if has_befallen is none { break }
-      operation += 1
+      (result, has_befallen) =
+        pause.run("copy {source} blue --wait 1s", 1s, _ => mishap.befall_blue())
+      if has_befallen is none { return :done }
       if result.stdout != "" { has_begun = true }
       if not has_begun {
         expect result.exit_code == 2 and result.stderr.contains("access is denied")
-        continue
+        return :next
       }
 
       lines = result.stdout.lines()
@@ -3059,9 +2994,10 @@ test "whenever its target fails for good, copy ends and says what became of each
       }
 
       expect result.exit_code == if lines.any(line => line.starts_with("not ")) { 1 } else { 0 }
-    }
+      :next
+    })
 
-    expect has_begun and operation > 30
+    expect has_begun
   })
 }
 
@@ -3070,25 +3006,17 @@ test "once it's shut out of its target, copy doesn't go on to read the rest of t
   is_there = each(false, true)
   with_crew(() => {
     shoot(morning)
-    var operation = 1
-    loop {
+    at_each_file_operation(pause => {
       reset_blue()
       if is_there { copy_onto("card", "blue/A") }
-      (_, reads_before) = sim.pause_at_file_operation(
-        operation,
-        1s,
-        () => run_command("copy card blue"),
-        _ => {
-          set_mode("blue", 0)
-          Uncached.read.calls.size
-        },
-      )
+      (_, reads_before) = pause.run("copy card blue", 1s, _ => {
+        set_mode("blue", 0)
+        Uncached.read.calls.size
+      })
 
       // It may finish with the clip and the copy that it's at.
-      expect Uncached.read.calls.size <= (reads_before else break) + 2
-      operation += 1
-    }
-
-    expect operation > 30
+      expect Uncached.read.calls.size <= (reads_before else return :done) + 2
+      :next
+    })
   })
 }
