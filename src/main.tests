@@ -48,7 +48,7 @@ fn mount(folder: Str, root: Str = "/") {
 // Each folder is a mount of its own.
 fn add_drive(folder: Str, options: Str) {
   mount(folder)
-  expect run_command("label {folder} {options}").exit_code == 0
+  expect_success(["label {folder} {options}"])
 }
 
 // Runs a test on a machine with an empty card, and three empty drives. Ann keeps two of them.
@@ -168,7 +168,7 @@ test "a card is copied into a folder of its name, and only once" with scenarios 
       """
     expect run_command("copy card red")
       == CommandResult { stdout: "0 clips copied, 1 already there, 0 not copied.\n" }
-    expect run_command("copy red blue").exit_code == 0
+    expect_success(["copy red blue"])
     expect read_file("blue/A/DCIM/1.mov") == "one"
   })
 }
@@ -177,7 +177,7 @@ test "a name that the camera used again doesn't replace the earlier clip" with s
   with_crew(() => {
     for take_name in ["one", "two", "six", "two"] {
       write_file("card/1.mov", take_name)
-      expect run_command("copy card red").exit_code == 0
+      expect_success(["copy card red"])
     }
 
     expect read_file("red/A/1.mov") == "one" and read_file("red/A.2/1.mov") == "two"
@@ -189,7 +189,7 @@ test "a copy goes around a file or a folder that's in its way" with scenarios {
   with_crew(() => {
     write_file("card/DCIM/1.mov", "one")
     write_file(each("red/A", "red/A/DCIM", "red/A/DCIM/1.mov/notes"), "in the way")
-    expect run_command("copy card red").exit_code == 0
+    expect_success(["copy card red"])
     expect read_file("red/A.2/DCIM/1.mov") == "one"
   })
 }
@@ -198,7 +198,7 @@ test "only the clips that are named are copied" with scenarios {
   with_crew(() => {
     for name in ["1.mov", "2.mov"] { write_file("card/{name}", name) }
     expect_refusal("copy card red 2.mov 3.mov", "card has no clip 3.mov")
-    expect run_command("copy card red 2.mov").exit_code == 0
+    expect_success(["copy card red 2.mov"])
     expect read_file("red/A/1.mov") is none and read_file("red/A/2.mov") == "2.mov"
   })
 }
@@ -264,7 +264,7 @@ test "a damaged copy is named, and another is used if there is one" with scenari
     put("1.mov", "one", ["card", "green", "blue"])
     put("1.mov", "onf", ["red"])
     expect run_command("status card red blue").stdout.contains("red/1.mov has different bytes")
-    expect run_command("status card red green blue").exit_code == 0
+    expect_success(["status card red green blue"])
   })
 }
 
@@ -279,9 +279,9 @@ test "two copies on one drive count once" with scenarios {
 
 test "a keeper counts once, however their name is spelled" with scenarios {
   with_crew(() => {
-    expect run_command("label red --drive Red --keeper Åsa").exit_code == 0
+    expect_success(["label red --drive Red --keeper Åsa"])
     spelling = each("ÅSA", " Åsa ", "A\u{30a}sa")
-    expect run_command("label blue --drive Blue --keeper '{spelling}'").exit_code == 0
+    expect_success(["label blue --drive Blue --keeper '{spelling}'"])
     put("1.mov", "one", ["card", "red", "blue"])
     expect run_command("clear card red blue").exit_code == 1
     expect read_file("card/1.mov") == "one"
@@ -305,27 +305,25 @@ test "a hard link in a pool is neither counted nor taken for a copy that's there
     add_to_pool("red", "--drive Red --keeper Ann")
     for (drive, keeper) in [("left", "Ann"), ("right", "Bo")] {
       make_folder("red/{drive}/A")
-      expect run_command("label red/{drive} --drive {drive} --keeper {keeper} --pooled").exit_code
-        == 0
+      add_to_pool("red/{drive}", "--drive {drive} --keeper {keeper}")
     }
 
     put("1.mov", "one", ["card", "red/left/A"])
-    main_host()
-      .run_function(() => file_details.make_hard_link("red/left/A/1.mov", "red/right/A/1.mov"))
+    link("red/left/A/1.mov", "red/right/A/1.mov")
     expect run_command("clear card red/left red/right").exit_code == 1
     expect run_command("copy card red/right").stdout.contains("to red/right/A.2/1.mov")
 
     // The linked file may be on either drive, so the left one needs a copy of its own too.
     expect run_command("clear card red/left red/right").exit_code == 1
     expect run_command("copy card red/left").stdout.contains("to red/left/A.2/1.mov")
-    expect run_command("clear card red/left red/right").exit_code == 0
+    expect_success(["clear card red/left red/right"])
   })
 }
 
 // Labels a folder as one of the drives or cards of a pool, which all show up as one device.
 fn add_to_pool(folder: Str, options: Str) {
   make_folder(folder)
-  expect run_command("label {folder} {options} --pooled").exit_code == 0
+  expect_success(["label {folder} {options} --pooled"])
 }
 
 fn make_folder(path: Str) {
@@ -362,7 +360,7 @@ test "outside a pool, a copy that has a second name still counts once" with scen
     put("1.mov", "one", ["card", "red", "blue"])
     link("red/1.mov", "red/selects/1.mov")
     expect run_command("clear card red").exit_code == 1
-    expect run_command("clear card red blue").exit_code == 0
+    expect_success(["clear card red blue"])
   })
 }
 
@@ -400,9 +398,7 @@ test "a clip only goes once its bytes were written on two keepers' drives, whate
     expect not is_cleared or keepers.size == 2
 
     // The links don't stand in the way of real copies either.
-    for job in ["copy card left", "copy card right", "clear card left middle right"] {
-      expect run_command(job).exit_code == 0
-    }
+    expect_success(["copy card left", "copy card right", "clear card left middle right"])
   })
 }
 
@@ -429,11 +425,11 @@ test "leaving a labeled subfolder out of a command never frees a clip" with scen
   (outer_flag, inner_flag) = (each("", "--pooled"), each("", "--pooled"))
   with_crew(() => {
     put("1.mov", "one", ["card", inner, "blue"])
-    expect run_command("label red --drive Red --keeper Ann {outer_flag}").exit_code == 0
+    expect_success(["label red --drive Red --keeper Ann {outer_flag}"])
     if identity.ends_with("--card") and inner_flag == "" {
       write_old_label(inner, "B", "Di", is_card: true)  // `label` refuses to put this one there.
     } else {
-      expect run_command("label {inner} {identity} {inner_flag}").exit_code == 0
+      expect_success(["label {inner} {identity} {inner_flag}"])
     }
 
     told = run_command("status card red blue {inner}").exit_code
@@ -522,7 +518,7 @@ test "--not-card is harmless elsewhere, and isn't needed to replace a drive's da
     }
 
     write_file("blue/.lastcopy.json", each("", "\{}"))
-    expect run_command("label blue --drive Gold --keeper Di").exit_code == 0
+    expect_success(["label blue --drive Gold --keeper Di"])
     expect run_command("clear blue").stdout.starts_with("blue (drive Gold, kept by Di)")
   })
 }
@@ -534,7 +530,7 @@ test "a card's mark calls for --card or --not-card, whatever became of its label
     if is_missing { remove_file("card/.lastcopy.json") }
     relabel = "label card --drive Gold --keeper Di"
     expect_refusal(relabel, "--not-card")
-    expect run_command("{relabel} {kind(is_card)}").exit_code == 0
+    expect_success(["{relabel} {kind(is_card)}"])
     expect run_command("clear card").stdout.starts_with("card (card Gold") == is_card
   })
 }
@@ -548,7 +544,7 @@ fn copy_onto(from: Str, to: Str) {
 
 test "a label that was copied over a drive's own isn't believed" with scenarios {
   with_crew(() => {
-    expect run_command("label green --drive Green --keeper Bo").exit_code == 0
+    expect_success(["label green --drive Green --keeper Bo"])
     put("1.mov", "one", ["card", "red/A", "green/A"])
     copy_onto("red", "blue")
     expect_refusal("clear card blue green", "label it again")
@@ -580,7 +576,7 @@ test "whatever is copied onto a labeled folder, it's refused until it's labeled 
       wipe("red")
       write_old_label("red", "Red", "Ann", is_source_card)
     } else {
-      expect run_command("label red --drive Red --keeper Ann {kind(is_source_card)}").exit_code == 0
+      expect_success(["label red --drive Red --keeper Ann {kind(is_source_card)}"])
     }
 
     match past {
@@ -593,7 +589,7 @@ test "whatever is copied onto a labeled folder, it's refused until it's labeled 
       :cloned => clone("red", "blue")
     }
 
-    expect run_command("{relabel} {kind(is_card)}").exit_code == 0
+    expect_success(["{relabel} {kind(is_card)}"])
     put("1.mov", "one", ["card", "red", "green"])
     copy_onto("red", "blue")
     for command in [
@@ -612,7 +608,7 @@ test "whatever is copied onto a labeled folder, it's refused until it's labeled 
     // Whichever of the two was a card, it takes the user's word to say what the folder is.
     if is_card or is_source_card { expect_refusal(relabel, "--not-card") }
     option = if is_card or is_source_card { kind(is_card) } else { "" }
-    expect run_command("{relabel} {option}").exit_code == 0
+    expect_success(["{relabel} {option}"])
     expect run_command("clear card green blue").exit_code == if is_card { 1 } else { 0 }
   })
 }
@@ -690,7 +686,7 @@ test "an unpooled card is only labeled or judged as a whole, however it's named"
     path = "'{card.path}'"
     label = "label {path} --drive B --keeper Di --card {pooling}"
     if is_allowed {
-      expect run_command(label).exit_code == 0
+      expect_success([label])
     } else {
       expect_refusal(label, "top folder")
       for folder in ["NO NAME/DCIM", "NO NAME/DCIM/100", "bound"] {
@@ -698,13 +694,9 @@ test "an unpooled card is only labeled or judged as a whole, however it's named"
       }
     }
 
-    for drive in ["red", "blue"] { expect run_command("copy {path} {drive}").exit_code == 0 }
+    for drive in ["red", "blue"] { expect_success(["copy {path} {drive}"]) }
     for command in ["status card red blue {path}", "clear card {path}", "clear {path} red blue"] {
-      if is_allowed {
-        expect run_command(command).exit_code == 0
-      } else {
-        expect_refusal(command, "top folder")
-      }
+      if is_allowed { expect_success([command]) } else { expect_refusal(command, "top folder") }
     }
   })
 }
@@ -713,7 +705,7 @@ test "an empty card is safe, unless part of it can't be read" with scenarios {
   with_crew(() => {
     expect run_command("status card").stdout.ends_with("card is safe to reuse: it has no clips.\n")
     write_file("card/DCIM/1.mov", "one")
-    main_host().edit_disk(disk => disk.denied = ["card/DCIM"])
+    deny_only(["card/DCIM"])
     expect run_command("status card").stdout.ends_with("NOT safe to reuse: 1 file to keep.\n")
   })
 }
@@ -747,7 +739,7 @@ test "clearing removes the clips that qualify, and keeps the rest" with scenario
     ])
 
     expect read_file("card/1.mov") is none and read_file("card/2.mov") == "two"
-    expect run_command("copy card blue").exit_code == 0
+    expect_success(["copy card blue"])
     expect run_command("clear card red blue").stdout.ends_with("safe to reuse: it has no clips.\n")
     expect read_file("card/2.mov") is none and read_file("card/.lastcopy.json") is not none
   })
@@ -771,7 +763,7 @@ fn holders(path: Str, contents: Str) -> List<Text> {
 
 test "a folder doesn't vouch for itself" with scenarios {
   with_crew(() => {
-    expect run_command("label red --drive Red --keeper Ann --copies 1").exit_code == 0
+    expect_success(["label red --drive Red --keeper Ann --copies 1"])
     put("1.mov", "one", ["red", "red/again"])
     expect run_command("clear red red ./red").exit_code == 1
     expect read_file("red/1.mov") == "one" and read_file("red/again/1.mov") == "one"
@@ -781,7 +773,7 @@ test "a folder doesn't vouch for itself" with scenarios {
 test "a weaker rule on one label removes nothing" with scenarios {
   with_crew(() => {
     put("1.mov", "one", ["red", "blue"])
-    expect run_command("label red --drive Red --keeper Ann --copies 1").exit_code == 0
+    expect_success(["label red --drive Red --keeper Ann --copies 1"])
     expect_refusal("clear red blue", "red and blue have different rules")
   })
 }
@@ -803,9 +795,9 @@ test "status and clear agree with the spec's rule, whatever the drives hold" wit
     }
 
     is_safe = (red is :good or green is :good) and blue is :good
-    before = main_host().edit_disk(disk => copy disk.files)
+    before = all_files()
     expect (run_command("status card red green blue").exit_code == 0) == is_safe
-    expect main_host().edit_disk(disk => disk.files == before)
+    expect all_files() == before
     expect (run_command("clear card red green blue").exit_code == 0) == is_safe
     expect (read_file("card/1.mov") is none) == is_safe
   })
@@ -830,9 +822,7 @@ test "making the copies that a report asks for frees the cards" with scenarios {
       "second is safe to reuse: 1 clip verified.",
     ])
 
-    expect run_command("copy card red").exit_code == 0
-    expect run_command("copy card blue 1.mov").exit_code == 0
-    expect run_command("status card second red green blue").exit_code == 0
+    expect_success(["copy card red", "copy card blue 1.mov", "status card second red green blue"])
   })
 }
 
@@ -841,17 +831,14 @@ test "the advice still frees a card after the rule changes, beside a copy with t
   with_crew(() => {
     put("1.mov", "one", ["card", "red/A", "blue"])
     main_host().run_function(() => io.copy_file("card/.lastcopy.json", "red/A/.lastcopy.json"))
-    for job in [
+    expect_success([
       "label card --drive A --keeper Cam --card --keepers 1",
       "label red --drive Red --keeper Ann --keepers 1",
       "label blue --drive Blue --keeper Bo --keepers 1",
-    ] {
-      expect run_command(job).exit_code == 0
-    }
+    ])
 
     expect run_command("status card red blue").stdout.contains("copy it to red\n")
-    expect run_command("copy card red").exit_code == 0
-    expect run_command("status card red blue").exit_code == 0
+    expect_success(["copy card red", "status card red blue"])
   })
 }
 
@@ -877,8 +864,7 @@ test "whatever is odd about a drive's folders, a clip that copy has delivered co
 
     name = if oddity is :other_case { "c1.mov" } else { "C1.MOV" }
     if is_there { write_file("left/A/DCIM/{name}", "one") }
-    expect run_command("copy card left").exit_code == 0
-    expect run_command("status card left blue").exit_code == 0
+    expect_success(["copy card left", "status card left blue"])
     expect run_command("copy card left").stdout
       == "0 clips copied, 1 already there, 0 not copied.\n"
   })
@@ -953,7 +939,7 @@ test "a file that differed from one clip still counts for another, if all its by
 // Any one of the three copies may go, but not two.
 fn with_one_spare_copy(scene: fn()) {
   with_crew(() => {
-    expect run_command("label green --drive Green --keeper Di").exit_code == 0
+    expect_success(["label green --drive Green --keeper Di"])
     put("1.mov", "one", ["red", "green", "blue"])
     scene()
   })
@@ -1032,7 +1018,7 @@ test "copies that were only in memory survive a power cut once the card is calle
       }
     )
 
-    expect run_command(each("status card red blue", "clear card red blue")).exit_code == 0
+    expect_success([each("status card red blue", "clear card red blue")])
     main_host().edit_disk(disk => disk.restart(0))
     expect holders("day/one/1.mov", "one") == ["red", "blue"]
   })
@@ -1126,7 +1112,7 @@ test "whatever fails, clearing can be run again" with scenarios {
 test "a folder that was just made survives a power cut once it's labeled" with scenarios {
   with_crew(() => {
     main_host().run_function(() => io.make_folders("red/shoot", durable: false))
-    expect run_command("label red/shoot --drive Red --keeper Ann").exit_code == 0
+    expect_success(["label red/shoot --drive Red --keeper Ann"])
     main_host().edit_disk(disk => disk.restart(0))
     expect read_file("red/shoot/.lastcopy.json") is not none
   })
@@ -1139,9 +1125,7 @@ test "it works on disks as plain as a card's, but not on one without locks" with
     })
 
     put("DCIM/1.mov", "one", ["card"])
-    for job in ["copy card red", "copy card blue", "status card red blue"] {
-      expect run_command(job).exit_code == 0
-    }
+    expect_success(["copy card red", "copy card blue", "status card red blue"])
 
     main_host().edit_disk(disk => disk.has_flock = false)
     expect_refusal("clear card red blue", "card")
@@ -1160,9 +1144,7 @@ test "a clip stays if it or a copy changes at any point before the last read" wi
       last_read = Uncached.read.calls.size + 3
       (result, has_meddled) = pause.run("clear card red blue", 1m, _ => {
         is_in_time = Uncached.read.calls.size < last_read
-        if is_in_time {
-          main_host().run_function(() => meddling.apply("./{folder}/1.mov"))
-        }
+        if is_in_time { meddle(meddling, "{folder}/1.mov") }
 
         is_in_time
       })
@@ -1253,7 +1235,7 @@ test "a copy has exactly the clip's bytes, wherever its last piece ends" with sc
   footage = footage_of(each(0, 1, piece - 1, piece, piece + 1, 2 * piece + 1))
   with_crew(() => {
     write_file("card/1.mov", footage)
-    expect run_command("copy card red").exit_code == 0
+    expect_success(["copy card red"])
     expect read_file_bytes("red/A/1.mov") == footage
   })
 }
@@ -1279,7 +1261,7 @@ test "a clip that changes before its last piece is written leaves no stale or mi
       write_file("card/1.mov", footage)
       (result, written) = pause.run("copy card red", 1m, _ => {
         so_far = footage_bytes_on("red")
-        if so_far < footage.size { main_host().run_function(() => meddling.apply("card/1.mov")) }
+        if so_far < footage.size { meddle(meddling, "card/1.mov") }
         so_far
       })
 
@@ -1324,12 +1306,7 @@ fn Crew.run(self, scene: fn()) {
     for at, folder in @folders() {
       options =
         "--drive {folder} --keeper {Char(@bags[at])} --copies {@drives} --keepers {@keepers}"
-      if @is_pooled {
-        main_host().edit_disk(disk => disk.folders[folder] = true)
-        expect run_command("label {folder} {options} --pooled").exit_code == 0
-      } else {
-        add_drive(folder, options)
-      }
+      if @is_pooled { add_to_pool(folder, options) } else { add_drive(folder, options) }
     }
 
     put("1.mov", "one", @folders())
@@ -1469,6 +1446,12 @@ fn record_in(folder: Str) -> records.Record? {
   main_host().run_function(() => records.read_record(io.Folder.open_to_read("."), folder))
 }
 
+// Records these clips as card A's. With none, the record is a blank one, as a killed copier leaves.
+fn add_to_record(folder: Str, clips: Map<Text, Digest>) {
+  record = records.Record { cards: ["A"], clips }
+  main_host().run_function(() => records.add_to_record(io.Folder.open_to_edit("."), folder, record))
+}
+
 fn recorded_in(folder: Str) -> List<Text> { record_in(folder)?.clips.keys().sorted() else [] }
 
 fn expect_success(commands: [Str]) {
@@ -1549,10 +1532,10 @@ test "a folder with a bad record fits no load, and keeps its record" with scenar
 test "a clip that can't be read is left out of the record, until it can be" with scenarios {
   with_crew(() => {
     shoot(morning)
-    main_host().edit_disk(disk => disk.denied = ["card/2.mov"])
+    deny_only(["card/2.mov"])
     expect run_command("copy card red").exit_code == 1
     expect recorded_in("red/A") == ["1.mov", "cam.ini"]
-    main_host().edit_disk(disk => disk.denied = [])
+    deny_only([])
     expect_success(["copy card red"])
     expect recorded_in("red/A") == paths_in("card")
   })
@@ -1658,9 +1641,7 @@ test "a second copier mixes nothing in, wherever the first is paused or killed" 
   is_killed = each(false, true)
   with_rival_loads(loads => {
     at_each_file_operation(pause => {
-      for folder in ["A", "A.2", "Green.2"] {
-        main_host().run_function(() => io.remove_tree("red/{folder}"))
-      }
+      for folder in ["A", "A.2", "Green.2"] { remove_tree("red/{folder}") }
 
       // A file operation that's paused for much longer than this times out.
       (one, other) = pause.run("copy {first} red", 12s, caller => {
@@ -1774,12 +1755,7 @@ test "a drive's load goes around a file, a mount or a load above its folder" wit
 test "what a killed copier left stays apart from other loads on the next drive" with scenarios {
   with_crew(() => {
     for (drive, name) in [("red", "1.mov"), ("green", "2.mov")] {
-      main_host().run_function(() => {
-        records.add_to_record(io.Folder.open_to_edit("./{drive}"), "A", records.Record {
-          cards: ["A"],
-        })
-      })
-
+      add_to_record("{drive}/A", Map())
       write_file("{drive}/A/{name}", "take")
       expect_success(["copy {drive} blue"])
     }
@@ -1795,9 +1771,7 @@ test "the clips beside a bad record go as other files, and an unreadable one is 
     shoot(morning)
     expect_success(["copy card red"])
     write_file("red/A/.lastcopy.record", "junk")
-    if is_unreadable {
-      main_host().edit_disk(disk => disk.denied = ["red/A/.lastcopy.record"])
-    }
+    if is_unreadable { deny_only(["red/A/.lastcopy.record"]) }
 
     result = run_command("copy red blue")
     expect result.exit_code == if is_unreadable { 1 } else { 0 }
@@ -1949,12 +1923,9 @@ test "check refuses what status does, and drives with no record" with scenarios 
     expect_refusal("check red blue card/DCIM", "top folder")
 
     copy_onto("red/A", "card/A")
-    main_host().run_function(() => {
-      records.add_to_record(io.Folder.open_to_edit("green"), "A", records.Record { cards: ["A"] })
-    })
-
+    add_to_record("green/A", Map())
     expect_refusal("check card green", "no record")
-    main_host().edit_disk(disk => disk.denied = ["red/A"])
+    deny_only(["red/A"])
     expect_refusal("check red", "no record on those drives, and red/A can't be read")
   })
 }
@@ -1966,7 +1937,7 @@ test "check fails for a bad record or an unreadable folder, and names it" with s
     result = run_command("check red blue")
     expect result.exit_code == 1 and result.stdout.lines()[1] == "red/A.2: bad record"
 
-    main_host().edit_disk(disk => disk.denied = ["red/A.2"])
+    deny_only(["red/A.2"])
     expect_lines("check red blue", 1, [
       "red/A: 1 clip, 0 missing, 0 damaged, 0 short",
       "red/A.2 can't be read: access is denied",
@@ -1986,7 +1957,7 @@ test "check takes a copy for damaged unless its drive gives it back" with scenar
     match trouble {
       :lost_write => write_with_loss("red/A/1.mov", "take", 3)
       :refused => Uncached.refused = ["red/A/1.mov"]
-      :denied => main_host().edit_disk(disk => disk.denied = ["red/A/1.mov"])
+      :denied => deny_only(["red/A/1.mov"])
       :being_written => {
         open_files.push(main_host().run_function(() => io.open_to_write("red/A/1.mov")))
       }
@@ -2031,9 +2002,7 @@ test "check fails if a copy changes at any point before the last read" with scen
       last_read = Uncached.read.calls.size + 2
       (result, has_meddled) = pause.run("check red blue", 1m, _ => {
         is_in_time = Uncached.read.calls.size < last_read
-        if is_in_time {
-          main_host().run_function(() => meddling.apply("./{folder}/A/1.mov"))
-        }
+        if is_in_time { meddle(meddling, "{folder}/A/1.mov") }
 
         is_in_time
       })
@@ -2289,10 +2258,7 @@ test "litter that goes at any point of a copy sends no load to another folder" w
     record = read_file("red/A/.lastcopy.record") else panic("the first copy left a record")
     at_each_file_operation(pause => {
       write_file(if path.ends_with(".fseventsd") { "{path}/0001" } else { copy path }, "litter")
-      (result, removed) = pause.run("copy card red", 1s, _ => {
-        main_host().run_function(() => io.remove_tree(in_machine(path)))
-      })
-
+      (result, removed) = pause.run("copy card red", 1s, _ => remove_tree(path))
       expect result == CommandResult {
         stdout: "copied card/2.mov to red/A/2.mov\n1 clip copied, 1 already there, 0 not copied.\n",
       }
@@ -2358,12 +2324,7 @@ test "a drive passes on an old record without its litter" with scenarios {
 // Adds an entry to a folder's record, as the last release would have.
 fn record_litter(folder: Str, path: Str) {
   clips = Map.of_pairs([("{path}", Digest { size: 6, sample: 7, sha256: sha_of("litter") })])
-  main_host().run_function(() => {
-    records.add_to_record(io.Folder.open_to_edit("."), folder, records.Record {
-      cards: ["A"],
-      clips,
-    })
-  })
+  add_to_record(folder, clips)
 }
 
 test "a record of nothing but litter counts as a blank one, and keeps its entries" with scenarios {
@@ -2391,7 +2352,7 @@ test "litter in a clip's place is left alone, and sends no load to another folde
     ])
 
     expect read_file("red/A/{in_the_way}") == "litter"
-    main_host().run_function(() => io.remove_tree(in_machine("red/A/{in_the_way.cut('/').0}")))
+    remove_tree("red/A/{in_the_way.cut('/').0}")
     expect_success(["copy card red"])
     expect read_file("red/A/{clip}") == "two"
   })
@@ -2427,9 +2388,7 @@ test "a take in a card's trash is passed over, but the card isn't safe while it 
 test "a drive's trash doesn't keep it from being clear, even if it can't be read" with scenarios {
   with_crew(() => {
     put(".Trashes/501/1.mov", "one", ["red"])
-    if each(false, true) {
-      main_host().edit_disk(disk => disk.denied = ["red/.Trashes"])
-    }
+    if each(false, true) { deny_only(["red/.Trashes"]) }
 
     expect_success(["clear red green blue"])
     expect read_file("red/.Trashes/501/1.mov") == "one"
@@ -2442,7 +2401,7 @@ test "a killed copier's leftover isn't taken for litter, even if its name begins
     write_file("card/_DSC0001.MOV", "one")
     var has_left_one = false
     at_each_file_operation(pause => {
-      main_host().run_function(() => io.remove_tree("red/A"))
+      remove_tree("red/A")
       write_file("red/A/._DSC0001.MOV", "tags")
       (_, killed) = pause.run("copy card red", 1s, caller => sim.kill(caller))
       if killed is none { return :done }
@@ -2545,9 +2504,7 @@ test "whatever was thrown away, emptying the trash loses no copy that was made o
     // Each command says the same once the trash is emptied.
     commands: List<Text> = ["status card red blue", "check red blue"]
     verdicts = commands.map(command => run_command(command))
-    for bin in bins {
-      main_host().run_function(() => io.remove_tree(in_machine(bin)))
-    }
+    for bin in bins { remove_tree(bin) }
 
     expect commands.map(command => run_command(command)) == verdicts
     expect verdicts.all(verdict => verdict.exit_code == 0)
@@ -2658,7 +2615,7 @@ test "a folder is refused inside one whose label can't be believed, unless that'
       :junk => write_file("gold/.lastcopy.json", "junk\n")
       :emptied => write_file("gold/.lastcopy.json", "")
       :overwritten => copy_onto("blue", "gold")
-      :unreadable => main_host().run_function(() => file_details.chmod("gold/.lastcopy.json", 0))
+      :unreadable => set_mode("gold/.lastcopy.json", 0)
     }
 
     if is_mounted { mount("gold/day 1") }
@@ -2670,7 +2627,7 @@ test "a folder above that may not be listed is judged by its label, if it has on
   (drive, is_refused) = each(("", false), ("Blue", false), ("Gold", true))
   with_inner_drive(false, () => {
     if drive != "" { write_old_label("gold", drive, "Bo", is_card: false) }
-    main_host().run_function(() => file_details.chmod("gold", 0o111))
+    set_mode("gold", 0o111)
     expect_inside_gold("shortcut", is_refused)
   })
 }
@@ -2726,11 +2683,7 @@ test "a part of a card's trash that can't be read holds the card back, but not a
   folder = each("card/.Trashes/501", "card/.Trashes")
   with_checked_crew(() => {
     write_file("card/.Trashes/501/2.mov", "two")
-    if each(false, true) {
-      main_host().edit_disk(disk => disk.denied = [folder])
-    } else {
-      main_host().run_function(() => file_details.chmod(in_machine(folder), 0))
-    }
+    if each(false, true) { deny_only([folder]) } else { set_mode(folder, 0) }
 
     expect_lines("copy card red", 0, ["0 clips copied, 1 already there, 0 not copied."])
     remove_file("card/1.mov")
@@ -2793,7 +2746,7 @@ test "a card is safe only if all of its trash was seen, and has nothing but the 
         :other_rule => expect_success(["label '{folder}' --drive C --keeper Di --copies 3"])
         :damaged_label => write_file("{folder}/.lastcopy.json", "junk")
         :unreadable => {
-          main_host().run_function(() => file_details.chmod(in_machine(folder), 0))
+          set_mode(folder, 0)
           unreadable = folder
         }
       }
@@ -2836,7 +2789,7 @@ test "check lists the folders that it leaves alone among those that it can't rea
   with_crew(() => {
     for folder in ["red/A", "red/C"] { put(".lastcopy.json", "junk", [folder]) }
     for folder in ["red/A/old", "red/B", "red/C/secret"] { put(".lastcopy.record", "", [folder]) }
-    main_host().edit_disk(disk => disk.denied = ["red/B", "red/C/secret"])
+    deny_only(["red/B", "red/C/secret"])
     reasons = [
       "red/A isn't checked: it has a label of its own",
       "red/B can't be read: access is denied",
@@ -2881,9 +2834,7 @@ test "check never passes a clip that's short, whatever labels are above its reco
       if sign.is_named and outer is not :damaged { command += " {folder}" }
     }
 
-    if not is_readable {
-      main_host().run_function(() => file_details.chmod("red/day/take/am", 0))
-    }
+    if not is_readable { set_mode("red/day/take/am", 0) }
 
     result = run_command(command)
     expect result.exit_code == 1 and result.stdout.contains("\nred/day")
@@ -2915,14 +2866,14 @@ test "a copy that's shut out of its target between loads ends, as the ticket sho
   with_two_loads(() => {
     move("red/day/pm", "red/A.2")
     at_each_file_operation(pause => {
-      main_host().run_function(() => io.remove_tree("blue/A"))
+      remove_tree("blue/A")
       (result, is_shut_out) = pause.run("copy red blue --wait 1s", 1s, caller => {
         if read_file("blue/A/1.mov") is none {
           sim.kill(caller)
           return false
         }
 
-        main_host().run_function(() => file_details.chmod("blue", 0))
+        set_mode("blue", 0)
         true
       })
 
@@ -2950,7 +2901,7 @@ fn Mishap.befall_blue(self) {
     :read_only => set_mode("blue", 0o555)
     :full => main_host().edit_disk(disk => disk.free_bytes = 0)
     :file_in_the_way => {
-      main_host().run_function(() => io.remove_tree("blue/day"))
+      remove_tree("blue/day")
       write_file("blue/day", "")
     }
     :label_in_the_way => write_file("blue/day/.lastcopy.json", "junk")
@@ -2959,6 +2910,17 @@ fn Mishap.befall_blue(self) {
 
 fn set_mode(path: Str, mode: Int) {
   main_host().run_function(() => file_details.chmod(in_machine(path), mode))
+}
+
+// From now on, any use of these paths is denied, and of no others.
+fn deny_only(take paths: List<Text>) { main_host().edit_disk(disk => disk.denied = paths) }
+
+fn remove_tree(path: Str) {
+  main_host().run_function(() => io.remove_tree(in_machine(path)))
+}
+
+fn meddle(meddling: Meddling, path: Str) {
+  main_host().run_function(() => meddling.apply(in_machine(path)))
 }
 
 fn reset_blue() {
