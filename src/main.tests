@@ -323,7 +323,7 @@ test "a hard link in a pool is neither counted nor taken for a copy that's there
 // Labels a folder as one of the drives or cards of a pool, which all show up as one device.
 fn add_to_pool(folder: Str, options: Str) {
   make_folder(folder)
-  expect_success(["label {folder} {options} --pooled"])
+  expect_success(["label '{folder}' {options} --pooled"])
 }
 
 fn make_folder(path: Str) {
@@ -427,7 +427,7 @@ test "leaving a labeled subfolder out of a command never frees a clip" with scen
     put("1.mov", "one", ["card", inner, "blue"])
     expect_success(["label red --drive Red --keeper Ann {outer_flag}"])
     if identity.ends_with("--card") and inner_flag == "" {
-      write_old_label(inner, "B", "Di", is_card: true)  // `label` refuses to put this one there.
+      copy_label("card", inner)  // `label` refuses to put an unpooled card's there.
     } else {
       expect_success(["label {inner} {identity} {inner_flag}"])
     }
@@ -449,7 +449,8 @@ test "two cards don't vouch for each other" with scenarios {
   })
 }
 
-// Writes a label as the first release did.
+// Writes a label with no mark, as lastcopy did before there were marks. Back then, part of a card
+// could be labeled as a card too.
 fn write_old_label(folder: Str, drive: Str, keeper: Str, is_card: Bool, is_pooled: Bool = false) {
   names = `"drive":"` + drive + `","keeper":"` + keeper + `"`
   flags = `"is_card":` + "{is_card}" + `,"is_pooled":` + "{is_pooled}"
@@ -457,7 +458,7 @@ fn write_old_label(folder: Str, drive: Str, keeper: Str, is_card: Bool, is_poole
   write_file("{folder}/.lastcopy.json", "\{{names},{flags},{rule}}\n")
 }
 
-test "a card only becomes a drive on purpose" with scenarios {
+test "a card only becomes a drive on purpose, even if its label has no mark" with scenarios {
   scenarios.run(main, autostart: false, () => {
     write_old_label("card", "A", "Cam", is_card: true, is_pooled: true)
     write_old_label("twin", "B", "Cam", is_card: true, is_pooled: true)
@@ -542,6 +543,40 @@ fn copy_onto(from: Str, to: Str) {
   }
 }
 
+// Copies a folder's label and its mark, as `cp -r` does along with the clips.
+fn copy_label(from: Str, to: Str) {
+  for path, contents in all_files() {
+    if path.strip_prefix("{from}/.lastcopy.") is some(rest) {
+      write_file("{to}/.lastcopy.{rest}", contents)
+    }
+  }
+}
+
+test "labels with no mark work in every command" with scenarios {
+  scenarios.run(main, autostart: false, () => {
+    write_old_label("card", "A", "Cam", is_card: true, is_pooled: true)
+    write_old_label("red", "Red", "Ann", is_card: false, is_pooled: true)
+    write_old_label("blue", "Blue", "Bo", is_card: false, is_pooled: true)
+    put("1.mov", "one", ["card"])
+    expect_success(["copy card red", "copy red blue", "status card red blue", "check red blue"])
+    expect_success(["clear card red blue"])
+    expect read_file("card/1.mov") is none and read_file("blue/A/1.mov") == "one"
+  })
+}
+
+test "a label with no mark is believed above a folder, and below one" with scenarios {
+  with_pooled_crew(() => {
+    write_old_label("gold", "Gold", "Ann", is_card: false)
+    write_old_label("gold/footage", "Gold", "Ann", is_card: false)
+    write_old_label("gold/backup", "Blue", "Bo", is_card: false)
+    expect_success(["clear gold/footage"])
+    expect_refusal("clear gold/backup", "is inside /here/gold, which is drive Gold")
+
+    write_old_label("red/twin", "B", "Di", is_card: true, is_pooled: true)
+    expect run_command("clear red").stdout.contains("keep red/twin: it has a label of its own")
+  })
+}
+
 test "a label that was copied over a drive's own isn't believed" with scenarios {
   with_crew(() => {
     expect_success(["label green --drive Green --keeper Bo"])
@@ -621,7 +656,7 @@ test "whatever fails while a drive is labeled again, a later copy onto it is not
     with scenarios {
   with_crew(() => {
     _ = simulate(() => run_command("label blue --drive Blue --keeper Di"))
-    write_old_label("blue", "Red", "Ann", is_card: false)
+    write_old_label("blue", "Red", "Ann", is_card: false)  // so only blue's own mark can tell
 
     // A late power cut may undo the labeling's last rename meanwhile, so the files can change.
     result = run_command("status card blue")
@@ -672,7 +707,7 @@ table CardPath | path: Str           | is_whole: Bool {
 }
 
 test "an unpooled card is only labeled or judged as a whole, however it's named" with scenarios {
-  (card, pooling) = (each(CardPath.all), each("", "--pooled"))
+  (card, is_pooled) = (each(CardPath.all), each(false, true))
   with_crew(() => {
     mount("NO NAME")
     mount("bound", root: "/DCIM")
@@ -682,9 +717,9 @@ test "an unpooled card is only labeled or judged as a whole, however it's named"
       file_details.make_symlink("NO NAME/DCIM", "part")
     })
 
-    is_allowed = card.is_whole or pooling == "--pooled"
+    is_allowed = card.is_whole or is_pooled
     path = "'{card.path}'"
-    label = "label {path} --drive B --keeper Di --card {pooling}"
+    label = "label {path} --drive B --keeper Di --card {pooling(is_pooled)}"
     if is_allowed {
       expect_success([label])
     } else {
@@ -1794,13 +1829,8 @@ test "whatever fails, a drive's loads and a card's stay apart" with scenarios {
 }
 
 test "a day's loads are copied and checked as the ticket shows" with scenarios {
-  scenarios.run(main, autostart: false, () => {
-    for card in ["am", "pm"] {
-      write_old_label(card, "A", "Cam", is_card: true, is_pooled: true)
-    }
-
-    write_old_label("red", "Red", "Ann", is_card: false, is_pooled: true)
-    write_old_label("blue", "Blue", "Bo", is_card: false, is_pooled: true)
+  with_pooled_crew(() => {
+    for card in ["am", "pm"] { add_to_pool(card, "--drive A --keeper Cam --card") }
     shoot(morning, "am")
     shoot(evening, "pm")
     write_file("red/A/1.mov", "am one\n")
@@ -1875,7 +1905,6 @@ test "a day's loads are copied and checked as the ticket shows" with scenarios {
     ])
 
     write_file("card/.lastcopy.json", "junk\n")
-    write_file("card/.lastcopy.card-0123456789abcdef", "")
     expect_refusal("label card --drive A --keeper Cam --pooled", "--not-card")
   })
 }
@@ -1919,7 +1948,7 @@ test "check refuses what status does, and drives with no record" with scenarios 
   with_checked_crew(() => {
     write_file("stray/1.mov", "take")
     expect_refusal("check red blue stray", "stray has no label")
-    write_old_label("card/DCIM", "A", "Cam", is_card: true)
+    copy_label("card", "card/DCIM")
     expect_refusal("check red blue card/DCIM", "top folder")
 
     copy_onto("red/A", "card/A")
@@ -2160,12 +2189,12 @@ test "loads go where a plain model puts them, whatever litter comes and goes, an
   })
 }
 
-// Labels a card and two drives as the tickets' cases do.
+// Runs a test on a machine whose one device is a pool, with an empty card and two empty drives.
 fn with_pooled_crew(scene: fn()) {
   scenarios.run(main, autostart: false, () => {
-    write_old_label("card", "A", "Cam", is_card: true, is_pooled: true)
-    write_old_label("red", "Red", "Ann", is_card: false, is_pooled: true)
-    write_old_label("blue", "Blue", "Bo", is_card: false, is_pooled: true)
+    add_to_pool("card", "--drive A --keeper Cam --card")
+    add_to_pool("red", "--drive Red --keeper Ann")
+    add_to_pool("blue", "--drive Blue --keeper Bo")
     scene()
   })
 }
@@ -2513,13 +2542,13 @@ test "whatever was thrown away, emptying the trash loses no copy that was made o
 
 test "a drive's backup doesn't pass for the drive, as the ticket shows" with scenarios {
   with_pooled_crew(() => {
-    write_old_label("red", "Red", "Ann", is_card: false)
-    write_old_label("green", "Green", "Ann", is_card: false, is_pooled: true)
+    expect_success(["label red --drive Red --keeper Ann"])
+    add_to_pool("green", "--drive Green --keeper Ann")
     copy_onto("blue", "red/old/blue")
     put("1.mov", "am\n", ["card", "green/A", "red/old/blue/A"])
     expect_refusal("clear card red/old/blue green", "red/old/blue is inside /here/red,")
 
-    write_old_label("red", "Red", "Ann", is_card: false, is_pooled: true)
+    add_to_pool("red", "--drive Red --keeper Ann")
     expect_lines("status card red/old/blue green", 0, [
       "card (card A, kept by Cam):",
       "card is safe to reuse: 1 clip verified.",
@@ -2545,12 +2574,16 @@ const inner_names: [Str] = [
   "bound_above/blue",
 ]
 
+fn pooling(is_pooled: Bool) -> Str {
+  if is_pooled { "--pooled" } else { "" }
+}
+
 // The simulated disk has no bind mounts, so these are lookalikes that Linux's list calls so.
 fn with_inner_drive(is_pooled: Bool, scene: fn()) {
   with_checked_crew(() => {
     for folder in ["gold/day 1/old/blue", "bound", "bound_above/blue"] {
       copy_onto("blue/A", "{folder}/A")
-      write_old_label(folder, "Blue", "Bo", is_card: false, is_pooled: is_pooled)
+      expect_success(["label '{folder}' --drive Blue --keeper Bo {pooling(is_pooled)}"])
     }
 
     main_host().run_function(() => file_details.make_symlink("gold/day 1/old/blue", "shortcut"))
@@ -2592,14 +2625,14 @@ test "outside a pool, no command takes a folder for another drive or keeper than
   (host, name) = (each(Host.all), each(inner_names))
   (is_outer_pooled, is_inner_pooled) = (each(false, true), each(false, true))
   with_inner_drive(is_inner_pooled, () => {
-    if host is :card {
-      write_old_label("gold", "B", "Di", is_card: true, is_pooled: is_outer_pooled)
+    if host is :card and not is_outer_pooled {
+      copy_label("card", "gold")  // `label` refuses to put an unpooled card's there.
     } else {
-      expect_success(["label gold {host.options} {if is_outer_pooled { "--pooled" } else { "" }}"])
+      expect_success(["label gold {host.options} {pooling(is_outer_pooled)}"])
     }
 
     // A nearer label that agrees makes no difference.
-    write_old_label("gold/day 1", "Blue", "Bo", is_card: false, is_pooled: is_inner_pooled)
+    expect_success(["label 'gold/day 1' --drive Blue --keeper Bo {pooling(is_inner_pooled)}"])
     expect_inside_gold(name, not host.is_same and not (is_outer_pooled and is_inner_pooled))
   })
 }
@@ -2626,7 +2659,7 @@ test "a folder is refused inside one whose label can't be believed, unless that'
 test "a folder above that may not be listed is judged by its label, if it has one" with scenarios {
   (drive, is_refused) = each(("", false), ("Blue", false), ("Gold", true))
   with_inner_drive(false, () => {
-    if drive != "" { write_old_label("gold", drive, "Bo", is_card: false) }
+    if drive != "" { expect_success(["label gold --drive {drive} --keeper Bo"]) }
     set_mode("gold", 0o111)
     expect_inside_gold("shortcut", is_refused)
   })
@@ -2640,7 +2673,7 @@ test "a labeled folder that was thrown away takes no copies and counts for none,
   with_checked_crew(() => {
     make_folder(thrown)
     move("blue/A", "{thrown}/A")
-    write_old_label(thrown, "Blue", "Bo", is_card: false)
+    copy_label("blue", thrown)
     main_host().run_function(() => {
       file_details.make_symlink_below(io.Folder.open_to_edit("."), "shortcut", thrown)
     })
@@ -2659,7 +2692,7 @@ test "a labeled folder that was thrown away takes no copies and counts for none,
 test "neither a label nor a name like Windows's hides a trashed take, as the ticket shows"
     with scenarios {
   with_pooled_crew(() => {
-    write_old_label("card/.Trashes/501/B", "B", "Cam", is_card: true, is_pooled: true)
+    add_to_pool("card/.Trashes/501/B", "--drive B --keeper Cam --card")
     write_file("card/.Trashes/501/B/9.mov", "nine\n")
     write_file("card/.Trashes/501/$Intro.mov", "intro\n")
     write_file("card/$RECYCLE.BIN/S-1/$RAB12CD/$Interview.mov", "talk\n")
@@ -2742,7 +2775,7 @@ test "a card is safe only if all of its trash was seen, and has nothing but the 
       if nooks.get(at + 1) is some((:label, _)) and cover is not :unreadable { continue }
       match cover {
         :nothing => {}
-        :other_card => write_old_label(folder, "B", "Cam", is_card: true, is_pooled: true)
+        :other_card => add_to_pool(folder, "--drive B --keeper Cam --card")
         :other_rule => expect_success(["label '{folder}' --drive C --keeper Di --copies 3"])
         :damaged_label => write_file("{folder}/.lastcopy.json", "junk")
         :unreadable => {
@@ -2768,7 +2801,7 @@ test "check names a recorded load that it leaves alone, as the ticket shows" wit
     expect_success(["copy card red"])
     shoot([("2.mov", "pm\n")])
     expect_success(["copy card red", "copy red blue A.2/2.mov"])
-    write_old_label("red/A", "A", "Cam", is_card: true, is_pooled: true)
+    copy_label("card", "red/A")
     expect_lines("check red blue", 1, [
       "red/A.2: 1 clip, 0 missing, 0 damaged, 0 short",
       "red/A isn't checked: it has a label of its own",
