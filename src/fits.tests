@@ -26,7 +26,7 @@ fn fit_of(card: Place, red: Place) -> Map<Text, Standing>? {
   (try contents_of(red, "A", [])).fit(load, edit reader, 1s)
 }
 
-test "a folder fits just as the ticket says, whatever it holds and records of two paths" {
+test "a folder fits just if nothing clashes, and it's within the load or includes all of it" {
   (card, red) = (labeled("card", label_for("A", "Cam")), labeled("red", label_for("Red", "Ann")))
   var in_load = Set<Text>(), in_folder = Set<Text>(), has_clash = false
   for path in ["1.mov", "2.mov"] {

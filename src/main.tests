@@ -821,7 +821,7 @@ table Holding | contents: Str {
   cut_short   | "ta"
 }
 
-test "status and clear agree with the spec's rule, whatever the drives hold" with scenarios {
+test "status and clear pass a clip just when two keepers hold good copies" with scenarios {
   (red, green, blue) = (each(Holding.all), each(Holding.all), each(Holding.all))
   with_crew(() => {
     put("1.mov", "take", ["card"])
@@ -1332,11 +1332,11 @@ test "a clip that's still being recorded isn't copied" with scenarios {
 }
 
 // Drives with a copy of one clip each, under one rule. `bags` has a letter for each drive's keeper.
-data Crew { bags: Text, drives: Int, keepers: Int, is_pooled: Bool = false }
+data Lineup { bags: Text, drives: Int, keepers: Int, is_pooled: Bool = false }
 
-fn Crew.folders(self) -> List<Text> { List.filled_by(@bags.size, at => "drive{at}") }
+fn Lineup.folders(self) -> List<Text> { List.filled_by(@bags.size, at => "drive{at}") }
 
-fn Crew.run(self, scene: fn()) {
+fn Lineup.run(self, scene: fn()) {
   scenarios.run(main, autostart: false, () => {
     for at, folder in @folders() {
       options =
@@ -1350,14 +1350,14 @@ fn Crew.run(self, scene: fn()) {
 }
 
 // Each cleaner names the other drives in an order of its own, and so prefers other copies.
-fn Crew.cleaner(self, at: Int) -> Text {
+fn Lineup.cleaner(self, at: Int) -> Text {
   folders = @folders()
   "clear {folders[at..].join(" ")} {folders[..at].join(" ")}"
 }
 
-fn Crew.clear(self, at: Int) -> CommandResult { run_command(@cleaner(at)) }
+fn Lineup.clear(self, at: Int) -> CommandResult { run_command(@cleaner(at)) }
 
-fn Crew.holders(self) -> List<Int> {
+fn Lineup.holders(self) -> List<Int> {
   var found = List<Int>()
   for at, folder in @folders() {
     if read_file("{folder}/1.mov") == "one" { found.push(at) }
@@ -1367,12 +1367,12 @@ fn Crew.holders(self) -> List<Int> {
 }
 
 // The rule as the spec puts it, with none of the program's code.
-fn Crew.is_enough(self, holding: [Int]) -> Bool {
+fn Lineup.is_enough(self, holding: [Int]) -> Bool {
   holding.size >= @drives and Set.of(holding.map(at => @bags[at])).size >= @keepers
 }
 
 // Judges the cleaners of these drives, which ran at the same time and met no faults.
-fn Crew.expect_fair_outcome(self, cleared: [Int], results: [CommandResult]) {
+fn Lineup.expect_fair_outcome(self, cleared: [Int], results: [CommandResult]) {
   left = @holders()
   expect left.size == @bags.size or @is_enough(left)
   for at in 0..@bags.size { expect left.has(at) or cleared.has(at) }
@@ -1386,75 +1386,75 @@ fn Crew.expect_fair_outcome(self, cleared: [Int], results: [CommandResult]) {
 }
 
 // Each has a copy to spare, which two cleaners could both take for theirs.
-const tight_crews: List<Crew> = [
-  Crew { bags: "AA", drives: 1, keepers: 1 },
-  Crew { bags: "AAA", drives: 2, keepers: 1 },
-  Crew { bags: "AAB", drives: 2, keepers: 2 },
-  Crew { bags: "AABB", drives: 2, keepers: 2 },  // Two may go, but not from one bag.
-  Crew { bags: "AABB", drives: 3, keepers: 2 },
-  Crew { bags: "AABC", drives: 3, keepers: 3 },
-  Crew { bags: "ABCD", drives: 3, keepers: 3, is_pooled: true },
+const tight_lineups: List<Lineup> = [
+  Lineup { bags: "AA", drives: 1, keepers: 1 },
+  Lineup { bags: "AAA", drives: 2, keepers: 1 },
+  Lineup { bags: "AAB", drives: 2, keepers: 2 },
+  Lineup { bags: "AABB", drives: 2, keepers: 2 },  // Two may go, but not from one bag.
+  Lineup { bags: "AABB", drives: 3, keepers: 2 },
+  Lineup { bags: "AABC", drives: 3, keepers: 3 },
+  Lineup { bags: "ABCD", drives: 3, keepers: 3, is_pooled: true },
 ]
 
 test "two cleaners keep any rule, wherever the first is paused" with scenarios {
-  crew = each(tight_crews)
-  (a, b) = (each(0..crew.bags.size), each(0..crew.bags.size))
-  crew.run(() => {
+  lineup = each(tight_lineups)
+  (a, b) = (each(0..lineup.bags.size), each(0..lineup.bags.size))
+  lineup.run(() => {
     at_each_file_operation(pause => {
-      put("1.mov", "one", crew.folders())
-      (first, second) = pause.run(crew.cleaner(a), 1s, _ => crew.clear(b))
-      crew.expect_fair_outcome([a, b], [first, second else return :done])
+      put("1.mov", "one", lineup.folders())
+      (first, second) = pause.run(lineup.cleaner(a), 1s, _ => lineup.clear(b))
+      lineup.expect_fair_outcome([a, b], [first, second else return :done])
       :next
     })
   })
 }
 
 test "under any rule, the copies that a removal relied on survive a power cut" with scenarios {
-  crew = each(tight_crews)
-  crew.run(() => {
-    for folder in crew.folders()[1..] {
+  lineup = each(tight_lineups)
+  lineup.run(() => {
+    for folder in lineup.folders()[1..] {
       remove_file("{folder}/1.mov")
       main_host().run_function(() => io.save("./{folder}/1.mov", "one", durable: false))
     }
 
-    expect crew.clear(0).exit_code == 0
+    expect lineup.clear(0).exit_code == 0
     main_host().edit_disk(disk => disk.restart(0))
-    expect crew.is_enough(crew.holders())
+    expect lineup.is_enough(lineup.holders())
   })
 }
 
 test "a cleaner on every drive at once keeps any rule, and leaves no copy to spare" with scenarios {
-  crew = each(tight_crews)
-  everyone = List.filled_by(crew.bags.size, at => Int(at))
-  crew.run(() => {
-    results = simulate(only: [], () => tasks.map(everyone, at => crew.clear(at)))
-    crew.expect_fair_outcome(everyone, results)
+  lineup = each(tight_lineups)
+  everyone = List.filled_by(lineup.bags.size, at => Int(at))
+  lineup.run(() => {
+    results = simulate(only: [], () => tasks.map(everyone, at => lineup.clear(at)))
+    lineup.expect_fair_outcome(everyone, results)
   })
 }
 
 test "whatever fails, a cleaner on every drive at once keeps any rule" with scenarios {
-  crew = each(tight_crews)
-  crew.run(() => {
-    _ = simulate(() => tasks.map_index(crew.bags.size, at => crew.clear(at)))
+  lineup = each(tight_lineups)
+  lineup.run(() => {
+    _ = simulate(() => tasks.map_index(lineup.bags.size, at => lineup.clear(at)))
     power_loss()
-    expect crew.is_enough(crew.holders())
+    expect lineup.is_enough(lineup.holders())
   })
 }
 
 type Few = Int where 1 <= it <= 5
 
-test "cleaners keep the rule of any crew" (bags: [Few; 5], a: Few, b: Few, is_pooled: Bool)
+test "cleaners keep the rule of any lineup" (bags: [Few; 5], a: Few, b: Few, is_pooled: Bool)
     with scenarios {
-  crew = Crew {
+  lineup = Lineup {
     bags: bags.map(bag => "{bag}").join(""),
     drives: max(a, b),
     keepers: min(a, b),
     is_pooled,
   }
 
-  crew.run(() => {
-    results = simulate(only: [], () => tasks.map_index(5, at => crew.clear(at)))
-    crew.expect_fair_outcome([0, 1, 2, 3, 4], results)
+  lineup.run(() => {
+    results = simulate(only: [], () => tasks.map_index(5, at => lineup.clear(at)))
+    lineup.expect_fair_outcome([0, 1, 2, 3, 4], results)
   })
 }
 
@@ -1658,7 +1658,7 @@ fn holds_whole(drive: Str, load: Map<Text, List<u8>>) -> Bool {
   })
 }
 
-// Two cards that are both called A, and a drive with an earlier release's copy of a third. No clip
+// Two cards that are both called A, and a drive with an unrecorded copy of a third. No clip
 // of one has another's place, so only the rule about loads keeps them apart.
 fn with_rival_loads(scene: fn([Map<Text, List<u8>>])) {
   with_crew(() => {
@@ -1828,7 +1828,7 @@ test "whatever fails, a drive's loads and a card's stay apart" with scenarios {
   })
 }
 
-test "a day's loads are copied and checked as the ticket shows" with scenarios {
+test "over a day, check counts each load's missing, damaged and short clips" with scenarios {
   with_pooled_crew(() => {
     for card in ["am", "pm"] { add_to_pool(card, "--drive A --keeper Cam --card") }
     shoot(morning, "am")
@@ -1921,8 +1921,7 @@ fn with_checked_crew(scene: fn()) {
   })
 }
 
-test "check agrees with the ticket's rule whatever the drives hold, and changes nothing"
-    with scenarios {
+test "check passes just when two keepers hold good copies, and changes nothing" with scenarios {
   (red, green, blue) = (each(Holding.all), each(Holding.all), each(Holding.all))
   with_crew(() => {
     put("1.mov", "take", ["card"])
@@ -2055,7 +2054,8 @@ test "whichever call fails, check doesn't pass a clip that's short" with scenari
   })
 }
 
-// A plain model of where loads go, from the ticket's words. A clip is its path and its bytes.
+// A plain model of where loads go, with none of the program's code.
+// A clip is its path and its bytes.
 data ModelFolder { held: Set<(Text, Text)> = Set(), recorded: Set<(Text, Text)> = Set() }
 type ModelDrive = Map<Text, ModelFolder>
 
@@ -2083,7 +2083,7 @@ table Shot | path: Str {
   index    | "cam.ini"
 }
 
-type Crewmate = red | blue
+type Drive = red | blue
 
 // Where a laptop leaves its litter, and what it leaves. The model takes no notice of either.
 table Haunt   | folder: Str {
@@ -2106,10 +2106,10 @@ table Scrap | path: Str {
 type Deed =
   | record(Shot, is_retake: Bool)
   | delete(Shot)
-  | copy_card(Crewmate)
-  | copy_one(Crewmate, Shot)
-  | copy_drive(to: Crewmate)
-  | lose(Crewmate, Shot)
+  | copy_card(Drive)
+  | copy_one(Drive, Shot)
+  | copy_drive(to: Drive)
+  | lose(Drive, Shot)
   | litter(Haunt, Scrap)
   | sweep(Haunt)
 
@@ -2142,7 +2142,7 @@ test "loads go where a plain model puts them, whatever litter comes and goes, an
         }
         :copy_drive(to) => {
           from = 1 - Int(to)
-          expect_success(["copy {Crewmate.all[from].name} {to.name}"])
+          expect_success(["copy {Drive.all[from].name} {to.name}"])
           source = copy drives[from]
           for name in source.keys().sorted() {
             place_load(edit drives[Int(to)], name, source[name])
@@ -2167,7 +2167,7 @@ test "loads go where a plain model puts them, whatever litter comes and goes, an
       }
     }
 
-    for drive in Crewmate.all {
+    for drive in Drive.all {
       var expected = Map<Text, List<u8>>()
       for name, folder in drives[Int(drive)] {
         for (path, bytes) in folder.held { expected["{name}/{path}"] = copy bytes.bytes }
@@ -2210,7 +2210,7 @@ const card_litter: [(Str, Str)] = [
   ("System Volume Information/IndexerVolumeGuid", "guid\n"),
 ]
 
-test "litter is passed over as the ticket shows" with scenarios {
+test "litter isn't copied, counted or cleared, and sends no load to another folder" with scenarios {
   with_pooled_crew(() => {
     shoot([("DCIM/1.mov", "take one\n"), (".cam.ini", "25p\n")])
     for (path, contents) in card_litter { write_file("card/{path}", contents) }
@@ -2300,7 +2300,7 @@ test "litter that goes at any point of a copy sends no load to another folder" w
   })
 }
 
-// As the last release saved it, for a card with 1.mov and two pieces of litter.
+// Saved when lastcopy still took litter for clips, for a card with 1.mov and two pieces of litter.
 const littered_record = concat([
   `{"cards":["A"],"clips":{".DS_Store":{"size":7,"sample":11340789799774066982,"sha256":"c5c507cd680ce9c3b89b761a5fa5af0a7ee292eece71e205a22eaf589fcc6dfb"},`,
   `".fseventsd/fseventsd-uuid":{"size":8,"sample":12038741821780249316,"sha256":"caeaffaf0ee8d95e541396526d4469c5ae1d9d3543ca760e8b3929c0209cc5a8"},`,
@@ -2308,7 +2308,7 @@ const littered_record = concat([
   "\n276c06a7954ca9c6db1d8a6740717dedab5ac0b1a5c2b9bc20e019f586c9ba32\n",
 ])
 
-test "litter in an old record is passed over as the ticket shows, and stays there" with scenarios {
+test "litter in an old record is passed over, and stays there" with scenarios {
   with_pooled_crew(() => {
     for drive in ["red", "blue"] { write_file("{drive}/A/.lastcopy.record", littered_record) }
     put("1.mov", "take one\n", ["red/A", "blue/A"])
@@ -2350,7 +2350,7 @@ test "a drive passes on an old record without its litter" with scenarios {
   })
 }
 
-// Adds an entry to a folder's record, as the last release would have.
+// Adds an entry to a folder's record, as lastcopy did when it still took litter for clips.
 fn record_litter(folder: Str, path: Str) {
   clips = Map.of_pairs([("{path}", Digest { size: 6, sample: 7, sha256: sha_of("litter") })])
   add_to_record(folder, clips)
@@ -2448,7 +2448,7 @@ test "a killed copier's leftover isn't taken for litter, even if its name begins
   })
 }
 
-test "new takes stay out of a drive's Linux trash, as the ticket shows" with scenarios {
+test "a drive's Linux trash takes no new clips, and its copies don't count" with scenarios {
   with_pooled_crew(() => {
     write_file("card/1.mov", "am\n")
     expect_success(["copy card red"])
@@ -2474,7 +2474,7 @@ test "new takes stay out of a drive's Linux trash, as the ticket shows" with sce
   })
 }
 
-test "only the take in a card's Linux trash holds it back, as the ticket shows" with scenarios {
+test "in a card's Linux trash, the take holds it back and the laptop's notes don't" with scenarios {
   with_pooled_crew(() => {
     write_file("card/.Trash-1000/files/0.mov", "only\n")
     write_file("card/.Trash-1000/info/0.mov.trashinfo", "[Trash Info]\n")
@@ -2500,9 +2500,9 @@ table Bin      | trash: Str          | inside: Str {
 
 type Errand =
   | shoot
-  | copy_card(Crewmate)
-  | copy_drive(to: Crewmate)
-  | throw_away(Crewmate, Bin, is_deep: Bool)
+  | copy_card(Drive)
+  | copy_drive(to: Drive)
+  | throw_away(Drive, Bin, is_deep: Bool)
 
 type Errands = List<Errand> where it.size <= 8
 
@@ -2516,7 +2516,7 @@ test "whatever was thrown away, emptying the trash loses no copy that was made o
       match errand {
         :shoot => write_file("card/take {turn}.mov", "take {turn}")
         :copy_card(to) => expect_success(["copy card {to.name}"])
-        :copy_drive(to) => expect_success(["copy {Crewmate.all[1 - Int(to)].name} {to.name}"])
+        :copy_drive(to) => expect_success(["copy {Drive.all[1 - Int(to)].name} {to.name}"])
         :throw_away(on, bin, is_deep) => {
           trash = "{on.name}/{if is_deep { "day 1/" } else { "" }}{bin.trash}"
           make_folder("{on.name}/A")
@@ -2540,7 +2540,7 @@ test "whatever was thrown away, emptying the trash loses no copy that was made o
   })
 }
 
-test "a drive's backup doesn't pass for the drive, as the ticket shows" with scenarios {
+test "a drive's backup doesn't pass for the drive, unless both labels are pooled" with scenarios {
   with_pooled_crew(() => {
     expect_success(["label red --drive Red --keeper Ann"])
     add_to_pool("green", "--drive Green --keeper Ann")
@@ -2689,8 +2689,7 @@ test "a labeled folder that was thrown away takes no copies and counts for none,
   })
 }
 
-test "neither a label nor a name like Windows's hides a trashed take, as the ticket shows"
-    with scenarios {
+test "neither a label nor a name like Windows's hides a trashed take" with scenarios {
   with_pooled_crew(() => {
     add_to_pool("card/.Trashes/501/B", "--drive B --keeper Cam --card")
     write_file("card/.Trashes/501/B/9.mov", "nine\n")
@@ -2750,7 +2749,8 @@ table Discard | text: Str {
 
 type Nooks = List<(Nook, Cover)> where it.size <= 3
 
-// From the ticket's words. `folders` begins with the trash.
+// Whether the file is a laptop's note of what was thrown away, with none of the program's code.
+// `folders` begins with the trash.
 fn is_laptops_own(folders: [Text], file: Discard) -> Bool {
   upward = folders.reversed().map(folder => folder.upper_ascii())
   match file {
@@ -2795,7 +2795,7 @@ test "a card is safe only if all of its trash was seen, and has nothing but the 
   })
 }
 
-test "check names a recorded load that it leaves alone, as the ticket shows" with scenarios {
+test "check fails for a recorded load that it leaves alone, and names it" with scenarios {
   with_pooled_crew(() => {
     shoot([("1.mov", "am\n")])
     expect_success(["copy card red"])
@@ -2895,7 +2895,8 @@ fn with_two_loads(scene: fn()) {
   })
 }
 
-test "a copy that's shut out of its target between loads ends, as the ticket shows" with scenarios {
+test "a copy that's shut out of its target between loads ends, and names what's left"
+    with scenarios {
   with_two_loads(() => {
     move("red/day/pm", "red/A.2")
     at_each_file_operation(pause => {
