@@ -1,8 +1,5 @@
 // These tests run the real main on a simulated machine.
-import codec
 import file_details
-import glue
-import sha256
 import sim
 import tasks
 import server/scenarios {
@@ -10,106 +7,30 @@ import server/scenarios {
   remove_file, run_command, write_file,
 }
 import ./digests { Digest }
-import ./fixtures { Meddling, path_of, read_simulated }
-import ./records
+import ./fixtures { Meddling }
 import ./scans
-import ./uncached { Source, Uncached }
-
-// Gives back what the simulated drives hold, and leaves the machine's cache as it is.
-shared type FakeDrives { refused: List<Text> = [] }
-
-FakeDrives is Uncached {
-  fn read(self, source: Source, offset: Size, count: Size) -> List<u8> {
-    if @refused.has(path_of(source)) { fail glue.LibraryError { message: "Linux says no" } }
-    cached = read_simulated(source, offset, count)
-    main_host().edit_disk(disk => {
-      if not disk.has_lost_writes() { return copy cached }
-      var replugged = copy disk
-      replugged.drop_cache()
-      copy replugged.files[path_of(source)][offset..offset + count]
-    })
-  }
+import ./uncached { Uncached }
+import ./scenes/helpers/crews {
+  Bin, Drive, add_drive, add_to_pool, card_option, commands_with, copy_label, holders, pool_option,
+  with_checked_crew, with_crew, with_pooled_crew, write_old_label,
+}
+import ./scenes/helpers/footage {
+  Holding, add_to_record, evening, footage_in, footage_of, morning, paths_in, record_in,
+  recorded_in, sha_of, shoot,
+}
+import ./scenes/helpers/machine {
+  FakeDrives, all_files, copy_onto, deny_only, in_machine, link, make_folder, mount, move, put,
+  remove_tree, set_mode, wipe,
+}
+import ./scenes/helpers/runs {
+  all_is_not_well, all_is_well, at_each_file_operation, expect_lines, expect_refusal,
+  expect_success, fail_each_call,
 }
 
 with Uncached = FakeDrives {}
 
-// Mounts a new device's folder `root` at `folder`, and lists that as Linux would.
-fn mount(folder: Str, root: Str = "/") {
-  main_host().edit_disk(disk => {
-    disk.folders[folder] = true
-    disk.mount(folder)
-  })
-
-  listed = read_file("/proc/self/mountinfo") else "1 1 8:1 / / rw - ext4 /dev/root rw\n"
-  (id, point) = (listed.count("\n") + 1, folder.replace(" ", `\040`))
-  write_file("/proc/self/mountinfo", "{listed}{id} 1 8:{id} {root} /here/{point} rw - exfat x rw\n")
-}
-
-// Each folder is a mount of its own.
-fn add_drive(folder: Str, options: Str) {
-  mount(folder)
-  expect_success(["label {folder} {options}"])
-}
-
-// Runs a test on a machine with an empty card, and three empty drives. Ann keeps two of them.
-fn with_crew(scene: fn()) {
-  scenarios.run(main, autostart: false, () => {
-    add_drive("card", "--drive A --keeper Cam --card")
-    add_drive("red", "--drive Red --keeper Ann")
-    add_drive("green", "--drive Green --keeper Ann")
-    add_drive("blue", "--drive Blue --keeper Bo")
-    scene()
-  })
-}
-
-fn all_files() -> Map<Text, List<u8>> { main_host().edit_disk(disk => copy disk.files) }
-
-fn expect_refusal(command: Str, words: Str) {
-  before = all_files()
-  result = run_command(command)
-  expect result.exit_code == 2 and result.stdout == ""
-  expect result.stderr.contains(words)
-  expect all_files() == before
-}
-
-// One of a command's file operations, counted from 1.
-data Pause { operation: Int }
-
-// Runs the command, and holds it at this operation while `meanwhile` runs, for `timeout` at most.
-// `meanwhile` gets the process to kill. Its result is none if the command ended before the pause.
-fn Pause.run<T>(
-  self,
-  command: Str,
-  timeout: Duration,
-  meanwhile: concurrent fn(Int) -> T,
-) -> (CommandResult, T?) {
-  sim.pause_at_file_operation(@operation, timeout, () => run_command(command), meanwhile)
-}
-
-type Round = next | done
-
-// Plays a round for each file operation in turn, until one says that it's done.
-fn at_each_file_operation(play: fn(Pause) -> Round) {
-  var operation = 1
-  while play(Pause { operation }) is :next { operation += 1 }
-
-  // Every command has more than this, so the rounds didn't end before it had begun its work.
-  expect operation > 30
-}
-
-// Runs the command with its first file call failing, then its second and so on, and at last with no
-// failure. Returns how many calls it has.
-fn fail_each_call(command: Str, judge: fn(CommandResult)) -> Int {
-  var good_calls = 0
-  loop {
-    main_host().edit_disk(disk => disk.failing_calls = [good_calls])
-    result = run_command(command)
-    has_failed = main_host().edit_disk(disk => replace(edit disk.failing_calls, []).is_empty())
-    judge(result)
-    if not has_failed { return good_calls }
-    good_calls += 1
-  }
-}
+// Runs a scene on a machine with an empty disk, where `run_command` starts the real main.
+pub fn with_machine(scene: fn()) { scenarios.run(main, autostart: false, scene) }
 
 test "a label records the drive, the keeper and the rule" with scenarios {
   with_crew(() => {
@@ -230,15 +151,6 @@ test "whatever fails, a copy is whole or absent" with scenarios {
   })
 }
 
-// Puts a clip in each of the folders, as a program other than ours would.
-fn put(path: Str, contents: Str, folders: [Str]) {
-  for folder in folders { write_file("{folder}/{path}", contents) }
-}
-
-fn expect_lines(command: Str, exit_code: Int, lines: [Str]) {
-  expect run_command(command) == CommandResult { exit_code, stdout: lines.join("\n") + "\n" }
-}
-
 test "a card is safe only when every clip on it qualifies" with scenarios {
   with_crew(() => {
     put("1.mov", "one", ["card", "red/day 1", "blue"])
@@ -290,7 +202,7 @@ test "a keeper counts once, however their name is spelled" with scenarios {
 
 test "two partitions count as one drive, however its name is spelled" with scenarios {
   spelling = each("RÖD", " Röd ", "Ro\u{308}d")
-  scenarios.run(main, autostart: false, () => {
+  with_machine(() => {
     add_drive("card", "--drive A --keeper Cam --card --keepers 1")
     add_drive("first", "--drive Röd --keeper Ann --keepers 1")
     add_drive("second", "--drive '{spelling}' --keeper Ann --keepers 1")
@@ -317,28 +229,6 @@ test "a hard link in a pool is neither counted nor taken for a copy that's there
     expect run_command("clear card red/left red/right").exit_code == 1
     expect run_command("copy card red/left").stdout.contains("to red/left/A.2/1.mov")
     expect_success(["clear card red/left red/right"])
-  })
-}
-
-// Labels a folder as one of the drives or cards of a pool, which all show up as one device.
-fn add_to_pool(folder: Str, options: Str) {
-  make_folder(folder)
-  expect_success(["label '{folder}' {options} --pooled"])
-}
-
-fn make_folder(path: Str) {
-  main_host().run_function(() => io.make_folders(in_machine(path)))
-}
-
-fn in_machine(path: Str) -> Path {
-  top: Path = "."
-  top.inside(path) else panic("a test's paths stay in its working folder")
-}
-
-fn link(from: Str, to: Str) {
-  main_host().run_function(() => {
-    io.make_folders(in_machine(to.cut_last('/').0))
-    file_details.make_hard_link(in_machine(from), in_machine(to))
   })
 }
 
@@ -449,17 +339,8 @@ test "two cards don't vouch for each other" with scenarios {
   })
 }
 
-// Writes a label with no mark, as lastcopy did before there were marks. Back then, part of a card
-// could be labeled as a card too.
-fn write_old_label(folder: Str, drive: Str, keeper: Str, is_card: Bool, is_pooled: Bool = false) {
-  names = `"drive":"` + drive + `","keeper":"` + keeper + `"`
-  flags = `"is_card":` + "{is_card}" + `,"is_pooled":` + "{is_pooled}"
-  rule = `"rule":{"drives":2,"keepers":2}`
-  write_file("{folder}/.lastcopy.json", "\{{names},{flags},{rule}}\n")
-}
-
 test "a card only becomes a drive on purpose, even if its label has no mark" with scenarios {
-  scenarios.run(main, autostart: false, () => {
+  with_machine(() => {
     write_old_label("card", "A", "Cam", is_card: true, is_pooled: true)
     write_old_label("twin", "B", "Cam", is_card: true, is_pooled: true)
     write_old_label("red", "Red", "Ann", is_card: false, is_pooled: true)
@@ -531,29 +412,13 @@ test "a card's mark calls for --card or --not-card, whatever became of its label
     if is_missing { remove_file("card/.lastcopy.json") }
     relabel = "label card --drive Gold --keeper Di"
     expect_refusal(relabel, "--not-card")
-    expect_success(["{relabel} {kind(is_card)}"])
+    expect_success(["{relabel} {card_option(is_card)}"])
     expect run_command("clear card").stdout.starts_with("card (card Gold") == is_card
   })
 }
 
-// Does what `cp -a from/. to/` does.
-fn copy_onto(from: Str, to: Str) {
-  for path, contents in all_files() {
-    if path.strip_prefix("{from}/") is some(below) { write_file("{to}/{below}", contents) }
-  }
-}
-
-// Copies a folder's label and its mark, as `cp -r` does along with the clips.
-fn copy_label(from: Str, to: Str) {
-  for path, contents in all_files() {
-    if path.strip_prefix("{from}/.lastcopy.") is some(rest) {
-      write_file("{to}/.lastcopy.{rest}", contents)
-    }
-  }
-}
-
 test "labels with no mark work in every command" with scenarios {
-  scenarios.run(main, autostart: false, () => {
+  with_machine(() => {
     write_old_label("card", "A", "Cam", is_card: true, is_pooled: true)
     write_old_label("red", "Red", "Ann", is_card: false, is_pooled: true)
     write_old_label("blue", "Blue", "Bo", is_card: false, is_pooled: true)
@@ -586,12 +451,6 @@ test "a label that was copied over a drive's own isn't believed" with scenarios 
   })
 }
 
-fn wipe(folder: Str) {
-  for path, _ in all_files() {
-    if path.starts_with("{folder}/") { remove_file(path) }
-  }
-}
-
 // Does what `rsync -a --delete from/ to/` does.
 fn clone(from: Str, to: Str) {
   wipe(to)
@@ -611,7 +470,7 @@ test "whatever is copied onto a labeled folder, it's refused until it's labeled 
       wipe("red")
       write_old_label("red", "Red", "Ann", is_source_card)
     } else {
-      expect_success(["label red --drive Red --keeper Ann {kind(is_source_card)}"])
+      expect_success(["label red --drive Red --keeper Ann {card_option(is_source_card)}"])
     }
 
     match past {
@@ -624,7 +483,7 @@ test "whatever is copied onto a labeled folder, it's refused until it's labeled 
       :cloned => clone("red", "blue")
     }
 
-    expect_success(["{relabel} {kind(is_card)}"])
+    expect_success(["{relabel} {card_option(is_card)}"])
     put("1.mov", "one", ["card", "red", "green"])
     copy_onto("red", "blue")
     for command in [
@@ -642,14 +501,10 @@ test "whatever is copied onto a labeled folder, it's refused until it's labeled 
 
     // Whichever of the two was a card, it takes the user's word to say what the folder is.
     if is_card or is_source_card { expect_refusal(relabel, "--not-card") }
-    option = if is_card or is_source_card { kind(is_card) } else { "" }
+    option = if is_card or is_source_card { card_option(is_card) } else { "" }
     expect_success(["{relabel} {option}"])
     expect run_command("clear card green blue").exit_code == if is_card { 1 } else { 0 }
   })
-}
-
-fn kind(is_card: Bool) -> Str {
-  if is_card { "--card" } else { "--not-card" }
 }
 
 test "whatever fails while a drive is labeled again, a later copy onto it is noticed"
@@ -719,7 +574,7 @@ test "an unpooled card is only labeled or judged as a whole, however it's named"
 
     is_allowed = card.is_whole or is_pooled
     path = "'{card.path}'"
-    label = "label {path} --drive B --keeper Di --card {pooling(is_pooled)}"
+    label = "label {path} --drive B --keeper Di --card {pool_option(is_pooled)}"
     if is_allowed {
       expect_success([label])
     } else {
@@ -791,11 +646,6 @@ test "a drive is cleared only down to the rule" with scenarios {
   })
 }
 
-fn holders(path: Str, contents: Str) -> List<Text> {
-  drives: List<Text> = ["red", "green", "blue"]
-  drives.filter(drive => read_file("{drive}/{path}") == contents)
-}
-
 test "a folder doesn't vouch for itself" with scenarios {
   with_crew(() => {
     expect_success(["label red --drive Red --keeper Ann --copies 1"])
@@ -811,14 +661,6 @@ test "a weaker rule on one label removes nothing" with scenarios {
     expect_success(["label red --drive Red --keeper Ann --copies 1"])
     expect_refusal("clear red blue", "red and blue have different rules")
   })
-}
-
-// What one drive has under the clip's name.
-table Holding | contents: Str {
-  nothing     | ""
-  good        | "take"
-  damaged     | "tale"
-  cut_short   | "ta"
 }
 
 test "status and clear pass a clip just when two keepers hold good copies" with scenarios {
@@ -1243,10 +1085,6 @@ test "an uncopied clip keeps its card from being safe, whenever it's moved to an
   })
 }
 
-fn move(from: Str, to: Str) {
-  main_host().run_function(() => io.rename(in_machine(from), in_machine(to)))
-}
-
 test "whichever call fails, a card with an uncopied clip isn't called safe" with scenarios {
   command = each("status card red blue", "clear card red blue")
   with_crew(() => {
@@ -1261,9 +1099,6 @@ test "whichever call fails, a card with an uncopied clip isn't called safe" with
     expect calls > 30
   })
 }
-
-// No two pieces of it are alike, so one that's written in the wrong place shows.
-fn footage_of(size: Size) -> List<u8> { List.filled_by(size, at => u8(at % 251)) }
 
 test "a copy has exactly the clip's bytes, wherever its last piece ends" with scenarios {
   piece = pins.piece_size
@@ -1337,7 +1172,7 @@ data Lineup { bags: Text, drives: Int, keepers: Int, is_pooled: Bool = false }
 fn Lineup.folders(self) -> List<Text> { List.filled_by(@bags.size, at => "drive{at}") }
 
 fn Lineup.run(self, scene: fn()) {
-  scenarios.run(main, autostart: false, () => {
+  with_machine(() => {
     for at, folder in @folders() {
       options =
         "--drive {folder} --keeper {Char(@bags[at])} --copies {@drives} --keepers {@keepers}"
@@ -1457,44 +1292,6 @@ test "cleaners keep the rule of any lineup" (bags: [Few; 5], a: Few, b: Few, is_
     lineup.expect_fair_outcome([0, 1, 2, 3, 4], results)
   })
 }
-
-// Formats the card, and shoots these clips.
-fn shoot(clips: [(Str, Str)], card: Str = "card") {
-  for path, _ in footage_in(card) { remove_file("{card}/{path}") }
-  for (path, contents) in clips { write_file("{card}/{path}", contents) }
-}
-
-// The clips below a folder, with no labels, records or unfinished copies.
-fn footage_in(folder: Str) -> Map<Text, List<u8>> {
-  var found = Map<Text, List<u8>>()
-  for path, contents in all_files() {
-    below = path.strip_prefix("{folder}/") else continue
-    if not scans.file_name(below).starts_with(".") { found[below] = contents }
-  }
-
-  found
-}
-
-fn paths_in(folder: Str) -> List<Text> { footage_in(folder).keys().sorted() }
-
-fn record_in(folder: Str) -> records.Record? {
-  main_host().run_function(() => records.read_record(io.Folder.open_to_read("."), folder))
-}
-
-// Records these clips as card A's. With none, the record is a blank one, as a killed copier leaves.
-fn add_to_record(folder: Str, clips: Map<Text, Digest>) {
-  record = records.Record { cards: ["A"], clips }
-  main_host().run_function(() => records.add_to_record(io.Folder.open_to_edit("."), folder, record))
-}
-
-fn recorded_in(folder: Str) -> List<Text> { record_in(folder)?.clips.keys().sorted() else [] }
-
-fn expect_success(commands: [Str]) {
-  for command in commands { expect run_command(command).exit_code == 0 }
-}
-
-const morning: [(Str, Str)] = [("1.mov", "am one\n"), ("2.mov", "am two\n"), ("cam.ini", "25p\n")]
-const evening: [(Str, Str)] = [("1.mov", "pm one\n"), ("3.mov", "pm three\n"), ("cam.ini", "25p\n")]
 
 test "each load of a card gets a folder, and a record of all its clips" with scenarios {
   with_crew(() => {
@@ -1649,8 +1446,6 @@ fn expect_unmixed(drive: Str, loads: [Map<Text, List<u8>>]) {
     })
   }
 }
-
-fn sha_of(bytes: [u8]) -> Text { codec.hex(sha256.sha256(bytes)) }
 
 fn holds_whole(drive: Str, load: Map<Text, List<u8>>) -> Bool {
   ["A", "A.2", "A.3", "A.4"].any(name => {
@@ -1909,18 +1704,6 @@ test "over a day, check counts each load's missing, damaged and short clips" wit
   })
 }
 
-const all_is_well = "Every recorded clip has enough copies."
-const all_is_not_well = "NOT every clip is known to have enough copies."
-
-// The card's one clip, 1.mov, has been copied to red and blue.
-fn with_checked_crew(scene: fn()) {
-  with_crew(() => {
-    put("1.mov", "take", ["card"])
-    expect_success(["copy card red", "copy card blue"])
-    scene()
-  })
-}
-
 test "check passes just when two keepers hold good copies, and changes nothing" with scenarios {
   (red, green, blue) = (each(Holding.all), each(Holding.all), each(Holding.all))
   with_crew(() => {
@@ -2057,6 +1840,7 @@ test "whichever call fails, check doesn't pass a clip that's short" with scenari
 // A plain model of where loads go, with none of the program's code.
 // A clip is its path and its bytes.
 data ModelFolder { held: Set<(Text, Text)> = Set(), recorded: Set<(Text, Text)> = Set() }
+
 type ModelDrive = Map<Text, ModelFolder>
 
 fn ModelFolder.fits(self, load: Set<(Text, Text)>) -> Bool {
@@ -2082,8 +1866,6 @@ table Shot | path: Str {
   second   | "DCIM/2.mov"
   index    | "cam.ini"
 }
-
-type Drive = red | blue
 
 // Where a laptop leaves its litter, and what it leaves. The model takes no notice of either.
 table Haunt   | folder: Str {
@@ -2186,16 +1968,6 @@ test "loads go where a plain model puts them, whatever litter comes and goes, an
     }
 
     for path, contents in scraps { expect read_file(path) == contents }
-  })
-}
-
-// Runs a test on a machine whose one device is a pool, with an empty card and two empty drives.
-fn with_pooled_crew(scene: fn()) {
-  scenarios.run(main, autostart: false, () => {
-    add_to_pool("card", "--drive A --keeper Cam --card")
-    add_to_pool("red", "--drive Red --keeper Ann")
-    add_to_pool("blue", "--drive Blue --keeper Bo")
-    scene()
   })
 }
 
@@ -2488,16 +2260,6 @@ test "in a card's Linux trash, the take holds it back and the laptop's notes don
   })
 }
 
-// Where each system puts what's thrown away on a drive.
-table Bin      | trash: Str          | inside: Str {
-  mac          | ".Trashes"          | "501"
-  windows      | "$RECYCLE.BIN"      | "S-1-5-21"
-  linux        | ".Trash-1000"       | "files"
-  linux_root   | ".Trash-0"          | "files"
-  linux_large  | ".trash-4294967294" | "files"
-  linux_shared | ".Trash"            | "1000/files"
-}
-
 type Errand =
   | shoot
   | copy_card(Drive)
@@ -2574,16 +2336,12 @@ const inner_names: [Str] = [
   "bound_above/blue",
 ]
 
-fn pooling(is_pooled: Bool) -> Str {
-  if is_pooled { "--pooled" } else { "" }
-}
-
 // The simulated disk has no bind mounts, so these are lookalikes that Linux's list calls so.
 fn with_inner_drive(is_pooled: Bool, scene: fn()) {
   with_checked_crew(() => {
     for folder in ["gold/day 1/old/blue", "bound", "bound_above/blue"] {
       copy_onto("blue/A", "{folder}/A")
-      expect_success(["label '{folder}' --drive Blue --keeper Bo {pooling(is_pooled)}"])
+      expect_success(["label '{folder}' --drive Blue --keeper Bo {pool_option(is_pooled)}"])
     }
 
     main_host().run_function(() => file_details.make_symlink("gold/day 1/old/blue", "shortcut"))
@@ -2596,17 +2354,6 @@ fn with_inner_drive(is_pooled: Bool, scene: fn()) {
     write_file("/proc/self/mountinfo", listed + binds.join("\n"))
     scene()
   })
-}
-
-fn commands_with(drive: Str) -> List<Text> {
-  [
-    "copy card {drive}",
-    "copy {drive} green",
-    "status card red {drive}",
-    "check red {drive}",
-    "clear card red {drive}",
-    "clear {drive} red green",
-  ]
 }
 
 fn expect_inside_gold(name: Str, is_refused: Bool) {
@@ -2628,11 +2375,11 @@ test "outside a pool, no command takes a folder for another drive or keeper than
     if host is :card and not is_outer_pooled {
       copy_label("card", "gold")  // `label` refuses to put an unpooled card's there.
     } else {
-      expect_success(["label gold {host.options} {pooling(is_outer_pooled)}"])
+      expect_success(["label gold {host.options} {pool_option(is_outer_pooled)}"])
     }
 
     // A nearer label that agrees makes no difference.
-    expect_success(["label 'gold/day 1' --drive Blue --keeper Bo {pooling(is_inner_pooled)}"])
+    expect_success(["label 'gold/day 1' --drive Blue --keeper Bo {pool_option(is_inner_pooled)}"])
     expect_inside_gold(name, not host.is_same and not (is_outer_pooled and is_inner_pooled))
   })
 }
@@ -2940,17 +2687,6 @@ fn Mishap.befall_blue(self) {
     }
     :label_in_the_way => write_file("blue/day/.lastcopy.json", "junk")
   }
-}
-
-fn set_mode(path: Str, mode: Int) {
-  main_host().run_function(() => file_details.chmod(in_machine(path), mode))
-}
-
-// From now on, any use of these paths is denied, and of no others.
-fn deny_only(take paths: List<Text>) { main_host().edit_disk(disk => disk.denied = paths) }
-
-fn remove_tree(path: Str) {
-  main_host().run_function(() => io.remove_tree(in_machine(path)))
 }
 
 fn meddle(meddling: Meddling, path: Str) {
