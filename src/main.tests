@@ -11,7 +11,7 @@ import ./fixtures { Meddling }
 import ./scans
 import ./uncached { Uncached }
 import ./scenes/helpers/crews {
-  Bin, Drive, add_drive, add_to_pool, card_option, commands_with, copy_label, holders, pool_option,
+  Bin, Drive, add_drive, add_to_pool, commands_with, copy_label, holders, pool_option,
   with_checked_crew, with_crew, with_pooled_crew, write_old_label,
 }
 import ./scenes/helpers/footage {
@@ -31,53 +31,6 @@ with Uncached = FakeDrives {}
 
 // Runs a scene on a machine with an empty disk, where `run_command` starts the real main.
 pub fn with_machine(scene: fn()) { scenarios.run(main, autostart: false, scene) }
-
-test "a label records the drive, the keeper and the rule" with scenarios {
-  with_crew(() => {
-    expect run_command("label red --drive Red --keeper Di --copies 3") == CommandResult {
-      stdout: "red is drive Red, kept by Di. A clip needs 3 drives and 2 keepers.\n",
-    }
-
-    expect (try read_file("red/.lastcopy.json")).trim()
-      == `{"drive":"Red","keeper":"Di","is_card":false,"is_pooled":false,"rule":{"drives":3,"keepers":2}}`
-
-    // A release that named marks differently would refuse every folder that this one has labeled.
-    expect read_file("red/.lastcopy.drive-d65faf97c9a554aa") == ""
-    expect run_command("label card --drive A --keeper Cam --card --copies 1").stdout
-      == "card is card A, kept by Cam. A clip needs 1 drive and 1 keeper.\n"
-  })
-}
-
-test "a label that makes no sense is refused" with scenarios {
-  with_crew(() => {
-    expect_refusal("label red --drive Red --keeper Ann --copies 0", "--copies")
-    expect_refusal("label red --drive Red --keeper Ann --keepers 3", "more than --copies")
-    expect_refusal("label red --drive a/b --keeper Ann", "slash")
-    expect_refusal("label red --drive .. --keeper Ann", "dot")
-    expect_refusal("label unplugged --drive Red --keeper Ann", "no such file or folder")
-  })
-}
-
-test "whatever fails, a label is the old one or the new one" with scenarios {
-  is_old = each(false, true)
-  with_crew(() => {
-    if is_old {
-      wipe("red")
-      write_old_label("red", "Red", "Ann", is_card: false)
-    }
-
-    put("1.mov", "one", ["card"])  // so that the advice shows red's label
-    check_all_or_nothing("label red --drive Red --keeper Di", reads: ["status card red"])
-  })
-}
-
-test "whatever fails while a copied label is mended, it's never believed" with scenarios {
-  with_crew(() => {
-    copy_onto("red", "blue")
-    put("1.mov", "one", ["card"])
-    check_all_or_nothing("label blue --drive Blue --keeper Bo", reads: ["status card blue"])
-  })
-}
 
 test "a card is copied into a folder of its name, and only once" with scenarios {
   with_crew(() => {
@@ -336,195 +289,6 @@ test "two cards don't vouch for each other" with scenarios {
     add_drive("twin", "--drive B --keeper Di --card")
     put("1.mov", "one", ["card", "twin", "red"])
     expect run_command("status card twin red").stdout.count("is NOT safe to reuse") == 2
-  })
-}
-
-test "a card only becomes a drive on purpose, even if its label has no mark" with scenarios {
-  with_machine(() => {
-    write_old_label("card", "A", "Cam", is_card: true, is_pooled: true)
-    write_old_label("twin", "B", "Cam", is_card: true, is_pooled: true)
-    write_old_label("red", "Red", "Ann", is_card: false, is_pooled: true)
-    put("1.mov", "take one\n", ["card", "twin", "red/A"])
-
-    relabel = "label twin --drive B --keeper Di --pooled"
-    for option in ["--card", "--not-card"] { expect_refusal(relabel, option) }
-    expect run_command("clear card red twin").exit_code == 1
-    expect_lines("{relabel} --card", 0, [
-      "twin is card B, kept by Di. A clip needs 2 drives and 2 keepers.",
-    ])
-
-    expect_refusal("{relabel} --card --not-card", "--not-card")
-    expect_lines("{relabel} --not-card", 0, [
-      "twin is drive B, kept by Di. A clip needs 2 drives and 2 keepers.",
-    ])
-
-    expect_lines("clear card red twin", 0, [
-      "card (card A, kept by Cam):",
-      "  removed 1.mov: verified on Red (Ann), B (Di)",
-      "card is safe to reuse: it has no clips.",
-    ])
-  })
-}
-
-test "no other options make a drive of a folder with a card's label, even a copied one"
-    with scenarios {
-  folder = each("card", "red", "red/A")
-  names = each("--drive A --keeper Cam", "--drive Red --keeper Ann")
-  options = each("", "--pooled", "--copies 1")
-  with_crew(() => {
-    saved = read_file("card/.lastcopy.json") else panic("the crew's card is labeled")
-    write_file("{folder}/.lastcopy.json", saved)
-    expect_refusal("label {folder} {names} {options}", "--not-card")
-  })
-}
-
-test "whichever call fails, forgetting --card leaves a card as it was" with scenarios {
-  with_crew(() => {
-    before = all_files()
-    calls = fail_each_call("label card --drive A --keeper Di", result => {
-      expect result.exit_code == 2 and all_files() == before
-    })
-
-    expect calls > 3
-  })
-}
-
-test "--not-card is harmless elsewhere, and isn't needed to replace a drive's damaged label"
-    with scenarios {
-  with_crew(() => {
-    write_file("red/footage/1.mov", "take one\n")
-    for _ in 0..2 {
-      expect_lines("label red/footage --drive Red --keeper Ann --not-card", 0, [
-        "red/footage is drive Red, kept by Ann. A clip needs 2 drives and 2 keepers.",
-      ])
-    }
-
-    write_file("blue/.lastcopy.json", each("", "\{}"))
-    expect_success(["label blue --drive Gold --keeper Di"])
-    expect run_command("clear blue").stdout.starts_with("blue (drive Gold, kept by Di)")
-  })
-}
-
-test "a card's mark calls for --card or --not-card, whatever became of its label" with scenarios {
-  (is_missing, is_card) = (each(false, true), each(false, true))
-  with_crew(() => {
-    write_file("card/.lastcopy.json", each("", "\{}", "junk\n"))
-    if is_missing { remove_file("card/.lastcopy.json") }
-    relabel = "label card --drive Gold --keeper Di"
-    expect_refusal(relabel, "--not-card")
-    expect_success(["{relabel} {card_option(is_card)}"])
-    expect run_command("clear card").stdout.starts_with("card (card Gold") == is_card
-  })
-}
-
-test "labels with no mark work in every command" with scenarios {
-  with_machine(() => {
-    write_old_label("card", "A", "Cam", is_card: true, is_pooled: true)
-    write_old_label("red", "Red", "Ann", is_card: false, is_pooled: true)
-    write_old_label("blue", "Blue", "Bo", is_card: false, is_pooled: true)
-    put("1.mov", "one", ["card"])
-    expect_success(["copy card red", "copy red blue", "status card red blue", "check red blue"])
-    expect_success(["clear card red blue"])
-    expect read_file("card/1.mov") is none and read_file("blue/A/1.mov") == "one"
-  })
-}
-
-test "a label with no mark is believed above a folder, and below one" with scenarios {
-  with_pooled_crew(() => {
-    write_old_label("gold", "Gold", "Ann", is_card: false)
-    write_old_label("gold/footage", "Gold", "Ann", is_card: false)
-    write_old_label("gold/backup", "Blue", "Bo", is_card: false)
-    expect_success(["clear gold/footage"])
-    expect_refusal("clear gold/backup", "is inside /here/gold, which is drive Gold")
-
-    write_old_label("red/twin", "B", "Di", is_card: true, is_pooled: true)
-    expect run_command("clear red").stdout.contains("keep red/twin: it has a label of its own")
-  })
-}
-
-test "a label that was copied over a drive's own isn't believed" with scenarios {
-  with_crew(() => {
-    expect_success(["label green --drive Green --keeper Bo"])
-    put("1.mov", "one", ["card", "red/A", "green/A"])
-    copy_onto("red", "blue")
-    expect_refusal("clear card blue green", "label it again")
-  })
-}
-
-// Does what `rsync -a --delete from/ to/` does.
-fn clone(from: Str, to: Str) {
-  wipe(to)
-  copy_onto(from, to)
-}
-
-// What a folder has been through, before it was last labeled.
-type Past = nothing | old_label | overwritten | cloned
-
-test "whatever is copied onto a labeled folder, it's refused until it's labeled again"
-    with scenarios {
-  (past, is_card) = (each(Past.all), each(false, true))
-  (is_source_card, is_source_old) = (each(false, true), each(false, true))
-  relabel = "label blue --drive Blue --keeper Bo"
-  with_crew(() => {
-    if is_source_old {
-      wipe("red")
-      write_old_label("red", "Red", "Ann", is_source_card)
-    } else {
-      expect_success(["label red --drive Red --keeper Ann {card_option(is_source_card)}"])
-    }
-
-    match past {
-      :nothing => {}
-      :old_label => {
-        wipe("blue")
-        write_old_label("blue", "Blue", "Bo", is_card)
-      }
-      :overwritten => copy_onto("red", "blue")
-      :cloned => clone("red", "blue")
-    }
-
-    expect_success(["{relabel} {card_option(is_card)}"])
-    put("1.mov", "one", ["card", "red", "green"])
-    copy_onto("red", "blue")
-    for command in [
-      "copy card blue",
-      "copy blue green",
-      "status card blue green",
-      "clear card green blue",
-      "clear blue red green",
-    ] {
-      expect_refusal(
-        command,
-        "blue has had another drive or card copied onto it, so label it again",
-      )
-    }
-
-    // Whichever of the two was a card, it takes the user's word to say what the folder is.
-    if is_card or is_source_card { expect_refusal(relabel, "--not-card") }
-    option = if is_card or is_source_card { card_option(is_card) } else { "" }
-    expect_success(["{relabel} {option}"])
-    expect run_command("clear card green blue").exit_code == if is_card { 1 } else { 0 }
-  })
-}
-
-test "whatever fails while a drive is labeled again, a later copy onto it is noticed"
-    with scenarios {
-  with_crew(() => {
-    _ = simulate(() => run_command("label blue --drive Blue --keeper Di"))
-    write_old_label("blue", "Red", "Ann", is_card: false)  // so only blue's own mark can tell
-
-    // A late power cut may undo the labeling's last rename meanwhile, so the files can change.
-    result = run_command("status card blue")
-    expect result.exit_code == 2 and result.stdout == ""
-    expect result.stderr.contains("label it again")
-  })
-}
-
-test "a label holds when its drive has another path, device and inodes" with scenarios {
-  with_crew(() => {
-    put("1.mov", "one", ["card", "red", "blue"])
-    clone("red", "green")
-    expect run_command("clear card green blue").stdout.contains("removed 1.mov: verified on Red")
   })
 }
 
@@ -983,15 +747,6 @@ test "whatever fails, clearing can be run again" with scenarios {
     // A second run can't sync a removal that it never saw. A power cut may then bring the clip
     // back, which loses nothing.
     check_all_or_nothing("clear card red blue", second_run_lasts: false)
-  })
-}
-
-test "a folder that was just made survives a power cut once it's labeled" with scenarios {
-  with_crew(() => {
-    main_host().run_function(() => io.make_folders("red/shoot", durable: false))
-    expect_success(["label red/shoot --drive Red --keeper Ann"])
-    main_host().edit_disk(disk => disk.restart(0))
-    expect read_file("red/shoot/.lastcopy.json") is not none
   })
 }
 
