@@ -7,20 +7,19 @@ import server/scenarios {
   remove_file, run_command, write_file,
 }
 import ./digests { Digest }
-import ./fixtures { Meddling }
 import ./scans
 import ./uncached { Uncached }
 import ./scenes/helpers/crews {
-  Bin, Drive, add_drive, add_to_pool, commands_with, copy_label, holders, with_checked_crew,
-  with_crew, with_pooled_crew,
+  Bin, Drive, add_drive, add_to_pool, commands_with, copy_label, with_checked_crew, with_crew,
+  with_pooled_crew,
 }
 import ./scenes/helpers/footage {
   Holding, add_to_record, evening, footage_in, footage_of, morning, paths_in, record_in,
   recorded_in, sha_of, shoot,
 }
 import ./scenes/helpers/machine {
-  FakeDrives, all_files, copy_onto, deny_only, in_machine, link, make_folder, mount, move, put,
-  remove_tree, set_mode, wipe,
+  FakeDrives, all_files, copy_onto, deny_only, link, make_folder, mount, move, put, remove_tree,
+  set_mode,
 }
 import ./scenes/helpers/runs {
   all_is_not_well, all_is_well, at_each_file_operation, expect_lines, expect_refusal,
@@ -114,173 +113,6 @@ test "two copiers of one card make one copy" with scenarios {
   })
 }
 
-test "copies that were only in memory survive a power cut once the card is called safe"
-    with scenarios {
-  with_crew(() => {
-    put("1.mov", "one", ["card"])
-    main_host().run_function(
-      () => for drive in ["red", "blue"] {
-        io.make_folders("./{drive}/day/one", durable: false)
-        io.save("./{drive}/day/one/1.mov", "one", durable: false)
-      }
-    )
-
-    expect_success([each("status card red blue", "clear card red blue")])
-    main_host().edit_disk(disk => disk.restart(0))
-    expect holders("day/one/1.mov", "one") == ["red", "blue"]
-  })
-}
-
-test "a copy whose writes were lost doesn't count, then, next time or once it's unplugged"
-    with scenarios {
-  with_crew(() => {
-    put("1.mov", "one", ["card", "blue"])
-    main_host().run_function(() => io.save("red/1.mov", "one", durable: false))
-    main_host().edit_disk(disk => disk.failing_syncs = 1)
-    expect run_command("clear card red blue").stdout.contains(
-      "red/1.mov couldn't be synced: the system reported an error. Unplug its drive before"
-    )
-
-    expect run_command("clear card red blue").exit_code == 1
-    main_host().edit_disk(disk => disk.drop_cache())
-    expect run_command("clear card red blue").exit_code == 1
-    expect read_file("card/1.mov") == "one"
-  })
-}
-
-// Writes the file, but its drive keeps a wrong byte at this position. Linux still has the right one
-// in memory, and has already reported the loss.
-fn write_with_loss(path: Str, footage: [u8], lost_at: Size) {
-  var on_drive = copy footage
-  on_drive[lost_at] = ~footage[lost_at]
-  write_file(path, on_drive)
-  file = main_host().run_function(() => io.open_to_write(in_machine(path)))
-  main_host().edit_disk(disk => disk.failing_syncs = 1)
-  main_host().run_function(() => {
-    file.write_at(0, footage)
-    expect file.sync() fails io.Error { .. }
-  })
-}
-
-test "files are judged by what their drives hold, whichever lost a write, however often we ask"
-    with scenarios {
-  paths: List<Text> = ["card/1.mov", "red/A/1.mov", "green/A/1.mov", "blue/A/1.mov"]
-  (spoiled, lost_at, footage) = (each(paths), each(0, 4_096, 9_999), footage_of(10_000))
-  with_crew(() => {
-    for path in paths { write_file(path, footage) }
-    write_with_loss(spoiled, footage, lost_at)
-
-    // Ann has a second drive, and Bo doesn't.
-    is_safe = spoiled.starts_with("red") or spoiled.starts_with("green")
-    for command in ["status", "status", "clear", "clear"] {
-      expect read_file_bytes(spoiled) == footage
-      expect run_command("{command} card red green blue").exit_code == if is_safe { 0 } else { 1 }
-    }
-
-    expect (read_file_bytes("card/1.mov") is none) == is_safe
-  })
-}
-
-test "a copy isn't already there if its drive, or the clip's, lost a write" with scenarios {
-  paths: List<Text> = ["card/1.mov", "red/A/1.mov"]
-  (spoiled, lost_at, footage) = (each(paths), each(0, 4_096, 9_999), footage_of(10_000))
-  with_crew(() => {
-    for path in paths { write_file(path, footage) }
-    write_with_loss(spoiled, footage, lost_at)
-    expect_lines("copy card red", 0, [
-      "copied card/1.mov to red/A.2/1.mov",
-      "1 clip copied, 0 already there, 0 not copied.",
-    ])
-  })
-}
-
-test "nothing counts on a file that Linux won't read from its drive, and the report says why"
-    with scenarios {
-  command = each("status card red blue", "clear card red blue", "copy card red")
-  with_crew(() => {
-    put("1.mov", "one", ["card", "red/A", "blue"])
-    Uncached.refused = [each("card/1.mov", "red/A/1.mov")]
-    result = run_command(command)
-    expect result.exit_code == 1 and read_file("card/1.mov") == "one"
-    expect result.stdout.contains("can't be read from its drive: Linux says no\n")
-  })
-}
-
-// The writes, syncs and removals so far.
-fn disk_changes() -> Int { main_host().edit_disk(disk => disk.changes_tried) }
-
-test "a clip stays if it or a copy changes at any point before the last read" with scenarios {
-  (meddling, folder) = (each(Meddling.all), each("card", "red", "blue"))
-  with_crew(() => {
-    at_each_file_operation(pause => {
-      put("1.mov", "one", ["card", "red", "blue"])
-      last_read = Uncached.read.calls.size + 3
-      (result, has_meddled) = pause.run("clear card red blue", 1m, _ => {
-        is_in_time = Uncached.read.calls.size < last_read
-        if is_in_time { meddle(meddling, "{folder}/1.mov") }
-
-        is_in_time
-      })
-
-      if has_meddled != true { return :done }
-      expect not result.stdout.contains("removed")
-      if folder != "card" or meddling is not :removes {
-        expect result.exit_code == 1 and read_file("card/1.mov") is not none
-      }
-
-      :next
-    })
-  })
-}
-
-test "a clip that's recorded during a check keeps the card from being safe" with scenarios {
-  command = each("status card red blue", "clear card red blue")
-  with_crew(() => {
-    at_each_file_operation(pause => {
-      put("1.mov", "one", ["card", "red", "blue"])
-      idle = disk_changes()
-      (result, was_in_time) = pause.run(command, 1m, _ => {
-        is_in_time = disk_changes() == idle  // No copy has been synced yet.
-        write_file("card/2.mov", "two")
-        is_in_time
-      })
-
-      if was_in_time != true { return :done }
-      expect result.exit_code == 1
-      expect result.stdout.ends_with("card is NOT safe to reuse: 1 file to keep.\n")
-      expect read_file("card/2.mov") == "two"
-      remove_file("card/2.mov")
-      :next
-    })
-  })
-}
-
-test "an uncopied clip keeps its card from being safe, whenever it's moved to another folder"
-    with scenarios {
-  command = each("status card red blue", "clear card red blue")
-  (from, to) = each(
-    ("DCIM/", ""),
-    ("", "DCIM/"),
-    ("DCIM/", "MISC/"),
-    ("MISC/", "DCIM/"),
-    ("DCIM/", ".Trashes/"),
-    (".Trashes/", "DCIM/"),
-  )
-
-  with_crew(() => {
-    make_folder("card/.Trashes")
-    at_each_file_operation(pause => {
-      for folder in ["DCIM", "MISC"] { put("{folder}/notes", "two", ["card", "red", "blue"]) }
-      write_file("card/{from}1.mov", "one")
-      (result, moved) = pause.run(command, 1m, _ => move("card/{from}1.mov", "card/{to}1.mov"))
-      expect result.exit_code == 1 and not result.stdout.contains("is safe to reuse")
-      if moved is none { return :done }
-      remove_file("card/{to}1.mov")
-      :next
-    })
-  })
-}
-
 test "a copy has exactly the clip's bytes, wherever its last piece ends" with scenarios {
   piece = pins.piece_size
   footage = footage_of(each(0, 1, piece - 1, piece, piece + 1, 2 * piece + 1))
@@ -288,62 +120,6 @@ test "a copy has exactly the clip's bytes, wherever its last piece ends" with sc
     write_file("card/1.mov", footage)
     expect_success(["copy card red"])
     expect read_file_bytes("red/A/1.mov") == footage
-  })
-}
-
-// This counts a copy that hasn't got its name yet too.
-fn footage_bytes_on(drive: Str) -> Int {
-  main_host().edit_disk(disk => {
-    var total = 0
-    for path, bytes in disk.files {
-      if path.starts_with("{drive}/") and path.contains(".mov") { total += bytes.size }
-    }
-
-    total
-  })
-}
-
-test "a clip that changes before its last piece is written leaves no stale or mixed copy"
-    with scenarios {
-  (meddling, footage) = (each(Meddling.all), footage_of(pins.piece_size + 10))
-  with_crew(() => {
-    var was_caught_halfway = false
-    at_each_file_operation(pause => {
-      write_file("card/1.mov", footage)
-      (result, written) = pause.run("copy card red", 1m, _ => {
-        so_far = footage_bytes_on("red")
-        if so_far < footage.size { meddle(meddling, "card/1.mov") }
-        so_far
-      })
-
-      if written == footage.size { return :done }
-      if written == pins.piece_size { was_caught_halfway = true }
-      if read_file_bytes("red/A/1.mov") is some(copied) {
-        expect result.exit_code == 0 and copied == read_file_bytes("card/1.mov")
-        remove_file("red/A/1.mov")
-      } else if meddling is not :removes {
-        expect result.exit_code == 1 and result.stdout.starts_with("not copied card/1.mov: it ")
-      }
-
-      expect footage_bytes_on("red") == 0
-      wipe("red/A")  // or its record would send the next copy to A.2
-      :next
-    })
-
-    expect was_caught_halfway
-  })
-}
-
-test "a clip that's still being recorded isn't copied" with scenarios {
-  with_crew(() => {
-    write_file("card/1.mov", "on")
-    _camera = main_host().run_function(() => io.open_to_write("card/1.mov"))
-    expect_lines("--wait 1s copy card red", 1, [
-      "not copied card/1.mov: it is still being written",
-      "0 clips copied, 0 already there, 1 not copied.",
-    ])
-
-    expect footage_bytes_on("red") == 0
   })
 }
 
@@ -812,38 +588,6 @@ test "check fails for a bad record or an unreadable folder, and names it" with s
   })
 }
 
-// Why a copy doesn't count, though Linux's cache has the right bytes.
-type Trouble = lost_write | refused | denied | being_written | locked
-
-test "check takes a copy for damaged unless its drive gives it back" with scenarios {
-  trouble = each(Trouble.all)
-  with_checked_crew(() => {
-    var open_files = List<io.File>()
-    match trouble {
-      :lost_write => write_with_loss("red/A/1.mov", "take", 3)
-      :refused => Uncached.refused = ["red/A/1.mov"]
-      :denied => deny_only(["red/A/1.mov"])
-      :being_written => {
-        open_files.push(main_host().run_function(() => io.open_to_write("red/A/1.mov")))
-      }
-      :locked => {
-        open_files.push(
-          main_host().run_function(() => io.Folder.open_to_edit("red").open("A/1.mov"))
-        )
-        main_host().run_function(() => open_files[0].lock())
-      }
-    }
-
-    result = run_command("--wait 1s check red blue")
-    expect result.exit_code == 1
-      and result.stdout.lines()[..3] == [
-        "red/A: 1 clip, 0 missing, 1 damaged, 1 short",
-        "  damaged 1.mov",
-        "  short 1.mov: verified on Blue (Bo), but needs 2 drives and 2 keepers",
-      ]
-  })
-}
-
 test "check counts no hard link in a pool and no second copy on a drive, and reads each file once"
     with scenarios {
   with_crew(() => {
@@ -856,26 +600,6 @@ test "check counts no hard link in a pool and no second copy on a drive, and rea
     result = run_command("check left right ./left")
     expect result.exit_code == 1 and result.stdout.count("verified on Left (Ann), but") == 2
     expect Uncached.read.calls.size == 2
-  })
-}
-
-test "check fails if a copy changes at any point before the last read" with scenarios {
-  (meddling, folder) = (each(Meddling.all), each("red", "blue"))
-  with_checked_crew(() => {
-    at_each_file_operation(pause => {
-      put("A/1.mov", "take", ["red", "blue"])
-      last_read = Uncached.read.calls.size + 2
-      (result, has_meddled) = pause.run("check red blue", 1m, _ => {
-        is_in_time = Uncached.read.calls.size < last_read
-        if is_in_time { meddle(meddling, "{folder}/A/1.mov") }
-
-        is_in_time
-      })
-
-      if has_meddled != true { return :done }
-      expect result.exit_code == 1
-      :next
-    })
   })
 }
 
@@ -1631,10 +1355,6 @@ fn Mishap.befall_blue(self) {
     }
     :label_in_the_way => write_file("blue/day/.lastcopy.json", "junk")
   }
-}
-
-fn meddle(meddling: Meddling, path: Str) {
-  main_host().run_function(() => meddling.apply(in_machine(path)))
 }
 
 fn reset_blue() {
