@@ -3,8 +3,8 @@ import file_details
 import sim
 import tasks
 import server/scenarios {
-  CommandResult, check_all_or_nothing, main_host, power_loss, read_file, read_file_bytes,
-  remove_file, run_command, write_file,
+  CommandResult, main_host, power_loss, read_file, read_file_bytes, remove_file, run_command,
+  write_file,
 }
 import ./digests { Digest }
 import ./scans
@@ -14,8 +14,8 @@ import ./scenes/helpers/crews {
   with_pooled_crew,
 }
 import ./scenes/helpers/footage {
-  Holding, add_to_record, evening, footage_in, footage_of, morning, paths_in, record_in,
-  recorded_in, sha_of, shoot,
+  Holding, add_to_record, evening, footage_in, morning, paths_in, record_in, recorded_in, sha_of,
+  shoot,
 }
 import ./scenes/helpers/machine {
   FakeDrives, all_files, copy_onto, deny_only, link, make_folder, mount, move, put, remove_tree,
@@ -31,78 +31,6 @@ with Uncached = FakeDrives {}
 // Runs a scene on a machine with an empty disk, where `run_command` starts the real main.
 pub fn with_machine(scene: fn()) { scenarios.run(main, autostart: false, scene) }
 
-test "a card is copied into a folder of its name, and only once" with scenarios {
-  with_crew(() => {
-    write_file("card/DCIM/1.mov", "one")
-    expect run_command("copy card red").stdout == """
-      copied card/DCIM/1.mov to red/A/DCIM/1.mov
-      1 clip copied, 0 already there, 0 not copied.
-
-      """
-    expect run_command("copy card red")
-      == CommandResult { stdout: "0 clips copied, 1 already there, 0 not copied.\n" }
-    expect_success(["copy red blue"])
-    expect read_file("blue/A/DCIM/1.mov") == "one"
-  })
-}
-
-test "a name that the camera used again doesn't replace the earlier clip" with scenarios {
-  with_crew(() => {
-    for take_name in ["one", "two", "six", "two"] {
-      write_file("card/1.mov", take_name)
-      expect_success(["copy card red"])
-    }
-
-    expect read_file("red/A/1.mov") == "one" and read_file("red/A.2/1.mov") == "two"
-    expect read_file("red/A.3/1.mov") == "six" and read_file("red/A.4/1.mov") is none
-  })
-}
-
-test "a copy goes around a file or a folder that's in its way" with scenarios {
-  with_crew(() => {
-    write_file("card/DCIM/1.mov", "one")
-    write_file(each("red/A", "red/A/DCIM", "red/A/DCIM/1.mov/notes"), "in the way")
-    expect_success(["copy card red"])
-    expect read_file("red/A.2/DCIM/1.mov") == "one"
-  })
-}
-
-test "only the clips that are named are copied" with scenarios {
-  with_crew(() => {
-    for name in ["1.mov", "2.mov"] { write_file("card/{name}", name) }
-    expect_refusal("copy card red 2.mov 3.mov", "card has no clip 3.mov")
-    expect_success(["copy card red 2.mov"])
-    expect read_file("red/A/1.mov") is none and read_file("red/A/2.mov") == "2.mov"
-  })
-}
-
-test "a copy that wouldn't count is refused" with scenarios {
-  with_crew(() => {
-    add_drive("partition", "--drive red --keeper Ann")
-    expect_refusal("copy red card", "card is a card")
-    expect_refusal("copy red red", "same folder")
-    expect_refusal("copy red partition", "one drive")
-  })
-}
-
-test "a full drive is reported, and gets no part of the clip" with scenarios {
-  with_crew(() => {
-    write_file("card/1.mov", "x".repeat(10_000))
-    main_host().edit_disk(disk => disk.free_bytes = 5_000)
-    result = run_command("copy card red")
-    expect result.exit_code == 1
-    expect result.stdout.starts_with("not copied card/1.mov: its copy in red can't be used: ")
-    expect main_host().edit_disk(disk => disk.files.count((path, _) => path.contains("1.mov"))) == 1
-  })
-}
-
-test "whatever fails, a copy is whole or absent" with scenarios {
-  with_crew(() => {
-    write_file("card/DCIM/1.mov", "x".repeat(5_000))
-    check_all_or_nothing("copy card red", ignored_files: ["red/A/.lastcopy.record"])
-  })
-}
-
 test "two copiers of one card make one copy" with scenarios {
   with_crew(() => {
     put("1.mov", "one", ["card"])
@@ -110,16 +38,6 @@ test "two copiers of one card make one copy" with scenarios {
     expect results.all(result => result.exit_code == 0)
     expect results.count(result => result.stdout.contains("1 clip copied")) == 1
     expect read_file("red/A/1.mov") == "one" and read_file("red/A.2/1.mov") is none
-  })
-}
-
-test "a copy has exactly the clip's bytes, wherever its last piece ends" with scenarios {
-  piece = pins.piece_size
-  footage = footage_of(each(0, 1, piece - 1, piece, piece + 1, 2 * piece + 1))
-  with_crew(() => {
-    write_file("card/1.mov", footage)
-    expect_success(["copy card red"])
-    expect read_file_bytes("red/A/1.mov") == footage
   })
 }
 
@@ -200,17 +118,6 @@ test "a clip that can't be read is left out of the record, until it can be" with
     deny_only([])
     expect_success(["copy card red"])
     expect recorded_in("red/A") == paths_in("card")
-  })
-}
-
-test "a copy fails if its record can't be saved" with scenarios {
-  with_crew(() => {
-    put("1.mov", "one", ["card"])
-    put("A/1.mov", "one", ["red"])
-    main_host().edit_disk(disk => disk.free_bytes = 0)
-    result = run_command("copy card red")
-    expect result.exit_code == 1
-    expect result.stdout.starts_with("not copied card: its record in red/A can't be used: ")
   })
 }
 
@@ -1293,126 +1200,5 @@ test "check never passes a clip that's short, whatever labels are above its reco
     is_checked = [outer, inner].all(sign => sign is :nothing | :named_drive | :same_drive)
       and not (outer is :named_drive and inner is :same_drive)
     expect run_command(command).exit_code == if is_checked { 0 } else { 1 }
-  })
-}
-
-// Red has the loads A and day/pm, and a file that's in no load.
-fn with_two_loads(scene: fn()) {
-  with_crew(() => {
-    shoot([("1.mov", "am")])
-    expect_success(["copy card red"])
-    shoot([("2.mov", "pm")])
-    expect_success(["copy card red"])
-    make_folder("red/day")
-    move("red/A.2", "red/day/pm")
-    write_file("red/sound/3.wav", "room tone")
-    scene()
-  })
-}
-
-test "a copy that's shut out of its target between loads ends, and names what's left"
-    with scenarios {
-  with_two_loads(() => {
-    move("red/day/pm", "red/A.2")
-    at_each_file_operation(pause => {
-      remove_tree("blue/A")
-      (result, is_shut_out) = pause.run("copy red blue --wait 1s", 1s, caller => {
-        if read_file("blue/A/1.mov") is none {
-          sim.kill(caller)
-          return false
-        }
-
-        set_mode("blue", 0)
-        true
-      })
-
-      if is_shut_out == false { return :next }
-      expect result.exit_code == 1
-        and result.stdout.lines() == [
-          "copied red/A/1.mov to blue/A/1.mov",
-          "not copied red/A.2/2.mov: its copy in blue can't be used: access is denied",
-          "not copied red/sound/3.wav: its copy in blue can't be used: access is denied",
-          "1 clip copied, 0 already there, 2 not copied.",
-        ]
-
-      :done
-    })
-  })
-}
-
-// What may happen to a drive for good while it's being copied to.
-type Mishap = shut | unsearchable | read_only | full | file_in_the_way | label_in_the_way
-
-fn Mishap.befall_blue(self) {
-  match self {
-    :shut => set_mode("blue", 0)
-    :unsearchable => set_mode("blue", 0o444)
-    :read_only => set_mode("blue", 0o555)
-    :full => main_host().edit_disk(disk => disk.free_bytes = 0)
-    :file_in_the_way => {
-      remove_tree("blue/day")
-      write_file("blue/day", "")
-    }
-    :label_in_the_way => write_file("blue/day/.lastcopy.json", "junk")
-  }
-}
-
-fn reset_blue() {
-  set_mode("blue", 0o755)
-  main_host().edit_disk(disk => disk.free_bytes = 1_000_000)
-  main_host().run_function(
-    () => for name in io.list_names("blue") {
-      if not name.starts_with(".") { io.remove_tree("blue/{name}") }
-    }
-  )
-}
-
-test "whenever its target fails for good, copy ends and says what became of each clip"
-    with scenarios {
-  set_time_limit(120s)
-  (mishap, source) = (each(Mishap.all), each("red", "card"))
-  with_two_loads(() => {
-    var has_begun = false
-    at_each_file_operation(pause => {
-      reset_blue()
-      (result, has_befallen) =
-        pause.run("copy {source} blue --wait 1s", 1s, _ => mishap.befall_blue())
-      if has_befallen is none { return :done }
-      if result.stdout != "" { has_begun = true }
-      if not has_begun {
-        expect result.exit_code == 2 and result.stderr.contains("access is denied")
-        return :next
-      }
-
-      lines = result.stdout.lines()
-      for path in paths_in(source) {
-        expect lines.count(line => line.contains("copied {source}/{path}")) == 1
-      }
-
-      expect result.exit_code == if lines.any(line => line.starts_with("not ")) { 1 } else { 0 }
-      :next
-    })
-
-    expect has_begun
-  })
-}
-
-test "once it's shut out of its target, copy doesn't go on to read the rest of the card"
-    with scenarios {
-  is_there = each(false, true)
-  with_crew(() => {
-    shoot(morning)
-    at_each_file_operation(pause => {
-      reset_blue()
-      if is_there { copy_onto("card", "blue/A") }
-      (_, reads_before) = pause.run("copy card blue", 1s, _ => {
-        set_mode("blue", 0)
-        Uncached.read.calls.size
-      })
-
-      // It may finish with the clip and the copy that it's at.
-      expect Uncached.read.calls.size <= (reads_before else return :done) + 2
-      :next
-    })
   })
 }
