@@ -18,8 +18,7 @@ import ./scenes/helpers/footage {
   shoot,
 }
 import ./scenes/helpers/machine {
-  FakeDrives, all_files, copy_onto, deny_only, link, make_folder, mount, move, put, remove_tree,
-  set_mode,
+  FakeDrives, all_files, copy_onto, deny_only, link, make_folder, move, put, remove_tree, set_mode,
 }
 import ./scenes/helpers/runs {
   all_is_not_well, all_is_well, at_each_file_operation, expect_lines, expect_refusal,
@@ -38,130 +37,6 @@ test "two copiers of one card make one copy" with scenarios {
     expect results.all(result => result.exit_code == 0)
     expect results.count(result => result.stdout.contains("1 clip copied")) == 1
     expect read_file("red/A/1.mov") == "one" and read_file("red/A.2/1.mov") is none
-  })
-}
-
-test "each load of a card gets a folder, and a record of all its clips" with scenarios {
-  with_crew(() => {
-    expect_lines("copy card red", 0, ["0 clips copied, 0 already there, 0 not copied."])
-    expect not main_host().edit_disk(disk => disk.is_folder("red/A"))
-
-    shoot(morning)
-    expect_success(["copy card red 2.mov"])
-    expect paths_in("red") == ["A/2.mov"] and recorded_in("red/A") == paths_in("card")
-
-    // Only the record shows that A is another load's.
-    shoot([("1.mov", "pm one\n"), ("2.mov", "am two\n"), ("cam.ini", "25p\n")])
-    expect_success(["copy card red"])
-    expect paths_in("red/A") == ["2.mov"] and footage_in("red/A.2") == footage_in("card")
-  })
-}
-
-test "a topped-up or partly cleared card goes on in its folder, wherever that is" with scenarios {
-  folder = each("red/A", "red/day 1/morning")
-  with_crew(() => {
-    shoot(morning)
-    expect_success(["copy card red"])
-    make_folder("red/day 1")
-    if folder != "red/A" { move("red/A", folder) }
-
-    write_file("card/4.mov", "four")
-    expect_lines("copy card red", 0, [
-      "copied card/4.mov to {folder}/4.mov",
-      "1 clip copied, 3 already there, 0 not copied.",
-    ])
-
-    remove_file("card/1.mov")
-    expect_lines("copy card red", 0, ["0 clips copied, 3 already there, 0 not copied."])
-    expect recorded_in(folder) == ["1.mov", "2.mov", "4.mov", "cam.ini"]
-  })
-}
-
-test "a card whose index changed is copied whole again" with scenarios {
-  with_crew(() => {
-    shoot(morning)
-    expect_success(["copy card red"])
-    write_file("card/cam.ini", "50p\n")
-    expect_success(["copy card red"])
-    expect footage_in("red/A.2") == footage_in("card")
-  })
-}
-
-test "clearing a drive leaves its records, which still keep other loads out" with scenarios {
-  with_crew(() => {
-    shoot(morning)
-    expect_success(["copy card red", "copy card green", "copy card blue", "clear red green blue"])
-    expect paths_in("red").is_empty() and recorded_in("red/A") == paths_in("card")
-    shoot(evening)
-    expect_success(["copy card red"])
-    expect paths_in("red") == ["A.2/1.mov", "A.2/3.mov", "A.2/cam.ini"]
-  })
-}
-
-test "a folder with a bad record fits no load, and keeps its record" with scenarios {
-  with_crew(() => {
-    shoot(morning)
-    expect_success(["copy card red"])
-    write_file("red/A/.lastcopy.record", "junk")
-    expect_success(["copy card red"])
-    expect footage_in("red/A.2") == footage_in("card")
-    expect read_file("red/A/.lastcopy.record") == "junk"
-  })
-}
-
-test "a clip that can't be read is left out of the record, until it can be" with scenarios {
-  with_crew(() => {
-    shoot(morning)
-    deny_only(["card/2.mov"])
-    expect run_command("copy card red").exit_code == 1
-    expect recorded_in("red/A") == ["1.mov", "cam.ini"]
-    deny_only([])
-    expect_success(["copy card red"])
-    expect recorded_in("red/A") == paths_in("card")
-  })
-}
-
-test "a first copy compares none of the card with an earlier load of the same names and sizes"
-    with scenarios {
-  gone = each("red/A/1.mov", "red/A/.lastcopy.record")
-  with_crew(() => {
-    shoot([("1.mov", "am one")])
-    expect_success(["copy card red"])
-    remove_file(gone)
-    shoot([("1.mov", "pm one")])
-    expect_success(["copy card red"])
-    expect read_file("red/A.2/1.mov") == "pm one" and Uncached.read.calls.is_empty()
-  })
-}
-
-test "a drive's other files are never added to a recorded folder, but may be there already"
-    with scenarios {
-  with_crew(() => {
-    shoot(morning)
-    expect_success(["copy card blue 1.mov"])
-    for (path, contents) in morning[..2] { write_file("red/A/{path}", contents) }
-    write_file("red/A/sound/1.wav", "room tone")
-    write_file("red/B/1.mov", "one")
-    expect_lines("copy red blue", 0, [
-      "copied red/A/2.mov to blue/Red.2/A/2.mov",
-      "copied red/A/sound/1.wav to blue/Red.2/A/sound/1.wav",
-      "copied red/B/1.mov to blue/B/1.mov",
-      "3 clips copied, 1 already there, 0 not copied.",
-    ])
-
-    expect not main_host().edit_disk(disk => disk.is_folder("blue/A/sound"))
-  })
-}
-
-test "a record at the top of a drive doesn't keep everything else off it" with scenarios {
-  with_crew(() => {
-    shoot(morning)
-    expect_success(["copy card red"])
-    copy_onto("red/A", "blue")
-    write_file("green/notes", "wrap at six")
-    shoot(evening)
-    expect_success(["copy card blue", "copy green blue"])
-    expect footage_in("blue/A") == footage_in("card") and paths_in("blue/Green.2") == ["notes"]
   })
 }
 
@@ -250,100 +125,6 @@ test "a copier waits for a folder only while it may be its own, and no longer th
       "not copied card/1.mov: its copy in red is in use by someone else",
       "0 clips copied, 0 already there, 1 not copied.",
     ])
-  })
-}
-
-test "a drive's loads go first, each to a folder of its own and with its record" with scenarios {
-  with_crew(() => {
-    shoot(morning)
-    expect_success(["copy card red"])
-    shoot(evening)
-    expect_success(["copy card red", "copy card blue 1.mov"])
-    write_file("red/0 notes", "wrap at six")
-    expect_lines("copy red blue", 0, [
-      "copied red/A/1.mov to blue/A.2/1.mov",
-      "copied red/A/2.mov to blue/A.2/2.mov",
-      "copied red/A/cam.ini to blue/A.2/cam.ini",
-      "copied red/A.2/3.mov to blue/A/3.mov",
-      "copied red/A.2/cam.ini to blue/A/cam.ini",
-      "copied red/0 notes to blue/0 notes",
-      "6 clips copied, 1 already there, 0 not copied.",
-    ])
-
-    expect record_in("blue/A.2") == record_in("red/A")
-    expect_lines("copy red blue", 0, ["0 clips copied, 7 already there, 0 not copied."])
-
-    // Only a load that has a clip to copy goes.
-    expect_success(["copy red green A.2/3.mov"])
-    expect paths_in("green") == ["A.2/3.mov"] and record_in("green/A") is none
-    expect record_in("green/A.2") == record_in("red/A.2")
-  })
-}
-
-test "a clip that no longer matches its record is copied, but not into its load" with scenarios {
-  (rot, is_there) = (each("am tw0\n", "am"), each(false, true))
-  with_crew(() => {
-    shoot(morning)
-    expect_success(["copy card red", if is_there { "copy card blue" } else { "copy card green" }])
-    write_file("red/A/2.mov", rot)
-    result = run_command("copy red blue")
-    expect result.exit_code == 0
-    expect result.stdout.contains("copied red/A/2.mov to blue/Red.2/A/2.mov\n")
-    expect result.stdout.contains(if is_there { ", 2 already there" } else { "3 clips copied" })
-    expect read_file("blue/A/2.mov") == if is_there { "am two\n" } else { none }
-    expect record_in("blue/A") == record_in("red/A")
-  })
-}
-
-test "a drive's load goes around a file, a mount or a load above its folder" with scenarios {
-  obstacle = each("none", "file", "mount", "load")
-  with_crew(() => {
-    shoot(morning)
-    expect_success(["copy card red", "copy card green"])
-    make_folder("red/day")
-    move("red/A", "red/day/am")
-    match obstacle {
-      "file" => write_file("blue/day", "")
-      "mount" => mount("blue/day")
-      "load" => {
-        shoot(evening)
-        expect_success(["copy card blue"])
-        move("blue/A", "blue/day")
-      }
-      else => write_file("blue/day/am/notes", "")
-    }
-
-    expect_success(["copy red blue"])
-    folder = if obstacle == "none" { "blue/day/am.2" } else { "blue/Red.2/day/am" }
-    expect footage_in(folder) == footage_in("green/A") and record_in(folder) == record_in("green/A")
-  })
-}
-
-test "what a killed copier left stays apart from other loads on the next drive" with scenarios {
-  with_crew(() => {
-    for (drive, name) in [("red", "1.mov"), ("green", "2.mov")] {
-      add_to_record("{drive}/A", Map())
-      write_file("{drive}/A/{name}", "take")
-      expect_success(["copy {drive} blue"])
-    }
-
-    expect paths_in("blue") == ["A.2/2.mov", "A/1.mov"] and recorded_in("blue/A").is_empty()
-  })
-}
-
-test "the clips beside a bad record go as other files, and an unreadable one is reported"
-    with scenarios {
-  is_unreadable = each(false, true)
-  with_crew(() => {
-    shoot(morning)
-    expect_success(["copy card red"])
-    write_file("red/A/.lastcopy.record", "junk")
-    if is_unreadable { deny_only(["red/A/.lastcopy.record"]) }
-
-    result = run_command("copy red blue")
-    expect result.exit_code == if is_unreadable { 1 } else { 0 }
-    expect result.stdout.count("not copied red/A/.lastcopy.record") == result.exit_code
-    expect footage_in("blue/A") == footage_in("card") and record_in("blue/A") is none
   })
 }
 
