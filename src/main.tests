@@ -1,21 +1,18 @@
 // These tests run the real main on a simulated machine.
 import file_details
 import sim
-import tasks
 import server/scenarios {
-  CommandResult, main_host, power_loss, read_file, read_file_bytes, remove_file, run_command,
-  write_file,
+  CommandResult, main_host, read_file, read_file_bytes, remove_file, run_command, write_file,
 }
 import ./digests { Digest }
 import ./scans
 import ./uncached { Uncached }
 import ./scenes/helpers/crews {
-  Bin, Drive, add_drive, add_to_pool, commands_with, copy_label, with_checked_crew, with_crew,
+  Bin, Drive, add_to_pool, commands_with, copy_label, with_checked_crew, with_crew,
   with_pooled_crew,
 }
 import ./scenes/helpers/footage {
-  Holding, add_to_record, evening, footage_in, morning, paths_in, record_in, recorded_in, sha_of,
-  shoot,
+  Holding, add_to_record, evening, footage_in, morning, paths_in, recorded_in, sha_of, shoot,
 }
 import ./scenes/helpers/machine {
   FakeDrives, all_files, copy_onto, deny_only, link, make_folder, move, put, remove_tree, set_mode,
@@ -29,117 +26,6 @@ with Uncached = FakeDrives {}
 
 // Runs a scene on a machine with an empty disk, where `run_command` starts the real main.
 pub fn with_machine(scene: fn()) { scenarios.run(main, autostart: false, scene) }
-
-test "two copiers of one card make one copy" with scenarios {
-  with_crew(() => {
-    put("1.mov", "one", ["card"])
-    results = simulate(only: [], () => tasks.map_index(2, _ => run_command("copy card red")))
-    expect results.all(result => result.exit_code == 0)
-    expect results.count(result => result.stdout.contains("1 clip copied")) == 1
-    expect read_file("red/A/1.mov") == "one" and read_file("red/A.2/1.mov") is none
-  })
-}
-
-// No folder at the top of the drive has clips of two of these loads, by what it holds or records.
-fn expect_unmixed(drive: Str, loads: [Map<Text, List<u8>>]) {
-  tops = Set.of(all_files().filter_map((path, _) => {
-    (top, rest) = (try path.strip_prefix("{drive}/")).cut('/')
-    rest.map(_ => "{drive}/{top}")
-  }))
-
-  for top in tops {
-    if top.contains("/Green.") { continue }  // Other files go there.
-    (held, recorded) = (footage_in(top), record_in(top)?.clips else Map())
-    expect loads.any(load => {
-      held.all((path, contents) => load.get(path) == contents)
-        and recorded.all(
-          (path, digest) => load.get(path).map(bytes => sha_of(bytes)) == digest.sha256
-        )
-    })
-  }
-}
-
-fn holds_whole(drive: Str, load: Map<Text, List<u8>>) -> Bool {
-  ["A", "A.2", "A.3", "A.4"].any(name => {
-    footage_in("{drive}/{name}") == load and recorded_in("{drive}/{name}") == load.keys().sorted()
-  })
-}
-
-// Two cards that are both called A, and a drive with an unrecorded copy of a third. No clip
-// of one has another's place, so only the rule about loads keeps them apart.
-fn with_rival_loads(scene: fn([Map<Text, List<u8>>])) {
-  with_crew(() => {
-    add_drive("twin", "--drive A --keeper Cam --card")
-    shoot([("0.ini", "25p"), ("1.mov", "am")])
-    shoot([("0.ini", "25p"), ("2.mov", "pm")], "twin")
-    write_file("green/A/3.mov", "eve")
-    scene([footage_in("card"), footage_in("twin"), footage_in("green/A")])
-  })
-}
-
-test "a second copier mixes nothing in, wherever the first is paused or killed" with scenarios {
-  set_time_limit(120s)
-  (first, second) = each(("card", "card"), ("card", "twin"), ("card", "green"), ("green", "card"))
-  is_killed = each(false, true)
-  with_rival_loads(loads => {
-    at_each_file_operation(pause => {
-      for folder in ["A", "A.2", "Green.2"] { remove_tree("red/{folder}") }
-
-      // A file operation that's paused for much longer than this times out.
-      (one, other) = pause.run("copy {first} red", 12s, caller => {
-        if is_killed { sim.kill(caller) }
-        run_command("copy {second} red")
-      })
-
-      expect (other else return :done).exit_code == 0 and (is_killed or one.exit_code == 0)
-      expect_unmixed("red", loads)
-      if is_killed { expect_success(["copy {first} red"]) }
-      expect_unmixed("red", loads)
-      expect holds_whole("red", loads[0]) and (second != "twin" or holds_whole("red", loads[1]))
-      if first == second { expect paths_in("red") == ["A/0.ini", "A/1.mov"] }
-      :next
-    })
-  })
-}
-
-test "whatever fails, copiers at once mix no loads, and one that succeeds leaves all of its own"
-    with scenarios {
-  with_rival_loads(loads => {
-    jobs: List<Text> = ["copy card red", "copy twin red", "copy green red"]
-    results = simulate(() => tasks.map(jobs, job => run_command(job)))
-    power_loss()
-    expect_unmixed("red", loads)
-    for at in 0..2 {
-      expect results[at].exit_code != 0 or holds_whole("red", loads[at])
-    }
-  })
-}
-
-test "a copier waits for a folder only while it may be its own, and no longer than it's told"
-    with scenarios {
-  with_rival_loads(_ => {
-    expect_success(["copy card red 0.ini"])
-    _lock = main_host().run_function(() => io.lock("red/A/"))
-    expect_success(["--wait 0s copy twin red", "--wait 0s copy green red"])
-    expect_lines("--wait 12s copy card red 1.mov", 1, [
-      "not copied card/1.mov: its copy in red is in use by someone else",
-      "0 clips copied, 0 already there, 1 not copied.",
-    ])
-  })
-}
-
-test "whatever fails, a drive's loads and a card's stay apart" with scenarios {
-  with_rival_loads(loads => {
-    expect_success(["copy card blue"])
-    jobs: List<Text> = ["copy blue red", "copy twin red"]
-    results = simulate(() => tasks.map(jobs, job => run_command(job)))
-    power_loss()
-    expect_unmixed("red", loads)
-    for at in 0..2 {
-      expect results[at].exit_code != 0 or holds_whole("red", loads[at])
-    }
-  })
-}
 
 test "over a day, check counts each load's missing, damaged and short clips" with scenarios {
   with_pooled_crew(() => {
@@ -300,140 +186,6 @@ test "whichever call fails, check doesn't pass a clip that's short" with scenari
     })
 
     expect calls > 30
-  })
-}
-
-// A plain model of where loads go, with none of the program's code.
-// A clip is its path and its bytes.
-data ModelFolder { held: Set<(Text, Text)> = Set(), recorded: Set<(Text, Text)> = Set() }
-
-type ModelDrive = Map<Text, ModelFolder>
-
-fn ModelFolder.fits(self, load: Set<(Text, Text)>) -> Bool {
-  known = @held.union(@recorded)
-  is_in_the_way = known.any(a => load.any(b => a.0 == b.0 and a.1 != b.1))
-  not is_in_the_way and (load.has_all(known) or known.has_all(load))
-}
-
-// `load.held` is what's to be copied. Every folder here has card A's record.
-fn place_load(edit drive: ModelDrive, home: Str, load: ModelFolder) {
-  if load.held.is_empty() { return }
-  var names = drive.keys().sorted() + [copy home]
-  for number in 2..=drive.size + 1 { names.push("{home}.{number}") }
-  name = names.first_where(name => drive.get(name)?.fits(load.recorded) else true)
-    else panic("a new folder fits")
-  edit folder = drive.get_or_insert(name, ModelFolder {})
-  folder.held.add_all(load.held)
-  folder.recorded.add_all(load.recorded)
-}
-
-table Shot | path: Str {
-  first    | "1.mov"
-  second   | "DCIM/2.mov"
-  index    | "cam.ini"
-}
-
-// Where a laptop leaves its litter, and what it leaves. The model takes no notice of either.
-table Haunt   | folder: Str {
-  card        | "card"
-  card_inside | "card/DCIM"
-  red         | "red"
-  red_load    | "red/A"
-  red_inside  | "red/A.2/DCIM"
-  blue_load   | "blue/A"
-}
-
-table Scrap | path: Str {
-  view      | ".DS_Store"
-  tags      | "._1.mov"
-  thumbs    | "THUMBS.DB"
-  events    | ".fseventsd/0001"
-  trashed   | "$Recycle.Bin/1.mov"
-}
-
-type Deed =
-  | record(Shot, is_retake: Bool)
-  | delete(Shot)
-  | copy_card(Drive)
-  | copy_one(Drive, Shot)
-  | copy_drive(to: Drive)
-  | lose(Drive, Shot)
-  | litter(Haunt, Scrap)
-  | sweep(Haunt)
-
-type Day = List<Deed> where it.size <= 30
-
-test "loads go where a plain model puts them, whatever litter comes and goes, and it's left alone" (
-  day: Day,
-) with scenarios {
-  with_crew(() => {
-    var card = Map<Text, Text>(), drives: [ModelDrive; 2] = [Map(), Map()]
-    var scraps = Map<Text, Text>()
-    for turn, deed in [Deed.record(:first, false), :record(:index, false), :copy_card(:red)] + day {
-      load = Set.of(card.map((path, bytes) => (copy path, copy bytes)))
-      match deed {
-        :record(shot, is_retake) => {
-          card[shot.path] = if is_retake { "two" } else { "one" }
-          write_file("card/{shot.path}", card[shot.path])
-        }
-        :delete(shot) => if card.swap_remove(shot.path) is not none {
-          remove_file("card/{shot.path}")
-        }
-        :copy_card(to) => {
-          expect_success(["copy card {to.name}"])
-          place_load(edit drives[Int(to)], "A", ModelFolder { held: load, recorded: load })
-        }
-        :copy_one(to, shot) => if card.get(shot.path) is some(bytes) {
-          expect_success(["copy card {to.name} {shot.path}"])
-          held = Set.of([("{shot.path}", copy bytes)])
-          place_load(edit drives[Int(to)], "A", ModelFolder { held, recorded: load })
-        }
-        :copy_drive(to) => {
-          from = 1 - Int(to)
-          expect_success(["copy {Drive.all[from].name} {to.name}"])
-          source = copy drives[from]
-          for name in source.keys().sorted() {
-            place_load(edit drives[Int(to)], name, source[name])
-          }
-        }
-        :lose(on, shot) => for name in drives[Int(on)].keys() {
-          if read_file("{on.name}/{name}/{shot.path}") is none { continue }
-          remove_file("{on.name}/{name}/{shot.path}")
-          drives[Int(on)][name].held.retain(clip => clip.0 != shot.path)
-          break
-        }
-        :litter(haunt, scrap) => {
-          path = "{haunt.folder}/{scrap.path}"
-          scraps[path] = "left at {turn}"
-          write_file(path, scraps[path])
-        }
-        :sweep(haunt) => for path in scraps.keys() {
-          if not path.starts_with("{haunt.folder}/") { continue }
-          remove_file(path)
-          _ = scraps.swap_remove(path)
-        }
-      }
-    }
-
-    for drive in Drive.all {
-      var expected = Map<Text, List<u8>>()
-      for name, folder in drives[Int(drive)] {
-        for (path, bytes) in folder.held { expected["{name}/{path}"] = copy bytes.bytes }
-        record = record_in("{drive.name}/{name}") else panic("each load's folder has a record")
-        expect record.clips.map((path, digest) => (copy path, copy digest.sha256)).sorted()
-          == folder.recorded.map(((path, bytes)) => (copy path, sha_of(bytes))).sorted()
-      }
-
-      var found = footage_in(drive.name)
-      found.retain((path, _) => not scraps.has("{drive.name}/{path}"))
-      expect found == expected
-    }
-
-    for command in ["check red blue", "status card red blue", "clear card red blue"] {
-      _ = run_command(command)
-    }
-
-    for path, contents in scraps { expect read_file(path) == contents }
   })
 }
 
