@@ -1,282 +1,5 @@
-// These tests run the real main on a simulated machine.
-import file_details
-import server/scenarios { main_host, read_file, remove_file, run_command, write_file }
-import ./scans
-import ./uncached { Uncached }
-import ./scenes/helpers/crews {
-  Bin, Drive, add_to_pool, commands_with, copy_label, with_checked_crew, with_crew,
-  with_pooled_crew,
-}
-import ./scenes/helpers/footage { footage_in }
-import ./scenes/helpers/machine {
-  FakeDrives, all_files, deny_only, make_folder, move, put, remove_tree, set_mode,
-}
-import ./scenes/helpers/runs { all_is_not_well, expect_lines, expect_refusal, expect_success }
-
-with Uncached = FakeDrives {}
+// The tests of whole commands are in scenes/, with a file for each subject.
+import server/scenarios
 
 // Runs a scene on a machine with an empty disk, where `run_command` starts the real main.
 pub fn with_machine(scene: fn()) { scenarios.run(main, autostart: false, scene) }
-
-test "a copy in a drive's trash doesn't count" with scenarios {
-  trash = each(".Trashes/501", "$RECYCLE.BIN")
-  with_checked_crew(() => {
-    make_folder("red/{trash}")
-    move("red/A", "red/{trash}/A")
-    expect run_command("clear card red blue").exit_code == 1 and read_file("card/1.mov") == "take"
-    expect_lines("check red blue", 1, [
-      "blue/A: 1 clip, 0 missing, 0 damaged, 1 short",
-      "  short 1.mov: verified on Blue (Bo), but needs 2 drives and 2 keepers",
-      all_is_not_well,
-    ])
-  })
-}
-
-test "a take in a card's trash is passed over, but the card isn't safe while it lacks copies"
-    with scenarios {
-  command = each("status card red blue", "clear card red blue")
-  path = each(".Trashes/501/2.mov", "$RECYCLE.BIN/S-1-5-21/$R0A1B2C.mov", ".trashes/.Trashes/2.mov")
-  with_crew(() => {
-    write_file("card/{path}", "two")
-    write_file("card/$RECYCLE.BIN/S-1-5-21/$I0A1B2C.mov", "where it was")
-    expect_lines("copy card red", 0, ["0 clips copied, 0 already there, 0 not copied."])
-    put(scans.file_name(path), "two", ["red", "blue/.Trashes"])
-    expect_lines(command, 1, [
-      "card (card A, kept by Cam):",
-      "  keep {path}: it's in the trash, and may be footage that lacks copies",
-      "    put it back and copy it, or empty the trash",
-      "card is NOT safe to reuse: 1 file to keep.",
-    ])
-
-    put(scans.file_name(path), "two", ["blue"])
-    before = all_files()
-    expect_lines(command, 0, [
-      "card (card A, kept by Cam):",
-      "card is safe to reuse: it has no clips.",
-    ])
-
-    expect all_files() == before
-  })
-}
-
-test "a drive's trash doesn't keep it from being clear, even if it can't be read" with scenarios {
-  with_crew(() => {
-    put(".Trashes/501/1.mov", "one", ["red"])
-    if each(false, true) { deny_only(["red/.Trashes"]) }
-
-    expect_success(["clear red green blue"])
-    expect read_file("red/.Trashes/501/1.mov") == "one"
-  })
-}
-
-test "a drive's Linux trash takes no new clips, and its copies don't count" with scenarios {
-  with_pooled_crew(() => {
-    write_file("card/1.mov", "am\n")
-    expect_success(["copy card red"])
-    make_folder("red/.Trash-1000/files")
-    move("red/A", "red/.Trash-1000/files/A")
-    write_file("blue/.Trash/1000/files/A/1.mov", "am\n")
-    put("2.mov", "pm\n", ["card", "blue/.Trash-1000/files/A"])
-    expect_lines("copy card red", 0, [
-      "copied card/1.mov to red/A/1.mov",
-      "copied card/2.mov to red/A/2.mov",
-      "2 clips copied, 0 already there, 0 not copied.",
-    ])
-
-    expect_lines("clear card red blue", 1, [
-      "card (card A, kept by Cam):",
-      "  keep 1.mov: verified on Red (Ann), but needs 2 drives and 2 keepers",
-      "    copy it to blue",
-      "  keep 2.mov: verified on Red (Ann), but needs 2 drives and 2 keepers",
-      "    copy it to blue",
-      "  Still to do: copy 2 clips (6 B) to blue (drive Blue, kept by Bo).",
-      "card is NOT safe to reuse: 2 files to keep.",
-    ])
-  })
-}
-
-test "in a card's Linux trash, the take holds it back and the laptop's notes don't" with scenarios {
-  with_pooled_crew(() => {
-    write_file("card/.Trash-1000/files/0.mov", "only\n")
-    write_file("card/.Trash-1000/info/0.mov.trashinfo", "[Trash Info]\n")
-    write_file("card/.Trash-1000/directorysizes", "\n")
-    expect_lines("status card red blue", 1, [
-      "card (card A, kept by Cam):",
-      "  keep .Trash-1000/files/0.mov: it's in the trash, and may be footage that lacks copies",
-      "    put it back and copy it, or empty the trash",
-      "card is NOT safe to reuse: 1 file to keep.",
-    ])
-  })
-}
-
-type Errand =
-  | shoot
-  | copy_card(Drive)
-  | copy_drive(to: Drive)
-  | throw_away(Drive, Bin, is_deep: Bool)
-
-type Errands = List<Errand> where it.size <= 8
-
-test "whatever was thrown away, emptying the trash loses no copy that was made or counted" (
-  errands: Errands,
-) with scenarios {
-  with_checked_crew(() => {
-    var bins = Set<Text>()
-    for turn, errand in errands + [Errand.shoot, :copy_card(:red), :copy_card(:blue)] {
-      thrown_away = bins.map(bin => footage_in(bin))
-      match errand {
-        :shoot => write_file("card/take {turn}.mov", "take {turn}")
-        :copy_card(to) => expect_success(["copy card {to.name}"])
-        :copy_drive(to) => expect_success(["copy {Drive.all[1 - Int(to)].name} {to.name}"])
-        :throw_away(on, bin, is_deep) => {
-          trash = "{on.name}/{if is_deep { "day 1/" } else { "" }}{bin.trash}"
-          make_folder("{on.name}/A")
-          make_folder("{trash}/{bin.inside}")
-          move("{on.name}/A", "{trash}/{bin.inside}/A {turn}")
-          bins.add(trash)
-          continue
-        }
-      }
-
-      expect bins.map(bin => footage_in(bin)) == thrown_away
-    }
-
-    // Each command says the same once the trash is emptied.
-    commands: List<Text> = ["status card red blue", "check red blue"]
-    verdicts = commands.map(command => run_command(command))
-    for bin in bins { remove_tree(bin) }
-
-    expect commands.map(command => run_command(command)) == verdicts
-    expect verdicts.all(verdict => verdict.exit_code == 0)
-  })
-}
-
-test "a labeled folder that was thrown away takes no copies and counts for none, even if it's named"
-    with scenarios {
-  (bin, name) = (each(Bin.all), each("", "shortcut"))
-  thrown = "blue/{bin.trash}/{bin.inside}/footage"
-  drive = if name.is_empty() { "'{thrown}'" } else { name }
-  with_checked_crew(() => {
-    make_folder(thrown)
-    move("blue/A", "{thrown}/A")
-    copy_label("blue", thrown)
-    main_host().run_function(() => {
-      file_details.make_symlink_below(io.Folder.open_to_edit("."), "shortcut", thrown)
-    })
-
-    for command in commands_with(drive) {
-      // It's always worth rescuing what's there.
-      if command == "copy {drive} green" { continue }
-      expect_refusal(command, "is in a drive's trash")
-    }
-
-    expect_success(["copy {drive} green"])
-    expect read_file("green/A/1.mov") == "take"
-  })
-}
-
-test "neither a label nor a name like Windows's hides a trashed take" with scenarios {
-  with_pooled_crew(() => {
-    add_to_pool("card/.Trashes/501/B", "--drive B --keeper Cam --card")
-    write_file("card/.Trashes/501/B/9.mov", "nine\n")
-    write_file("card/.Trashes/501/$Intro.mov", "intro\n")
-    write_file("card/$RECYCLE.BIN/S-1/$RAB12CD/$Interview.mov", "talk\n")
-    write_file("card/$RECYCLE.BIN/S-1/$IAB12CD", "index\n")
-    write_file("card/$RECYCLE.BIN/$IEF34GH.mov", "index\n")
-    expect_lines(each("status card red blue", "clear card red blue"), 1, [
-      "card (card A, kept by Cam):",
-      "  keep $RECYCLE.BIN/S-1/$RAB12CD/$Interview.mov: it's in the trash, and may be footage that lacks copies",
-      "    put it back and copy it, or empty the trash",
-      "  keep .Trashes/501/$Intro.mov: it's in the trash, and may be footage that lacks copies",
-      "    put it back and copy it, or empty the trash",
-      "  keep .Trashes/501/B/9.mov: it's in the trash, and may be footage that lacks copies",
-      "    put it back and copy it, or empty the trash",
-      "card is NOT safe to reuse: 3 files to keep.",
-    ])
-  })
-}
-
-test "a part of a card's trash that can't be read holds the card back, but not a copy of it"
-    with scenarios {
-  folder = each("card/.Trashes/501", "card/.Trashes")
-  with_checked_crew(() => {
-    write_file("card/.Trashes/501/2.mov", "two")
-    if each(false, true) { deny_only([folder]) } else { set_mode(folder, 0) }
-
-    expect_lines("copy card red", 0, ["0 clips copied, 1 already there, 0 not copied."])
-    remove_file("card/1.mov")
-    expect_lines(each("status card red blue", "clear card red blue"), 1, [
-      "card (card A, kept by Cam):",
-      "  keep {folder}: it can't be read: access is denied",
-      "card is NOT safe to reuse: 1 file to keep.",
-    ])
-  })
-}
-
-// Folders that may be in a card's trash, and what may be odd about each.
-table Nook | text: Str {
-  user     | "501"
-  account  | "S-1-5-21"
-  renamed  | "$RAB12CD"
-  windows  | "$Recycle.Bin"
-  linux    | ".Trash-7"
-  tagged   | "._old"
-  label    | ".lastcopy.json"
-}
-
-type Cover = nothing | other_card | other_rule | damaged_label | unreadable
-
-table Discard | text: Str {
-  footage     | "9.mov"
-  dollar      | "$Intro.mov"
-  info        | "9.mov.trashinfo"
-  sizes       | "directorysizes"
-}
-
-type Nooks = List<(Nook, Cover)> where it.size <= 3
-
-// Whether the file is a laptop's note of what was thrown away, with none of the program's code.
-// `folders` begins with the trash.
-fn is_laptops_own(folders: [Text], file: Discard) -> Bool {
-  upward = folders.reversed().map(folder => folder.upper_ascii())
-  match file {
-    :footage => false
-    :dollar => upward.get(if upward[0].starts_with("S-") { 1 } else { 0 }) == "$RECYCLE.BIN"
-    :info | :sizes => folders.any(folder => folder.lower_ascii().cut('-').0 == ".trash")
-  }
-}
-
-test "a card is safe only if all of its trash was seen, and has nothing but the laptop's own" (
-  bin: Bin,
-  nooks: Nooks,
-  file: Discard,
-) with scenarios {
-  with_pooled_crew(() => {
-    var folders: List<Text> = [bin.trash], unreadable: Text? = none
-    for (nook, _) in nooks { folders.push(nook.text) }
-    path = "{folders.join("/")}/{file.text}"
-    write_file("card/{path}", "only")
-    for at, (_, cover) in reverse nooks {
-      folder = "card/{folders[..at + 2].join("/")}"
-      if nooks.get(at + 1) is some((:label, _)) and cover is not :unreadable { continue }
-      match cover {
-        :nothing => {}
-        :other_card => add_to_pool(folder, "--drive B --keeper Cam --card")
-        :other_rule => expect_success(["label '{folder}' --drive C --keeper Di --copies 3"])
-        :damaged_label => write_file("{folder}/.lastcopy.json", "junk")
-        :unreadable => {
-          set_mode(folder, 0)
-          unreadable = folder
-        }
-      }
-    }
-
-    culprit = unreadable else if is_laptops_own(folders, file) { none } else { some(path) }
-    for command in ["status card red blue", "clear card red blue"] {
-      result = run_command(command)
-      kept = result.stdout.lines().filter_map(line => (try line.strip_prefix("  keep ")).cut(':').0)
-      expect kept.first() == culprit and kept.size <= 1
-      expect result.exit_code == kept.size
-    }
-  })
-}
