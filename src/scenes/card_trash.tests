@@ -154,3 +154,23 @@ test "a card is safe only if all of its trash was seen, and has nothing but the 
     }
   })
 }
+
+test "clear leaves a trashed take that has its copies, and the next report judges it again"
+    with scenarios {
+  with_pooled_crew(() => {
+    put("1.mov", "am\n", ["card", "red/A", "blue/A"])
+    put("2.mov", "pm\n", ["card/.Trashes/501", "red/A", "blue/A"])
+    expect_lines("clear card red blue", 0, [
+      "card (card A, kept by Cam):",
+      "  removed 1.mov: verified on Red (Ann), Blue (Bo)",
+      "card is safe to reuse: it has no clips.",
+    ])
+
+    expect_lines("status card red", 1, [
+      "card (card A, kept by Cam):",
+      "  keep .Trashes/501/2.mov: it's in the trash, and may be footage that lacks copies",
+      "    put it back and copy it, or empty the trash",
+      "card is NOT safe to reuse: 1 file to keep.",
+    ])
+  })
+}

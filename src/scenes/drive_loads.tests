@@ -1,12 +1,12 @@
 // `copy` from one drive to another: its loads go first, and then its loose files.
 import server/scenarios { main_host, read_file, run_command, write_file }
 import ../uncached { Uncached }
-import ./helpers/crews { with_crew }
+import ./helpers/crews { with_crew, with_pooled_crew }
 import ./helpers/footage {
   add_to_record, evening, footage_in, morning, paths_in, record_in, recorded_in, shoot,
 }
 import ./helpers/machine { FakeDrives, deny_only, make_folder, mount, move }
-import ./helpers/runs { expect_lines, expect_success }
+import ./helpers/runs { all_is_not_well, expect_lines, expect_success }
 
 with Uncached = FakeDrives {}
 
@@ -120,5 +120,37 @@ test "a drive's other files are never added to a recorded folder, but may be the
     ])
 
     expect not main_host().edit_disk(disk => disk.is_folder("blue/A/sound"))
+  })
+}
+
+test "copy passes on a damaged clip, a blank record and a bad one, and only check tells"
+    with scenarios {
+  with_pooled_crew(() => {
+    shoot([("1.mov", "am\n")])
+    expect_success(["copy card red"])
+    write_file("red/A/1.mov", "aM\n")
+    add_to_record("red/B", Map())
+    write_file("red/B/2.mov", "pm\n")
+    write_file("blue/B/3.mov", "eve\n")
+    write_file("red/C/.lastcopy.record", "junk\n")
+    write_file("red/C/4.mov", "four\n")
+    expect_lines("copy red blue", 0, [
+      "copied red/B/2.mov to blue/B.2/2.mov",
+      "copied red/A/1.mov to blue/Red.2/A/1.mov",
+      "copied red/C/4.mov to blue/C/4.mov",
+      "3 clips copied, 0 already there, 0 not copied.",
+    ])
+
+    expect_lines("check red blue", 1, [
+      "red/A: 1 clip, 0 missing, 1 damaged, 1 short",
+      "  damaged 1.mov",
+      "  short 1.mov: verified on no drive, but needs 2 drives and 2 keepers",
+      "red/C: bad record",
+      "red: 2 files in no record",
+      "blue/A: 1 clip, 1 missing, 0 damaged, 1 short",
+      "  short 1.mov: verified on no drive, but needs 2 drives and 2 keepers",
+      "blue: 4 files in no record",
+      all_is_not_well,
+    ])
   })
 }

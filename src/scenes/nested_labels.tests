@@ -213,3 +213,40 @@ test "a folder above that may not be listed is judged by its label, if it has on
     expect_inside_gold("shortcut", is_refused)
   })
 }
+
+// Gives the folder red's label, beside a mark that stands for another.
+fn mismark(folder: Str) {
+  add_to_pool(folder, "--drive Gold --keeper Di")
+  saved = read_file("red/.lastcopy.json") else panic("the crew's drives are labeled")
+  write_file("{folder}/.lastcopy.json", saved)
+}
+
+test "a subfolder's marks only matter once it's named, but its rule and any damage always do"
+    with scenarios {
+  with_pooled_crew(() => {
+    add_to_pool("green", "--drive Green --keeper Cy")
+    mismark("red/A")
+    add_to_pool("red/B", "--drive Red --keeper Ann --copies 3")
+    write_file("red/C/.lastcopy.json", "junk\n")
+    put("1.mov", "am\n", ["red/A", "red/B", "red/C", "blue/A", "green/A"])
+    expect_lines("clear red blue green", 1, [
+      "red (drive Red, kept by Ann):",
+      "  removed A/1.mov: verified on Blue (Bo), Green (Cy)",
+      "  keep red/B: it has a label of its own",
+      "  keep red/C: it has a label of its own",
+      "red is NOT clear: 2 files to keep.",
+    ])
+
+    expect_refusal("clear red/A blue green", "label it again")
+  })
+}
+
+test "a label above a folder is damaged if its mark doesn't match, even if the two agree"
+    with scenarios {
+  with_pooled_crew(() => {
+    put("1.mov", "am\n", ["card"])
+    mismark("gold")
+    copy_label("red", "gold/footage")
+    expect_refusal("copy card gold/footage", "whose label is damaged")
+  })
+}

@@ -1,7 +1,7 @@
 // `status`: its verdict, its advice, and how much work it takes.
 import server/scenarios { main_host, run_command, write_file }
 import ../uncached { Uncached }
-import ./helpers/crews { add_drive, with_crew }
+import ./helpers/crews { add_drive, add_to_pool, with_crew, with_pooled_crew }
 import ./helpers/machine { FakeDrives, put }
 import ./helpers/runs { expect_lines, expect_refusal, expect_success }
 
@@ -113,4 +113,24 @@ test "twice the takes are about twice the work, however many of their copies exi
   })
 
   expect 10 * counts[1] <= 22 * counts[0]
+}
+
+test "a report names each file that didn't count, and goes on to the next card" with scenarios {
+  with_pooled_crew(() => {
+    add_to_pool("twin", "--drive B --keeper Di --card")
+    add_to_pool("green", "--drive Green --keeper Ann")
+    put("1.mov", "am\n", ["card", "red/A", "red/again"])
+    put("1.mov", "aM\n", ["green/A"])
+    expect_lines("status card twin red green", 1, [
+      "card (card A, kept by Cam):",
+      "  keep 1.mov: verified on Red (Ann), but needs 2 drives and 2 keepers",
+      "    green/A/1.mov has different bytes",
+      "    red/again/1.mov isn't an independent copy",
+      "    copy it to 1 more drive, with 1 new keeper",
+      "  Still to do: find more drives with room for 1 clip (3 B).",
+      "card is NOT safe to reuse: 1 file to keep.",
+      "twin (card B, kept by Di):",
+      "twin is safe to reuse: it has no clips.",
+    ])
+  })
 }
