@@ -2,16 +2,21 @@
 import file_details
 import glue
 import io
+import sim
 import server/scenarios { main_host, read_file, remove_file, write_file }
 import ../../fixtures { path_of, read_simulated }
-import ../../uncached { Source, Uncached }
+import ../../uncached { Source, Stale, Uncached }
 
 // Gives back what the simulated drives hold, and leaves the machine's cache as it is.
 pub shared type FakeDrives { pub refused: List<Text> = [] }
 
 pub FakeDrives is Uncached {
   fn read(self, source: Source, offset: Size, count: Size) -> List<u8> {
-    if @refused.has(path_of(source)) { fail glue.LibraryError { message: "Linux says no" } }
+    if @refused.has(path_of(source)) or sim.should_fail("read from the drive") {
+      fail glue.LibraryError { message: "Linux says no" }
+    }
+
+    if sim.should_fail("find the file on the drive") { fail Stale.changed }
     cached = read_simulated(source, offset, count)
     main_host().edit_disk(disk => {
       if not disk.has_lost_writes() { return copy cached }
