@@ -1,6 +1,7 @@
 // Finds a clip's copies, verifies enough of them, and keeps track of the clips that qualified.
 import unicode
 import ./litter
+import ./paths
 import ./pins { Flaw, Purpose, Spot, Verified }
 import ./places { Place }
 import ./safety { Location, Tally }
@@ -32,7 +33,7 @@ pub fn Catalog.of(holders: [Place], all: [Place]) -> Catalog {
 
 // Many drives ignore case, so a copy there may be listed under another spelling of its name.
 pub fn key_of(path: Str, size: Int) -> (Text, Int) {
-  (unicode.name_key(scans.file_name(path)), size)
+  (unicode.name_key(paths.file_name(path)), size)
 }
 
 // The frames of every take may have the same names and size, so the most alike paths come first.
@@ -42,14 +43,8 @@ fn Catalog.candidates(self, clip: Clip) -> List<read Candidate> {
     found.push(candidate)
   }
 
-  found.sort_by_int(candidate => -shared_ending(candidate.path, clip.path))
+  found.sort_by_int(candidate => -paths.shared_ending(candidate.path, clip.path))
   found
-}
-
-pub fn shared_ending(a: Str, b: Str) -> Int {
-  var size = 0
-  while size < min(a.size, b.size) and a[a.size - 1 - size] == b[b.size - 1 - size] { size += 1 }
-  size
 }
 
 // A file that looked like a copy, and didn't count.

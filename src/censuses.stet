@@ -1,7 +1,8 @@
 // Reads each file that may be a copy of a recorded clip, just once, and counts a clip's copies.
 import file_details
-import ./audits { key_of, shared_ending }
+import ./audits { key_of }
 import ./digests { Digest }
+import ./paths
 import ./pins { Flaw, Spot }
 import ./places { Place }
 import ./safety { Location, Rule, Tally }
@@ -83,7 +84,7 @@ pub fn Census.count_copies(self, path: Str, digest: Digest, rule: Rule) -> Tally
   var tally = Tally(safety.nowhere())
   alike = @witnesses.get(index_of(path, digest)) else return tally
   var offers = alike.filter(witness => witness.digest == digest)
-  offers.sort_by_int(witness => -shared_ending(witness.path, path))
+  offers.sort_by_int(witness => -paths.shared_ending(witness.path, path))
   _ = tally.choose(rule, offers.map(witness => copy witness.location))
   tally
 }

@@ -4,6 +4,7 @@ import ./audits { key_of }
 import ./censuses { Census, Reading, Readings }
 import ./digests { Digest }
 import ./output { count_clips, say }
+import ./paths
 import ./places { Place, Refusal }
 import ./records { Record }
 import ./safety { Rule }
@@ -129,7 +130,7 @@ fn Drive.judge(self, census: Census, all: [Place]) -> Bool {
 
     if not @judge_record(folder, record, listing, census, all) { is_sound = false }
     for path, _ in record.clips {
-      if listing.find(records.join(folder, path)) is some(clip) { recorded.add(clip.path) }
+      if listing.find(paths.join(folder, path)) is some(clip) { recorded.add(clip.path) }
     }
   }
 
@@ -157,15 +158,15 @@ fn Drive.judge_record(
 
   rule = @place.label.rule
   var missing = 0, damaged = 0, short = 0, lines = List<Text>()
-  paths = record.clips.keys().sorted()
-  for done, path in paths {
+  sorted = record.clips.keys().sorted()
+  for done, path in sorted {
     invariant short >= 0
     invariant if short == 0 {
-      every at in 0..done { was_found_enough(paths[at], record.clips[paths[at]], rule) }
+      every at in 0..done { was_found_enough(sorted[at], record.clips[sorted[at]], rule) }
     }
 
     digest = record.clips[path]
-    match @state_of(records.join(folder, path), digest, listing) {
+    match @state_of(paths.join(folder, path), digest, listing) {
       :intact => {}
       :missing => missing += 1
       :damaged => {
@@ -202,7 +203,7 @@ fn Drive.state_of(self, path: Str, digest: Digest, listing: Listing) -> State {
   clip = listing.find(path) else {
     is_hidden = @inventory.obstacles.any(obstacle => {
       obstacle.kind is :unreadable(_)
-        and (path == obstacle.path or scans.is_below(path, obstacle.path))
+        and (path == obstacle.path or paths.is_below(path, obstacle.path))
     })
 
     return if is_hidden { :damaged } else { :missing }

@@ -6,6 +6,7 @@ import io
 import system
 import tasks
 import ./digests { Digest, Digester }
+import ./paths
 import ./pins { Flaw, Pin, Setback, Spot }
 import ./places { Place }
 import ./scans { Stamp }
@@ -132,7 +133,7 @@ fn write(source: Spot, target: Spot, wait: Duration, terms: Terms?) -> Digest? {
   }
 
   folder = target.place.folder
-  if target.path.cut_last('/') is (parent, some(_)) { folder.make_folders(parent) }
+  if paths.parent(target.path) is some(parent) { folder.make_folders(parent) }
 
   options = SaveOptions { mode: 0o666, overwrite: :nothing }
   file_changes.with_uncommitted_file_in(folder, target.path, options, draft => {

@@ -6,9 +6,10 @@ import file_details
 import io
 import ./digests { Digest }
 import ./loads { Load, Part, Reader }
+import ./paths { is_below, join }
 import ./pins { Flaw, Setback, Spot }
 import ./places { Place }
-import ./records { join }
+import ./records
 import ./safety { Tally }
 import ./samples { sample_of }
 import ./scans { Clip, Inventory, Listing }
@@ -159,7 +160,7 @@ fn Contents.is_independent(self, held: Clip, source: Place, part: Part) -> Bool 
 
 fn Contents.is_free(self, path: Str) -> Bool {
   whole = join(@folder, path)
-  not @inner_loads.any(inner => scans.is_below(whole, inner))
+  not @inner_loads.any(inner => is_below(whole, inner))
     and scans.would_reach(@place, whole)
     and file_details.metadata_in(@place.folder, whole) is none
 }

@@ -1,5 +1,6 @@
 // The names of the housekeeping that Mac, Windows and Linux laptops leave on cards and drives.
 import file_trees
+import ./paths
 
 const file_names: [Str] = [".DS_Store", "Thumbs.db", "desktop.ini"]
 
@@ -26,7 +27,8 @@ fn is_linux_trash_name(name: Str) -> Bool {
 
 // Whether a file in a trash is the laptop's own note of what was thrown away.
 pub fn is_trash_index(path: Str) -> Bool {
-  (folders, some(name)) = path.cut_last('/') else return false
+  folders = paths.parent(path) else return false
+  name = paths.file_name(path)
   is_windows_index(folders, name) or is_linux_index(folders, name)
 }
 
@@ -46,8 +48,9 @@ fn is_linux_index(folders: Str, name: Str) -> Bool {
 
 // Whether a file at this path, below a labeled folder or a load's, is litter or is inside some.
 pub fn covers(path: Str) -> Bool {
-  (folders, some(name)) = path.cut_last('/') else return is_file_name(path)
-  is_file_name(name) or folders.split('/').any(folder => is_folder_name(folder))
+  if is_file_name(paths.file_name(path)) { return true }
+  folders = paths.parent(path) else return false
+  folders.split('/').any(folder => is_folder_name(folder))
 }
 
 fn is_among(names: [Str], name: Str) -> Bool {

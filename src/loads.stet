@@ -1,5 +1,6 @@
 // A load is all the clips that were on a card together.
 import ./digests { Digest }
+import ./paths
 import ./pins { Flaw, Spot }
 import ./places { Place }
 import ./records { Cards, Record }
@@ -35,7 +36,7 @@ fn Load.of_folder(folder: Str, record: Record, clips: [Clip], listing: Listing) 
   var parts = Map<Text, Part>()
   for path in record.clips.keys().sorted() {
     digest = record.clips[path]
-    file = listing.find(records.join(folder, path))
+    file = listing.find(paths.join(folder, path))
     parts[path] = Part { size: digest.size, file: file.map(clip => copy clip), recorded: digest }
   }
 
@@ -44,7 +45,7 @@ fn Load.of_folder(folder: Str, record: Record, clips: [Clip], listing: Listing) 
 
 fn parts_below(folder: Str, clips: [Clip]) -> Map<Text, Part> {
   var parts = Map<Text, Part>()
-  prefix = records.join(folder, "")
+  prefix = paths.join(folder, "")
   for clip in clips {
     parts[clip.path.strip_prefix(prefix) else continue] = Part { size: clip.stamp.size, file: clip }
   }
@@ -62,7 +63,7 @@ pub fn find_loads(source: Place, edit inventory: Inventory) -> List<Load> {
   for folder in inventory.recorded {
     found = records.read_without_litter(source.folder, folder) catch bad {
       if bad is :unreadable(reason) {
-        path = records.join(folder, records.file_name)
+        path = paths.join(folder, records.file_name)
         inventory.obstacles.push_unique(Obstacle { path, kind: :unreadable(reason) })
       }
 

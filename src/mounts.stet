@@ -3,6 +3,7 @@ import file_details
 import io
 import system
 import unix { FileInfo }
+import ./paths
 
 const list_path: Path = "/proc/self/mountinfo"
 
@@ -60,8 +61,8 @@ fn reach(ways: [Str], device: Int) -> Path? {
 // Each folder above the path, with the name that the path has in it.
 fn steps_up_from(path: Str) -> List<(Text, Text)> {
   var steps = List<(Text, Text)>(), below = path
-  while below.cut_last('/') is (parent, some(entry)) {
-    steps.push((if parent.is_empty() { "/" } else { parent }, entry))
+  while paths.parent(below) is some(parent) {
+    steps.push((if parent.is_empty() { "/" } else { parent }, paths.file_name(below)))
     below = parent
   }
 

@@ -10,6 +10,7 @@ import sha256
 import system { FsError }
 import unix { Metadata }
 import ./digests { Digest, Digester }
+import ./paths
 import ./places { Place }
 import ./safety { Location, Tally }
 import ./scans { Stamp }
@@ -164,7 +165,7 @@ fn Pin.make_durable(self) {
   @file.sync() catch e { fail Flaw.unsynced(e.reason) }
   folder = @spot.place.folder
   var below = @spot.path
-  while below.cut_last('/') is (parent, some(_)) {
+  while paths.parent(below) is some(parent) {
     folder.sync(parent)
     below = parent
   }

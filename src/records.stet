@@ -10,6 +10,7 @@ import unicode
 import ./digests { Digest }
 import ./labels { Name }
 import ./litter
+import ./paths { join }
 
 pub const file_name = ".lastcopy.record"
 
@@ -56,11 +57,6 @@ fn decode(saved: [u8]) -> Record {
 }
 
 fn seal(line: [u8]) -> Text { "{codec.hex(sha256.sha256(line))}\n" }
-
-// A folder's path is below the drive's, whose top is "".
-pub fn join(folder: Str, path: Str) -> Text {
-  if folder.is_empty() { copy path } else { "{folder}/{path}" }
-}
 
 // Returns none if the folder has no record.
 pub fn read_record(drive: io.Folder, folder: Str) -> Record? {

@@ -9,6 +9,7 @@ import unix { Metadata }
 import ./labels { Label }
 import ./litter
 import ./marks { Mark }
+import ./paths
 import ./places { Place }
 import ./records
 import ./safety { Location }
@@ -36,7 +37,7 @@ pub data Obstacle { path: Text, kind: ObstacleKind }
 // Whether it couldn't be looked into. An unfinished copy hides nothing, and may be renamed as it's
 // listed.
 pub fn Obstacle.is_unreadable(self) -> Bool {
-  @kind is :unreadable(_) and not file_trees.is_unfinished(file_name(@path))
+  @kind is :unreadable(_) and not file_trees.is_unfinished(paths.file_name(@path))
 }
 
 pub type ObstacleKind = unfinished | not_a_file | mounted | labeled | unreadable(FsError)
@@ -86,7 +87,7 @@ fn walk(place: Place, folder: Str, all: [Place], is_search: Bool) -> Inventory {
       if name == labels.file_name and not is_search { continue }
       if name == records.file_name { found.recorded.push(parent) }
 
-      path = records.join(parent, name)
+      path = paths.join(parent, name)
       entry = examine(place, path, all, is_search) catch e {
         if place.label.is_card and litter.is_trash_name(name) {
           found.unread_trash.push(Obstacle { path, kind: :unreadable(e.reason) })
@@ -128,15 +129,18 @@ fn Inventory.add_trash(edit self, inside: Inventory) {
 
 // Whether `scan` would get as far as a file at this path, once any missing folders were made.
 pub fn would_reach(place: Place, path: Str) -> Bool {
-  (parent, some(_)) = path.cut_last('/') else return true
-  if litter.is_folder_name(file_name(parent)) or not would_reach(place, parent) { return false }
+  parent = paths.parent(path) else return true
+  if litter.is_folder_name(paths.file_name(parent)) or not would_reach(place, parent) {
+    return false
+  }
+
   entry = examine(place, parent, []) catch io.Error { reason: :missing, .. } { return true }
   entry is :folder
 }
 
 // Whether litter has this path, or that of a folder above it.
 pub fn is_taken_by_litter(place: Place, path: Str) -> Bool {
-  if path.cut_last('/') is (parent, some(_)) and is_taken_by_litter(place, parent) { return true }
+  if paths.parent(path) is some(parent) and is_taken_by_litter(place, parent) { return true }
   entry = examine(place, path, []) catch io.Error { reason: :missing | :not_folder | :link, .. } {
     return false
   }
@@ -154,8 +158,8 @@ fn examine(place: Place, path: Str, all: [Place], is_search: Bool = false) -> En
 
   if metadata.kind is :folder {
     if device != place.location.device { return :obstacle(:mounted) }
-    if litter.is_trash_name(file_name(path)) { return :trash }
-    if litter.is_folder_name(file_name(path)) { return :litter }
+    if litter.is_trash_name(paths.file_name(path)) { return :trash }
+    if litter.is_folder_name(paths.file_name(path)) { return :litter }
     if is_search { return :folder }
     is_named = all.any(other => other.is_at(metadata))
     if is_named or has_own_label(place, path, metadata) { return :obstacle(:labeled) }
@@ -163,8 +167,8 @@ fn examine(place: Place, path: Str, all: [Place], is_search: Bool = false) -> En
   }
 
   if metadata.kind is not :file { return :obstacle(:not_a_file) }
-  if file_trees.is_unfinished(file_name(path)) { return :obstacle(:unfinished) }
-  if litter.is_file_name(file_name(path)) { return :litter }
+  if file_trees.is_unfinished(paths.file_name(path)) { return :obstacle(:unfinished) }
+  if litter.is_file_name(paths.file_name(path)) { return :litter }
   :clip(Clip { path, stamp: Stamp.of(metadata), device, inode, links: metadata.links })
 }
 
@@ -178,15 +182,6 @@ fn has_own_label(place: Place, path: Str, metadata: Metadata) -> Bool {
   label = json.decode_saved<Label>(saved) catch _ { return true }
   location = label.locate(metadata.device, metadata.inode, links: 1)
   label.rule != place.label.rule or safety.are_independent(location, place.location)
-}
-
-pub fn file_name(path: Str) -> Str {
-  (before, after) = path.cut_last('/')
-  after else before
-}
-
-pub fn is_below(path: Str, folder: Str) -> Bool {
-  folder.is_empty() or path.starts_with("{folder}/")
 }
 
 // A place's clips, by path.

@@ -9,6 +9,7 @@ import unicode
 import ./fits { Contents, Standing, contents_of }
 import ./litter
 import ./loads { Load, Reader }
+import ./paths
 import ./places { Place }
 import ./records { Cards }
 import ./scans
@@ -120,8 +121,8 @@ fn first_look(place: Place, folder: Str, all: [Place]) -> Contents? {
 
 // It goes by a listing, since a drive that refuses to look at one name may refuse them all.
 fn is_taken(place: Place, folder: Str) -> Bool {
-  name = scans.file_name(folder)
-  parent = if folder.cut_last('/') is (above, some(_)) { above } else { "" }
+  name = paths.file_name(folder)
+  parent = paths.parent(folder) else ""
   litter.is_folder_name(name)
     or place.folder.list_names(parent)
       .any(listed => unicode.name_key(listed) == unicode.name_key(name))
@@ -130,7 +131,7 @@ fn is_taken(place: Place, folder: Str) -> Bool {
 // Makes and locks the folders above a path, so that none becomes a load's until these are dropped.
 // It's none if one is a load's already.
 pub fn open_way_to(place: Place, path: Str, wait: Duration) -> List<io.Lock>? {
-  (parent, some(_)) = path.cut_last('/') else return []
+  parent = paths.parent(path) else return []
   var locks = try open_way_to(place, parent, wait)
   if has_record(place, parent) { return none }
   locks.push(try lock_while(place, parent, true, wait, () => not has_record(place, parent)))
@@ -138,7 +139,7 @@ pub fn open_way_to(place: Place, path: Str, wait: Duration) -> List<io.Lock>? {
 }
 
 pub fn has_record(place: Place, folder: Str) -> Bool {
-  file_details.metadata_in(place.folder, records.join(folder, records.file_name)) is not none
+  file_details.metadata_in(place.folder, paths.join(folder, records.file_name)) is not none
 }
 
 // Makes a folder and locks it. It's none if, during the wait, the folder stops being of use.

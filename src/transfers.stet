@@ -3,6 +3,7 @@ import ./copier { Terms }
 import ./fits { Standing }
 import ./loads { Load, Part, Reader }
 import ./output { count_clips, say }
+import ./paths
 import ./pins { Flaw, Setback, Spot }
 import ./places { Place }
 import ./records { Record }
@@ -47,7 +48,7 @@ pub fn Transfer.carry(edit self, load: Load, edit shelf: Shelf) {
   for path, part in load.parts {
     file = @pending_file(part) else continue
     standing = berth.standings[path]
-    @deliver(part, file, records.join(berth.folder, path), standing) catch setback {
+    @deliver(part, file, paths.join(berth.folder, path), standing) catch setback {
       if setback.at == 1 and standing is not :unconfirmed(_) { is_target_in_doubt = true }
       has_gone_bad = load.origin is :record and setback.at == 0 and setback.flaw is :different
       if not has_gone_bad { @note_setback(file, setback) }

@@ -1,5 +1,6 @@
 // A take in a card's trash holds the card back until it has its copies.
 import server/scenarios { remove_file, run_command, write_file }
+import ../paths
 import ../scans
 import ../uncached { Uncached }
 import ./helpers/crews { Bin, add_to_pool, with_checked_crew, with_crew, with_pooled_crew }
@@ -16,7 +17,7 @@ test "a take in a card's trash is passed over, but the card isn't safe while it 
     write_file("card/{path}", "two")
     write_file("card/$RECYCLE.BIN/S-1-5-21/$I0A1B2C.mov", "where it was")
     expect_lines("copy card red", 0, ["0 clips copied, 0 already there, 0 not copied."])
-    put(scans.file_name(path), "two", ["red", "blue/.Trashes"])
+    put(paths.file_name(path), "two", ["red", "blue/.Trashes"])
     expect_lines(command, 1, [
       "card (card A, kept by Cam):",
       "  keep {path}: it's in the trash, and may be footage that lacks copies",
@@ -24,7 +25,7 @@ test "a take in a card's trash is passed over, but the card isn't safe while it 
       "card is NOT safe to reuse: 1 file to keep.",
     ])
 
-    put(scans.file_name(path), "two", ["blue"])
+    put(paths.file_name(path), "two", ["blue"])
     before = all_files()
     expect_lines(command, 0, [
       "card (card A, kept by Cam):",

@@ -4,6 +4,7 @@ import io
 import sha256
 import server/scenarios { main_host, remove_file, write_file }
 import ../../digests { Digest }
+import ../../paths
 import ../../records
 import ../../scans
 import ./machine { all_files }
@@ -43,7 +44,7 @@ pub fn footage_in(folder: Str) -> Map<Text, List<u8>> {
   var found = Map<Text, List<u8>>()
   for path, contents in all_files() {
     below = path.strip_prefix("{folder}/") else continue
-    if not scans.file_name(below).starts_with(".") { found[below] = contents }
+    if not paths.file_name(below).starts_with(".") { found[below] = contents }
   }
 
   found
