@@ -78,11 +78,7 @@ pub fn report_cards(folders: [Path], wait: Duration) -> Bool {
   // One card that isn't safe decides the exit code.
   claim if succeeds { result == (Review.go_through never returned false) }
 
-  var all = List<Place>()
-  for path in folders {
-    places.include(edit all, open_for_review(io.Folder.open_to_read(path), wait))
-  }
-
+  all = open_all_for_review(folders, wait)
   if not all.any(place => place.label.is_card) {
     fail Refusal { message: "none of those folders is labeled as a card" }
   }
@@ -99,23 +95,27 @@ pub fn check_records(folders: [Path], wait: Duration) -> Bool {
   // A check only reads, locks and syncs.
   claim never uses files except [files.read, io.Folder.lock, pins.measure]
 
-  var all = List<Place>()
-  for path in folders {
-    places.include(edit all, open_for_review(io.Folder.open_to_read(path), wait))
-  }
-
-  checks.check_drives(all, wait)
+  checks.check_drives(open_all_for_review(folders, wait), wait)
 }
 
 pub fn clear_folder(folder: Path, others: [Path], wait: Duration) -> Bool {
-  var all = List<Place>()
-  places.include(edit all, open_for_review(io.Folder.open_to_edit(folder), wait))
-  for path in others {
-    places.include(edit all, open_for_review(io.Folder.open_to_read(path), wait))
-  }
-
+  cleared = open_for_review(io.Folder.open_to_edit(folder), wait)
+  all = open_all_for_review(others, wait, opened: [cleared])
   var review = Review(all, Catalog.of(all[1..], all), wait)
   review.go_through(all[0], :removing)
+}
+
+// Opens these folders to read, and lists them after any that are `opened` already.
+fn open_all_for_review(
+  folders: [Path],
+  wait: Duration,
+  take opened: List<Place> = [],
+) -> List<Place> {
+  for path in folders {
+    places.include(edit opened, open_for_review(io.Folder.open_to_read(path), wait))
+  }
+
+  opened
 }
 
 // `copy` doesn't use this, since it's always worth rescuing part of a card, or what's in a trash.
