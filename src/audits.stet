@@ -118,7 +118,7 @@ pub fn Audit.assess(edit self, clip: Clip, catalog: Catalog) -> Finding {
     qualifies = verified.qualifies()
     if qualifies {
       match purpose {
-        :checking => record(edit @qualified, verified)
+        :checking => note_qualified(edit @qualified, verified)
         :removing => verified.remove_clip() catch e { fail Flaw.unremovable(e.reason) }
       }
     }
@@ -154,7 +154,7 @@ spec fn is_about(verified: Verified, place: Place, clip: Clip) -> Bool {
   identical(spot.place, place) and spot.path == clip.path
 }
 
-fn record(edit qualified: Map<Text, Stamp>, verified: Verified) {
+fn note_qualified(edit qualified: Map<Text, Stamp>, verified: Verified) {
   proved require verified.qualifies()
 
   qualified[verified.clip().spot.path] = Stamp.of(verified.clip().metadata)

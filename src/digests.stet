@@ -26,7 +26,7 @@ pub fn Digester.add(edit self, piece: [u8]) {
   done = @hash.size()
   for at, start in samples.offsets(@size) {
     from = max(start - done, 0)
-    to = min(start + samples.piece_size - done, piece.size)
+    to = min(start + samples.bytes_per_offset - done, piece.size)
     if from < to { @sampled[at].extend(piece[from..to]) }
   }
 

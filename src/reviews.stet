@@ -139,22 +139,22 @@ fn Review.name_drives(self, tally: Tally) -> Text {
   places.name_drives(@all, tally) else "no other drive"
 }
 
-type Load { clips: Int = 0, bytes: Int = 0 }
+type Amount { clips: Int = 0, bytes: Int = 0 }
 
-fn Load.add(edit self, size: Int) {
+fn Amount.add(edit self, size: Int) {
   @clips += 1
   @bytes = @bytes.saturating_add(size)  // A damaged disk can report any size.
 }
 
-fn Load.describe(self) -> Text {
+fn Amount.describe(self) -> Text {
   "{count_clips(@clips)} ({printf.format_size(@bytes, :decimal)})"
 }
 
-// The copies that would free one folder: a load for each place, and one that they can't take.
-type Chores { by_place: List<Load>, elsewhere: Load }
+// The copies that would free one folder: an amount for each place, and what they can't take.
+type Chores { by_place: List<Amount>, elsewhere: Amount }
 
 fn Chores.new(place_count: Size) -> Chores {
-  Chores { by_place: List.filled(place_count, Load {}), elsewhere: Load {} }
+  Chores { by_place: List.filled(place_count, Amount {}), elsewhere: Amount {} }
 }
 
 fn Chores.add(edit self, remedy: Advice, size: Int) {
@@ -163,9 +163,9 @@ fn Chores.add(edit self, remedy: Advice, size: Int) {
 }
 
 fn Chores.list(self, all: [Place]) {
-  for at, load in @by_place {
-    if load.clips > 0 {
-      say("  Still to do: copy {load.describe()} to {all[at].describe()}.")
+  for at, amount in @by_place {
+    if amount.clips > 0 {
+      say("  Still to do: copy {amount.describe()} to {all[at].describe()}.")
     }
   }
 

@@ -3,7 +3,7 @@ import xxh
 import ./pins { Spot }
 
 // Records hold samples, so a change to how they're taken would keep every folder from fitting.
-pub const piece_size = 4096
+pub const bytes_per_offset = 4096
 
 // The start and the middle of a file, since two frames may have one header or one picture.
 pub fn offsets(size: Int) -> [Int; 2] { [0, size / 2] }
@@ -15,7 +15,7 @@ pub fn sample_of(spot: Spot) -> u64? {
     size = file.size()
     var hash = xxh.Xxh64.new()
     for offset in offsets(size) {
-      hash.add(try file.read_exact(offset, min(size - offset, piece_size)))
+      hash.add(try file.read_exact(offset, min(size - offset, bytes_per_offset)))
     }
 
     hash.digest()
