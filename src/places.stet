@@ -4,6 +4,7 @@ import io
 import json
 import unicode
 import unix { Metadata }
+import ./label_files { Damage, LabelFile }
 import ./labels { Label }
 import ./litter
 import ./marks { Mark }
@@ -22,27 +23,12 @@ pub type Place {
 // A reason not to start a command.
 pub data Refusal { message: Text }
 
-data LabelFile { label: Label, fingerprint: Text }
-
-fn read_label(folder: io.Folder) -> LabelFile {
-  saved = folder.read(labels.file_name) catch io.Error { reason: :missing, .. } {
-    fail Refusal { message: "{folder.name} has no label. Is it plugged in?" }
-  }
-
-  label = json.decode_saved<Label>(saved) catch e {
-    fail Refusal { message: "{folder.name} has a damaged label: {e}" }
-  }
-
-  fingerprint = marks.fingerprint_of(label, saved)
-  LabelFile { label, fingerprint }
-}
-
 pub fn Place.open(take folder: io.Folder, wait: Duration) -> Place {
   // A label is only believed if every mark that was found beside it stands for it.
   claim if succeeds {
-    any read_label returned found {
-      found.label == result.label and any marks.list returned present {
-        every mark in present { mark.stands_for(found.fingerprint) }
+    any label_files.read_file returned found {
+      found is some(file) and file.label == result.label and any marks.list returned present {
+        every mark in present { mark.stands_for(file.fingerprint) }
       }
     }
   }
@@ -55,12 +41,8 @@ pub fn Place.open(take folder: io.Folder, wait: Duration) -> Place {
   }
 
   lock = folder.lock(wait, shared: true)
-  LabelFile { label, fingerprint } = read_label(folder)
-  if not marks.allow(marks.list(folder), fingerprint) {
-    fail Refusal {
-      message: "{folder.name} has had another drive or card copied onto it, so label it again",
-    }
-  }
+  found = label_files.read_named(folder) catch Damage(damage) { fail for_damage(folder, damage) }
+  label = found else fail Refusal { message: "{folder.name} has no label. Is it plugged in?" }
 
   around = mounts.folders_around(folder)
   for done, outer in around {
@@ -77,8 +59,17 @@ pub fn Place.open(take folder: io.Folder, wait: Duration) -> Place {
   Place { folder, label, location, is_in_trash, lock }
 }
 
+fn for_damage(folder: io.Folder, damage: Damage) -> Refusal {
+  problem = match damage {
+    :garbled(reason) => "has a damaged label: {reason}"
+    :mismarked => "has had another drive or card copied onto it, so label it again"
+  }
+
+  Refusal { message: "{folder.name} {problem}" }
+}
+
 spec fn was_found_to_agree(label: Label, outer: Outer) -> Bool {
-  any label_of(read_from) returned found {
+  any label_files.read_outer(read_from) returned found {
     identical(read_from, outer) and if found is some(host) { is_part_of(label, host) }
   }
 }
@@ -94,9 +85,9 @@ fn refuse_if_at_odds(folder: io.Folder, label: Label, outer: Outer) {
   claim if succeeds { was_found_to_agree(label, outer) }
 
   inside = "{folder.name} is inside {outer.name}"
-  found = label_of(outer) catch e {
+  found = label_files.read_outer(outer) catch e {
     fail match e {
-      DamagedLabel(_) => Refusal { message: "{inside}, whose label is damaged" }
+      Damage(_) => Refusal { message: "{inside}, whose label is damaged" }
       io.Error(error) => Refusal { message: "{inside}, whose label can't be read: {error.reason}" }
     }
   }
@@ -104,23 +95,6 @@ fn refuse_if_at_odds(folder: io.Folder, label: Label, outer: Outer) {
   if found is some(host) and not labels.may_lie_inside(label, host) {
     fail Refusal { message: "{inside}, which is {host.describe()}" }
   }
-}
-
-data DamagedLabel {}
-
-// Returns none if the folder shows no label. The user may have no right to list it, or even to
-// search it, as with someone else's home folder.
-fn label_of(outer: Outer) -> Label? {
-  file: Path = "{outer.path}/{labels.file_name}"
-  found = file_details.metadata(file, follow: false) catch io.Error { reason: :denied, .. } { none }
-  if found is none { return none }
-
-  saved = io.read(file)
-  label = json.decode_saved<Label>(saved) catch _ { fail DamagedLabel {} }
-  names = io.list_names(outer.path) catch io.Error { reason: :denied, .. } { [] }
-  present = names.filter_map(name => Mark.from_name(name))
-  if not marks.allow(present, marks.fingerprint_of(label, saved)) { fail DamagedLabel {} }
-  label
 }
 
 pub fn Place.is_at(self, folder: Metadata) -> Bool {
@@ -220,7 +194,7 @@ pub fn save_label(path: Path, label: Label, wait: Duration, is_not_card: Bool = 
 
   may_replace_card = label.is_card or is_not_card
   present = marks.list(folder)
-  previous = some(read_label(folder)) catch e {
+  previous = label_files.read_file(folder) catch e {
     // An unreadable label may be a card's.
     if e is io.Error(error) and not may_replace_card {
       fail ask_if_card(folder, "has a label that can't be read: {error.reason}")

@@ -2,11 +2,11 @@
 import file_details
 import file_trees
 import io
-import json
 import system { FsError }
 import unicode
 import unix { Metadata }
-import ./labels { Label }
+import ./label_files
+import ./labels
 import ./litter
 import ./marks { Mark }
 import ./paths
@@ -175,11 +175,8 @@ fn examine(place: Place, path: Str, all: [Place], is_search: Bool = false) -> En
 // `cp -r` takes a card's label along with its clips, so a label with the same rule is ignored,
 // unless the folder could really be another drive or card of the same pool.
 fn has_own_label(place: Place, path: Str, metadata: Metadata) -> Bool {
-  saved = place.folder.read("{path}/{labels.file_name}") catch io.Error { reason: :missing, .. } {
-    return false
-  }
-
-  label = json.decode_saved<Label>(saved) catch _ { return true }
+  found = label_files.read_inner(place.folder, path) catch label_files.Damage(_) { return true }
+  label = found else return false
   location = label.locate(metadata.device, metadata.inode, links: 1)
   label.rule != place.label.rule or safety.are_independent(location, place.location)
 }

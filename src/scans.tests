@@ -1,4 +1,5 @@
 import ./fixtures { disk_with_drives, label_for, labeled }
+import ./labels { Label }
 import ./safety { Rule }
 
 with Fs, Disk, FileInfo, FileControl = disk_with_drives()
