@@ -5,8 +5,9 @@ import ./censuses { Census, Reading, Readings }
 import ./digests { Digest }
 import ./output { count_clips, say }
 import ./paths
-import ./places { Place, Refusal }
+import ./places { Place }
 import ./records { Record }
+import ./refusals { Refusal }
 import ./safety { Rule }
 import ./scans { Inventory, Listing, Obstacle }
 
@@ -178,7 +179,7 @@ fn Drive.judge_record(
     tally = census.count_copies(path, digest, rule)
     if not tally.meets(rule) {
       short += 1
-      holders = places.name_drives(all, tally) else "no drive"
+      holders = output.name_drives(all, tally) else "no drive"
       lines.push("  short {path}: verified on {holders}, but needs {rule.describe()}")
     }
   }

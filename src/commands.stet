@@ -3,19 +3,21 @@ import io
 import ./audits { Catalog }
 import ./checks
 import ./copier
+import ./labeling
 import ./labels { Label }
 import ./loads
 import ./pins
-import ./places { Place, Refusal }
+import ./places { Place }
 import ./output { say }
 import ./records
+import ./refusals { Refusal }
 import ./reviews { Review }
 import ./scans
 import ./shelves { Shelf }
 import ./transfers { Transfer }
 
 pub fn label_folder(path: Path, label: Label, wait: Duration, is_not_card: Bool) -> Bool {
-  places.save_label(path, label, wait, is_not_card)
+  labeling.save_label(path, label, wait, is_not_card)
   say("{path.display()} is {label.describe()}. A clip needs {label.rule.describe()}.")
   true
 }
@@ -42,7 +44,7 @@ pub fn copy_clips(from: Path, to: Path, only: [Text], wait: Duration) -> Bool {
     fail Refusal { message: "{target.folder.name} is a card, so a copy there wouldn't count" }
   }
 
-  places.refuse_trashed_drive(target)
+  refusals.refuse_trashed_drive(target)
   if source.location.drive == target.location.drive {
     fail Refusal { message: "both folders are on one drive, so a copy wouldn't count" }
   }
@@ -121,7 +123,7 @@ fn open_all_for_review(
 // `copy` doesn't use this, since it's always worth rescuing part of a card, or what's in a trash.
 fn open_for_review(take folder: io.Folder, wait: Duration) -> Place {
   place = Place.open(folder, wait)
-  places.refuse_part_of_card(place.folder, place.label)
-  places.refuse_trashed_drive(place)
+  refusals.refuse_part_of_card(place.folder, place.label)
+  refusals.refuse_trashed_drive(place)
   place
 }

@@ -4,6 +4,7 @@ import glue
 import io
 import system { FakeDisk }
 import tasks
+import ./labeling
 import ./labels { Label }
 import ./places { Place }
 import ./safety { Rule }
@@ -52,7 +53,7 @@ pub fn label_for(drive: Str, keeper: Str) -> Label {
 
 pub fn labeled(path: Path, label: Label) -> Place {
   io.make_folders(path)
-  places.save_label(path, label, 0s)
+  labeling.save_label(path, label, 0s)
   Place.open(io.Folder.open_to_edit(path), 0s)
 }
 

@@ -4,11 +4,12 @@ import io
 import system
 import ./commands
 import ./copier
+import ./labeling
 import ./labels { Label, Name }
 import ./litter
 import ./pins
-import ./places { Refusal }
 import ./records
+import ./refusals { Refusal }
 import ./safety { Rule }
 
 // A clip is only removed by `remove_clip`, whose callers have to prove that the rule is met.
@@ -22,7 +23,7 @@ claim never uses files except [
   pins.verify,
   pins.measure,
   pins.Verified.remove_clip,
-  places.save_label,
+  labeling.save_label,
   copier.write,
   records.add_to_record,
 ]
@@ -77,8 +78,8 @@ fn Labeling.label(self) -> Label {
 fn run(options: Options) -> Bool {
   wait = options.wait
   match options.command {
-    :label(folder, labeling) => {
-      commands.label_folder(folder.path(), labeling.label(), wait, labeling.not_card)
+    :label(folder, given) => {
+      commands.label_folder(folder.path(), given.label(), wait, given.not_card)
     }
     :copy_clips(from, to, clips) => commands.copy_clips(from.path(), to.path(), clips, wait)
     :status(folders) => commands.report_cards(folders.map(folder => folder.path()), wait)

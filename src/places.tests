@@ -1,4 +1,7 @@
+import json
 import ./fixtures { disk_with_drives, label_for, labeled }
+import ./labeling { save_label }
+import ./refusals { Refusal }
 import ./safety { Rule }
 
 with Fs, Disk, FileInfo, FileControl = disk_with_drives()

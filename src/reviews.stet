@@ -136,7 +136,7 @@ fn Review.explain_shortfall(self, place: Place, clip: Clip, finding: Finding, re
 }
 
 fn Review.name_drives(self, tally: Tally) -> Text {
-  places.name_drives(@all, tally) else "no other drive"
+  output.name_drives(@all, tally) else "no other drive"
 }
 
 type Amount { clips: Int = 0, bytes: Int = 0 }

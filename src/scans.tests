@@ -1,4 +1,5 @@
 import ./fixtures { disk_with_drives, label_for, labeled }
+import ./labeling
 import ./labels { Label }
 import ./safety { Rule }
 
@@ -104,7 +105,7 @@ test "an unfinished copy, a link or a mount is an obstacle, even with litter's n
 test "a label that came with a copied card is ignored, but one that's in use isn't" {
   red = labeled("red", label_for("Red", "Ann"))
   Fs.files["red/A/a.mov"] = "x".bytes
-  places.save_label("red/A", label_for("A", "Cam"), 0s)
+  labeling.save_label("red/A", label_for("A", "Cam"), 0s)
   expect clips_in(red) == ["A/a.mov"]
 
   inner = labeled("red/A", label_for("Red", "Ann"))
