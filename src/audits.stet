@@ -1,12 +1,13 @@
 // Finds a clip's copies, verifies enough of them, and keeps track of the clips that qualified.
 import unicode
+import ./entries { Clip, Stamp }
 import ./litter
 import ./paths
 import ./pins { Flaw, Purpose, Spot, Verified }
 import ./places { Place }
 import ./safety { Location, Tally }
 import ./samples { sample_of }
-import ./scans { Clip, Inventory, Stamp }
+import ./scans { Inventory }
 
 // A file with a clip's name and size, which may turn out to be a copy of it. No two in a catalog
 // have the same number.
@@ -167,12 +168,12 @@ pub fn Audit.is_clear(self, latest: Inventory) -> Bool {
   // A folder is clear if it holds nothing but clips that qualified, and haven't changed since.
   claim result
     == (latest.obstacles.size == 0
-      and latest.unread_trash.size == 0
+      and latest.trash.unread.size == 0
       and every clip in latest.clips { @qualified.get(clip.path) == clip.stamp }
-      and every clip in latest.trashed { @qualified.get(clip.path) == clip.stamp })
+      and every clip in latest.trash.takes { @qualified.get(clip.path) == clip.stamp })
 
   latest.obstacles.is_empty()
-    and latest.unread_trash.is_empty()
+    and latest.trash.unread.is_empty()
     and latest.clips.all(clip => @covers(clip))
-    and latest.trashed.all(clip => @covers(clip))
+    and latest.trash.takes.all(clip => @covers(clip))
 }

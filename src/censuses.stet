@@ -2,11 +2,11 @@
 import file_details
 import ./audits { key_of }
 import ./digests { Digest }
+import ./entries { Clip, Stamp }
 import ./paths
 import ./pins { Flaw, Spot }
 import ./places { Place }
 import ./safety { Location, Rule, Tally }
-import ./scans { Clip, Stamp }
 
 // A file, and what its drive gave back.
 pub data Witness { path: Text, location: Location, digest: Digest }

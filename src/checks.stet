@@ -3,13 +3,15 @@ import file_details
 import ./audits { key_of }
 import ./censuses { Census, Reading, Readings }
 import ./digests { Digest }
+import ./entries { Obstacle }
 import ./output { count_clips, say }
 import ./paths
 import ./places { Place }
 import ./records { Record }
 import ./refusals { Refusal }
 import ./safety { Rule }
-import ./scans { Inventory, Listing, Obstacle }
+import ./scans { Inventory, Listing }
+import ./searches
 
 type Drive {
   place: read Place,
@@ -47,8 +49,7 @@ fn may_hide_record(place: Place, obstacle: Obstacle, all: [Place]) -> Bool {
     return false
   }
 
-  inside = scans.search(place, obstacle.path)
-  not inside.recorded.is_empty() or not inside.obstacles.is_empty()
+  searches.may_hold_record(place, obstacle.path)
 }
 
 // Returns whether every recorded clip is known to have enough copies.

@@ -6,10 +6,11 @@ import io
 import system
 import tasks
 import ./digests { Digest, Digester }
+import ./entries { Stamp }
 import ./paths
 import ./pins { Flaw, Pin, Setback, Spot }
 import ./places { Place }
-import ./scans { Stamp }
+import ./scans
 import ./shelves
 
 pub data Delivery { path: Text, is_new: Bool }

@@ -5,6 +5,7 @@
 import file_details
 import io
 import ./digests { Digest }
+import ./entries { Clip }
 import ./loads { Load, Part, Reader }
 import ./paths { is_below, join }
 import ./pins { Flaw, Setback, Spot }
@@ -12,7 +13,7 @@ import ./places { Place }
 import ./records
 import ./safety { Tally }
 import ./samples { sample_of }
-import ./scans { Clip, Inventory, Listing }
+import ./scans { Inventory, Listing }
 
 // What a folder holds and records.
 pub type Contents {

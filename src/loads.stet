@@ -1,11 +1,12 @@
 // A load is all the clips that were on a card together.
 import ./digests { Digest }
+import ./entries { Clip, Obstacle }
 import ./paths
 import ./pins { Flaw, Spot }
 import ./places { Place }
 import ./records { Cards, Record }
 import ./samples
-import ./scans { Clip, Inventory, Listing, Obstacle }
+import ./scans { Inventory, Listing }
 
 // One clip of a load, as a file in the source, as an entry in the source's record, or both.
 pub data Part { size: Int, file: Clip?, recorded: Digest? = none }

@@ -10,10 +10,10 @@ import sha256
 import system { FsError }
 import unix { Metadata }
 import ./digests { Digest, Digester }
+import ./entries { Stamp }
 import ./paths
 import ./places { Place }
 import ./safety { Location, Tally }
-import ./scans { Stamp }
 import ./uncached { Source, Stale, Uncached }
 
 // A name below a labeled folder.

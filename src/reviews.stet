@@ -2,12 +2,13 @@
 import printf
 import ./advice { Advice, Destination }
 import ./audits { Audit, Catalog, Finding }
+import ./entries { Clip }
 import ./litter
 import ./output { count_clips, say }
 import ./pins { Purpose }
 import ./places { Place }
 import ./safety { Tally }
-import ./scans { Clip }
+import ./scans
 
 const most_doubts_shown = 5
 
@@ -42,7 +43,7 @@ pub fn Review.go_through(edit self, place: Place, purpose: Purpose) -> Bool {
   say("{place.describe()}:")
   var audit = Audit(place, purpose, @wait), kept = Set<Text>(), chores = Chores(@all.size)
   first = scans.scan(place, @all)
-  for clip in first.clips + first.trashed {
+  for clip in first.clips + first.trash.takes {
     invariant if kept.size == 0 { has_nothing_to_keep() }
 
     finding = audit.assess(clip, @catalog) catch flaw {
@@ -70,13 +71,13 @@ pub fn Review.go_through(edit self, place: Place, purpose: Purpose) -> Bool {
   }
 
   latest = scans.scan(place, @all)
-  for clip in latest.clips + latest.trashed {
+  for clip in latest.clips + latest.trash.takes {
     if not audit.covers(clip) and kept.add(clip.path) {
       say("  keep {clip.path}: it arrived or changed during the check")
     }
   }
 
-  obstacles = latest.obstacles + latest.unread_trash
+  obstacles = latest.obstacles + latest.trash.unread
   for obstacle in obstacles {
     say("  keep {place.folder.name_of(obstacle.path)}: it {obstacle.kind.describe()}")
   }

@@ -156,6 +156,6 @@ test "in a card's trash, only what can't be read is an obstacle, even with litte
 
   file_details.make_symlink("../../blue", "card/.Trashes/link")
   Fs.denied = ["card/.Trashes/._old"]
-  expect scan(card, [])
-    == Inventory { unread_trash: [Obstacle { path: ".Trashes/._old", kind: :unreadable(:denied) }] }
+  unread: List<Obstacle> = [Obstacle { path: ".Trashes/._old", kind: :unreadable(:denied) }]
+  expect scan(card, []) == Inventory { trash: Trash { unread } }
 }

@@ -1,5 +1,6 @@
 // Carries out one `copy`, and tells the user about each clip.
 import ./copier { Terms }
+import ./entries { Clip }
 import ./fits { Standing }
 import ./loads { Load, Part, Reader }
 import ./output { count_clips, say }
@@ -7,7 +8,7 @@ import ./paths
 import ./pins { Flaw, Setback, Spot }
 import ./places { Place }
 import ./records { Record }
-import ./scans { Clip, Inventory }
+import ./scans { Inventory }
 import ./shelves { Berth, Shelf }
 
 pub type Transfer {
