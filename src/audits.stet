@@ -56,22 +56,19 @@ pub data Finding { qualifies: Bool, tally: Tally, doubts: List<Doubt> }
 // The check of one folder.
 pub type Audit {
   place: read Place,
-  pub readonly purpose: Purpose,
   wait: Duration,
   qualified: Map<Text, Stamp> = Map(),
   samples: Map<Int, u64> = Map(),  // of the candidates that differed from some clip, by number
 }
 
-pub fn Audit.new(place: Place, purpose: Purpose, wait: Duration) -> Audit {
-  Audit { place, purpose, wait }
-}
+pub fn Audit.new(place: Place, wait: Duration) -> Audit { Audit { place, wait } }
 
 // Verifies as many copies as the rule asks for, or as there are. If one has a flaw, it lets go of
-// them all and chooses again. It removes a clip that qualifies if that's the audit's purpose,
-// unless it's in the trash, and fails only with a flaw of the clip itself.
-pub fn Audit.assess(edit self, clip: Clip, catalog: Catalog) -> Finding {
-  claim @purpose == old @purpose
-  claim before Verified.remove_clip(_) { old @purpose is :removing }
+// them all and chooses again. It removes a clip that qualifies if that's the purpose, and
+// fails only with a flaw of the clip itself.
+pub fn Audit.assess(edit self, clip: Clip, catalog: Catalog, purpose: Purpose) -> Finding {
+  require purpose is :checking or not litter.covers(clip.path)
+  claim before Verified.remove_clip(_) { purpose is :removing }
   claim before Verified.remove_clip(_) { not litter.covers(clip.path) }
   claim before Verified.remove_clip(verified) { pins.came_from_verify(verified) }
 
@@ -87,7 +84,6 @@ pub fn Audit.assess(edit self, clip: Clip, catalog: Catalog) -> Finding {
     }
   }
 
-  purpose = if litter.covers(clip.path) { Purpose.checking } else { @purpose }
   spot = Spot { place: @place, path: clip.path }
   var candidates = catalog.candidates(clip)
   var doubts = rule_out(edit candidates, spot, @samples)

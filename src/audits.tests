@@ -17,9 +17,10 @@ fn crew() -> List<Place> {
 
 test "a clip that arrives or changes after the check keeps the card from being clear" {
   all = crew()
-  var audit = Audit(all[0], :checking, 1s)
+  var audit = Audit(all[0], 1s)
   expect not audit.is_clear(scans.scan(all[0], all))
-  expect audit.assess(scans.scan(all[0], all).clips[0], Catalog.of(all[1..], all)).qualifies
+  clip = scans.scan(all[0], all).clips[0]
+  expect audit.assess(clip, Catalog.of(all[1..], all), :checking).qualifies
   expect audit.is_clear(scans.scan(all[0], all))
 
   _ = tasks.sleep(1s)
@@ -29,8 +30,9 @@ test "a clip that arrives or changes after the check keeps the card from being c
 
 test "a clip that's changed in place after the check keeps the card from being clear" {
   all = crew()
-  var audit = Audit(all[0], :checking, 1s)
-  expect audit.assess(scans.scan(all[0], all).clips[0], Catalog.of(all[1..], all)).qualifies
+  var audit = Audit(all[0], 1s)
+  clip = scans.scan(all[0], all).clips[0]
+  expect audit.assess(clip, Catalog.of(all[1..], all), :checking).qualifies
 
   meddling = each(Meddling.all)
   meddling.apply("card/a.mov")
@@ -44,9 +46,9 @@ test "a copy that's lost while we wait for its lock doesn't count" (meddling: Me
   other = all[2].folder.open("a.mov")
   other.lock()
 
-  var audit = Audit(all[0], :removing, 1m)
+  var audit = Audit(all[0], 1m)
   (finding, _) = tasks.all(
-    () => audit.assess(clip, catalog),
+    () => audit.assess(clip, catalog, :removing),
     () => {
       meddling.apply("blue/a.mov")
       other.unlock()
