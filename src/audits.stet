@@ -95,7 +95,7 @@ pub fn Audit.assess(edit self, clip: Clip, catalog: Catalog, purpose: Purpose) -
     for at in chosen { spots.push(candidates[at].spot()) }
 
     verified = pins.verify(spots, purpose, @wait) catch setback {
-      if setback.at == 0 { fail setback.flaw }
+      if setback.is_of_clip() { fail setback.flaw }
       doubts.push(Doubt { name: spots[setback.at].name(), flaw: setback.flaw })
       flawed = candidates.remove(chosen[setback.at - 1])
       _ = offers.remove(chosen[setback.at - 1])

@@ -32,7 +32,8 @@ pub fn copy_clips(from: Path, to: Path, only: [Text], wait: Duration) -> Bool {
     io.Folder.make_folders,
     pins.verify,
     pins.measure,
-    copier.write,
+    copier.copy_loose_file,
+    copier.copy_part,
     records.add_to_record,
   ]
 

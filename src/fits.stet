@@ -4,11 +4,12 @@
 // nothing else has a clip's place. Litter has no say.
 import file_details
 import io
+import ./copier { CopyError }
 import ./digests { Digest }
 import ./entries { Clip }
 import ./loads { Load, Part, Reader }
 import ./paths { is_below, join }
-import ./pins { Flaw, Setback, Spot }
+import ./pins { Spot }
 import ./places { Place }
 import ./records
 import ./safety { Tally }
@@ -88,13 +89,12 @@ pub fn Contents.may_fit(self, load: Load, edit reader: Reader) -> Bool {
 
 fn are_unlike(a: u64?, b: u64?) -> Bool { a is not none and b is not none and a != b }
 
-// How a folder stands with one part of a load. In a Setback, the source is at 0 and the folder
-// at 1.
+// How a folder stands with one part of a load.
 pub type Standing =
   | held
   | lacking(recorded: Digest?)
-  | unreachable(Setback)  // its place couldn't be looked at, or litter has it
-  | unconfirmed(Setback)  // the folder holds or records that path, but they couldn't be compared
+  | unreachable(CopyError)  // its place couldn't be looked at, or litter has it
+  | unconfirmed(CopyError)  // the folder holds or records that path, but they couldn't be compared
 
 // Returns a standing for each part, or none if the folder doesn't fit.
 pub fn Contents.fit(self, load: Load, edit reader: Reader, wait: Duration) -> Map<Text, Standing>? {
@@ -126,17 +126,15 @@ fn Contents.standing(
   (entry, file) = (@recorded.get(path), @copy_of(path))
   if entry is not none or file is not none {
     // A card is slow to read, and that's no use once the folder is out of reach.
-    _ = @place.folder.exists(@folder) catch e {
-      return :unconfirmed(Setback { at: 1, flaw: Flaw.of(e) })
-    }
+    _ = @place.folder.exists(@folder) catch e { return :unconfirmed(CopyError.of_target(e)) }
 
-    digest = reader.digest_of(part) catch flaw { return :unconfirmed(Setback { at: 0, flaw }) }
+    digest = reader.digest_of(part) catch flaw { return :unconfirmed(:source(flaw)) }
     if entry is not none and entry != digest { return none }
     if file is some(held) {
       if not @is_independent(held, reader.source, part) { return none }
       spot = Spot { place: @place, path: held.path }
       found = pins.measure(spot, held.stamp, is_copy: true, wait: wait) catch flaw {
-        return :unconfirmed(Setback { at: 1, flaw })
+        return :unconfirmed(:target(flaw))
       }
 
       return if found == digest { :held } else { none }
@@ -147,11 +145,11 @@ fn Contents.standing(
     if @is_free(path) { return :lacking(entry) }
     if not scans.is_taken_by_litter(@place, join(@folder, path)) { return none }
   } catch e {
-    return :unreachable(Setback { at: 1, flaw: Flaw.of(e) })
+    return :unreachable(CopyError.of_target(e))
   }
 
   // Litter can't be replaced, and going around it would copy the whole load again.
-  :unreachable(Setback { at: 1, flaw: :obstructed })
+  :unreachable(:target(:obstructed))
 }
 
 fn Contents.is_independent(self, held: Clip, source: Place, part: Part) -> Bool {

@@ -57,7 +57,8 @@ test "a clip that can't be compared lets no new clip into its folder" {
   (card, red) = (labeled("card", label_for("A", "Cam")), labeled("red", label_for("Red", "Ann")))
   for path in ["card/1.mov", "red/A/1.mov"] { Fs.files[path] = "one".bytes }
   _writer = io.open_to_write(each("card/1.mov", "red/A/1.mov"))
-  expect (try fit_of(card, red))["1.mov"] is :unconfirmed(Setback { flaw: :unfinished, .. })
+  expect (try fit_of(card, red))["1.mov"]
+    is :unconfirmed(:source(:unfinished) | :target(:unfinished))
 
   Fs.files["card/2.mov"] = "two".bytes
   expect fit_of(card, red) is none

@@ -24,7 +24,8 @@ claim never uses files except [
   pins.measure,
   pins.Verified.remove_clip,
   labeling.save_label,
-  copier.write,
+  copier.copy_loose_file,
+  copier.copy_part,
   records.add_to_record,
 ]
 

@@ -62,6 +62,8 @@ pub fn Flaw.describe(self) -> Text {
 // The flaw of one of the spots that were to be verified. The clip is at 0.
 pub data Setback { at: Size, flaw: Flaw }
 
+pub fn Setback.is_of_clip(self) -> Bool { @at == 0 }
+
 pub type Pin {
   pub readonly spot: Spot,
   file: io.File,
@@ -178,7 +180,7 @@ spec fn is_synced(pin: Pin) -> Bool {
 }
 
 // Runs a step on the spot at this position, which gets the blame if it fails.
-pub fn blaming<T: Owned>(at: Size, step: fn() -> T fails io.Error | Flaw) -> T {
+fn blaming<T: Owned>(at: Size, step: fn() -> T fails io.Error | Flaw) -> T {
   step() catch e {
     match e {
       io.Error(error) => fail Setback { at, flaw: Flaw.of(error) }

@@ -1,11 +1,12 @@
 // Carries out one `copy`, and tells the user about each clip.
-import ./copier { Terms }
+import ./copier { CopyError }
 import ./entries { Clip }
 import ./fits { Standing }
 import ./loads { Load, Part, Reader }
+import ./loose_files
 import ./output { count_clips, say }
 import ./paths
-import ./pins { Flaw, Setback, Spot }
+import ./pins { Flaw, Spot }
 import ./places { Place }
 import ./records { Record }
 import ./scans { Inventory }
@@ -37,9 +38,7 @@ pub fn Transfer.wants(self, load: Load) -> Bool {
 pub fn Transfer.carry(edit self, load: Load, edit shelf: Shelf) {
   berth = @prepare(load, edit shelf) catch e {
     for _, part in load.parts {
-      if @pending_file(part) is some(file) {
-        @note_setback(file, Setback { at: 1, flaw: Flaw.of(e) })
-      }
+      if @pending_file(part) is some(file) { @note_failure(file, CopyError.of_target(e)) }
     }
 
     return
@@ -49,10 +48,10 @@ pub fn Transfer.carry(edit self, load: Load, edit shelf: Shelf) {
   for path, part in load.parts {
     file = @pending_file(part) else continue
     standing = berth.standings[path]
-    @deliver(part, file, paths.join(berth.folder, path), standing) catch setback {
-      if setback.at == 1 and standing is not :unconfirmed(_) { is_target_in_doubt = true }
-      has_gone_bad = load.origin is :record and setback.at == 0 and setback.flaw is :different
-      if not has_gone_bad { @note_setback(file, setback) }
+    @deliver(part, file, paths.join(berth.folder, path), standing) catch error {
+      if error is :target(_) and standing is not :unconfirmed(_) { is_target_in_doubt = true }
+      has_gone_bad = load.origin is :record and error is :source(:different)
+      if not has_gone_bad { @note_failure(file, error) }
     }
   }
 
@@ -94,26 +93,24 @@ fn Transfer.reserve(self, load: Load, berth: Berth) {
 fn Transfer.deliver(edit self, part: Part, file: Clip, to: Str, standing: Standing) {
   match standing {
     :held => {
-      found = @reader.measure(part) catch flaw { fail Setback { at: 0, flaw } }
-      if part.recorded is some(digest) and found != digest {
-        fail Setback { at: 0, flaw: :different }
-      }
+      found = @reader.measure(part) catch flaw { fail CopyError.source(flaw) }
+      if part.recorded is some(digest) and found != digest { fail CopyError.source(:different) }
 
       @note_present(file)
     }
     :lacking(recorded) => {
       (source, target) =
         (Spot { place: @source, path: file.path }, Spot { place: @target, path: to })
-      terms = Terms { stamp: file.stamp, digest: recorded else part.recorded }
-      digest = copier.deliver_part(source, target, terms, @wait) catch setback {
-        if setback.at == 0 { @reader.note_flaw(file, setback.flaw) }
-        fail setback
+      expected = recorded else part.recorded
+      digest = copier.copy_part(source, target, file.stamp, expected, @wait) catch error {
+        if error is :source(flaw) { @reader.note_flaw(file, flaw) }
+        fail error
       }
 
       @reader.note_digest(file, digest)
       @note_copied(file, to)
     }
-    :unreachable(setback) | :unconfirmed(setback) => fail setback
+    :unreachable(error) | :unconfirmed(error) => fail error
   }
 }
 
@@ -133,8 +130,8 @@ pub fn Transfer.finish(edit self) -> Bool {
   for clip in @wanted.clips {
     if not @pending.has(clip.path) { continue }
     spot = Spot { place: @source, path: clip.path }
-    delivery = copier.deliver(spot, @target, @wait) catch setback {
-      @note_setback(clip, setback)
+    delivery = loose_files.deliver(spot, @target, @wait) catch error {
+      @note_failure(clip, error)
       continue
     }
 
@@ -161,9 +158,13 @@ fn Transfer.note_present(edit self, clip: Clip) {
   @present += 1
 }
 
-fn Transfer.note_setback(edit self, clip: Clip, setback: Setback) {
-  culprit = if setback.at == 0 { "it" } else { "its copy in {@target.folder.name}" }
-  say("not copied {@source.folder.name_of(clip.path)}: {culprit} {setback.flaw.describe()}")
+fn Transfer.note_failure(edit self, clip: Clip, error: CopyError) {
+  reason = match error {
+    :source(flaw) => "it {flaw.describe()}"
+    :target(flaw) => "its copy in {@target.folder.name} {flaw.describe()}"
+  }
+
+  say("not copied {@source.folder.name_of(clip.path)}: {reason}")
   _ = @pending.swap_remove(clip.path)
   @left += 1
 }

@@ -9,6 +9,6 @@ test "whatever reason a write fails for, a file is reported and isn't sent to an
   Fs.files["red/sound/3.wav"] = "room tone".bytes
   reason = each(FsError.all)
   Disk.write_at.answer_next(:failed(reason))
-  expect deliver(Spot { place: red, path: "sound/3.wav" }, blue, 0s) fails Setback { at: 1, .. }
+  expect deliver(Spot { place: red, path: "sound/3.wav" }, blue, 0s) fails CopyError.target(_)
   expect not blue.folder.exists("Red.2")
 }
