@@ -13,8 +13,7 @@ import ./records
 import ./refusals { Refusal }
 import ./reviews { Review }
 import ./scans
-import ./shelves { Shelf }
-import ./transfers { Transfer }
+import ./transfers
 
 pub fn label_folder(path: Path, label: Label, wait: Duration, is_not_card: Bool) -> Bool {
   labeling.save_label(path, label, wait, is_not_card)
@@ -51,16 +50,9 @@ pub fn copy_clips(from: Path, to: Path, only: [Text], wait: Duration) -> Bool {
   }
 
   var inventory = scans.scan(source, all)
-  var found = loads.find_loads(source, edit inventory)
+  found = loads.find_loads(source, edit inventory)
   wanted = if only.is_empty() { copy inventory } else { select(inventory, only, source) }
-  var transfer = Transfer(source, target, wanted, wait)
-  found.retain(load => transfer.wants(load))
-  if not found.is_empty() {
-    var shelf = Shelf(target, all, wait)
-    for load in found { transfer.carry(load, edit shelf) }
-  }
-
-  transfer.finish()
+  transfers.carry(source, target, all, wanted, found, wait)
 }
 
 fn select(inventory: scans.Inventory, paths: [Text], source: Place) -> scans.Inventory {

@@ -1,75 +1,74 @@
-// Carries out one `copy`, and tells the user about each clip.
+// Carries out one `copy`: first each load, and then the loose files, which are in no load.
 import ./copier { CopyError }
 import ./entries { Clip }
 import ./fits { Standing }
 import ./loads { Load, Part, Reader }
 import ./loose_files
-import ./output { count_clips, say }
 import ./paths
 import ./pins { Flaw, Spot }
 import ./places { Place }
+import ./progress { Progress }
 import ./records { Record }
 import ./scans { Inventory }
 import ./shelves { Berth, Shelf }
 
-pub type Transfer {
+type Transfer {
   source: read Place,
   target: read Place,
-  wanted: read Inventory,
   wait: Duration,
   reader: Reader,
-  pending: Set<Text>,  // the wanted clips that haven't been reported yet
-  copied: Int = 0,
-  present: Int = 0,
-  left: Int = 0,
+  progress: Progress,
 }
 
-pub fn Transfer.new(source: Place, target: Place, wanted: Inventory, wait: Duration) -> Transfer {
-  pending = Set.of(wanted.clips.map(clip => copy clip.path))
-  Transfer { source, target, wanted, wait, reader: Reader(source, wait), pending }
+// Copies the `wanted` clips, and returns whether nothing was left. `found` is the source's loads.
+pub fn carry(
+  source: Place,
+  target: Place,
+  all: [Place],
+  wanted: Inventory,
+  take found: List<Load>,
+  wait: Duration,
+) -> Bool {
+  var transfer = Transfer {
+    source,
+    target,
+    wait,
+    reader: Reader(source, wait),
+    progress: Progress(source, target, wanted.clips),
+  }
+
+  found.retain(load => transfer.wants(load))
+  if not found.is_empty() {
+    var shelf = Shelf(target, all, wait)
+    for load in found { transfer.carry_load(load, edit shelf) }
+  }
+
+  for clip in wanted.clips {
+    if transfer.progress.is_pending(clip) { transfer.carry_loose_file(clip) }
+  }
+
+  for obstacle in wanted.obstacles { transfer.progress.note_obstacle(obstacle) }
+  transfer.progress.sum_up()
 }
 
-pub fn Transfer.wants(self, load: Load) -> Bool {
+fn Transfer.wants(self, load: Load) -> Bool {
   load.parts.any((_, part) => @pending_file(part) is not none)
-}
-
-// Copies the load's wanted clips into one folder, and records all of the load there. A file that no
-// longer matches its record is left for `finish`.
-pub fn Transfer.carry(edit self, load: Load, edit shelf: Shelf) {
-  berth = @prepare(load, edit shelf) catch e {
-    for _, part in load.parts {
-      if @pending_file(part) is some(file) { @note_failure(file, CopyError.of_target(e)) }
-    }
-
-    return
-  }
-
-  var is_target_in_doubt = false
-  for path, part in load.parts {
-    file = @pending_file(part) else continue
-    standing = berth.standings[path]
-    @deliver(part, file, paths.join(berth.folder, path), standing) catch error {
-      if error is :target(_) and standing is not :unconfirmed(_) { is_target_in_doubt = true }
-      has_gone_bad = load.origin is :record and error is :source(:different)
-      if not has_gone_bad { @note_failure(file, error) }
-    }
-  }
-
-  if load.origin is not :card { return }
-  {
-    // The record needs the rest of the card read, which can take an hour, so try the folder first.
-    if is_target_in_doubt { @reserve(load, berth) }
-    @save_record(load, berth)
-  } catch e {
-    culprit = "its record in {@target.folder.name_of(berth.folder)}"
-    say("not copied {@source.folder.name}: {culprit} {Flaw.of(e).describe()}")
-    @left += 1
-  }
 }
 
 fn Transfer.pending_file(self, part: Part) -> Clip? {
   file = try part.file
-  if @pending.has(file.path) { file } else { none }
+  if @progress.is_pending(file) { file } else { none }
+}
+
+// Copies the load's wanted clips into one folder, and records all of the load there.
+fn Transfer.carry_load(edit self, load: Load, edit shelf: Shelf) {
+  berth = @prepare(load, edit shelf) catch e { return @give_up(load, CopyError.of_target(e)) }
+  errors = @carry_parts(load, berth)
+  if load.origin is :card {
+    @record_card(load, berth, errors) catch e {
+      @progress.note_unsaved_record(berth.folder, Flaw.of(e))
+    }
+  }
 }
 
 // A folder has a record before it gets a clip, so that nothing else is ever added to it. A card's
@@ -85,18 +84,37 @@ fn Transfer.prepare(edit self, load: Load, edit shelf: Shelf) -> Berth {
   berth
 }
 
-// Makes sure that the folder has a record, if only a blank one.
-fn Transfer.reserve(self, load: Load, berth: Berth) {
-  records.add_to_record(@target.folder, berth.folder, Record { cards: load.cards })
+fn Transfer.give_up(edit self, load: Load, error: CopyError) {
+  for _, part in load.parts {
+    if @pending_file(part) is some(file) { @progress.note_failure(file, error) }
+  }
 }
 
-fn Transfer.deliver(edit self, part: Part, file: Clip, to: Str, standing: Standing) {
+// Returns the error of each part that wasn't copied, by its path in the load.
+fn Transfer.carry_parts(edit self, load: Load, berth: Berth) -> Map<Text, CopyError> {
+  var errors = Map<Text, CopyError>()
+  for path, part in load.parts {
+    file = @pending_file(part) else continue
+    @carry_part(part, file, paths.join(berth.folder, path), berth.standings[path]) catch error {
+      if not has_left_its_load(load, error) { @progress.note_failure(file, error) }
+      errors[path] = error
+    }
+  }
+
+  errors
+}
+
+// A drive's file that no longer matches its record stays pending, and so goes as a loose file.
+fn has_left_its_load(load: Load, error: CopyError) -> Bool {
+  load.origin is :record and error is :source(:different)
+}
+
+fn Transfer.carry_part(edit self, part: Part, file: Clip, to: Str, standing: Standing) {
   match standing {
     :held => {
       found = @reader.measure(part) catch flaw { fail CopyError.source(flaw) }
       if part.recorded is some(digest) and found != digest { fail CopyError.source(:different) }
-
-      @note_present(file)
+      @progress.note_present(file)
     }
     :lacking(recorded) => {
       (source, target) =
@@ -108,10 +126,26 @@ fn Transfer.deliver(edit self, part: Part, file: Clip, to: Str, standing: Standi
       }
 
       @reader.note_digest(file, digest)
-      @note_copied(file, to)
+      @progress.note_copied(file, to)
     }
     :unreachable(error) | :unconfirmed(error) => fail error
   }
+}
+
+// The record needs the rest of the card read, which can take an hour. So if the folder wouldn't
+// take a clip, first see whether it takes a blank record.
+fn Transfer.record_card(edit self, load: Load, berth: Berth, errors: Map<Text, CopyError>) {
+  has_refused_a_clip = errors.any((path, error) => {
+    error is :target(_) and berth.standings[path] is not :unconfirmed(_)
+  })
+
+  if has_refused_a_clip { @reserve(load, berth) }
+  @save_record(load, berth)
+}
+
+// Makes sure that the folder has a record, if only a blank one.
+fn Transfer.reserve(self, load: Load, berth: Berth) {
+  records.add_to_record(@target.folder, berth.folder, Record { cards: load.cards })
 }
 
 // Of a card, this only has to read the clips that weren't copied or compared.
@@ -125,46 +159,15 @@ fn Transfer.save_record(edit self, load: Load, berth: Berth) {
   if not record.is_blank() { records.add_to_record(@target.folder, berth.folder, record) }
 }
 
-// Copies the files that went with no load, and returns whether everything was copied.
-pub fn Transfer.finish(edit self) -> Bool {
-  for clip in @wanted.clips {
-    if not @pending.has(clip.path) { continue }
-    spot = Spot { place: @source, path: clip.path }
-    delivery = loose_files.deliver(spot, @target, @wait) catch error {
-      @note_failure(clip, error)
-      continue
-    }
-
-    if delivery.is_new { @note_copied(clip, delivery.path) } else { @note_present(clip) }
+fn Transfer.carry_loose_file(edit self, clip: Clip) {
+  spot = Spot { place: @source, path: clip.path }
+  delivery = loose_files.deliver(spot, @target, @wait) catch error {
+    return @progress.note_failure(clip, error)
   }
 
-  for obstacle in @wanted.obstacles {
-    say("not copied {@source.folder.name_of(obstacle.path)}: it {obstacle.kind.describe()}")
-    @left += 1
+  if delivery.is_new {
+    @progress.note_copied(clip, delivery.path)
+  } else {
+    @progress.note_present(clip)
   }
-
-  say("{count_clips(@copied)} copied, {@present} already there, {@left} not copied.")
-  @left == 0
-}
-
-fn Transfer.note_copied(edit self, clip: Clip, to: Str) {
-  say("copied {@source.folder.name_of(clip.path)} to {@target.folder.name_of(to)}")
-  _ = @pending.swap_remove(clip.path)
-  @copied += 1
-}
-
-fn Transfer.note_present(edit self, clip: Clip) {
-  _ = @pending.swap_remove(clip.path)
-  @present += 1
-}
-
-fn Transfer.note_failure(edit self, clip: Clip, error: CopyError) {
-  reason = match error {
-    :source(flaw) => "it {flaw.describe()}"
-    :target(flaw) => "its copy in {@target.folder.name} {flaw.describe()}"
-  }
-
-  say("not copied {@source.folder.name_of(clip.path)}: {reason}")
-  _ = @pending.swap_remove(clip.path)
-  @left += 1
 }
